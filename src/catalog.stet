@@ -1,0 +1,16 @@
+// What the shop sells.
+import json { Json }
+import ./money { Price }
+
+// The manager's name for a product, a warehouse, a zone or a delivery method.
+pub type Code = Text
+  where 1 <= it.size <= 40 and it.bytes.all(byte => byte is 'a'..='z' | '0'..='9' | '-' | '_'),
+    "must be 1 to 40 lower-case letters, digits, hyphens or underscores"
+
+pub type Label = Text
+  where not it.is_blank() and it.char_count() <= 120, "must be 1 to 120 characters"
+
+pub type Kind = parcel | bulky | download
+pub Kind is Json
+
+pub data Product is Json { name: Label, kind: Kind, price_cents: Price, is_for_sale: Bool = true }

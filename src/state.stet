@@ -1,0 +1,28 @@
+// The stored data, and the rules that every change to it has to follow.
+import server/saved_state { Tx }
+import server/store
+import ./shop { Shop }
+
+pub type State { pub shop: Shop = Shop {} }
+pub State is store.Tables
+
+pub const database = saved_state.Database<State>.new()
+pub const manager_role = 1
+
+pub State is saved_state.Stored {
+  keeps_members = true
+
+  // A change that breaks one of these saves nothing, whichever route made it.
+  fn rules(before: State, after: State, edit tx: Tx) {
+    // A new table won't compile until it's listed here.
+    State { shop } = after
+    Shop { products } = shop
+
+    is_shop_untouched = products.all_changes(before.shop.products, (_, _, _) => false)
+    tx.guard_rule("only the manager changes the shop", tx.role >= manager_role or is_shop_untouched)
+
+    products_stay = products.all_changes(before.shop.products, (sku, _, _) => products.has(sku))
+    kept_products = tx.keeps_rule("a product is never removed", products_stay)
+    proved require kept_products
+  }
+}

@@ -1,0 +1,31 @@
+// These tests break each rule in `State.rules` on purpose. The routes never do, so nothing else
+// would notice if a rule were weakened or removed.
+import ./catalog { Product }
+
+const mug = Product { name: "Mug", kind: :parcel, price_cents: 1000 }
+
+fn first_state() -> State {
+  var state = State {}
+  state.shop.products.put("mug", mug)
+  state
+}
+
+// Returns whether the rules let this user make this edit to `first_state`.
+fn is_allowed(user_id: Str, make_edit: fn(edit State)) -> Bool {
+  before = first_state()
+  role = if user_id == "manager" { manager_role } else { 0 }
+  var after = copy before, tx = saved_state.fake_tx(user_id, Moment.epoch(), role)
+  make_edit(edit after)
+  saved_state.run_rules(before, after, edit tx)
+  tx.broken_rule is none
+}
+
+test "only the manager changes the shop" {
+  user_id = each("manager", "ann")
+  is_manager = user_id == "manager"
+  expect is_allowed(user_id, state => state.shop.products.put("cup", mug)) == is_manager
+}
+
+test "a product is never removed" {
+  expect not is_allowed("manager", state => state.shop.products.remove("mug"))
+}
