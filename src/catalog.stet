@@ -14,3 +14,6 @@ pub type Kind = parcel | bulky | download
 pub Kind is Json
 
 pub data Product is Json { name: Label, kind: Kind, price_cents: Price, is_for_sale: Bool = true }
+
+// How many units of a product one warehouse holds.
+pub type StockLevel = Int where 0 <= it <= 1_000_000_000

@@ -1,10 +1,12 @@
 // The manager's routes, and the catalog that anyone may read.
+import error
 import format { Flat }
 import json { Json }
 import server/http { Anyone, Request, Response, Staff }
 import server/verbs { Verbs }
-import ./catalog { Code, Product }
+import ./catalog { Code, Product, StockLevel }
 import ./paging { Wanted }
+import ./shop { Shop }
 import ./state { database }
 
 pub fn add_routes(edit router: http.Router<Text>) {
@@ -12,6 +14,10 @@ pub fn add_routes(edit router: http.Router<Text>) {
 
   // allow(mass-assignment): the manager sets every field
   router.write("PUT /manage/products/:sku", put_product)
+
+  router.read("GET /manage/stock", list_stock)
+  router.write("PUT /manage/stock/:sku/:warehouse", count_stock)
+  router.write("POST /manage/stock/:sku/:warehouse/receipts", receive_stock)
 }
 
 data ListedProduct is Json { sku: Code, product: Flat<Product> }
@@ -29,4 +35,53 @@ fn put_product(manager: Staff<Text>, request: Request, sku: Code, product: Produ
     state.shop.products.put(sku, product)
     http.empty(204)
   })
+}
+
+data ListedStock is Json { sku: Code, warehouse: Code, units: StockLevel }
+
+fn list_stock(_: Staff<Text>, request: Request, wanted: Wanted) -> Response {
+  paging.respond(database.read(request, state => {
+    state.shop.stock.all().page(wanted.from, wanted.limit, ((sku, warehouse), units) => {
+      ListedStock { sku, warehouse, units }
+    })
+  }))
+}
+
+data Count is Json { units: StockLevel }
+
+fn count_stock(
+  manager: Staff<Text>,
+  request: Request,
+  sku: Code,
+  warehouse: Code,
+  count: Count,
+) -> Response {
+  database.write(request, manager, (state, _) => {
+    set_stock(edit state.shop, sku, warehouse, count.units)
+    http.empty(204)
+  })
+}
+
+// This adds to the stock, so unlike a count it can't undo a sale that was made a moment before.
+fn receive_stock(
+  manager: Staff<Text>,
+  request: Request,
+  sku: Code,
+  warehouse: Code,
+  received: Count,
+) -> Response {
+  database.write(request, manager, (state, _) => {
+    units = StockLevel.of(state.shop.stock_at(sku, warehouse) + received.units)
+      else fail error.conflict("That's more than a warehouse can hold.", code: "too_much_stock")
+    set_stock(edit state.shop, sku, warehouse, units)
+    http.json_of(200, Count { units })
+  })
+}
+
+fn set_stock(edit shop: Shop, sku: Code, warehouse: Code, units: StockLevel) {
+  if error.found(shop.products.get(sku)).kind is :download {
+    fail error.conflict("A download has no stock.", code: "is_download")
+  }
+
+  shop.stock.put((sku, warehouse), units)
 }

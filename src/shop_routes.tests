@@ -31,3 +31,29 @@ test "only the manager enters a product, and it has to make sense" {
     expect anonymous().get("/products").int_at("items.size") == 0
   })
 }
+
+test "stock is counted or received, for each warehouse" {
+  with_server(() => {
+    manager = log_in("manager")
+    enter(manager, "products/mug", mug)
+    enter(manager, "stock/mug/north", `{"units":3}`)
+    expect manager.post("/manage/stock/mug/north/receipts", `{"units":2}`).int_at("units") == 5
+    expect manager.post("/manage/stock/mug/south/receipts", `{"units":1}`).int_at("units") == 1
+    expect manager.get("/manage/stock").json_at("items")
+      == `[{"sku":"mug","warehouse":"north","units":5},{"sku":"mug","warehouse":"south","units":1}]`
+  })
+}
+
+test "stock is refused for a download, an unknown product or an impossible count" {
+  with_server(() => {
+    manager = log_in("manager")
+    enter(manager, "products/mug", mug)
+    enter(manager, "products/ebook", mug.replace("parcel", "download"))
+    expect manager.put("/manage/stock/ebook/north", `{"units":1}`).status() == 409
+    expect manager.put("/manage/stock/cup/north", `{"units":1}`).status() == 404
+    expect manager.put("/manage/stock/mug/north", `{"units":-1}`).status() == 400
+
+    enter(manager, "stock/mug/north", `{"units":1000000000}`)
+    expect manager.post("/manage/stock/mug/north/receipts", `{"units":1}`).status() == 409
+  })
+}

@@ -16,7 +16,7 @@ pub State is saved_state.Stored {
   fn rules(before: State, after: State, edit tx: Tx) {
     // A new table won't compile until it's listed here.
     State { shop } = after
-    Shop { products } = shop
+    Shop { products, stock: _ } = shop
 
     is_shop_untouched = products.all_changes(before.shop.products, (_, _, _) => false)
     tx.guard_rule("only the manager changes the shop", tx.role >= manager_role or is_shop_untouched)
