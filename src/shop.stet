@@ -1,15 +1,27 @@
 // What the manager has entered. A checkout is judged against this each time that it's read.
 import server/store
 import ./catalog { Code, Product, StockLevel }
+import ./places { Place }
+import ./zones { Zone, ZoneIndexes }
 
 pub type Shop {
   // A product is taken off sale and never removed, so a cart's products are always here.
   pub products: store.Table<Code, Product> = store.Table(),
   pub stock: store.Table<(Code, Code), StockLevel> = store.Table(),  // by product and warehouse
+  pub zones: store.Table<Code, Zone, store.InMemory, ZoneIndexes> = store.Table(),
 }
 
 pub Shop is store.Tables
 
 pub fn Shop.stock_at(self, sku: Code, warehouse: Code) -> StockLevel {
   @stock.get((sku, warehouse)) else 0
+}
+
+// The zone with the narrowest area that has this place in it.
+pub fn Shop.zone_at(self, place: Place) -> Zone? {
+  for prefix in place.prefixes() {
+    if @zones.find(it => it.area, (place.country, prefix)) is some((_, zone)) { return zone }
+  }
+
+  none
 }

@@ -8,6 +8,7 @@ import ./catalog { Code, Product, StockLevel }
 import ./paging { Wanted }
 import ./shop { Shop }
 import ./state { database }
+import ./zones { Zone }
 
 pub fn add_routes(edit router: http.Router<Text>) {
   router.read("GET /products", list_products)
@@ -18,6 +19,12 @@ pub fn add_routes(edit router: http.Router<Text>) {
   router.read("GET /manage/stock", list_stock)
   router.write("PUT /manage/stock/:sku/:warehouse", count_stock)
   router.write("POST /manage/stock/:sku/:warehouse/receipts", receive_stock)
+
+  router.read("GET /manage/zones", list_zones)
+  router.write("DELETE /manage/zones/:id", delete_zone)
+
+  // allow(mass-assignment): the manager sets every field
+  router.write("PUT /manage/zones/:id", put_zone)
 }
 
 data ListedProduct is Json { sku: Code, product: Flat<Product> }
@@ -84,4 +91,32 @@ fn set_stock(edit shop: Shop, sku: Code, warehouse: Code, units: StockLevel) {
   }
 
   shop.stock.put((sku, warehouse), units)
+}
+
+data ListedZone is Json { id: Code, zone: Flat<Zone> }
+
+fn list_zones(_: Staff<Text>, request: Request, wanted: Wanted) -> Response {
+  paging.respond(database.read(request, state => {
+    state.shop.zones.all()
+      .page(wanted.from, wanted.limit, (id, zone) => ListedZone { id, zone: Flat(zone) })
+  }))
+}
+
+fn put_zone(manager: Staff<Text>, request: Request, id: Code, zone: Zone) -> Response {
+  database.write(request, manager, (state, _) => {
+    if state.shop.zones.has_conflict(id, zone) {
+      fail error.conflict("Another zone has one of those areas.", code: "area_taken")
+    }
+
+    state.shop.zones.put(id, zone)
+    http.empty(204)
+  })
+}
+
+fn delete_zone(manager: Staff<Text>, request: Request, id: Code) -> Response {
+  database.write(request, manager, (state, _) => {
+    if not state.shop.zones.has(id) { fail error.not_found() }
+    state.shop.zones.remove(id)
+    http.empty(204)
+  })
 }

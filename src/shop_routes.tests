@@ -57,3 +57,35 @@ test "stock is refused for a download, an unknown product or an impossible count
     expect manager.post("/manage/stock/mug/north/receipts", `{"units":1}`).status() == 409
   })
 }
+
+const van = `{"warehouse":"north","kind":"bulky","method":"van","days":5,"base_cents":2500}`
+
+fn zone_of(areas: Str, services: Str) -> Text {
+  `{"areas":[` + areas + `],"services":[` + services + "]}"
+}
+
+test "an area is in one zone at a time" {
+  with_server(() => {
+    manager = log_in("manager")
+    britain = zone_of(`{"country":"GB"}`, van)
+    enter(manager, "zones/uk", zone_of(`{"country":"GB"},{"country":"GB"}`, ""))
+    enter(manager, "zones/uk", britain)
+    expect manager.put("/manage/zones/gb", britain).text_at("error") == "area_taken"
+
+    expect manager.delete("/manage/zones/uk").status() == 204
+    expect manager.delete("/manage/zones/uk").status() == 404
+    enter(manager, "zones/gb", britain)
+    expect manager.get("/manage/zones").text_at("items.0.services.0.method") == "van"
+  })
+}
+
+test "a zone can't ship downloads, list a service twice or have a prefix that nothing matches" {
+  with_server(() => {
+    zone = each(
+      zone_of(`{"country":"GB"}`, van.replace("bulky", "download")),
+      zone_of(`{"country":"GB"}`, "{van},{van}"),
+      zone_of(`{"country":"GB","postcode_prefix":"iv 1"}`, van),
+    )
+    expect log_in("manager").put("/manage/zones/uk", zone).status() == 400
+  })
+}

@@ -1,6 +1,8 @@
 // These tests break each rule in `State.rules` on purpose. The routes never do, so nothing else
 // would notice if a rule were weakened or removed.
 import ./catalog { Product }
+import ./places { Area }
+import ./zones { Zone }
 
 const mug = Product { name: "Mug", kind: :parcel, price_cents: 1000 }
 
@@ -24,6 +26,9 @@ test "only the manager changes the shop" {
   user_id = each("manager", "ann")
   is_manager = user_id == "manager"
   expect is_allowed(user_id, state => state.shop.products.put("cup", mug)) == is_manager
+
+  zone = Zone { areas: [Area { country: "GB" }], services: [] }
+  expect is_allowed(user_id, state => state.shop.zones.put("uk", zone)) == is_manager
 }
 
 test "a product is never removed" {

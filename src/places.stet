@@ -1,0 +1,29 @@
+// Where things go, and the areas that zones and tax rates are set for.
+import json { Json }
+
+pub type Country = Text
+  where it.size == 2 and it.bytes.all(byte => byte is 'A'..='Z'), "must be two capitals, such as GB"
+
+// As a shopper writes it. It's empty in a country that has none.
+pub type Postcode = Text
+  where it.size <= 16
+      and it.bytes.all(byte => byte.is_letter() or byte.is_digit() or byte is ' ' | '-'),
+    "must be up to 16 letters, digits, spaces or hyphens"
+
+pub type PostcodePrefix = Text
+  where it.size <= 16 and it.bytes.all(byte => byte is 'A'..='Z' | '0'..='9'),
+    "must be up to 16 capitals or digits"
+
+pub data Place is Json { country: Country, postcode: Postcode }
+
+// The part of a country whose postcodes begin with a prefix. With none, it's the whole country.
+pub data Area is Json { country: Country, postcode_prefix: PostcodePrefix = "" }
+
+// The prefixes of the areas that this place is in, from the narrowest to the whole country.
+pub fn Place.prefixes(self) -> List<Text> {
+  postcode = @postcode.replace(" ", "").replace("-", "").upper_ascii()
+  List.filled_by(postcode.size + 1, dropped => copy postcode[..postcode.size - dropped])
+}
+
+expect Place { country: "GB", postcode: " e1-6 " }.prefixes() == ["E16", "E1", "E", ""]
+expect Place { country: "HK", postcode: "" }.prefixes() == [""]
