@@ -17,3 +17,14 @@ pub data Product is Json { name: Label, kind: Kind, price_cents: Price, is_for_s
 
 // How many units of a product one warehouse holds.
 pub type StockLevel = Int where 0 <= it <= 1_000_000_000
+
+pub type Quantity = Int where 1 <= it <= 999
+
+// Some units of some products, by the product's code.
+pub type Items = Map<Code, Quantity>
+
+pub fn units_of(items: Items, sku: Code) -> Int {
+  claim if items.get(sku) is some(quantity) { result == quantity } else { result == 0 }
+
+  items.get(sku) else 0
+}

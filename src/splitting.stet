@@ -1,0 +1,135 @@
+// Splits goods among the warehouses that can send them.
+import ./catalog { Code, Items, Quantity, units_of }
+import ./zones { Service, ShippedKind }
+
+// A warehouse, as the sender of one kind of goods to one zone. Each makes at most one shipment.
+pub data Source {
+  warehouse: Code,
+  kind: ShippedKind,
+  stock: Items,  // What it has of the cart's goods of that kind, up to what the cart wants.
+  services: List<Service>,
+  chosen: Service?,  // The one that the shopper picked, if it's still offered.
+}
+
+pub data Load { source: Source, items: Items }
+pub data Split { loads: List<Load>, missing: Items }
+
+// Takes from the source that can send the most, and then from the best of the rest. That makes few
+// shipments, though not always the fewest.
+pub fn split(wanted: Items, sources: [Source]) -> Split {
+  // Each unit is in exactly one load, or else reported as missing.
+  claim every sku: Code {
+    result.loads.sum(load => units_of(load.items, sku)) + units_of(result.missing, sku)
+      == units_of(wanted, sku)
+  }
+
+  // Nothing is missing that the sources have between them.
+  claim every sku: Code {
+    units_of(result.missing, sku) == shortfall(wanted, sources, sku)
+  }
+
+  // No load has more than its source holds.
+  claim every load in result.loads {
+    every sku: Code {
+      units_of(load.items, sku) <= units_of(load.source.stock, sku)
+    }
+  }
+
+  var unused = worth_using(wanted, sources), loads = List<Load>(), missing = copy wanted
+  while unused.find_min_by(source => rank(source, missing)) is some(best) {
+    invariant every sku: Code {
+      loads.sum(load => units_of(load.items, sku)) + units_of(missing, sku) == units_of(wanted, sku)
+    }
+
+    invariant every sku: Code {
+      shortfall(missing, unused, sku) == shortfall(wanted, sources, sku)
+    }
+
+    source = unused.remove(best)
+    items = common_part(missing, source.stock)
+    missing = without(missing, items)
+    if not items.is_empty() { loads.push(Load { source, items }) }
+  }
+
+  Split { loads, missing }
+}
+
+spec fn shortfall(wanted: Items, sources: [Source], sku: Code) -> Int {
+  max(0, units_of(wanted, sku) - total_stock(sources, sku))
+}
+
+// The lowest goes first. A tie goes to a source that the shopper has chosen a delivery for, and
+// then to the earlier one.
+fn rank(source: Source, missing: Items) -> (Int, Bool) {
+  (-common_part(missing, source.stock).values().sum(), source.chosen is none)
+}
+
+// Another source would reopen the delivery step, so it's only worth using if it has something that
+// the chosen ones are short of.
+fn worth_using(wanted: Items, sources: [Source]) -> List<Source> {
+  claim every sku: Code {
+    shortfall(wanted, result, sku) == shortfall(wanted, sources, sku)
+  }
+
+  var short = copy wanted
+  for at, source in sources {
+    invariant every sku: Code {
+      units_of(short, sku) == max(0, units_of(wanted, sku) - chosen_stock(sources[..at], sku))
+    }
+
+    if source.chosen is not none { short = without(short, source.stock) }
+  }
+
+  var useful = List<Source>()
+  for at, source in sources {
+    invariant every sku: Code {
+      chosen_stock(sources[..at], sku)
+        <= total_stock(useful, sku)
+        <= total_stock(sources[..at], sku)
+    }
+
+    invariant every sku: Code {
+      if short.has(sku) { total_stock(useful, sku) == total_stock(sources[..at], sku) }
+    }
+
+    if source.chosen is not none or not common_part(short, source.stock).is_empty() {
+      useful.push(source)
+    }
+  }
+
+  useful
+}
+
+spec fn total_stock(sources: [Source], sku: Code) -> Int {
+  sources.sum(source => units_of(source.stock, sku))
+}
+
+spec fn chosen_stock(sources: [Source], sku: Code) -> Int {
+  sources.sum(source => if source.chosen is none { 0 } else { units_of(source.stock, sku) })
+}
+
+fn common_part(items: Items, others: Items) -> Items {
+  claim every sku: Code {
+    units_of(result, sku) == min(units_of(items, sku), units_of(others, sku))
+  }
+
+  var common: Items = Map()
+  for sku, quantity in items {
+    if others.get(sku) is some(other) { common[sku] = min(quantity, other) }
+  }
+
+  common
+}
+
+fn without(items: Items, taken: Items) -> Items {
+  claim every sku: Code {
+    units_of(result, sku) == max(0, units_of(items, sku) - units_of(taken, sku))
+  }
+
+  var left: Items = Map()
+  for sku, quantity in items {
+    if Quantity.of(quantity - units_of(taken, sku)) is some(rest) { left[sku] = rest }
+  }
+
+  left
+}
