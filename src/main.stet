@@ -7,14 +7,21 @@ import server/auth
 import server/config
 import server/http
 import server/members
+import server/private_rows
 import server/saved_state
+import ./access
 import ./accounts
+import ./checkout_routes
 import ./shop_routes
 import ./state { database, manager_role }
+
+// A private row can only be read for its owner, once she has signed in.
+claim never uses private_rows.read_as except [access.viewer_for, access.writer_for]
 
 fn add_routes(edit router: http.Router<Text>) {
   accounts.add_routes(edit router)
   shop_routes.add_routes(edit router)
+  checkout_routes.add_routes(edit router)
   router.health("/healthz", () => true)
 }
 

@@ -2,12 +2,19 @@
 import server/access_test { Customer }
 import server/request_search
 import server/scenarios { day, wait }
-import ./scenes { log_in, sign_up, with_server }
+import ./scenes { add, log_in, open_shop, sign_up, with_server }
 
 with scenarios
 
 fn set_up_customer(name: Str) -> Customer {
-  Customer { people: [sign_up(name)], staff: [log_in("manager")], staff_only: ["/manage/*"] }
+  (manager, shopper, spare) = (open_shop(), sign_up(name), log_in(name))
+  _ = add(shopper, "mug", 1)
+  Customer {
+    people: [shopper],
+    staff: [manager],
+    staff_only: ["/manage/*"],
+    leavers: [(spare, spare.new_request("POST", "/logout", ""))],
+  }
 }
 
 test "each route keeps shoppers apart" {

@@ -1,5 +1,6 @@
 // Helpers for the tests that run the real server on a simulated network, disk and clock.
-import server/scenarios { TestClient, anonymous, as_user }
+import json
+import server/scenarios { Reply, TestClient, anonymous, as_user }
 import ./main
 
 pub fn with_server(scene: fn()) {
@@ -18,4 +19,67 @@ pub fn log_in(name: Str) -> TestClient {
 
 pub fn enter(manager: TestClient, path: Str, body: Str) {
   expect manager.put("/manage/{path}", body).status() == 204
+}
+
+// North has mugs and wine, and south has mugs and sofas. Both deliver in Britain, but only north's
+// post goes to the Highlands.
+const entries: List<(Text, Text)> = [
+  ("products/mug", `{"name":"Mug","kind":"parcel","price_cents":1000}`),
+  ("products/wine", `{"name":"Wine","kind":"parcel","price_cents":1999}`),
+  ("products/sofa", `{"name":"Sofa","kind":"bulky","price_cents":50000}`),
+  ("products/ebook", `{"name":"E-book","kind":"download","price_cents":500}`),
+  ("products/sample", `{"name":"Sample","kind":"download","price_cents":0}`),
+  ("stock/mug/north", `{"units":3}`),
+  ("stock/mug/south", `{"units":2}`),
+  ("stock/wine/north", `{"units":6}`),
+  ("stock/sofa/south", `{"units":1}`),
+  (
+    "zones/britain",
+    """
+      \{"areas":[\{"country":"GB"}],"services":[
+        \{"warehouse":"north","kind":"parcel","method":"post","days":3,"base_cents":400},
+        \{"warehouse":"north","kind":"parcel","method":"express","days":1,"base_cents":900},
+        \{"warehouse":"south","kind":"parcel","method":"post","days":3,"base_cents":300,"per_unit_cents":50},
+        \{"warehouse":"south","kind":"bulky","method":"van","days":7,"base_cents":2500}]}
+      """,
+  ),
+  (
+    "zones/highlands",
+    """
+      \{"areas":[\{"country":"GB","postcode_prefix":"IV"}],"services":[
+        \{"warehouse":"north","kind":"parcel","method":"post","days":5,"base_cents":700}]}
+      """,
+  ),
+]
+
+// Enters all of that, and returns the manager.
+pub fn open_shop() -> TestClient {
+  manager = log_in("manager")
+  for (path, body) in entries { enter(manager, path, body) }
+  manager
+}
+
+// Gives one of the checkout's answers, and returns the checkout.
+pub fn answer(shopper: TestClient, path: Str, body: Str) -> Reply {
+  reply = shopper.put("/checkout/{path}", body)
+  expect reply.status() == 200
+  reply
+}
+
+pub fn add(shopper: TestClient, sku: Str, quantity: Int) -> Reply {
+  answer(shopper, "cart/{sku}", json.object().put("quantity", quantity).finish())
+}
+
+// A checkout's steps on one line. One that isn't done has its reason or its status after a colon.
+pub fn steps_in(checkout: Reply) -> Text {
+  List
+    .filled_by(checkout.int_at("steps.size"), i => {
+      step = checkout.text_at("steps.{i}.step")
+      match checkout.text_at("steps.{i}.status") {
+        "done" => step
+        "open" => "{step}:{checkout.text_at("steps.{i}.reason")}"
+        status => "{step}:{status}"
+      }
+    })
+    .join(" ")
 }

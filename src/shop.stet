@@ -13,6 +13,12 @@ pub type Shop {
 
 pub Shop is store.Tables
 
+pub fn Shop.product(self, sku: Code) -> Product {
+  @products.get(sku) else panic("a product that was put in a cart is never removed")
+}
+
+pub fn Shop.total_stock(self, sku: Code) -> Int { @stock.all().under(sku).values().sum() }
+
 pub fn Shop.stock_at(self, sku: Code, warehouse: Code) -> StockLevel {
   @stock.get((sku, warehouse)) else 0
 }

@@ -1,13 +1,25 @@
 // The stored data, and the rules that every change to it has to follow.
+import server/private_rows { Private }
 import server/saved_state { Tx }
 import server/store
+import ./checkout { Checkout }
 import ./shop { Shop }
 
-pub type State { pub shop: Shop = Shop {} }
+pub type State {
+  pub shop: Shop = Shop {},
+  pub checkouts: store.Table<Text, Private<Checkout>> = store.Table(),  // by shopper
+}
+
 pub State is store.Tables
 
 pub const database = saved_state.Database<State>.new()
 pub const manager_role = 1
+
+// The library calls this as the member who has left.
+pub fn State.remove_member(edit self, edit tx: Tx, _member_id: Str) {
+  State { shop: _, checkouts: _ } = self  // A new table won't compile until it's listed here.
+  @checkouts.remove(tx.user_id)
+}
 
 pub State is saved_state.Stored {
   keeps_members = true
@@ -15,7 +27,7 @@ pub State is saved_state.Stored {
   // A change that breaks one of these saves nothing, whichever route made it.
   fn rules(before: State, after: State, edit tx: Tx) {
     // A new table won't compile until it's listed here.
-    State { shop } = after
+    State { shop, checkouts } = after
     Shop { products, stock: _, zones } = shop
 
     is_shop_untouched = products.all_changes(before.shop.products, (_, _, _) => false)
@@ -25,5 +37,12 @@ pub State is saved_state.Stored {
     products_stay = products.all_changes(before.shop.products, (sku, _, _) => products.has(sku))
     kept_products = tx.keeps_rule("a product is never removed", products_stay)
     proved require kept_products
+
+    only_own_checkout = checkouts.all_changes(before.checkouts, (shopper, _, stored) => {
+      shopper == tx.user_id and (stored is none or stored?.owner == shopper)
+    })
+
+    kept_own_checkout = tx.keeps_rule("a shopper changes only her own checkout", only_own_checkout)
+    proved require kept_own_checkout
   }
 }

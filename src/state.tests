@@ -34,3 +34,17 @@ test "only the manager changes the shop" {
 test "a product is never removed" {
   expect not is_allowed("manager", state => state.shop.products.remove("mug"))
 }
+
+test "a shopper changes only her own checkout" {
+  anns = Private("ann", Checkout {})
+  expect is_allowed("ann", state => state.checkouts.put("ann", anns))
+  expect not is_allowed("bo", state => state.checkouts.put("ann", anns))
+  expect not is_allowed("bo", state => state.checkouts.put("bo", anns))
+}
+
+test "a removed member's checkout is deleted, and nobody else's is" {
+  var state = State {}, tx = saved_state.fake_tx("ann", Moment.epoch())
+  for owner in ["ann", "bo"] { state.checkouts.put(owner, Private(owner, Checkout {})) }
+  state.remove_member(edit tx, "ann")
+  expect state.checkouts.all().keys() == ["bo"]
+}

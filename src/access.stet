@@ -1,0 +1,32 @@
+// Who may see what. Handlers look inside private rows only through these functions.
+import server/http
+import server/private_rows { Private, Reader }
+import server/saved_state { Tx }
+import ./checkout { Checkout }
+import ./state { State }
+
+// Who is asking. The field is private, so that handlers can't read a row themselves.
+pub check Viewer { reader: Reader }
+
+pub fn viewer_for(caller: http.SignedIn<Text>) -> Viewer {
+  claim result.reader.owner == caller.id
+
+  Viewer { reader: private_rows.read_as(caller.id) }
+}
+
+// Who a change is for, which a handler can't set.
+pub fn writer_for(tx: Tx) -> Viewer {
+  claim result.reader.owner == tx.user_id
+
+  Viewer { reader: private_rows.read_as(tx.user_id) }
+}
+
+// A shopper who has entered nothing has an empty checkout.
+pub fn own_checkout(state: State, viewer: Viewer) -> Checkout {
+  stored = state.checkouts.get(viewer.reader.owner) else return Checkout {}
+  stored.read(viewer.reader) else panic("a checkout is stored under its owner's id")
+}
+
+pub fn save_checkout(edit state: State, viewer: Viewer, take checkout: Checkout) {
+  state.checkouts.put(viewer.reader.owner, Private(viewer.reader.owner, checkout))
+}

@@ -1,0 +1,54 @@
+// A shopper's routes for her checkout. Each responds with the whole of it, judged afresh.
+import error
+import json { Json }
+import server/http { Request, Response, SignedIn }
+import server/verbs { Verbs }
+import ./access
+import ./catalog { Code, Quantity }
+import ./checkout { Checkout, max_cart_lines }
+import ./checkout_view { CheckoutView, view_of }
+import ./review { review_of }
+import ./shop { Shop }
+import ./state { database }
+
+pub fn add_routes(edit router: http.Router<Text>) {
+  router.read("GET /checkout", show)
+  router.write("PUT /checkout/cart/:sku", put_line)
+  router.write("DELETE /checkout/cart/:sku", delete_line)
+}
+
+fn show(caller: SignedIn<Text>, request: Request) -> CheckoutView {
+  database.read(request, state => {
+    checkout = access.own_checkout(state, access.viewer_for(caller))
+    view_of(review_of(state.shop, checkout))
+  })
+}
+
+fn edit_checkout(
+  caller: SignedIn<Text>,
+  request: Request,
+  make_edit: pure fn(edit Checkout, Shop, Moment) fails error.Error,
+) -> Response {
+  database.write(request, caller, (state, tx) => {
+    viewer = access.writer_for(tx)
+    var checkout = access.own_checkout(state, viewer)
+    make_edit(edit checkout, state.shop, tx.now)
+    access.save_checkout(edit state, viewer, checkout)
+    http.json_of(200, view_of(review_of(state.shop, checkout)))
+  })
+}
+
+data NewLine is Json { quantity: Quantity }
+
+fn put_line(caller: SignedIn<Text>, request: Request, sku: Code, line: NewLine) -> Response {
+  edit_checkout(caller, request, (checkout, shop, _) => {
+    if not shop.products.has(sku) { fail error.not_found() }
+    if not checkout.set_quantity(sku, line.quantity) {
+      fail error.conflict("A cart holds up to {max_cart_lines} products.", code: "cart_is_full")
+    }
+  })
+}
+
+fn delete_line(caller: SignedIn<Text>, request: Request, sku: Code) -> Response {
+  edit_checkout(caller, request, (checkout, _, _) => checkout.remove_line(sku))
+}

@@ -1,0 +1,27 @@
+// Judges a shopper's answers against the shop as it is now.
+import ./checkout { Checkout }
+import ./plan { Plan, plan_for }
+import ./shop { Shop }
+import ./steps { Status, Step }
+
+pub data Review { plan: Plan, cart: Status }
+
+pub fn review_of(shop: Shop, checkout: Checkout) -> Review {
+  plan = plan_for(shop, checkout)
+  Review { plan, cart: steps.cart_status(plan.lines) }
+}
+
+pub fn Review.status(self, step: Step) -> Status {
+  match step {
+    :cart => @cart
+  }
+}
+
+// The first step that stands in the way of an order.
+pub fn Review.next_step(self) -> Step? {
+  for step in Step.all {
+    if @status(step) is :waiting | :open(_) { return step }
+  }
+
+  none
+}
