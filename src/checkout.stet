@@ -2,11 +2,12 @@
 // review.stet judges the answers afresh at each request, so a change by her, the manager or the
 // calendar reopens just the steps whose answers no longer fit.
 import ./catalog { Code, Items, Quantity }
+import ./places { Address }
 
 pub const max_cart_lines = 100
 pub type Cart = Items where it.size <= max_cart_lines
 
-pub data Checkout { cart: Cart = Map() }
+pub data Checkout { cart: Cart = Map(), address: Address? = none }
 
 // Returns false if the cart has no room for another line.
 pub fn Checkout.set_quantity(edit self, sku: Code, quantity: Quantity) -> Bool {

@@ -7,6 +7,7 @@ import ./access
 import ./catalog { Code, Quantity }
 import ./checkout { Checkout, max_cart_lines }
 import ./checkout_view { CheckoutView, view_of }
+import ./places { Address }
 import ./review { review_of }
 import ./shop { Shop }
 import ./state { database }
@@ -15,12 +16,15 @@ pub fn add_routes(edit router: http.Router<Text>) {
   router.read("GET /checkout", show)
   router.write("PUT /checkout/cart/:sku", put_line)
   router.write("DELETE /checkout/cart/:sku", delete_line)
+
+  // allow(mass-assignment): every field of an address is the shopper's to set
+  router.write("PUT /checkout/address", put_address)
 }
 
 fn show(caller: SignedIn<Text>, request: Request) -> CheckoutView {
   database.read(request, state => {
     checkout = access.own_checkout(state, access.viewer_for(caller))
-    view_of(review_of(state.shop, checkout))
+    view_of(checkout, review_of(state.shop, checkout))
   })
 }
 
@@ -34,7 +38,7 @@ fn edit_checkout(
     var checkout = access.own_checkout(state, viewer)
     make_edit(edit checkout, state.shop, tx.now)
     access.save_checkout(edit state, viewer, checkout)
-    http.json_of(200, view_of(review_of(state.shop, checkout)))
+    http.json_of(200, view_of(checkout, review_of(state.shop, checkout)))
   })
 }
 
@@ -51,4 +55,8 @@ fn put_line(caller: SignedIn<Text>, request: Request, sku: Code, line: NewLine) 
 
 fn delete_line(caller: SignedIn<Text>, request: Request, sku: Code) -> Response {
   edit_checkout(caller, request, (checkout, _, _) => checkout.remove_line(sku))
+}
+
+fn put_address(caller: SignedIn<Text>, request: Request, address: Address) -> Response {
+  edit_checkout(caller, request, (checkout, _, _) => checkout.address = address)
 }

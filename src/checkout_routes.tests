@@ -1,5 +1,5 @@
-import server/scenarios
-import ./scenes { add, enter, open_shop, sign_up, steps_in, with_server }
+import server/scenarios { Reply }
+import ./scenes { add, enter, move_to, open_shop, sign_up, steps_in, with_server }
 
 with scenarios
 
@@ -33,5 +33,38 @@ test "a line says when its product runs out or goes off sale" {
     )
     seen = ann.get("/checkout")
     expect seen.text_at("cart.0.problem") == "not_for_sale" and seen.text_at("next_step") == "cart"
+  })
+}
+
+test "an address is asked for only if something ships, and has to be in a zone" {
+  with_server(() => {
+    (_, ann) = (open_shop(), sign_up("ann"))
+    expect not steps_in(add(ann, "ebook", 1)).contains("address")
+    expect add(ann, "mug", 1).text_at("next_step") == "address"
+    expect move_to(ann, "FR", "75001").text_at("steps.1.reason") == "no_delivery_there"
+    expect move_to(ann, "GB", "N1 9GU").text_at("steps.1.status") == "done"
+  })
+}
+
+// Each shipment's id and contents.
+fn shipments_in(checkout: Reply) -> List<Text> {
+  List.filled_by(checkout.int_at("shipments.size"), i => {
+    "{checkout.text_at("shipments.{i}.id")} {checkout.json_at("shipments.{i}.items")}"
+  })
+}
+
+test "a cart is split by warehouse and kind, among the warehouses that reach the address" {
+  with_server(() => {
+    (_, ann) = (open_shop(), sign_up("ann"))
+    for (sku, quantity) in [("mug", 4), ("sofa", 1), ("ebook", 1)] { _ = add(ann, sku, quantity) }
+    expect shipments_in(move_to(ann, "GB", "N1 9GU"))
+      == [`north.parcel {"mug":3}`, `south.parcel {"mug":1}`, `south.bulky {"sofa":1}`]
+
+    highlands = move_to(ann, "GB", "iv1 1aa")
+    expect shipments_in(highlands) == [`north.parcel {"mug":3}`]
+    expect highlands.text_at("next_step") == "cart"
+    for i in 1..=2 {
+      expect highlands.text_at("cart.{i}.problem") == "cannot_reach_address"
+    }
   })
 }

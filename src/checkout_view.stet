@@ -1,12 +1,23 @@
 // What a shopper is sent after every read or edit of her checkout.
 import json { Json }
-import ./catalog { Code, Kind, Label, Quantity }
+import ./catalog { Code, Items, Kind, Label, Quantity }
+import ./checkout { Checkout }
 import ./money { Price }
+import ./places { Address }
 import ./plan { Line, LineProblem }
 import ./review { Review }
+import ./splitting { Load }
 import ./steps { Reason, Status, Step }
+import ./zones { shipment_id }
 
-pub data CheckoutView { next_step: Step?, steps: List<StepView>, cart: List<LineView> }
+pub data CheckoutView {
+  next_step: Step?,
+  steps: List<StepView>,
+  cart: List<LineView>,
+  address: Address?,
+  shipments: List<ShipmentView>,
+}
+
 pub CheckoutView is Json { writes_null = true }
 
 pub data StepView is Json { step: Step, status: Text, reason: Reason? = none }
@@ -20,11 +31,15 @@ pub data LineView is Json {
   problem: LineProblem?,
 }
 
-pub fn view_of(review: Review) -> CheckoutView {
+pub data ShipmentView is Json { id: Text, warehouse: Code, kind: Kind, items: Items }
+
+pub fn view_of(checkout: Checkout, review: Review) -> CheckoutView {
   CheckoutView {
     next_step: review.next_step(),
     steps: Step.all.filter_map(step => step_view(step, review.status(step))),
     cart: review.plan.lines.map(line_view),
+    address: checkout.address,
+    shipments: review.plan.loads.map(shipment_view),
   }
 }
 
@@ -47,4 +62,9 @@ fn line_view(line: Line) -> LineView {
     price_cents: product.price_cents,
     problem,
   }
+}
+
+fn shipment_view(load: Load) -> ShipmentView {
+  (warehouse, kind) = (load.source.warehouse, load.source.kind)
+  ShipmentView { id: shipment_id(warehouse, kind), warehouse, kind, items: load.items }
 }

@@ -1,5 +1,6 @@
 // Where things go, and the areas that zones and tax rates are set for.
 import json { Json }
+import ./catalog { Label }
 
 pub type Country = Text
   where it.size == 2 and it.bytes.all(byte => byte is 'A'..='Z'), "must be two capitals, such as GB"
@@ -15,6 +16,16 @@ pub type PostcodePrefix = Text
     "must be up to 16 capitals or digits"
 
 pub data Place is Json { country: Country, postcode: Postcode }
+
+pub data Address is Json {
+  name: Label,
+  street: Label,
+  city: Label,
+  postcode: Postcode,
+  country: Country,
+}
+
+pub fn Address.place(self) -> Place { Place { country: @country, postcode: @postcode } }
 
 // The part of a country whose postcodes begin with a prefix. With none, it's the whole country.
 pub data Area is Json { country: Country, postcode_prefix: PostcodePrefix = "" }

@@ -1,29 +1,95 @@
-// How the shop would fill a cart right now.
+// How the shop would fill a cart right now: what's downloaded, and what's shipped from where.
 import json { Json }
-import ./catalog { Code, Product, Quantity }
+import ./catalog { Code, Items, Product, Quantity, units_of }
 import ./checkout { Checkout }
 import ./shop { Shop }
+import ./splitting { Load, Source, Split, split }
+import ./zones { Service, shipment_id }
 
-pub type LineProblem = not_for_sale | out_of_stock
+pub type LineProblem = not_for_sale | out_of_stock | cannot_reach_address
 pub LineProblem is Json
 
 pub data Line { sku: Code, product: Product, quantity: Quantity, problem: LineProblem? }
 
-pub data Plan { lines: List<Line> }
-
-pub fn plan_for(shop: Shop, checkout: Checkout) -> Plan {
-  // The lines are sorted, so that the order in which they were added makes no difference.
-  lines = checkout.cart.keys().sorted().map(sku => {
-    (product, quantity) = (shop.product(sku), checkout.cart[sku])
-    Line { sku, product, quantity, problem: problem_with(shop, sku, quantity) }
-  })
-
-  Plan { lines }
+pub data Plan {
+  lines: List<Line>,
+  is_served: Bool,  // There's an address, and the shop delivers there.
+  downloads: Items,
+  loads: List<Load>,
+  missing: Items,  // With no address, that's everything but the downloads.
 }
 
-fn problem_with(shop: Shop, sku: Code, quantity: Quantity) -> LineProblem? {
+pub fn plan_for(shop: Shop, checkout: Checkout) -> Plan {
+  // Each unit in the cart is in exactly one load or download, or else reported as missing.
+  claim every sku: Code {
+    result.loads.sum(load => units_of(load.items, sku))
+        + units_of(result.downloads, sku)
+        + units_of(result.missing, sku)
+      == units_of(checkout.cart, sku)
+  }
+
+  var downloads: Items = Map(), goods: Items = Map()
+  for sku, quantity in checkout.cart {
+    if shop.product(sku).kind is :download {
+      downloads[sku] = quantity
+    } else {
+      goods[sku] = quantity
+    }
+  }
+
+  services = services_for(shop, checkout)
+  is_served = not services.is_empty()
+  Split { loads, missing } = split(goods, sources_for(shop, goods, services))
+
+  // The lines are sorted, so that the order in which they were added makes no difference.
+  lines = checkout.cart.keys().sorted().map(sku => {
+    line_for(shop, sku, checkout.cart[sku], is_out_of_reach: is_served and missing.has(sku))
+  })
+
+  Plan { lines, is_served, downloads, loads, missing }
+}
+
+fn services_for(shop: Shop, checkout: Checkout) -> List<Service> {
+  address = checkout.address else return []
+  shop.zone_at(address.place())?.services else []
+}
+
+fn sources_for(shop: Shop, goods: Items, all_services: [Service]) -> List<Source> {
+  var sources = List<Source>()
+  for _, services in all_services.group_by(
+    service => shipment_id(service.warehouse, service.kind)
+  ) {
+    Service { warehouse, kind, .. } = services[0]
+    var stock: Items = Map()
+    for sku, wanted in goods {
+      product = shop.product(sku)
+      if product.kind != kind or not product.is_for_sale { continue }
+      if Quantity.of(min(wanted, shop.stock_at(sku, warehouse))) is some(units) {
+        stock[sku] = units
+      }
+    }
+
+    sources.push(Source { warehouse, kind, stock, services, chosen: none })
+  }
+
+  sources
+}
+
+fn line_for(shop: Shop, sku: Code, quantity: Quantity, is_out_of_reach: Bool) -> Line {
   product = shop.product(sku)
-  if not product.is_for_sale { return :not_for_sale }
-  if product.kind is not :download and shop.total_stock(sku) < quantity { return :out_of_stock }
-  none
+  problem: LineProblem? = if not product.is_for_sale {
+    :not_for_sale
+  } else if product.kind is not :download and shop.total_stock(sku) < quantity {
+    :out_of_stock
+  } else if is_out_of_reach {
+    :cannot_reach_address
+  } else {
+    none
+  }
+
+  Line { sku, product, quantity, problem }
+}
+
+pub fn Plan.has_goods_to_ship(self) -> Bool {
+  @lines.any(line => line.product.kind is not :download)
 }

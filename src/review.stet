@@ -4,16 +4,21 @@ import ./plan { Plan, plan_for }
 import ./shop { Shop }
 import ./steps { Status, Step }
 
-pub data Review { plan: Plan, cart: Status }
+pub data Review { plan: Plan, cart: Status, address: Status }
 
 pub fn review_of(shop: Shop, checkout: Checkout) -> Review {
   plan = plan_for(shop, checkout)
-  Review { plan, cart: steps.cart_status(plan.lines) }
+  Review {
+    plan,
+    cart: steps.cart_status(plan.lines),
+    address: steps.address_status(plan, checkout.address),
+  }
 }
 
 pub fn Review.status(self, step: Step) -> Status {
   match step {
     :cart => @cart
+    :address => @address
   }
 }
 

@@ -70,6 +70,11 @@ pub fn add(shopper: TestClient, sku: Str, quantity: Int) -> Reply {
   answer(shopper, "cart/{sku}", json.object().put("quantity", quantity).finish())
 }
 
+pub fn move_to(shopper: TestClient, country: Str, postcode: Str) -> Reply {
+  address = json.object().put("name", shopper.name).put("street", "1 High St").put("city", "Town")
+  answer(shopper, "address", address.put("postcode", postcode).put("country", country).finish())
+}
+
 // A checkout's steps on one line. One that isn't done has its reason or its status after a colon.
 pub fn steps_in(checkout: Reply) -> Text {
   List

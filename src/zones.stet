@@ -18,6 +18,9 @@ pub data Service is Json {
   per_unit_cents: Price = 0,
 }
 
+// A shipment is named for its source and not its contents, so it keeps its name through an edit.
+pub fn shipment_id(warehouse: Code, kind: ShippedKind) -> Text { "{warehouse}.{kind.name}" }
+
 pub type Areas = List<Area> where 1 <= it.size <= 1000, "must have 1 to 1,000 areas"
 
 pub type Services = List<Service>
