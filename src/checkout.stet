@@ -7,7 +7,11 @@ import ./places { Address }
 pub const max_cart_lines = 100
 pub type Cart = Items where it.size <= max_cart_lines
 
-pub data Checkout { cart: Cart = Map(), address: Address? = none }
+// The method that she picked for each shipment, by its id. A pick outlives its shipment, in case an
+// edit brings that back.
+pub type Deliveries = Map<Text, Code>
+
+pub data Checkout { cart: Cart = Map(), address: Address? = none, deliveries: Deliveries = Map() }
 
 // Returns false if the cart has no room for another line.
 pub fn Checkout.set_quantity(edit self, sku: Code, quantity: Quantity) -> Bool {

@@ -5,9 +5,10 @@ import server/http { Request, Response, SignedIn }
 import server/verbs { Verbs }
 import ./access
 import ./catalog { Code, Quantity }
-import ./checkout { Checkout, max_cart_lines }
+import ./checkout { Checkout, Deliveries, max_cart_lines }
 import ./checkout_view { CheckoutView, view_of }
 import ./places { Address }
+import ./plan { plan_for }
 import ./review { review_of }
 import ./shop { Shop }
 import ./state { database }
@@ -19,6 +20,8 @@ pub fn add_routes(edit router: http.Router<Text>) {
 
   // allow(mass-assignment): every field of an address is the shopper's to set
   router.write("PUT /checkout/address", put_address)
+  router.write("PUT /checkout/delivery", put_delivery)
+  router.write("DELETE /checkout/delivery", delete_delivery)
 }
 
 fn show(caller: SignedIn<Text>, request: Request) -> CheckoutView {
@@ -59,4 +62,27 @@ fn delete_line(caller: SignedIn<Text>, request: Request, sku: Code) -> Response 
 
 fn put_address(caller: SignedIn<Text>, request: Request, address: Address) -> Response {
   edit_checkout(caller, request, (checkout, _, _) => checkout.address = address)
+}
+
+data NewDeliveries is Json { methods: Deliveries }
+
+// Shipments that aren't named keep their methods.
+fn put_delivery(caller: SignedIn<Text>, request: Request, new: NewDeliveries) -> Response {
+  edit_checkout(caller, request, (checkout, shop, _) => {
+    loads = plan_for(shop, checkout).loads
+    for id, method in new.methods {
+      load = loads.first_where(each => each.id() == id)
+        else fail error.conflict("The checkout has no such shipment.", code: "no_such_shipment")
+      if not load.source.services.any(service => service.method == method) {
+        fail error.conflict("That shipment can't go that way.", code: "method_not_offered")
+      }
+
+      checkout.deliveries[id] = method
+    }
+  })
+}
+
+// Her picks hold the split in place, so this is how she asks for a fresh one.
+fn delete_delivery(caller: SignedIn<Text>, request: Request) -> Response {
+  edit_checkout(caller, request, (checkout, _, _) => checkout.deliveries = Map())
 }

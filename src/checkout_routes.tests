@@ -1,5 +1,5 @@
 import server/scenarios { Reply }
-import ./scenes { add, enter, move_to, open_shop, sign_up, steps_in, with_server }
+import ./scenes { add, enter, move_to, open_shop, pick, sign_up, steps_in, with_server }
 
 with scenarios
 
@@ -66,5 +66,55 @@ test "a cart is split by warehouse and kind, among the warehouses that reach the
     for i in 1..=2 {
       expect highlands.text_at("cart.{i}.problem") == "cannot_reach_address"
     }
+  })
+}
+
+test "a delivery method survives each edit that leaves it on offer" {
+  with_server(() => {
+    (_, ann) = (open_shop(), sign_up("ann"))
+    expect add(ann, "wine", 1).text_at("steps.2.status") == "waiting"
+    expect move_to(ann, "GB", "N1 9GU").int_at("shipments.0.options.1.price_cents") == 900
+    expect pick(ann, "north.parcel", "express").text_at("steps.2.status") == "done"
+    expect add(ann, "mug", 2).text_at("steps.2.status") == "done"
+    expect move_to(ann, "GB", "M1 1AE").text_at("steps.2.status") == "done"
+
+    // Only the new shipment needs a method.
+    with_sofa = add(ann, "sofa", 1)
+    expect with_sofa.text_at("steps.2.reason") == "unanswered"
+    expect with_sofa.text_at("shipments.0.method") == "express"
+    expect ann.delete("/checkout/cart/sofa").text_at("steps.2.status") == "done"
+
+    // A spoiled pick comes back with the address that it suited.
+    expect move_to(ann, "GB", "IV1 1AA").text_at("steps.2.reason") == "method_not_offered"
+    expect move_to(ann, "GB", "N1 9GU").text_at("shipments.0.method") == "express"
+  })
+}
+
+test "a shipment stays with the warehouse that she picked for, until she clears her picks" {
+  with_server(() => {
+    (manager, ann) = (open_shop(), sign_up("ann"))
+    enter(manager, "stock/mug/north", `{"units":0}`)
+    _ = add(ann, "mug", 2)
+    expect move_to(ann, "GB", "N1 9GU").int_at("shipments.0.options.0.price_cents") == 400
+    _ = pick(ann, "south.parcel", "post")
+
+    enter(manager, "stock/mug/north", `{"units":9}`)
+    expect shipments_in(ann.get("/checkout")) == [`south.parcel {"mug":2}`]
+    expect shipments_in(ann.delete("/checkout/delivery")) == [`north.parcel {"mug":2}`]
+  })
+}
+
+test "a request with a pick that isn't on offer saves none of its picks" {
+  with_server(() => {
+    (_, ann) = (open_shop(), sign_up("ann"))
+    _ = add(ann, "mug", 4)
+    _ = move_to(ann, "GB", "N1 9GU")
+    (bad_pick, code) = each(
+      (`"south.parcel":"express"`, "method_not_offered"),
+      (`"south.bulky":"van"`, "no_such_shipment"),
+    )
+    body = `{"methods":{"north.parcel":"post",` + bad_pick + "}}"
+    expect ann.put("/checkout/delivery", body).text_at("error") == code
+    expect not ann.get("/checkout").json_at("shipments.0").contains(`],"method"`)
   })
 }

@@ -6,9 +6,9 @@ import ./money { Price }
 import ./places { Address }
 import ./plan { Line, LineProblem }
 import ./review { Review }
-import ./splitting { Load }
+import ./splitting { Load, Source }
 import ./steps { Reason, Status, Step }
-import ./zones { shipment_id }
+import ./zones { Days }
 
 pub data CheckoutView {
   next_step: Step?,
@@ -31,7 +31,16 @@ pub data LineView is Json {
   problem: LineProblem?,
 }
 
-pub data ShipmentView is Json { id: Text, warehouse: Code, kind: Kind, items: Items }
+pub data ShipmentView is Json {
+  id: Text,
+  warehouse: Code,
+  kind: Kind,
+  items: Items,
+  options: List<OptionView>,
+  method: Code?,
+}
+
+pub data OptionView is Json { method: Code, days: Days, price_cents: Int }
 
 pub fn view_of(checkout: Checkout, review: Review) -> CheckoutView {
   CheckoutView {
@@ -65,6 +74,17 @@ fn line_view(line: Line) -> LineView {
 }
 
 fn shipment_view(load: Load) -> ShipmentView {
-  (warehouse, kind) = (load.source.warehouse, load.source.kind)
-  ShipmentView { id: shipment_id(warehouse, kind), warehouse, kind, items: load.items }
+  Source { warehouse, kind, services, chosen, .. } = load.source
+  options = services.map(service => {
+    OptionView { method: service.method, days: service.days, price_cents: load.cost_by(service) }
+  })
+
+  ShipmentView {
+    id: load.id(),
+    warehouse,
+    kind,
+    items: load.items,
+    options,
+    method: chosen?.method,
+  }
 }

@@ -1,7 +1,7 @@
 // How the shop would fill a cart right now: what's downloaded, and what's shipped from where.
 import json { Json }
 import ./catalog { Code, Items, Product, Quantity, units_of }
-import ./checkout { Checkout }
+import ./checkout { Checkout, Deliveries }
 import ./shop { Shop }
 import ./splitting { Load, Source, Split, split }
 import ./zones { Service, shipment_id }
@@ -30,6 +30,11 @@ pub fn plan_for(shop: Shop, checkout: Checkout) -> Plan {
 
   var downloads: Items = Map(), goods: Items = Map()
   for sku, quantity in checkout.cart {
+    invariant every other: Code {
+      units_of(downloads, other) + units_of(goods, other)
+        == if _rest.has(other) { 0 } else { units_of(checkout.cart, other) }
+    }
+
     if shop.product(sku).kind is :download {
       downloads[sku] = quantity
     } else {
@@ -39,7 +44,7 @@ pub fn plan_for(shop: Shop, checkout: Checkout) -> Plan {
 
   services = services_for(shop, checkout)
   is_served = not services.is_empty()
-  Split { loads, missing } = split(goods, sources_for(shop, goods, services))
+  Split { loads, missing } = split(goods, sources_for(shop, goods, services, checkout.deliveries))
 
   // The lines are sorted, so that the order in which they were added makes no difference.
   lines = checkout.cart.keys().sorted().map(sku => {
@@ -54,9 +59,14 @@ fn services_for(shop: Shop, checkout: Checkout) -> List<Service> {
   shop.zone_at(address.place())?.services else []
 }
 
-fn sources_for(shop: Shop, goods: Items, all_services: [Service]) -> List<Source> {
+fn sources_for(
+  shop: Shop,
+  goods: Items,
+  all_services: [Service],
+  deliveries: Deliveries,
+) -> List<Source> {
   var sources = List<Source>()
-  for _, services in all_services.group_by(
+  for id, services in all_services.group_by(
     service => shipment_id(service.warehouse, service.kind)
   ) {
     Service { warehouse, kind, .. } = services[0]
@@ -69,7 +79,8 @@ fn sources_for(shop: Shop, goods: Items, all_services: [Service]) -> List<Source
       }
     }
 
-    sources.push(Source { warehouse, kind, stock, services, chosen: none })
+    chosen = services.first_where(service => deliveries.get(id) == service.method)
+    sources.push(Source { warehouse, kind, stock, services, chosen })
   }
 
   sources

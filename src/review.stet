@@ -4,7 +4,7 @@ import ./plan { Plan, plan_for }
 import ./shop { Shop }
 import ./steps { Status, Step }
 
-pub data Review { plan: Plan, cart: Status, address: Status }
+pub data Review { plan: Plan, cart: Status, address: Status, delivery: Status }
 
 pub fn review_of(shop: Shop, checkout: Checkout) -> Review {
   plan = plan_for(shop, checkout)
@@ -12,6 +12,7 @@ pub fn review_of(shop: Shop, checkout: Checkout) -> Review {
     plan,
     cart: steps.cart_status(plan.lines),
     address: steps.address_status(plan, checkout.address),
+    delivery: steps.delivery_status(plan, checkout.deliveries),
   }
 }
 
@@ -19,6 +20,7 @@ pub fn Review.status(self, step: Step) -> Status {
   match step {
     :cart => @cart
     :address => @address
+    :delivery => @delivery
   }
 }
 

@@ -75,6 +75,14 @@ pub fn move_to(shopper: TestClient, country: Str, postcode: Str) -> Reply {
   answer(shopper, "address", address.put("postcode", postcode).put("country", country).finish())
 }
 
+pub fn pick(shopper: TestClient, shipment: Str, method: Str) -> Reply {
+  answer(
+    shopper,
+    "delivery",
+    json.object().object("methods", json.object().put(shipment, method)).finish(),
+  )
+}
+
 // A checkout's steps on one line. One that isn't done has its reason or its status after a colon.
 pub fn steps_in(checkout: Reply) -> Text {
   List

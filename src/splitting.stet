@@ -1,6 +1,6 @@
 // Splits goods among the warehouses that can send them.
 import ./catalog { Code, Items, Quantity, units_of }
-import ./zones { Service, ShippedKind }
+import ./zones { Service, ShippedKind, shipment_id }
 
 // A warehouse, as the sender of one kind of goods to one zone. Each makes at most one shipment.
 pub data Source {
@@ -13,6 +13,13 @@ pub data Source {
 
 pub data Load { source: Source, items: Items }
 pub data Split { loads: List<Load>, missing: Items }
+
+pub fn Load.id(self) -> Text { shipment_id(@source.warehouse, @source.kind) }
+
+// What it costs to send this load by a service, before tax.
+pub fn Load.cost_by(self, service: Service) -> Int {
+  service.base_cents + service.per_unit_cents * @items.values().sum()
+}
 
 // Takes from the source that can send the most, and then from the best of the rest. That makes few
 // shipments, though not always the fewest.
