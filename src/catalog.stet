@@ -13,7 +13,16 @@ pub type Label = Text
 pub type Kind = parcel | bulky | download
 pub Kind is Json
 
-pub data Product is Json { name: Label, kind: Kind, price_cents: Price, is_for_sale: Bool = true }
+pub type TaxClass = standard | reduced | exempt
+pub TaxClass is Json
+
+pub data Product is Json {
+  name: Label,
+  kind: Kind,
+  price_cents: Price,
+  tax_class: TaxClass = :standard,
+  is_for_sale: Bool = true,
+}
 
 // How many units of a product one warehouse holds.
 pub type StockLevel = Int where 0 <= it <= 1_000_000_000

@@ -5,6 +5,7 @@ import ./checkout { Checkout }
 import ./money { Price }
 import ./places { Address }
 import ./plan { Line, LineProblem }
+import ./quote { Quote }
 import ./review { Review }
 import ./splitting { Load, Source }
 import ./steps { Reason, Status, Step }
@@ -16,6 +17,7 @@ pub data CheckoutView {
   cart: List<LineView>,
   address: Address?,
   shipments: List<ShipmentView>,
+  quote: Quote?,
 }
 
 pub CheckoutView is Json { writes_null = true }
@@ -49,6 +51,7 @@ pub fn view_of(checkout: Checkout, review: Review) -> CheckoutView {
     cart: review.plan.lines.map(line_view),
     address: checkout.address,
     shipments: review.plan.loads.map(shipment_view),
+    quote: review.quote,
   }
 }
 

@@ -2,13 +2,15 @@
 import server/access_test { Customer }
 import server/request_search
 import server/scenarios { day, wait }
-import ./scenes { add, log_in, open_shop, sign_up, with_server }
+import ./scenes { add, log_in, move_to, open_shop, pick, sign_up, with_server }
 
 with scenarios
 
 fn set_up_customer(name: Str) -> Customer {
   (manager, shopper, spare) = (open_shop(), sign_up(name), log_in(name))
   _ = add(shopper, "mug", 1)
+  _ = move_to(shopper, "GB", "N1 9GU")
+  _ = pick(shopper, "north.parcel", "post")
   Customer {
     people: [shopper],
     staff: [manager],

@@ -2,6 +2,7 @@
 import json { Json }
 import ./catalog { Code, Items, Product, Quantity, units_of }
 import ./checkout { Checkout, Deliveries }
+import ./money { Cents }
 import ./shop { Shop }
 import ./splitting { Load, Source, Split, split }
 import ./zones { Service, shipment_id }
@@ -10,6 +11,8 @@ pub type LineProblem = not_for_sale | out_of_stock | cannot_reach_address
 pub LineProblem is Json
 
 pub data Line { sku: Code, product: Product, quantity: Quantity, problem: LineProblem? }
+
+pub fn Line.subtotal(self) -> Cents { @product.price_cents * @quantity }
 
 pub data Plan {
   lines: List<Line>,
@@ -103,4 +106,12 @@ fn line_for(shop: Shop, sku: Code, quantity: Quantity, is_out_of_reach: Bool) ->
 
 pub fn Plan.has_goods_to_ship(self) -> Bool {
   @lines.any(line => line.product.kind is not :download)
+}
+
+// Whether all of the cart can be sent, and each shipment has a method.
+pub fn Plan.is_complete(self) -> Bool {
+  not @lines.is_empty()
+    and @lines.all(line => line.problem is none)
+    and @missing.is_empty()
+    and @loads.all(load => load.source.chosen is not none)
 }

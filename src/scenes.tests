@@ -27,8 +27,9 @@ const entries: List<(Text, Text)> = [
   ("products/mug", `{"name":"Mug","kind":"parcel","price_cents":1000}`),
   ("products/wine", `{"name":"Wine","kind":"parcel","price_cents":1999}`),
   ("products/sofa", `{"name":"Sofa","kind":"bulky","price_cents":50000}`),
-  ("products/ebook", `{"name":"E-book","kind":"download","price_cents":500}`),
+  ("products/ebook", `{"name":"E-book","kind":"download","price_cents":500,"tax_class":"reduced"}`),
   ("products/sample", `{"name":"Sample","kind":"download","price_cents":0}`),
+  ("tax-rates/GB", `{"rates":[{"standard_percent":20,"reduced_percent":5}]}`),
   ("stock/mug/north", `{"units":3}`),
   ("stock/mug/south", `{"units":2}`),
   ("stock/wine/north", `{"units":6}`),

@@ -1,7 +1,8 @@
 // What the manager has entered. A checkout is judged against this each time that it's read.
 import server/store
 import ./catalog { Code, Product, StockLevel }
-import ./places { Place }
+import ./places { Country, Place }
+import ./tax { TaxRate, TaxRates, untaxed }
 import ./zones { Zone, ZoneIndexes }
 
 pub type Shop {
@@ -9,6 +10,7 @@ pub type Shop {
   pub products: store.Table<Code, Product> = store.Table(),
   pub stock: store.Table<(Code, Code), StockLevel> = store.Table(),  // by product and warehouse
   pub zones: store.Table<Code, Zone, store.InMemory, ZoneIndexes> = store.Table(),
+  pub tax_rates: store.Table<Country, TaxRates> = store.Table(),
 }
 
 pub Shop is store.Tables
@@ -30,4 +32,14 @@ pub fn Shop.zone_at(self, place: Place) -> Zone? {
   }
 
   none
+}
+
+// The rate for the narrowest area that has this place in it.
+pub fn Shop.tax_rate_at(self, place: Place) -> TaxRate {
+  rates = @tax_rates.get(place.country) else return untaxed
+  for prefix in place.prefixes() {
+    if rates.first_where(each => each.postcode_prefix == prefix) is some(rate) { return rate }
+  }
+
+  untaxed
 }

@@ -6,8 +6,10 @@ import server/http { Anyone, Request, Response, Staff }
 import server/verbs { Verbs }
 import ./catalog { Code, Product, StockLevel }
 import ./paging { Wanted }
+import ./places { Country }
 import ./shop { Shop }
 import ./state { database }
+import ./tax { TaxRates }
 import ./zones { Zone }
 
 pub fn add_routes(edit router: http.Router<Text>) {
@@ -25,6 +27,11 @@ pub fn add_routes(edit router: http.Router<Text>) {
 
   // allow(mass-assignment): the manager sets every field
   router.write("PUT /manage/zones/:id", put_zone)
+
+  router.read("GET /manage/tax-rates", list_tax_rates)
+
+  // allow(mass-assignment): the manager sets every field
+  router.write("PUT /manage/tax-rates/:country", put_tax_rates)
 }
 
 data ListedProduct is Json { sku: Code, product: Flat<Product> }
@@ -117,6 +124,29 @@ fn delete_zone(manager: Staff<Text>, request: Request, id: Code) -> Response {
   database.write(request, manager, (state, _) => {
     if not state.shop.zones.has(id) { fail error.not_found() }
     state.shop.zones.remove(id)
+    http.empty(204)
+  })
+}
+
+data ListedTaxRates is Json { country: Country, rates: TaxRates }
+
+fn list_tax_rates(_: Staff<Text>, request: Request, wanted: Wanted) -> Response {
+  paging.respond(database.read(request, state => {
+    state.shop.tax_rates.all()
+      .page(wanted.from, wanted.limit, (country, rates) => { ListedTaxRates { country, rates } })
+  }))
+}
+
+data NewTaxRates is Json { rates: TaxRates }
+
+fn put_tax_rates(
+  manager: Staff<Text>,
+  request: Request,
+  country: Country,
+  new: NewTaxRates,
+) -> Response {
+  database.write(request, manager, (state, _) => {
+    state.shop.tax_rates.put(country, new.rates)
     http.empty(204)
   })
 }

@@ -29,6 +29,7 @@ test "only the manager changes the shop" {
 
   zone = Zone { areas: [Area { country: "GB" }], services: [] }
   expect is_allowed(user_id, state => state.shop.zones.put("uk", zone)) == is_manager
+  expect is_allowed(user_id, state => state.shop.tax_rates.put("GB", [])) == is_manager
 }
 
 test "a product is never removed" {

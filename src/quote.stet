@@ -1,0 +1,41 @@
+// A priced order. The same value is shown to the shopper, kept as her confirmation and saved in her
+// order, so these types are both stored and sent.
+import json { Json }
+import ./catalog { Code, Items, Label, Quantity, units_of }
+import ./money { Cents, Price }
+import ./places { Address }
+import ./zones { Days, ShippedKind }
+
+pub data Quote is Json {
+  address: Address?,  // None if nothing ships.
+  lines: List<PricedLine>,
+  shipments: List<Shipment>,
+  downloads: Items,
+  subtotal_cents: Cents,
+  delivery_cents: Cents,
+  tax_cents: Cents,
+  total_cents: Cents,
+}
+
+pub data PricedLine is Json {
+  sku: Code,
+  name: Label,
+  quantity: Quantity,
+  price_cents: Price,
+  tax_cents: Cents,
+}
+
+pub data Shipment is Json {
+  warehouse: Code,
+  kind: ShippedKind,
+  items: Items,
+  method: Code,
+  days: Days,
+  price_cents: Cents,
+  tax_cents: Cents,
+}
+
+// How many units of a product are in all of the shipments and downloads.
+pub spec fn Quote.units_sent(self, sku: Code) -> Int {
+  @shipments.sum(shipment => units_of(shipment.items, sku)) + units_of(@downloads, sku)
+}
