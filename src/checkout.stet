@@ -11,7 +11,12 @@ pub type Cart = Items where it.size <= max_cart_lines
 // edit brings that back.
 pub type Deliveries = Map<Text, Code>
 
-pub data Checkout { cart: Cart = Map(), address: Address? = none, deliveries: Deliveries = Map() }
+pub data Checkout {
+  cart: Cart = Map(),
+  address: Address? = none,
+  deliveries: Deliveries = Map(),
+  coupon: Code? = none,
+}
 
 // Returns false if the cart has no room for another line.
 pub fn Checkout.set_quantity(edit self, sku: Code, quantity: Quantity) -> Bool {

@@ -4,7 +4,7 @@ import json { Json }
 import server/http { Request, Response, SignedIn }
 import server/verbs { Verbs }
 import ./access
-import ./catalog { Code, Quantity }
+import ./catalog { Code, Label, Quantity }
 import ./checkout { Checkout, Deliveries, max_cart_lines }
 import ./checkout_view { CheckoutView, view_of }
 import ./places { Address }
@@ -22,12 +22,15 @@ pub fn add_routes(edit router: http.Router<Text>) {
   router.write("PUT /checkout/address", put_address)
   router.write("PUT /checkout/delivery", put_delivery)
   router.write("DELETE /checkout/delivery", delete_delivery)
+  router.write("PUT /checkout/coupon", put_coupon)
+  router.write("DELETE /checkout/coupon", delete_coupon)
 }
 
 fn show(caller: SignedIn<Text>, request: Request) -> CheckoutView {
+  now = Clock.now()
   database.read(request, state => {
     checkout = access.own_checkout(state, access.viewer_for(caller))
-    view_of(checkout, review_of(state.shop, checkout))
+    view_of(checkout, review_of(state.shop, checkout, now))
   })
 }
 
@@ -41,7 +44,7 @@ fn edit_checkout(
     var checkout = access.own_checkout(state, viewer)
     make_edit(edit checkout, state.shop, tx.now)
     access.save_checkout(edit state, viewer, checkout)
-    http.json_of(200, view_of(checkout, review_of(state.shop, checkout)))
+    http.json_of(200, view_of(checkout, review_of(state.shop, checkout, tx.now)))
   })
 }
 
@@ -85,4 +88,18 @@ fn put_delivery(caller: SignedIn<Text>, request: Request, new: NewDeliveries) ->
 // Her picks hold the split in place, so this is how she asks for a fresh one.
 fn delete_delivery(caller: SignedIn<Text>, request: Request) -> Response {
   edit_checkout(caller, request, (checkout, _, _) => checkout.deliveries = Map())
+}
+
+data NewCoupon is Json { code: Label }
+
+fn put_coupon(caller: SignedIn<Text>, request: Request, new: NewCoupon) -> Response {
+  edit_checkout(caller, request, (checkout, shop, _) => {
+    code = error.found(Code.of(new.code.trim().lower_ascii()))
+    if not shop.coupons.has(code) { fail error.not_found() }
+    checkout.coupon = code
+  })
+}
+
+fn delete_coupon(caller: SignedIn<Text>, request: Request) -> Response {
+  edit_checkout(caller, request, (checkout, _, _) => checkout.coupon = none)
 }

@@ -2,6 +2,7 @@
 import json { Json }
 import ./catalog { Code, Items, Kind, Label, Quantity }
 import ./checkout { Checkout }
+import ./coupons { CouponProblem }
 import ./money { Price }
 import ./places { Address }
 import ./plan { Line, LineProblem }
@@ -17,6 +18,8 @@ pub data CheckoutView {
   cart: List<LineView>,
   address: Address?,
   shipments: List<ShipmentView>,
+  coupon: Code?,
+  coupon_problem: CouponProblem?,
   quote: Quote?,
 }
 
@@ -51,6 +54,8 @@ pub fn view_of(checkout: Checkout, review: Review) -> CheckoutView {
     cart: review.plan.lines.map(line_view),
     address: checkout.address,
     shipments: review.plan.loads.map(shipment_view),
+    coupon: checkout.coupon,
+    coupon_problem: review.coupon_problem,
     quote: review.quote,
   }
 }

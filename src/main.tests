@@ -2,7 +2,7 @@
 import server/access_test { Customer }
 import server/request_search
 import server/scenarios { day, wait }
-import ./scenes { add, log_in, move_to, open_shop, pick, sign_up, with_server }
+import ./scenes { add, answer, log_in, move_to, open_shop, pick, sign_up, with_server }
 
 with scenarios
 
@@ -11,6 +11,7 @@ fn set_up_customer(name: Str) -> Customer {
   _ = add(shopper, "mug", 1)
   _ = move_to(shopper, "GB", "N1 9GU")
   _ = pick(shopper, "north.parcel", "post")
+  _ = answer(shopper, "coupon", `{"code":"tenner"}`)
   Customer {
     people: [shopper],
     staff: [manager],

@@ -19,3 +19,21 @@ pub fn percent_of(amount: Cents, percent: Percent) -> Cents {
 
 expect percent_of(1000, 8.875) == 89
 expect percent_of(10, 5) == 1 and percent_of(9, 5) == 0
+
+type Whole = Decimal(0)
+
+// Spreads a discount over some amounts, in proportion. The odd cents go to the shares that lost the
+// most by rounding down, and then to the earliest.
+pub fn spread(discount: Cents, amounts: [Cents]) -> List<Cents> {
+  require discount <= amounts.sum()
+  claim result.size == amounts.size and result.sum() == discount
+  claim every i in 0..amounts.size { result[i] <= amounts[i] }
+
+  if discount == 0 { return amounts.map(_ => 0) }
+  shares = Whole.units(discount).split_by_weights(amounts) else panic("some amount is positive")
+  shares.map(share => share.units)
+}
+
+expect spread(100, [500, 500, 500]) == [34, 33, 33]
+expect spread(2, [1, 0, 1, 1]) == [1, 0, 1, 0]
+expect spread(0, [0, 0]) == [0, 0]

@@ -2,6 +2,7 @@
 import json { Json }
 import ./catalog { Code, Items, Product, Quantity, units_of }
 import ./checkout { Checkout, Deliveries }
+import ./coupons { Coupon }
 import ./money { Cents }
 import ./shop { Shop }
 import ./splitting { Load, Source, Split, split }
@@ -114,4 +115,12 @@ pub fn Plan.is_complete(self) -> Bool {
     and @lines.all(line => line.problem is none)
     and @missing.is_empty()
     and @loads.all(load => load.source.chosen is not none)
+}
+
+// How much of each line's price a coupon covers, which is all of it or none.
+pub fn Plan.covered_by(self, coupon: Coupon) -> List<Cents> {
+  claim result.size == @lines.size
+  claim every i, line in @lines { result[i] <= line.product.price_cents * line.quantity }
+
+  @lines.map(line => if coupon.covers(line.sku) { line.subtotal() } else { 0 })
 }

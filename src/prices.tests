@@ -1,5 +1,5 @@
-import server/scenarios
-import ./scenes { add, enter, move_to, open_shop, pick, sign_up, with_server }
+import server/scenarios { move_clock }
+import ./scenes { add, answer, enter, move_to, open_shop, pick, sign_up, with_server }
 
 with scenarios
 
@@ -43,5 +43,45 @@ test "a tax rate is at most 100%, and a prefix has only one" {
   with_server(() => {
     rates = each(`{"standard_percent":100.001}`, `{"standard_percent":1},{"standard_percent":2}`)
     expect open_shop().put("/manage/tax-rates/GB", `{"rates":[` + rates + "]}").status() == 400
+  })
+}
+
+test "a discount is spread over the lines that it covers, before tax" {
+  with_server(() => {
+    (manager, ann) = (open_shop(), sign_up("ann"))
+    for sku in ["wine", "mug", "ebook"] { _ = add(ann, sku, 1) }
+    _ = move_to(ann, "GB", "N1 9GU")
+    _ = pick(ann, "north.parcel", "post")
+
+    priced = answer(ann, "coupon", `{"code":" TENNER"}`)
+    expect [0, 1, 2].map(i => priced.int_at("quote.lines.{i}.discount_cents")) == [143, 286, 571]
+    expect priced.int_at("quote.total_cents") == 3499 - 1000 + 400 + (18 + 143 + 286 + 80)
+
+    enter(manager, "coupons/half", `{"discount":{"percent":50},"only_skus":["wine"]}`)
+    halved = answer(ann, "coupon", `{"code":"half"}`)
+    expect [0, 1, 2].map(i => halved.int_at("quote.lines.{i}.discount_cents")) == [0, 0, 1000]
+    expect ann.delete("/checkout/coupon").int_at("quote.discount_cents") == 0
+  })
+}
+
+test "a coupon is remembered while it doesn't apply" {
+  with_server(() => {
+    (manager, ann) = (open_shop(), sign_up("ann"))
+    expect ann.put("/checkout/coupon", `{"code":"no such code"}`).status() == 404
+    _ = add(ann, "ebook", 3)
+    expect answer(ann, "coupon", `{"code":"tenner"}`).text_at("coupon_problem") == "below_minimum"
+    expect add(ann, "ebook", 4).int_at("quote.discount_cents") == 1000
+
+    enter(
+      manager,
+      "coupons/tenner",
+      `{"discount":{"cents":1000},"expires_at":"2027-03-01T10:00:00Z"}`,
+    )
+    move_clock(1h)
+    late = ann.get("/checkout")
+    expect late.text_at("coupon_problem") == "expired" and late.int_at("quote.discount_cents") == 0
+
+    expect manager.delete("/manage/coupons/tenner").status() == 204
+    expect ann.get("/checkout").text_at("coupon_problem") == "withdrawn"
   })
 }

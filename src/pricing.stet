@@ -1,14 +1,17 @@
 // Turns a plan into a quote.
 import ./catalog { Code, units_of }
-import ./money { percent_of }
+import ./coupons { Coupon }
+import ./money { Cents, percent_of, spread }
 import ./places { Address }
 import ./plan { Line, Plan }
 import ./quote { PricedLine, Quote, Shipment }
 import ./splitting { Load }
 import ./tax { TaxRate }
 
+pub data ValidCoupon { code: Code, terms: Coupon }
+
 // Returns none until all of the cart can be sent, and each shipment has a method.
-pub fn quote_for(plan: Plan, address: Address?, rate: TaxRate) -> Quote? {
+pub fn quote_for(plan: Plan, address: Address?, rate: TaxRate, coupon: ValidCoupon?) -> Quote? {
   // The quote sends just what the plan does, and leaves nothing out.
   claim if result is some(quote) {
     plan.missing.is_empty() and every sku: Code {
@@ -20,13 +23,21 @@ pub fn quote_for(plan: Plan, address: Address?, rate: TaxRate) -> Quote? {
   // The total is the sum of the lines and shipments that she's shown.
   claim if result is some(quote) {
     quote.total_cents
-      == quote.lines.sum(line => line.price_cents * line.quantity + line.tax_cents)
-        + quote.shipments.sum(shipment => shipment.price_cents + shipment.tax_cents)
+      == quote.lines.sum(
+        line => line.price_cents * line.quantity - line.discount_cents + line.tax_cents
+      ) + quote.shipments.sum(shipment => shipment.price_cents + shipment.tax_cents)
+  }
+
+  // The lines' discounts add up to the cent, and none is more than its line's price.
+  claim if result is some(quote) {
+    quote.lines.sum(line => line.discount_cents) == quote.discount_cents
+      and every line in quote.lines { line.discount_cents <= line.price_cents * line.quantity }
   }
 
   if not plan.is_complete() { return none }
 
-  lines = plan.lines.map(line => priced_line(line, rate))
+  (discount_cents, shares) = discount_for(plan, coupon?.terms)
+  lines = List.filled_by(shares.size, i => priced_line(plan.lines[i], shares[i], rate))
   shipments = plan.loads.map(load => shipment_for(load, rate))
   subtotal_cents = lines.sum(line => line.price_cents * line.quantity)
   delivery_cents = shipments.sum(shipment => shipment.price_cents)
@@ -36,20 +47,34 @@ pub fn quote_for(plan: Plan, address: Address?, rate: TaxRate) -> Quote? {
     lines,
     shipments,
     downloads: plan.downloads,
+    coupon: coupon?.code,
     subtotal_cents,
+    discount_cents,
     delivery_cents,
     tax_cents,
-    total_cents: subtotal_cents + delivery_cents + tax_cents,
+    total_cents: subtotal_cents - discount_cents + delivery_cents + tax_cents,
   }
 }
 
-fn priced_line(line: Line, rate: TaxRate) -> PricedLine {
+// The whole discount, and each line's share of it.
+fn discount_for(plan: Plan, coupon: Coupon?) -> (Cents, List<Cents>) {
+  terms = coupon else return (0, plan.lines.map(_ => 0))
+  covered = plan.covered_by(terms)
+  discount = terms.amount_off(covered.sum())
+  (discount, spread(discount, covered))
+}
+
+fn priced_line(line: Line, discount_cents: Cents, rate: TaxRate) -> PricedLine {
   PricedLine {
     sku: line.sku,
     name: line.product.name,
     quantity: line.quantity,
     price_cents: line.product.price_cents,
-    tax_cents: percent_of(line.subtotal(), rate.percent_for(line.product.tax_class)),
+    discount_cents,
+    tax_cents: percent_of(
+      line.subtotal() - discount_cents,
+      rate.percent_for(line.product.tax_class),
+    ),
   }
 }
 

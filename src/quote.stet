@@ -11,7 +11,9 @@ pub data Quote is Json {
   lines: List<PricedLine>,
   shipments: List<Shipment>,
   downloads: Items,
+  coupon: Code?,  // None unless it takes something off.
   subtotal_cents: Cents,
+  discount_cents: Cents,
   delivery_cents: Cents,
   tax_cents: Cents,
   total_cents: Cents,
@@ -21,7 +23,8 @@ pub data PricedLine is Json {
   sku: Code,
   name: Label,
   quantity: Quantity,
-  price_cents: Price,
+  price_cents: Price,  // For one unit.
+  discount_cents: Cents,
   tax_cents: Cents,
 }
 

@@ -30,6 +30,7 @@ const entries: List<(Text, Text)> = [
   ("products/ebook", `{"name":"E-book","kind":"download","price_cents":500,"tax_class":"reduced"}`),
   ("products/sample", `{"name":"Sample","kind":"download","price_cents":0}`),
   ("tax-rates/GB", `{"rates":[{"standard_percent":20,"reduced_percent":5}]}`),
+  ("coupons/tenner", `{"discount":{"cents":1000},"minimum_cents":2000}`),
   ("stock/mug/north", `{"units":3}`),
   ("stock/mug/south", `{"units":2}`),
   ("stock/wine/north", `{"units":6}`),

@@ -1,6 +1,7 @@
 // What the manager has entered. A checkout is judged against this each time that it's read.
 import server/store
 import ./catalog { Code, Product, StockLevel }
+import ./coupons { Coupon }
 import ./places { Country, Place }
 import ./tax { TaxRate, TaxRates, untaxed }
 import ./zones { Zone, ZoneIndexes }
@@ -11,6 +12,10 @@ pub type Shop {
   pub stock: store.Table<(Code, Code), StockLevel> = store.Table(),  // by product and warehouse
   pub zones: store.Table<Code, Zone, store.InMemory, ZoneIndexes> = store.Table(),
   pub tax_rates: store.Table<Country, TaxRates> = store.Table(),
+  pub coupons: store.Table<Code, Coupon> = store.Table(),
+
+  // These are apart from the coupons, so that editing a coupon doesn't reset its count.
+  pub coupon_uses: store.Table<Code, Size> = store.Table(),
 }
 
 pub Shop is store.Tables
@@ -24,6 +29,8 @@ pub fn Shop.total_stock(self, sku: Code) -> Int { @stock.all().under(sku).values
 pub fn Shop.stock_at(self, sku: Code, warehouse: Code) -> StockLevel {
   @stock.get((sku, warehouse)) else 0
 }
+
+pub fn Shop.uses_of(self, coupon: Code) -> Size { @coupon_uses.get(coupon) else 0 }
 
 // The zone with the narrowest area that has this place in it.
 pub fn Shop.zone_at(self, place: Place) -> Zone? {

@@ -5,6 +5,7 @@ import json { Json }
 import server/http { Anyone, Request, Response, Staff }
 import server/verbs { Verbs }
 import ./catalog { Code, Product, StockLevel }
+import ./coupons { Coupon }
 import ./paging { Wanted }
 import ./places { Country }
 import ./shop { Shop }
@@ -32,6 +33,12 @@ pub fn add_routes(edit router: http.Router<Text>) {
 
   // allow(mass-assignment): the manager sets every field
   router.write("PUT /manage/tax-rates/:country", put_tax_rates)
+
+  router.read("GET /manage/coupons", list_coupons)
+  router.write("DELETE /manage/coupons/:code", delete_coupon)
+
+  // allow(mass-assignment): the manager sets every field
+  router.write("PUT /manage/coupons/:code", put_coupon)
 }
 
 data ListedProduct is Json { sku: Code, product: Flat<Product> }
@@ -147,6 +154,32 @@ fn put_tax_rates(
 ) -> Response {
   database.write(request, manager, (state, _) => {
     state.shop.tax_rates.put(country, new.rates)
+    http.empty(204)
+  })
+}
+
+data ListedCoupon is Json { code: Code, uses: Size, coupon: Flat<Coupon> }
+
+fn list_coupons(_: Staff<Text>, request: Request, wanted: Wanted) -> Response {
+  paging.respond(database.read(request, state => {
+    state.shop.coupons.all().page(wanted.from, wanted.limit, (code, coupon) => {
+      ListedCoupon { code, uses: state.shop.uses_of(code), coupon: Flat(coupon) }
+    })
+  }))
+}
+
+fn put_coupon(manager: Staff<Text>, request: Request, code: Code, coupon: Coupon) -> Response {
+  database.write(request, manager, (state, _) => {
+    state.shop.coupons.put(code, coupon)
+    http.empty(204)
+  })
+}
+
+fn delete_coupon(manager: Staff<Text>, request: Request, code: Code) -> Response {
+  database.write(request, manager, (state, _) => {
+    if not state.shop.coupons.has(code) { fail error.not_found() }
+    state.shop.coupons.remove(code)
+    state.shop.coupon_uses.remove(code)
     http.empty(204)
   })
 }

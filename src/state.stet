@@ -28,11 +28,12 @@ pub State is saved_state.Stored {
   fn rules(before: State, after: State, edit tx: Tx) {
     // A new table won't compile until it's listed here.
     State { shop, checkouts } = after
-    Shop { products, stock: _, zones, tax_rates } = shop
+    Shop { products, stock: _, zones, tax_rates, coupons, coupon_uses: _ } = shop
 
     is_shop_untouched = products.all_changes(before.shop.products, (_, _, _) => false)
       and zones.all_changes(before.shop.zones, (_, _, _) => false)
       and tax_rates.all_changes(before.shop.tax_rates, (_, _, _) => false)
+      and coupons.all_changes(before.shop.coupons, (_, _, _) => false)
     tx.guard_rule("only the manager changes the shop", tx.role >= manager_role or is_shop_untouched)
 
     products_stay = products.all_changes(before.shop.products, (sku, _, _) => products.has(sku))

@@ -1,6 +1,7 @@
 // These tests break each rule in `State.rules` on purpose. The routes never do, so nothing else
 // would notice if a rule were weakened or removed.
 import ./catalog { Product }
+import ./coupons { Coupon }
 import ./places { Area }
 import ./zones { Zone }
 
@@ -30,6 +31,9 @@ test "only the manager changes the shop" {
   zone = Zone { areas: [Area { country: "GB" }], services: [] }
   expect is_allowed(user_id, state => state.shop.zones.put("uk", zone)) == is_manager
   expect is_allowed(user_id, state => state.shop.tax_rates.put("GB", [])) == is_manager
+
+  coupon = Coupon { discount: :percent(100) }
+  expect is_allowed(user_id, state => state.shop.coupons.put("free", coupon)) == is_manager
 }
 
 test "a product is never removed" {
