@@ -16,11 +16,14 @@ pub Kind is Json
 pub type TaxClass = standard | reduced | exempt
 pub TaxClass is Json
 
+pub type Age = Int where 0 <= it <= 120
+
 pub data Product is Json {
   name: Label,
   kind: Kind,
   price_cents: Price,
   tax_class: TaxClass = :standard,
+  minimum_age: Age = 0,
   is_for_sale: Bool = true,
 }
 

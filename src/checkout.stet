@@ -1,8 +1,10 @@
 // What a shopper has told the shop. No step is stored as done, and no edit erases another answer.
 // review.stet judges the answers afresh at each request, so a change by her, the manager or the
 // calendar reopens just the steps whose answers no longer fit.
+import time { Date }
 import ./catalog { Code, Items, Quantity }
-import ./places { Address }
+import ./places { Address, Place }
+import ./processor { Card }
 
 pub const max_cart_lines = 100
 pub type Cart = Items where it.size <= max_cart_lines
@@ -11,10 +13,14 @@ pub type Cart = Items where it.size <= max_cart_lines
 // edit brings that back.
 pub type Deliveries = Map<Text, Code>
 
+pub data Payment { card: Card, billing: Place, was_declined: Bool = false }
+
 pub data Checkout {
   cart: Cart = Map(),
   address: Address? = none,
   deliveries: Deliveries = Map(),
+  birth_date: Date? = none,
+  payment: Payment? = none,
   coupon: Code? = none,
 }
 

@@ -1,14 +1,16 @@
 // A shopper's routes for her checkout. Each responds with the whole of it, judged afresh.
 import error
 import json { Json }
+import time { Date }
 import server/http { Request, Response, SignedIn }
 import server/verbs { Verbs }
 import ./access
 import ./catalog { Code, Label, Quantity }
-import ./checkout { Checkout, Deliveries, max_cart_lines }
+import ./checkout { Checkout, Deliveries, Payment, max_cart_lines }
 import ./checkout_view { CheckoutView, view_of }
-import ./places { Address }
+import ./places { Address, Place }
 import ./plan { plan_for }
+import ./processor { Card }
 import ./review { review_of }
 import ./shop { Shop }
 import ./state { database }
@@ -22,6 +24,10 @@ pub fn add_routes(edit router: http.Router<Text>) {
   router.write("PUT /checkout/address", put_address)
   router.write("PUT /checkout/delivery", put_delivery)
   router.write("DELETE /checkout/delivery", delete_delivery)
+  router.write("PUT /checkout/age", put_age)
+
+  // allow(mass-assignment): every field of a billing address is the shopper's to set
+  router.write("PUT /checkout/payment", put_payment)
   router.write("PUT /checkout/coupon", put_coupon)
   router.write("DELETE /checkout/coupon", delete_coupon)
 }
@@ -88,6 +94,20 @@ fn put_delivery(caller: SignedIn<Text>, request: Request, new: NewDeliveries) ->
 // Her picks hold the split in place, so this is how she asks for a fresh one.
 fn delete_delivery(caller: SignedIn<Text>, request: Request) -> Response {
   edit_checkout(caller, request, (checkout, _, _) => checkout.deliveries = Map())
+}
+
+data NewAge is Json { birth_date: Date }
+
+fn put_age(caller: SignedIn<Text>, request: Request, new: NewAge) -> Response {
+  edit_checkout(caller, request, (checkout, _, _) => checkout.birth_date = new.birth_date)
+}
+
+data NewPayment is Json { card: Card, billing: Place }
+
+fn put_payment(caller: SignedIn<Text>, request: Request, new: NewPayment) -> Response {
+  edit_checkout(caller, request, (checkout, _, _) => {
+    checkout.payment = Payment { card: new.card, billing: new.billing }
+  })
 }
 
 data NewCoupon is Json { code: Label }

@@ -1,5 +1,7 @@
-import server/scenarios { Reply }
-import ./scenes { add, enter, move_to, open_shop, pick, sign_up, steps_in, with_server }
+import server/scenarios { Reply, day, move_clock }
+import ./scenes {
+  add, answer, enter, give_card, move_to, open_shop, pick, sign_up, steps_in, with_server,
+}
 
 with scenarios
 
@@ -116,5 +118,48 @@ test "a request with a pick that isn't on offer saves none of its picks" {
     body = `{"methods":{"north.parcel":"post",` + bad_pick + "}}"
     expect ann.put("/checkout/delivery", body).text_at("error") == code
     expect not ann.get("/checkout").json_at("shipments.0").contains(`],"method"`)
+  })
+}
+
+test "the age step follows the strictest product and the calendar" {
+  with_server(() => {
+    (manager, ann) = (open_shop(), sign_up("ann"))
+    expect add(ann, "wine", 1).text_at("steps.3.reason") == "unanswered"
+    expect answer(ann, "age", `{"birth_date":"2009-03-02"}`).text_at("steps.3.reason")
+      == "too_young"
+    move_clock(day)
+    expect ann.get("/checkout").text_at("steps.3.status") == "done"
+
+    enter(
+      manager,
+      "products/film",
+      `{"name":"Film","kind":"download","price_cents":1,"minimum_age":21}`,
+    )
+    expect add(ann, "film", 1).text_at("steps.3.reason") == "too_young"
+    expect ann.delete("/checkout/cart/film").text_at("steps.3.status") == "done"
+  })
+}
+
+test "payment is asked for only if there's something to pay" {
+  with_server(() => {
+    (manager, ann) = (open_shop(), sign_up("ann"))
+    expect not steps_in(add(ann, "sample", 1)).contains("payment")
+    expect add(ann, "ebook", 1).text_at("next_step") == "payment"
+
+    enter(manager, "coupons/gift", `{"discount":{"percent":100}}`)
+    expect not steps_in(answer(ann, "coupon", `{"code":"gift"}`)).contains("payment")
+  })
+}
+
+test "downloads alone are taxed at the billing address, and with goods at the delivery address" {
+  with_server(() => {
+    (_, ann) = (open_shop(), sign_up("ann"))
+    _ = add(ann, "ebook", 1)
+    _ = move_to(ann, "GB", "N1 9GU")
+    expect give_card(ann, country: "GB").int_at("quote.tax_cents") == 25
+    expect give_card(ann, country: "HK").int_at("quote.tax_cents") == 0
+
+    _ = add(ann, "mug", 1)
+    expect pick(ann, "north.parcel", "post").int_at("quote.lines.0.tax_cents") == 25
   })
 }

@@ -1,11 +1,13 @@
 // What a shopper is sent after every read or edit of her checkout.
 import json { Json }
+import time { Date }
 import ./catalog { Code, Items, Kind, Label, Quantity }
 import ./checkout { Checkout }
 import ./coupons { CouponProblem }
 import ./money { Price }
-import ./places { Address }
+import ./places { Address, Place }
 import ./plan { Line, LineProblem }
+import ./processor { Card }
 import ./quote { Quote }
 import ./review { Review }
 import ./splitting { Load, Source }
@@ -18,6 +20,8 @@ pub data CheckoutView {
   cart: List<LineView>,
   address: Address?,
   shipments: List<ShipmentView>,
+  birth_date: Date?,
+  payment: PaymentView?,
   coupon: Code?,
   coupon_problem: CouponProblem?,
   quote: Quote?,
@@ -47,6 +51,8 @@ pub data ShipmentView is Json {
 
 pub data OptionView is Json { method: Code, days: Days, price_cents: Int }
 
+pub data PaymentView is Json { card: Card, billing: Place }
+
 pub fn view_of(checkout: Checkout, review: Review) -> CheckoutView {
   CheckoutView {
     next_step: review.next_step(),
@@ -54,6 +60,11 @@ pub fn view_of(checkout: Checkout, review: Review) -> CheckoutView {
     cart: review.plan.lines.map(line_view),
     address: checkout.address,
     shipments: review.plan.loads.map(shipment_view),
+    birth_date: checkout.birth_date,
+    payment: checkout.payment.map(payment => PaymentView {
+      card: payment.card,
+      billing: payment.billing,
+    }),
     coupon: checkout.coupon,
     coupon_problem: review.coupon_problem,
     quote: review.quote,

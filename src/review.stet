@@ -1,4 +1,5 @@
 // Judges a shopper's answers against the shop as it is now.
+import time
 import ./catalog { Code }
 import ./checkout { Checkout }
 import ./coupons { CouponProblem }
@@ -7,7 +8,7 @@ import ./pricing { ValidCoupon }
 import ./quote { Quote }
 import ./shop { Shop }
 import ./steps { Status, Step }
-import ./tax { untaxed }
+import ./tax { TaxRate, untaxed }
 
 pub data Review {
   plan: Plan,
@@ -16,20 +17,36 @@ pub data Review {
   cart: Status,
   address: Status,
   delivery: Status,
+  age: Status,
+  payment: Status,
 }
 
 pub fn review_of(shop: Shop, checkout: Checkout, now: Moment) -> Review {
   plan = plan_for(shop, checkout)
   (coupon, coupon_problem) = judge_coupon(shop, plan, checkout.coupon, now)
-  rate = if checkout.address is some(address) { shop.tax_rate_at(address.place()) } else { untaxed }
+  quote = pricing.quote_for(plan, checkout.address, tax_rate_for(shop, plan, checkout), coupon)
   Review {
     plan,
-    quote: pricing.quote_for(plan, checkout.address, rate, coupon),
+    quote,
     coupon_problem,
     cart: steps.cart_status(plan.lines),
     address: steps.address_status(plan, checkout.address),
     delivery: steps.delivery_status(plan, checkout.deliveries),
+    age: steps.age_status(plan.lines, checkout.birth_date, time.date(now)),
+    payment: steps.payment_status(plan.lines, quote, checkout.payment),
   }
+}
+
+// A cart of downloads has no address step, so it's taxed at the card's billing address, and shown
+// without tax until there is one.
+fn tax_rate_for(shop: Shop, plan: Plan, checkout: Checkout) -> TaxRate {
+  place = if plan.has_goods_to_ship() {
+    checkout.address?.place()
+  } else {
+    checkout.payment?.billing
+  }
+
+  shop.tax_rate_at(place else return untaxed)
 }
 
 // A coupon that doesn't apply stays in the checkout, and applies again if its problem goes away.
@@ -52,6 +69,8 @@ pub fn Review.status(self, step: Step) -> Status {
     :cart => @cart
     :address => @address
     :delivery => @delivery
+    :age => @age
+    :payment => @payment
   }
 }
 

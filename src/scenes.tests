@@ -25,7 +25,7 @@ pub fn enter(manager: TestClient, path: Str, body: Str) {
 // post goes to the Highlands.
 const entries: List<(Text, Text)> = [
   ("products/mug", `{"name":"Mug","kind":"parcel","price_cents":1000}`),
-  ("products/wine", `{"name":"Wine","kind":"parcel","price_cents":1999}`),
+  ("products/wine", `{"name":"Wine","kind":"parcel","price_cents":1999,"minimum_age":18}`),
   ("products/sofa", `{"name":"Sofa","kind":"bulky","price_cents":50000}`),
   ("products/ebook", `{"name":"E-book","kind":"download","price_cents":500,"tax_class":"reduced"}`),
   ("products/sample", `{"name":"Sample","kind":"download","price_cents":0}`),
@@ -83,6 +83,11 @@ pub fn pick(shopper: TestClient, shipment: Str, method: Str) -> Reply {
     "delivery",
     json.object().object("methods", json.object().put(shipment, method)).finish(),
   )
+}
+
+pub fn give_card(shopper: TestClient, card: Str = "test_approved", country: Str = "GB") -> Reply {
+  billing = json.object().put("country", country).put("postcode", "")
+  answer(shopper, "payment", json.object().put("card", card).object("billing", billing).finish())
 }
 
 // A checkout's steps on one line. One that isn't done has its reason or its status after a colon.
