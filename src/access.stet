@@ -23,7 +23,7 @@ pub fn writer_for(tx: Tx) -> Viewer {
 
 // A shopper who has entered nothing has an empty checkout.
 pub fn own_checkout(state: State, viewer: Viewer) -> Checkout {
-  stored = state.checkouts.get(viewer.reader.owner) else return Checkout {}
+  stored = state.checkouts.get(viewer.reader.owner) else return Checkout()
   stored.read(viewer.reader) else panic("a checkout is stored under its owner's id")
 }
 

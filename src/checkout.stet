@@ -2,9 +2,12 @@
 // review.stet judges the answers afresh at each request, so a change by her, the manager or the
 // calendar reopens just the steps whose answers no longer fit.
 import time { Date }
+import server/store
 import ./catalog { Code, Items, Quantity }
+import ./money { Cents }
 import ./places { Address, Place }
 import ./processor { Card }
+import ./quote { Quote }
 
 pub const max_cart_lines = 100
 pub type Cart = Items where it.size <= max_cart_lines
@@ -15,14 +18,19 @@ pub type Deliveries = Map<Text, Code>
 
 pub data Payment { card: Card, billing: Place, was_declined: Bool = false }
 
-pub data Checkout {
-  cart: Cart = Map(),
-  address: Address? = none,
-  deliveries: Deliveries = Map(),
-  birth_date: Date? = none,
-  payment: Payment? = none,
-  coupon: Code? = none,
+pub type Checkout {
+  pub cart: Cart = Map(),
+  pub address: Address? = none,
+  pub deliveries: Deliveries = Map(),
+  pub birth_date: Date? = none,
+  pub payment: Payment? = none,
+  pub coupon: Code? = none,
+  pub readonly confirmed: Quote? = none,  // The last one that she agreed to.
 }
+
+pub Checkout is store.Row, Equal
+
+pub fn Checkout.new() -> Checkout { Checkout {} }
 
 // Returns false if the cart has no room for another line.
 pub fn Checkout.set_quantity(edit self, sku: Code, quantity: Quantity) -> Bool {
@@ -32,3 +40,13 @@ pub fn Checkout.set_quantity(edit self, sku: Code, quantity: Quantity) -> Bool {
 }
 
 pub fn Checkout.remove_line(edit self, sku: Code) { _ = @cart.swap_remove(sku) }
+
+// Agrees to the quote, unless its total isn't the one that she was shown.
+pub fn Checkout.confirm(edit self, quote: Quote, shown_cents: Cents) -> Bool {
+  claim result == (quote.total_cents == shown_cents)
+  claim if result { @confirmed?.total_cents == shown_cents } else { identical(self, old self) }
+
+  if quote.total_cents != shown_cents { return false }
+  @confirmed = quote
+  true
+}

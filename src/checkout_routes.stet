@@ -8,6 +8,7 @@ import ./access
 import ./catalog { Code, Label, Quantity }
 import ./checkout { Checkout, Deliveries, Payment, max_cart_lines }
 import ./checkout_view { CheckoutView, view_of }
+import ./money { Cents }
 import ./places { Address, Place }
 import ./plan { plan_for }
 import ./processor { Card }
@@ -30,6 +31,7 @@ pub fn add_routes(edit router: http.Router<Text>) {
   router.write("PUT /checkout/payment", put_payment)
   router.write("PUT /checkout/coupon", put_coupon)
   router.write("DELETE /checkout/coupon", delete_coupon)
+  router.write("PUT /checkout/confirmation", put_confirmation)
 }
 
 fn show(caller: SignedIn<Text>, request: Request) -> CheckoutView {
@@ -122,4 +124,16 @@ fn put_coupon(caller: SignedIn<Text>, request: Request, new: NewCoupon) -> Respo
 
 fn delete_coupon(caller: SignedIn<Text>, request: Request) -> Response {
   edit_checkout(caller, request, (checkout, _, _) => checkout.coupon = none)
+}
+
+data NewConfirmation is Json { total_cents: Cents }
+
+fn put_confirmation(caller: SignedIn<Text>, request: Request, new: NewConfirmation) -> Response {
+  edit_checkout(caller, request, (checkout, shop, now) => {
+    quote = review_of(shop, checkout, now).quote
+      else fail error.conflict("There's no quote to confirm yet.", code: "no_quote")
+    if not checkout.confirm(quote, new.total_cents) {
+      fail error.conflict("The total is now {quote.total_cents} cents.", code: "wrong_total")
+    }
+  })
 }

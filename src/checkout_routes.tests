@@ -60,7 +60,7 @@ test "a cart is split by warehouse and kind, among the warehouses that reach the
     (_, ann) = (open_shop(), sign_up("ann"))
     for (sku, quantity) in [("mug", 4), ("sofa", 1), ("ebook", 1)] { _ = add(ann, sku, quantity) }
     expect shipments_in(move_to(ann, "GB", "N1 9GU"))
-      == [`north.parcel {"mug":3}`, `south.parcel {"mug":1}`, `south.bulky {"sofa":1}`]
+      == [`north.parcel {"mug":3}`, `south.bulky {"sofa":1}`, `south.parcel {"mug":1}`]
 
     highlands = move_to(ann, "GB", "iv1 1aa")
     expect shipments_in(highlands) == [`north.parcel {"mug":3}`]

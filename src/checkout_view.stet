@@ -4,7 +4,7 @@ import time { Date }
 import ./catalog { Code, Items, Kind, Label, Quantity }
 import ./checkout { Checkout }
 import ./coupons { CouponProblem }
-import ./money { Price }
+import ./money { Cents, Price }
 import ./places { Address, Place }
 import ./plan { Line, LineProblem }
 import ./processor { Card }
@@ -25,6 +25,7 @@ pub data CheckoutView {
   coupon: Code?,
   coupon_problem: CouponProblem?,
   quote: Quote?,
+  confirmed_total_cents: Cents?,
 }
 
 pub CheckoutView is Json { writes_null = true }
@@ -68,6 +69,7 @@ pub fn view_of(checkout: Checkout, review: Review) -> CheckoutView {
     coupon: checkout.coupon,
     coupon_problem: review.coupon_problem,
     quote: review.quote,
+    confirmed_total_cents: checkout.confirmed?.total_cents,
   }
 }
 

@@ -50,12 +50,12 @@ pub fn plan_for(shop: Shop, checkout: Checkout) -> Plan {
   is_served = not services.is_empty()
   Split { loads, missing } = split(goods, sources_for(shop, goods, services, checkout.deliveries))
 
-  // The lines are sorted, so that the order in which they were added makes no difference.
+  // Lines and loads are sorted, so that a mere change of order can't spoil a confirmation.
   lines = checkout.cart.keys().sorted().map(sku => {
     line_for(shop, sku, checkout.cart[sku], is_out_of_reach: is_served and missing.has(sku))
   })
 
-  Plan { lines, is_served, downloads, loads, missing }
+  Plan { lines, is_served, downloads, loads: loads.sorted_by(load => load.id()), missing }
 }
 
 fn services_for(shop: Shop, checkout: Checkout) -> List<Service> {

@@ -19,6 +19,7 @@ pub data Review {
   delivery: Status,
   age: Status,
   payment: Status,
+  confirmation: Status,
 }
 
 pub fn review_of(shop: Shop, checkout: Checkout, now: Moment) -> Review {
@@ -34,6 +35,7 @@ pub fn review_of(shop: Shop, checkout: Checkout, now: Moment) -> Review {
     delivery: steps.delivery_status(plan, checkout.deliveries),
     age: steps.age_status(plan.lines, checkout.birth_date, time.date(now)),
     payment: steps.payment_status(plan.lines, quote, checkout.payment),
+    confirmation: steps.confirmation_status(plan.lines, quote, checkout.confirmed),
   }
 }
 
@@ -71,6 +73,7 @@ pub fn Review.status(self, step: Step) -> Status {
     :delivery => @delivery
     :age => @age
     :payment => @payment
+    :confirmation => @confirmation
   }
 }
 

@@ -90,6 +90,22 @@ pub fn give_card(shopper: TestClient, card: Str = "test_approved", country: Str 
   answer(shopper, "payment", json.object().put("card", card).object("billing", billing).finish())
 }
 
+// Confirms the total that she's shown now.
+pub fn confirm(shopper: TestClient) -> Reply {
+  total = shopper.get("/checkout").int_at("quote.total_cents")
+  answer(shopper, "confirmation", json.object().put("total_cents", total).finish())
+}
+
+// Takes her through every step for a bottle of wine, which comes to 2,879 cents.
+pub fn get_ready(shopper: TestClient) -> Reply {
+  _ = add(shopper, "wine", 1)
+  _ = move_to(shopper, "GB", "N1 9GU")
+  _ = pick(shopper, "north.parcel", "post")
+  _ = answer(shopper, "age", `{"birth_date":"1990-05-17"}`)
+  _ = give_card(shopper)
+  confirm(shopper)
+}
+
 // A checkout's steps on one line. One that isn't done has its reason or its status after a colon.
 pub fn steps_in(checkout: Reply) -> Text {
   List

@@ -41,7 +41,7 @@ test "a product is never removed" {
 }
 
 test "a shopper changes only her own checkout" {
-  anns = Private("ann", Checkout {})
+  anns = Private("ann", Checkout())
   expect is_allowed("ann", state => state.checkouts.put("ann", anns))
   expect not is_allowed("bo", state => state.checkouts.put("ann", anns))
   expect not is_allowed("bo", state => state.checkouts.put("bo", anns))
@@ -49,7 +49,7 @@ test "a shopper changes only her own checkout" {
 
 test "a removed member's checkout is deleted, and nobody else's is" {
   var state = State {}, tx = saved_state.fake_tx("ann", Moment.epoch())
-  for owner in ["ann", "bo"] { state.checkouts.put(owner, Private(owner, Checkout {})) }
+  for owner in ["ann", "bo"] { state.checkouts.put(owner, Private(owner, Checkout())) }
   state.remove_member(edit tx, "ann")
   expect state.checkouts.all().keys() == ["bo"]
 }

@@ -8,7 +8,7 @@ import ./places { Address }
 import ./quote { Quote }
 
 // In the order that a shopper is led through them.
-pub type Step = cart | address | delivery | age | payment
+pub type Step = cart | address | delivery | age | payment | confirmation
 pub Step is Json
 
 pub type Reason =
@@ -19,6 +19,7 @@ pub type Reason =
   | method_not_offered
   | too_young
   | card_declined
+  | order_changed
 
 pub Reason is Json
 
@@ -77,4 +78,11 @@ pub fn payment_status(lines: [Line], quote: Quote?, payment: Payment?) -> Status
     // Until there's a quote, the order may turn out to be free.
     none => if quote is none { :waiting } else { :open(:unanswered) }
   }
+}
+
+pub fn confirmation_status(lines: [Line], quote: Quote?, confirmed: Quote?) -> Status {
+  if lines.is_empty() { return :not_needed }
+  if quote is none { return :waiting }
+  if confirmed is none { return :open(:unanswered) }
+  if confirmed == quote { :done } else { :open(:order_changed) }
 }

@@ -1,0 +1,81 @@
+// Which steps each kind of change reopens, in a checkout where all of them were done.
+import server/scenarios { TestClient }
+import ./scenes {
+  add, answer, confirm, enter, get_ready, give_card, move_to, open_shop, pick, sign_up, steps_in,
+  with_server,
+}
+
+with scenarios
+
+const all_done = "cart address delivery age payment confirmation"
+const only_confirmation = "cart address delivery age payment confirmation:order_changed"
+
+fn when_ready(scene: fn(TestClient, TestClient)) {
+  with_server(() => {
+    (manager, ann) = (open_shop(), sign_up("ann"))
+    expect steps_in(get_ready(ann)) == all_done
+    scene(manager, ann)
+  })
+}
+
+test "only the total that's on offer can be confirmed" {
+  with_server(() => {
+    (_, ann) = (open_shop(), sign_up("ann"))
+    expect ann.put("/checkout/confirmation", `{"total_cents":0}`).text_at("error") == "no_quote"
+    _ = add(ann, "ebook", 1)
+    expect steps_in(give_card(ann)) == "cart payment confirmation:unanswered"
+    expect ann.put("/checkout/confirmation", `{"total_cents":500}`).text_at("error")
+      == "wrong_total"
+    expect confirm(ann).int_at("confirmed_total_cents") == 525
+  })
+}
+
+test "a change that leaves the order as it was reopens nothing" {
+  when_ready((manager, ann) => {
+    expect steps_in(give_card(ann, country: "FR")) == all_done
+    expect steps_in(answer(ann, "age", `{"birth_date":"1980-01-01"}`)) == all_done
+    expect steps_in(answer(ann, "coupon", `{"code":"tenner"}`)) == all_done
+
+    enter(manager, "stock/wine/south", `{"units":50}`)
+    enter(manager, "tax-rates/FR", `{"rates":[{"standard_percent":20}]}`)
+    expect steps_in(ann.get("/checkout")) == all_done
+  })
+}
+
+test "a change to the order reopens just its confirmation, and undoing it closes that again" {
+  when_ready((manager, ann) => {
+    expect steps_in(add(ann, "wine", 2)) == only_confirmation
+    expect steps_in(add(ann, "wine", 1)) == all_done
+    expect steps_in(move_to(ann, "GB", "M1 1AE")) == only_confirmation
+    expect steps_in(move_to(ann, "GB", "N1 9GU")) == all_done
+    expect steps_in(pick(ann, "north.parcel", "express")) == only_confirmation
+    expect steps_in(pick(ann, "north.parcel", "post")) == all_done
+
+    enter(manager, "tax-rates/GB", `{"rates":[{"standard_percent":19}]}`)
+    expect steps_in(ann.get("/checkout")) == only_confirmation
+  })
+}
+
+test "a spoiled answer reopens its own step, and the other answers stand" {
+  when_ready((manager, ann) => {
+    expect steps_in(add(ann, "sofa", 1))
+      == "cart address delivery:unanswered age payment confirmation:waiting"
+    _ = ann.delete("/checkout/cart/sofa")
+    expect steps_in(add(ann, "wine", 7))
+      == "cart:item_unavailable address delivery age payment confirmation:waiting"
+    _ = add(ann, "wine", 1)
+
+    expect manager.delete("/manage/zones/britain").status() == 204
+    expect steps_in(ann.get("/checkout"))
+      == "cart address:no_delivery_there delivery:waiting age payment confirmation:waiting"
+  })
+}
+
+test "steps that drop out come back with their answers" {
+  when_ready((_, ann) => {
+    _ = add(ann, "sample", 1)
+    expect steps_in(ann.delete("/checkout/cart/wine")) == "cart confirmation:order_changed"
+    _ = ann.delete("/checkout/cart/sample")
+    expect steps_in(add(ann, "wine", 1)) == all_done
+  })
+}
