@@ -3,6 +3,7 @@ import server/http
 import server/private_rows { Private, Reader }
 import server/saved_state { Tx }
 import ./checkout { Checkout }
+import ./quote { Order }
 import ./state { State }
 
 // Who is asking. The field is private, so that handlers can't read a row themselves.
@@ -29,4 +30,8 @@ pub fn own_checkout(state: State, viewer: Viewer) -> Checkout {
 
 pub fn save_checkout(edit state: State, viewer: Viewer, take checkout: Checkout) {
   state.checkouts.put(viewer.reader.owner, Private(viewer.reader.owner, checkout))
+}
+
+pub fn add_order(edit state: State, viewer: Viewer, id: Str, take order: Order) {
+  state.orders.insert((viewer.reader.owner, id), Private(viewer.reader.owner, order))
 }

@@ -50,3 +50,8 @@ pub fn Checkout.confirm(edit self, quote: Quote, shown_cents: Cents) -> Bool {
   @confirmed = quote
   true
 }
+
+// After an order. Her address, date of birth and card are kept for the next one.
+pub fn Checkout.start_over(edit self) {
+  self = Checkout { address: @address, birth_date: @birth_date, payment: @payment }
+}

@@ -12,6 +12,7 @@ import server/saved_state
 import ./access
 import ./accounts
 import ./checkout_routes
+import ./order_routes
 import ./shop_routes
 import ./state { database, manager_role }
 
@@ -22,6 +23,7 @@ fn add_routes(edit router: http.Router<Text>) {
   accounts.add_routes(edit router)
   shop_routes.add_routes(edit router)
   checkout_routes.add_routes(edit router)
+  order_routes.add_routes(edit router)
   router.health("/healthz", () => true)
 }
 

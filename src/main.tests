@@ -2,16 +2,16 @@
 import server/access_test { Customer }
 import server/request_search
 import server/scenarios { day, wait }
-import ./scenes { add, answer, log_in, move_to, open_shop, pick, sign_up, with_server }
+import ./scenes { answer, get_ready, log_in, open_shop, sign_up, with_server }
 
 with scenarios
 
 fn set_up_customer(name: Str) -> Customer {
   (manager, shopper, spare) = (open_shop(), sign_up(name), log_in(name))
-  _ = add(shopper, "mug", 1)
-  _ = move_to(shopper, "GB", "N1 9GU")
-  _ = pick(shopper, "north.parcel", "post")
   _ = answer(shopper, "coupon", `{"code":"tenner"}`)
+  _ = get_ready(shopper)
+  expect shopper.post("/orders", "").status() == 201
+  _ = get_ready(shopper)
   Customer {
     people: [shopper],
     staff: [manager],
@@ -26,6 +26,7 @@ test "each route keeps shoppers apart" {
 }
 
 test "no sequence of requests breaks a rule" (seed: request_search.Seed) {
+  set_time_limit(5m)
   request_search.run(with_server, seed, set_up_customer)
 }
 

@@ -19,6 +19,8 @@ pub data Quote is Json {
   total_cents: Cents,
 }
 
+pub data Order { placed_at: Moment, quote: Quote }
+
 pub data PricedLine is Json {
   sku: Code,
   name: Label,

@@ -1,6 +1,6 @@
 // Judges a shopper's answers against the shop as it is now.
 import time
-import ./catalog { Code }
+import ./catalog { Code, units_of }
 import ./checkout { Checkout }
 import ./coupons { CouponProblem }
 import ./plan { Plan, plan_for }
@@ -84,4 +84,18 @@ pub fn Review.next_step(self) -> Step? {
   }
 
   none
+}
+
+pub data Unfinished { step: Step }
+
+// The quote to place an order for, once every step that the cart calls for is done.
+pub fn agreed_quote(shop: Shop, checkout: Checkout, now: Moment) -> Quote {
+  claim if succeeds { checkout.confirmed?.total_cents == result.total_cents }
+  claim if succeeds {
+    every sku: Code { result.units_sent(sku) == units_of(checkout.cart, sku) }
+  }
+
+  review = review_of(shop, checkout, now)
+  if review.next_step() is some(step) { fail Unfinished { step } }
+  review.quote else panic("the confirmation step waits for a quote")
 }

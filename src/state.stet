@@ -3,11 +3,17 @@ import server/private_rows { Private }
 import server/saved_state { Tx }
 import server/store
 import ./checkout { Checkout }
+import ./processor { Charge }
+import ./quote { Order }
 import ./shop { Shop }
 
 pub type State {
   pub shop: Shop = Shop {},
   pub checkouts: store.Table<Text, Private<Checkout>> = store.Table(),  // by shopper
+
+  // Both are by shopper and order id.
+  pub orders: store.Table<(Text, Text), Private<Order>> = store.Table(),
+  pub charges: store.Table<(Text, Text), Charge> = store.Table(),
 }
 
 pub State is store.Tables
@@ -15,9 +21,10 @@ pub State is store.Tables
 pub const database = saved_state.Database<State>.new()
 pub const manager_role = 1
 
-// The library calls this as the member who has left.
+// The library calls this as the member who has left. Her orders stay, as the shop's records.
 pub fn State.remove_member(edit self, edit tx: Tx, _member_id: Str) {
-  State { shop: _, checkouts: _ } = self  // A new table won't compile until it's listed here.
+  // A new table won't compile until it's listed here.
+  State { shop: _, checkouts: _, orders: _, charges: _ } = self
   @checkouts.remove(tx.user_id)
 }
 
@@ -27,7 +34,7 @@ pub State is saved_state.Stored {
   // A change that breaks one of these saves nothing, whichever route made it.
   fn rules(before: State, after: State, edit tx: Tx) {
     // A new table won't compile until it's listed here.
-    State { shop, checkouts } = after
+    State { shop, checkouts, orders: _, charges: _ } = after
     Shop { products, stock: _, zones, tax_rates, coupons, coupon_uses: _ } = shop
 
     is_shop_untouched = products.all_changes(before.shop.products, (_, _, _) => false)

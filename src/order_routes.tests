@@ -1,0 +1,69 @@
+import server/scenarios { Reply, TestClient }
+import ./scenes {
+  add, answer, confirm, enter, get_ready, give_card, open_shop, sign_up, steps_in, with_server,
+}
+
+with scenarios
+
+fn place_for(shopper: TestClient) -> Reply { shopper.post("/orders", "") }
+
+test "an order is charged as confirmed, takes its stock, and leaves her answers for next time" {
+  with_server(() => {
+    (manager, ann) = (open_shop(), sign_up("ann"))
+    confirmed = get_ready(ann)
+    order = place_for(ann)
+    expect order.status() == 201 and order.json_at("quote") == confirmed.json_at("quote")
+    expect order.int_at("charge.cents") == 2879
+    expect manager.get("/manage/stock").contains(`"sku":"wine","warehouse":"north","units":5`)
+
+    expect place_for(ann).text_at("message") == "The cart step isn't done."
+    expect steps_in(add(ann, "wine", 1))
+      == "cart address delivery:unanswered age payment confirmation:waiting"
+  })
+}
+
+test "a price that moves after she confirms, either way, isn't charged until she confirms again" {
+  with_server(() => {
+    (manager, ann) = (open_shop(), sign_up("ann"))
+    _ = get_ready(ann)
+    (price, total) = each(("2000", 2880), ("1000", 1680))
+    enter(manager, "products/wine", `{"name":"Wine","kind":"parcel","price_cents":` + price + "}")
+    expect place_for(ann).text_at("message") == "The confirmation step isn't done."
+
+    _ = confirm(ann)
+    expect place_for(ann).int_at("charge.cents") == total
+  })
+}
+
+test "a confirmed order is still refused while an earlier step is open" {
+  with_server(() => {
+    (_, ann) = (open_shop(), sign_up("ann"))
+    _ = get_ready(ann)
+    _ = answer(ann, "age", `{"birth_date":"2015-01-01"}`)
+    expect place_for(ann).text_at("message") == "The age step isn't done."
+  })
+}
+
+test "a declined card reopens only the payment step" {
+  with_server(() => {
+    (manager, ann) = (open_shop(), sign_up("ann"))
+    _ = get_ready(ann)
+    _ = give_card(ann, "test_declined")
+    expect place_for(ann).status() == 402
+    expect steps_in(ann.get("/checkout"))
+      == "cart address delivery age payment:card_declined confirmation"
+    expect manager.get("/manage/stock").contains(`"sku":"wine","warehouse":"north","units":6`)
+
+    _ = give_card(ann)
+    expect place_for(ann).int_at("charge.cents") == 2879
+  })
+}
+
+test "a free order needs no card, and has no charge" {
+  with_server(() => {
+    (_, ann) = (open_shop(), sign_up("ann"))
+    _ = add(ann, "sample", 1)
+    _ = confirm(ann)
+    expect place_for(ann).json_at("charge") == "null"
+  })
+}

@@ -1,0 +1,63 @@
+// Places an order. The pretend processor keeps its records in the same store, so the charge, the
+// order, the stock and the emptied cart are saved together or not at all.
+import error
+import server/saved_state { Tx }
+import ./access
+import ./catalog { StockLevel }
+import ./checkout { Payment }
+import ./processor { Charge }
+import ./quote { Order, Quote }
+import ./review { agreed_quote }
+import ./shop { Shop }
+import ./state { State }
+
+// Returns the order and its id. Fails with 409 if a step isn't done, and 402 if the card is
+// declined.
+pub fn place_order(edit state: State, edit tx: Tx) -> (Text, Order) {
+  shopper = access.writer_for(tx)
+  var checkout = access.own_checkout(state, shopper)
+  quote = agreed_quote(state.shop, checkout, tx.now) catch unfinished {
+    fail error.conflict("The {unfinished.step} step isn't done.", code: "step_not_done")
+  }
+
+  id = tx.new_id()
+  if quote.total_cents > 0 {
+    payment = checkout.payment else panic("an order that costs something has a payment step")
+    if not processor.approves(payment.card) {
+      fail error.new(402, "The card was declined.", code: "card_declined")
+    }
+
+    state.charges.insert((tx.user_id, id), Charge { card: payment.card, cents: quote.total_cents })
+  }
+
+  take_stock(edit state.shop, quote)
+  if quote.coupon is some(code) {
+    state.shop.coupon_uses.put(code, state.shop.uses_of(code) + 1)
+  }
+
+  order = Order { placed_at: tx.now, quote }
+  access.add_order(edit state, shopper, id, order)
+  checkout.start_over()
+  access.save_checkout(edit state, shopper, checkout)
+  (id, order)
+}
+
+// Reopens the payment step, unless she has given a good card since the decline.
+pub fn remember_decline(edit state: State, tx: Tx) {
+  shopper = access.writer_for(tx)
+  var checkout = access.own_checkout(state, shopper)
+  if checkout.payment is some(payment) and not processor.approves(payment.card) {
+    checkout.payment = Payment { ..payment, was_declined: true }
+    access.save_checkout(edit state, shopper, checkout)
+  }
+}
+
+fn take_stock(edit shop: Shop, quote: Quote) {
+  for shipment in quote.shipments {
+    for sku, quantity in shipment.items {
+      left = StockLevel.of(shop.stock_at(sku, shipment.warehouse) - quantity)
+        else panic("a shipment has no more than its warehouse holds")
+      shop.stock.put((sku, shipment.warehouse), left)
+    }
+  }
+}
