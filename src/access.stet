@@ -1,4 +1,5 @@
 // Who may see what. Handlers look inside private rows only through these functions.
+import error
 import server/http
 import server/private_rows { Private, Reader }
 import server/saved_state { Tx }
@@ -34,4 +35,22 @@ pub fn save_checkout(edit state: State, viewer: Viewer, take checkout: Checkout)
 
 pub fn add_order(edit state: State, viewer: Viewer, id: Str, take order: Order) {
   state.orders.insert((viewer.reader.owner, id), Private(viewer.reader.owner, order))
+}
+
+// Returns none if it isn't the viewer's.
+pub fn read_order(viewer: Viewer, stored: Private<Order>) -> Order? {
+  claim if result is not none { stored.owner == viewer.reader.owner }
+
+  stored.read(viewer.reader)
+}
+
+// Someone else's order gets 404, as if it didn't exist.
+pub fn own_order(state: State, viewer: Viewer, id: Str) -> Order {
+  stored = error.found(state.orders.get((viewer.reader.owner, id)))
+  error.found(read_order(viewer, stored))
+}
+
+// The manager sees every order, since she has to send them. She can't see anyone's checkout.
+pub fn order_for_manager(_manager: http.Staff<Text>, stored: Private<Order>) -> Order {
+  stored.read(private_rows.read_as(stored.owner)) else panic("a row's owner can read it")
 }

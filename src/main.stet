@@ -16,8 +16,13 @@ import ./order_routes
 import ./shop_routes
 import ./state { database, manager_role }
 
-// A private row can only be read for its owner, once she has signed in.
-claim never uses private_rows.read_as except [access.viewer_for, access.writer_for]
+// A private row can only be read for its owner, once she has signed in, and an order also for
+// the manager.
+claim never uses private_rows.read_as except [
+  access.viewer_for,
+  access.writer_for,
+  access.order_for_manager,
+]
 
 fn add_routes(edit router: http.Router<Text>) {
   accounts.add_routes(edit router)

@@ -1,8 +1,9 @@
 // Tests of the whole server. The first two find every route by themselves.
 import server/access_test { Customer }
 import server/request_search
-import server/scenarios { day, wait }
-import ./scenes { answer, get_ready, log_in, open_shop, sign_up, with_server }
+import server/scenarios { anonymous, day, wait }
+import server/two_worlds
+import ./scenes { add, answer, get_ready, log_in, open_shop, sign_up, with_server }
 
 with scenarios
 
@@ -28,6 +29,14 @@ test "each route keeps shoppers apart" {
 test "no sequence of requests breaks a rule" (seed: request_search.Seed) {
   set_time_limit(5m)
   request_search.run(with_server, seed, set_up_customer)
+}
+
+test "no other shopper can tell what's in Ann's cart" {
+  set_time_limit(5m)
+  two_worlds.run(with_server, worlds => {
+    (ann, bo) = (set_up_customer("ann").people[0], set_up_customer("bo").people[0])
+    _ = worlds.secretly(owner: ann, outsiders: [bo, anonymous()], () => add(ann, "sofa", 1))
+  })
 }
 
 test "an old session needs the password to delete the account" {

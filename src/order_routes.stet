@@ -1,13 +1,20 @@
 // Placing an order, and reading orders back.
 import json { Json }
-import server/http { Request, Response, SignedIn }
+import server/http { Request, Response, SignedIn, Staff }
 import server/verbs { Verbs }
+import ./access
 import ./ordering
+import ./paging { Wanted }
 import ./processor { Charge }
 import ./quote { Order, Quote }
 import ./state { State, database }
 
-pub fn add_routes(edit router: http.Router<Text>) { router.write("POST /orders", place) }
+pub fn add_routes(edit router: http.Router<Text>) {
+  router.write("POST /orders", place)
+  router.read("GET /orders", list_own)
+  router.read("GET /orders/:id", show)
+  router.read("GET /manage/orders", list_all)
+}
 
 // A free order has no charge.
 data OrderView { id: Text, shopper: Text, placed_at: Moment, quote: Quote, charge: Charge? }
@@ -30,4 +37,29 @@ fn place(caller: SignedIn<Text>, request: Request) -> Response {
 
     fail refusal
   }
+}
+
+fn show(caller: SignedIn<Text>, request: Request, id: Str) -> OrderView {
+  database.read(request, state => {
+    view_of(state, caller.id, id, access.own_order(state, access.viewer_for(caller), id))
+  })
+}
+
+fn list_own(caller: SignedIn<Text>, request: Request, wanted: Wanted) -> Response {
+  paging.respond(database.read(request, state => {
+    viewer = access.viewer_for(caller)
+    newest_first = state.orders.all().under(caller.id).reversed()
+    newest_first.page(wanted.from, wanted.limit, ((shopper, id), stored) => {
+      view_of(state, shopper, id, try access.read_order(viewer, stored))
+    })
+  }))
+}
+
+fn list_all(manager: Staff<Text>, request: Request, wanted: Wanted) -> Response {
+  paging.respond(database.read(request, state => {
+    newest_first = state.orders.all_by(it => it.id).reversed()
+    newest_first.page(wanted.from, wanted.limit, ((shopper, id), stored) => {
+      view_of(state, shopper, id, access.order_for_manager(manager, stored))
+    })
+  }))
 }

@@ -1,4 +1,4 @@
-import server/scenarios { Reply, TestClient }
+import server/scenarios { Reply, TestClient, wait }
 import ./scenes {
   add, answer, confirm, enter, get_ready, give_card, open_shop, sign_up, steps_in, with_server,
 }
@@ -66,4 +66,30 @@ test "a free order needs no card, and has no charge" {
     _ = confirm(ann)
     expect place_for(ann).json_at("charge") == "null"
   })
+}
+
+test "a shopper reads her own orders and the manager reads all, newest first, as they were placed" {
+  with_server(() => {
+    (manager, ann, bo) = (open_shop(), sign_up("ann"), sign_up("bo"))
+    placed = [ann, bo, ann].map(shopper => {
+      _ = get_ready(shopper)
+      place_for(shopper)
+    })
+
+    ids = placed.map(order => order.text_at("id"))
+    enter(manager, "products/wine", `{"name":"Vinegar","kind":"parcel","price_cents":1}`)
+
+    expect ann.get("/orders/{ids[0]}").body == placed[0].body
+    expect bo.get("/orders/{ids[0]}").status() == 404
+    expect ids_in(ann.get("/orders")) == [ids[2], ids[0]]
+    expect ids_in(manager.get("/manage/orders")) == ids.reversed()
+
+    expect bo.delete("/me").status() == 204
+    wait(1m)
+    expect ids_in(manager.get("/manage/orders")) == ids.reversed()
+  })
+}
+
+fn ids_in(page: Reply) -> List<Text> {
+  List.filled_by(page.int_at("items.size"), i => page.text_at("items.{i}.id"))
 }

@@ -7,12 +7,20 @@ import ./processor { Charge }
 import ./quote { Order }
 import ./shop { Shop }
 
+// Ids are in the order that they were made, so this lists all shoppers' orders by time.
+pub data OrderIndexes { id: store.Index<Text> }
+
+pub OrderIndexes is store.Indexes<(Text, Text), Private<Order>> {
+  fn add_keys(edit self, key: (Text, Text), _order: Private<Order>) { @id.add(key.1) }
+}
+
 pub type State {
   pub shop: Shop = Shop {},
   pub checkouts: store.Table<Text, Private<Checkout>> = store.Table(),  // by shopper
 
   // Both are by shopper and order id.
-  pub orders: store.Table<(Text, Text), Private<Order>> = store.Table(),
+  pub orders: store.Table<(Text, Text), Private<Order>, store.InMemory, OrderIndexes> =
+    store.Table(),
   pub charges: store.Table<(Text, Text), Charge> = store.Table(),
 }
 
