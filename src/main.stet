@@ -17,11 +17,12 @@ import ./shop_routes
 import ./state { database, manager_role }
 
 // A private row can only be read for its owner, once she has signed in, and an order also for
-// the manager.
+// the manager. The rules read rows too, but show nothing.
 claim never uses private_rows.read_as except [
   access.viewer_for,
   access.writer_for,
   access.order_for_manager,
+  state.State.rules,
 ]
 
 fn add_routes(edit router: http.Router<Text>) {

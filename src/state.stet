@@ -3,6 +3,7 @@ import server/private_rows { Private }
 import server/saved_state { Tx }
 import server/store
 import ./checkout { Checkout }
+import ./money { Cents }
 import ./processor { Charge }
 import ./quote { Order }
 import ./shop { Shop }
@@ -42,8 +43,8 @@ pub State is saved_state.Stored {
   // A change that breaks one of these saves nothing, whichever route made it.
   fn rules(before: State, after: State, edit tx: Tx) {
     // A new table won't compile until it's listed here.
-    State { shop, checkouts, orders: _, charges: _ } = after
-    Shop { products, stock: _, zones, tax_rates, coupons, coupon_uses: _ } = shop
+    State { shop, checkouts, orders, charges } = after
+    Shop { products, stock, zones, tax_rates, coupons, coupon_uses } = shop
 
     is_shop_untouched = products.all_changes(before.shop.products, (_, _, _) => false)
       and zones.all_changes(before.shop.zones, (_, _, _) => false)
@@ -61,5 +62,64 @@ pub State is saved_state.Stored {
 
     kept_own_checkout = tx.keeps_rule("a shopper changes only her own checkout", only_own_checkout)
     proved require kept_own_checkout
+
+    // The confirmation is spent by the charge, so it can't be charged again.
+    as_confirmed = charges.size() <= before.charges.size() + 1
+      and charges.all_changes(before.charges, ((shopper, id), old_charge, new_charge) => {
+        old_charge is none
+          and new_charge is some(charge)
+          and orders.has((shopper, id))
+          and confirmed_total(before, shopper) == charge.cents
+          and confirmed_total(after, shopper) is none
+      })
+
+    kept_as_confirmed = tx.keeps_rule(
+      "a shopper is charged once, for the total that she last confirmed",
+      as_confirmed,
+    )
+    proved require kept_as_confirmed
+
+    paid_for = orders.all_changes(before.orders, (key, old_order, new_order) => {
+      old_order is none
+        and new_order is some(stored)
+        and key.0 == tx.user_id
+        and stored.owner == tx.user_id
+        and (charges.get(key)?.cents else 0) == opened(stored).quote.total_cents
+    })
+
+    tx.guard_rule("an order is its shopper's, is paid for in full and never changes", paid_for)
+
+    units_shipped = orders.total_change(before.orders, stored => {
+      opened(stored).quote.shipments.sum(shipment => shipment.items.values().sum())
+    })
+
+    stock_adds_up = stock.total_change(before.shop.stock, units => units) == -units_shipped
+    tx.guard_rule(
+      "only the manager or an order moves stock",
+      tx.role >= manager_role or stock_adds_up,
+    )
+
+    within_uses = coupon_uses.all_changes(before.shop.coupon_uses, (code, old_uses, new_uses) => {
+      coupon = coupons.get(code) else return new_uses is none
+      uses = new_uses else 0
+      uses == (old_uses else 0) + 1 and uses <= (coupon.max_uses else uses)
+    })
+
+    tx.guard_rule("a coupon's uses are counted, and stay within its limit", within_uses)
+
+    tx.guard_rule(
+      "a shopper has at most 10,000 orders",
+      orders.count_under(tx.user_id) <= 10_000,
+      message: "This account has too many orders.",
+    )
   }
+}
+
+// Only the rules may call this, as a claim in main.stet checks.
+fn opened<T: Copy>(stored: Private<T>) -> T {
+  stored.read(private_rows.read_as(stored.owner)) else panic("a row's owner can read it")
+}
+
+fn confirmed_total(state: State, shopper: Str) -> Cents? {
+  opened(try state.checkouts.get(shopper)).confirmed?.total_cents
 }

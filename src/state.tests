@@ -1,21 +1,61 @@
 // These tests break each rule in `State.rules` on purpose. The routes never do, so nothing else
 // would notice if a rule were weakened or removed.
-import ./catalog { Product }
+import ./catalog { Items, Product }
 import ./coupons { Coupon }
 import ./places { Area }
+import ./quote { Quote, Shipment }
 import ./zones { Zone }
 
 const mug = Product { name: "Mug", kind: :parcel, price_cents: 1000 }
 
+fn quote_for_mug(total_cents: Cents) -> Quote {
+  var items: Items = Map()
+  items["mug"] = 1
+  Quote {
+    address: none,
+    lines: [],
+    shipments: [
+      Shipment {
+        warehouse: "north",
+        kind: :parcel,
+        items,
+        method: "post",
+        days: 1,
+        price_cents: 0,
+        tax_cents: 0,
+      },
+    ],
+    downloads: Map(),
+    coupon: none,
+    subtotal_cents: total_cents,
+    discount_cents: 0,
+    delivery_cents: 0,
+    tax_cents: 0,
+    total_cents,
+  }
+}
+
+// Ann has confirmed 1,000 cents for a mug. One coupon has a use left, and the other has none.
 fn first_state() -> State {
   var state = State {}
   state.shop.products.put("mug", mug)
+  state.shop.stock.put(("mug", "north"), 5)
+  state.shop.coupons.put("once", Coupon { discount: :cents(1), max_uses: 1 })
+  state.shop.coupons.put("spent", Coupon { discount: :cents(1), max_uses: 1 })
+  state.shop.coupon_uses.put("spent", 1)
+
+  var checkout = Checkout()
+  expect checkout.confirm(quote_for_mug(1000), 1000)
+  state.checkouts.put("ann", Private("ann", checkout))
   state
 }
 
 // Returns whether the rules let this user make this edit to `first_state`.
 fn is_allowed(user_id: Str, make_edit: fn(edit State)) -> Bool {
-  before = first_state()
+  is_allowed_from(first_state(), user_id, make_edit)
+}
+
+fn is_allowed_from(before: State, user_id: Str, make_edit: fn(edit State)) -> Bool {
   role = if user_id == "manager" { manager_role } else { 0 }
   var after = copy before, tx = saved_state.fake_tx(user_id, Moment.epoch(), role)
   make_edit(edit after)
@@ -52,4 +92,61 @@ test "a removed member's checkout is deleted, and nobody else's is" {
   for owner in ["ann", "bo"] { state.checkouts.put(owner, Private(owner, Checkout())) }
   state.remove_member(edit tx, "ann")
   expect state.checkouts.all().keys() == ["bo"]
+}
+
+fn order_mug(edit state: State, id: Str, cents: Cents) {
+  state.orders.put(("ann", id), Private("ann", Order {
+    placed_at: Moment.epoch(),
+    quote: quote_for_mug(cents),
+  }))
+
+  state.charges.put(("ann", id), Charge { card: :test_approved, cents })
+  state.shop.stock.put(("mug", "north"), state.shop.stock_at("mug", "north") - 1)
+  state.checkouts.put("ann", Private("ann", Checkout()))
+}
+
+test "a shopper is charged once, for the total that she last confirmed" {
+  expect is_allowed("ann", state => order_mug(edit state, "1", 1000))
+  expect not is_allowed("ann", state => order_mug(edit state, "1", each(999, 1001)))
+  expect not is_allowed("ann", state => for id in ["1", "2"] { order_mug(edit state, id, 1000) })
+  expect not is_allowed("ann", state => {
+    order_mug(edit state, "1", 1000)
+    state.checkouts = first_state().checkouts
+  })
+}
+
+test "an order is paid for, and neither it nor its charge ever changes" {
+  expect not is_allowed("ann", state => {
+    order_mug(edit state, "1", 1000)
+    state.charges.remove(("ann", "1"))
+  })
+
+  var ordered = first_state()
+  order_mug(edit ordered, "1", 1000)
+  expect not is_allowed_from(ordered, "manager", state => state.orders.remove(("ann", "1")))
+  expect not is_allowed_from(ordered, "manager", state => state.charges.remove(("ann", "1")))
+}
+
+test "only the manager or an order moves stock" {
+  expect is_allowed("manager", state => state.shop.stock.put(("mug", "north"), 4))
+  expect not is_allowed("ann", state => state.shop.stock.put(("mug", "north"), 4))
+  expect not is_allowed("ann", state => {
+    order_mug(edit state, "1", 1000)
+    state.shop.stock.put(("mug", "north"), 5)
+  })
+}
+
+test "a coupon's uses are counted, and stay within its limit" {
+  expect is_allowed("ann", state => state.shop.coupon_uses.put("once", 1))
+  expect not is_allowed("ann", state => state.shop.coupon_uses.put("spent", 2))
+  expect not is_allowed("ann", state => state.shop.coupon_uses.remove("spent"))
+}
+
+test "a shopper has at most 10,000 orders" {
+  earlier = each(9_999, 10_000)
+  var before = first_state()
+  order = Private("ann", Order { placed_at: Moment.epoch(), quote: quote_for_mug(0) })
+  for i in 0..earlier { before.orders.put(("ann", "{i}"), order) }
+  expect is_allowed_from(before, "ann", state => order_mug(edit state, "new", 1000))
+    == (earlier < 10_000)
 }
