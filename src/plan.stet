@@ -32,6 +32,11 @@ pub fn plan_for(shop: Shop, checkout: Checkout) -> Plan {
       == units_of(checkout.cart, sku)
   }
 
+  // Each product in the cart has a line, so the steps' rules can't overlook one.
+  claim every sku, _ in checkout.cart {
+    any line in result.lines { shop.products.row(sku) == line.product }
+  }
+
   var downloads: Items = Map(), goods: Items = Map()
   for sku, quantity in checkout.cart {
     invariant every other: Code {

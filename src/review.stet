@@ -95,6 +95,16 @@ pub fn agreed_quote(shop: Shop, checkout: Checkout, now: Moment) -> Quote {
     every sku: Code { result.units_sent(sku) == units_of(checkout.cart, sku) }
   }
 
+  // Nothing is sold to someone who's too young for it, or who hasn't said.
+  claim if succeeds {
+    every sku, _ in checkout.cart {
+      if shop.products.row(sku) is some(product) and product.minimum_age > 0 {
+        checkout.birth_date is some(born)
+          and steps.age_on(born, time.date(now)) >= product.minimum_age
+      }
+    }
+  }
+
   review = review_of(shop, checkout, now)
   if review.next_step() is some(step) { fail Unfinished { step } }
   review.quote else panic("the confirmation step waits for a quote")
