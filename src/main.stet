@@ -27,9 +27,15 @@ claim never uses private_rows.read_as except [
 
 fn add_routes(edit router: http.Router<Text>) {
   accounts.add_routes(edit router)
-  shop_routes.add_routes(edit router)
-  checkout_routes.add_routes(edit router)
-  order_routes.add_routes(edit router)
+
+  // Splitting the largest cart among 100 warehouses takes much of the default on a slow machine.
+  router.with(http.Options { cpu: 1s }, group => {
+    checkout_routes.add_routes(edit group)
+    order_routes.add_routes(edit group)
+  })
+
+  // A zone, a coupon or a country's tax rates may list a thousand things.
+  router.with(http.Options { max_body: 1 << 20 }, group => shop_routes.add_routes(edit group))
   router.health("/healthz", () => true)
 }
 

@@ -68,7 +68,9 @@ spec fn shortfall(wanted: Items, sources: [Source], sku: Code) -> Int {
 // The lowest goes first. A tie goes to a source that the shopper has chosen a delivery for, and
 // then to the earlier one.
 fn rank(source: Source, missing: Items) -> (Int, Bool) {
-  (-common_part(missing, source.stock).values().sum(), source.chosen is none)
+  var units = 0
+  for sku, in_stock in source.stock { units += min(in_stock, units_of(missing, sku)) }
+  (-units, source.chosen is none)
 }
 
 // Another source would reopen the delivery step, so it's only worth using if it has something that
