@@ -23,3 +23,48 @@ SPEC.md is a short brief. These are the guesses that its owner is likeliest to w
 6. The shop never sells stock that it doesn't have, or honors a coupon more often than it allows.
 7. No other shopper can see or change my checkout or my orders, and only the manager can change the
    shop.
+
+## Other rules
+**Answers**
+- A well-formed address or date of birth is saved even if it won't do, and its step says why. So is
+  a cart line that's out of stock. A delivery method has to be on offer when it's picked.
+- A method stays picked when its price changes. The new price reopens only the confirmation.
+- Age is self-declared, and goes by the date in UTC. Someone born on February 29 ages on March 1.
+- A declined card keeps the payment step open until she gives a card again. It leaves no charge.
+- An order clears the cart, the coupon, the delivery picks and the confirmation. Her address, date
+  of birth and card stay for the next one.
+- Deleting an account deletes its checkout. Its orders and charges stay, addresses included.
+
+**Shipments**
+- Each warehouse sends at most one shipment of parcels and one of bulky goods.
+- The warehouse that can send the most units goes first, which makes few shipments but not always
+  the fewest or the cheapest. A tie goes to one that she has picked a method for, and then to the
+  one that the zone lists first.
+- No other warehouse is brought in while those that she has picked for can fill the cart.
+  `DELETE /checkout/delivery` forgets her picks, and so splits the cart afresh.
+- A change of stock can move units between the warehouses that she has picked for. Her picks stand,
+  but she has to confirm again.
+- A shipment costs its service's `base_cents`, and `per_unit_cents` for each unit.
+
+**Zones and tax**
+- The longest matching postcode prefix decides the zone, and likewise the tax rate. Case, spaces and
+  hyphens in a postcode are ignored, so the prefix `E1` also matches `E14 5AB`. Addresses aren't verified.
+- No area is in two zones. A zone with no services is a place that the shop doesn't deliver to.
+- A place with no tax rate is untaxed. Reduced goods pay the standard rate if there's no reduced one.
+- Tax is worked out on each line after its discount, and on each delivery at the standard rate. Half
+  a cent rounds up.
+- A cart of downloads is quoted without tax until she gives a card.
+
+**Coupons**
+- A checkout has one coupon, typed in any case. While it doesn't apply, the quote is without it and
+  `coupon_problem` says why, but no step is held open.
+- It never discounts delivery, and its minimum counts only the products that it covers.
+- The discount is spread in proportion to the lines' prices. Odd cents go to the lines that lost the
+  most by rounding down, and then in the order of their skus.
+- `max_uses` counts all shoppers' orders. Editing a coupon keeps its count, and deleting it resets it.
+
+**Limits**
+- A cart has up to 100 products and 999 units of each, and an account up to 10,000 orders.
+- A price is at most 100,000,000 cents, and a warehouse holds up to a billion units of a product.
+- A zone has up to 1,000 areas and 100 services, a country 1,000 tax rates, and a coupon 1,000 skus.
+- A product can be taken off sale, but not deleted. It stays in the catalog, marked as such.
