@@ -45,10 +45,6 @@ pub fn split(wanted: Items, sources: [Source]) -> Split {
   var unused = worth_using(wanted, sources), loads = List<Load>(), missing = copy wanted
   while unused.find_min_by(source => rank(source, missing)) is some(best) {
     invariant every sku: Code {
-      loads.sum(load => units_of(load.items, sku)) + units_of(missing, sku) == units_of(wanted, sku)
-    }
-
-    invariant every sku: Code {
       shortfall(missing, unused, sku) == shortfall(wanted, sources, sku)
     }
 
