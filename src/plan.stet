@@ -37,6 +37,8 @@ pub fn plan_for(shop: Shop, checkout: Checkout) -> Plan {
     any line in result.lines { shop.products.row(sku) == line.product }
   }
 
+  claim lists_the_cart(result.lines, shop, checkout.cart)
+
   var downloads: Items = Map(), goods: Items = Map()
   for sku, quantity in checkout.cart {
     invariant every other: Code {
@@ -56,10 +58,7 @@ pub fn plan_for(shop: Shop, checkout: Checkout) -> Plan {
   Split { loads, missing } = split(goods, sources_for(shop, goods, services, checkout.deliveries))
 
   // Lines and loads are sorted, so that a mere change of order can't spoil a confirmation.
-  lines = checkout.cart.keys().sorted().map(sku => {
-    line_for(shop, sku, checkout.cart[sku], is_out_of_reach: is_served and missing.has(sku))
-  })
-
+  lines = lines_for(shop, checkout.cart, is_served, missing)
   Plan { lines, is_served, downloads, loads: loads.sorted_by(load => load.id()), missing }
 }
 
@@ -93,6 +92,29 @@ fn sources_for(
   }
 
   sources
+}
+
+// There's one line for each product in the cart, and no other.
+pub spec fn lists_the_cart(lines: [Line], shop: Shop, cart: Items) -> Bool {
+  (every sku, _ in cart {
+    any line in lines { line.sku == sku }
+  })
+    and (every j in 0..lines.size {
+      every i in 0..j { lines[i].sku != lines[j].sku }
+    })
+    and every line in lines {
+      cart.get(line.sku) == line.quantity
+        and shop.products.row(line.sku) == line.product
+        and (line.product.is_for_sale or line.problem is not none)
+    }
+}
+
+fn lines_for(shop: Shop, cart: Items, is_served: Bool, missing: Items) -> List<Line> {
+  claim lists_the_cart(result, shop, cart)
+
+  cart.keys().sorted().map(sku => {
+    line_for(shop, sku, cart[sku], is_out_of_reach: is_served and missing.has(sku))
+  })
 }
 
 fn line_for(shop: Shop, sku: Code, quantity: Quantity, is_out_of_reach: Bool) -> Line {

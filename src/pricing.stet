@@ -20,6 +20,16 @@ pub fn quote_for(plan: Plan, address: Address?, rate: TaxRate, coupon: ValidCoup
     }
   }
 
+  // It bills the plan's lines, and only if none has a problem.
+  claim if result is some(quote) {
+    quote.lines.size == plan.lines.size and every i, line in plan.lines {
+      line.problem is none
+        and quote.lines[i].sku == line.sku
+        and quote.lines[i].quantity == line.quantity
+        and quote.lines[i].price_cents == line.product.price_cents
+    }
+  }
+
   // The total is the sum of the lines and shipments that she's shown.
   claim if result is some(quote) {
     quote.total_cents

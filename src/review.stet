@@ -5,6 +5,7 @@ import ./checkout { Checkout }
 import ./coupons { CouponProblem }
 import ./plan { Plan, plan_for }
 import ./pricing { ValidCoupon }
+import ./promises
 import ./quote { Quote }
 import ./shop { Shop }
 import ./steps { Status, Step }
@@ -94,6 +95,8 @@ pub fn agreed_quote(shop: Shop, checkout: Checkout, now: Moment) -> Quote {
   claim if succeeds {
     every sku: Code { result.units_sent(sku) == units_of(checkout.cart, sku) }
   }
+
+  claim if succeeds { promises.bills_the_cart(result, shop, checkout.cart) }
 
   // Nothing is sold to someone who's too young for it, or who hasn't said.
   claim if succeeds {
