@@ -1,11 +1,11 @@
 // How the shop would fill a cart right now: what's downloaded, and what's shipped from where.
 import json { Json }
-import ./catalog { Code, Items, Product, Quantity, units_of }
+import ./catalog { Code, Items, Kind, Product, Quantity, units_of }
 import ./checkout { Checkout, Deliveries }
 import ./coupons { Coupon }
 import ./money { Cents }
 import ./shop { Shop }
-import ./splitting { Load, Source, Split, split }
+import ./splitting { Load, Source, Split, are_apart, are_from_apart, split }
 import ./zones { Service, shipment_id }
 
 pub type LineProblem = not_for_sale | out_of_stock | cannot_reach_address
@@ -38,6 +38,14 @@ pub fn plan_for(shop: Shop, checkout: Checkout) -> Plan {
   }
 
   claim lists_the_cart(result.lines, shop, checkout.cart)
+
+  // Only downloads are downloaded, and each load is from the stock of one warehouse and one kind.
+  claim every sku, _ in result.downloads { shop.products.row(sku)?.kind is some(:download) }
+  claim are_from_apart(result.loads)
+  claim every load in result.loads {
+    not load.items.is_empty()
+      and is_in_stock(load.items, shop, load.source.warehouse, load.source.kind)
+  }
 
   var downloads: Items = Map(), goods: Items = Map()
   for sku, quantity in checkout.cart {
@@ -73,25 +81,43 @@ fn sources_for(
   all_services: [Service],
   deliveries: Deliveries,
 ) -> List<Source> {
-  var sources = List<Source>()
-  for id, services in all_services.group_by(
-    service => shipment_id(service.warehouse, service.kind)
-  ) {
-    Service { warehouse, kind, .. } = services[0]
-    var stock: Items = Map()
-    for sku, wanted in goods {
-      product = shop.product(sku)
-      if product.kind != kind or not product.is_for_sale { continue }
-      if Quantity.of(min(wanted, shop.stock_at(sku, warehouse))) is some(units) {
-        stock[sku] = units
-      }
-    }
-
-    chosen = services.first_where(service => deliveries.get(id) == service.method)
-    sources.push(Source { warehouse, kind, stock, services, chosen })
+  claim are_apart(result)
+  claim every source in result {
+    is_in_stock(source.stock, shop, source.warehouse, source.kind)
   }
 
-  sources
+  all_services
+    .group_by(service => (service.warehouse, service.kind))
+    .map(((warehouse, kind), services) => {
+      picked = deliveries.get(shipment_id(warehouse, kind))
+      Source {
+        warehouse,
+        kind,
+        stock: stock_for(shop, goods, warehouse, kind),
+        services,
+        chosen: services.first_where(service => picked == service.method),
+      }
+    })
+}
+
+// What a warehouse has for sale of these goods, of one kind.
+fn stock_for(shop: Shop, goods: Items, warehouse: Code, kind: Kind) -> Items {
+  claim is_in_stock(result, shop, warehouse, kind)
+
+  var stock: Items = Map()
+  for sku, wanted in goods {
+    product = shop.product(sku)
+    if product.kind != kind or not product.is_for_sale { continue }
+    if Quantity.of(min(wanted, shop.stock_at(sku, warehouse))) is some(units) { stock[sku] = units }
+  }
+
+  stock
+}
+
+pub spec fn is_in_stock(items: Items, shop: Shop, warehouse: Code, kind: Kind) -> Bool {
+  every sku, units in items {
+    shop.products.row(sku)?.kind == kind and units <= (shop.stock.row((sku, warehouse)) else 0)
+  }
 }
 
 // There's one line for each product in the cart, and no other.

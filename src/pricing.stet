@@ -30,6 +30,13 @@ pub fn quote_for(plan: Plan, address: Address?, rate: TaxRate, coupon: ValidCoup
     }
   }
 
+  // Its shipments and downloads are the plan's.
+  claim if result is some(quote) {
+    identical(quote.downloads, plan.downloads)
+      and quote.shipments.size == plan.loads.size
+      and every i, load in plan.loads { is_shipment_of(quote.shipments[i], load) }
+  }
+
   // The total is the sum of the lines and shipments that she's shown.
   claim if result is some(quote) {
     quote.total_cents
@@ -89,6 +96,12 @@ fn priced_line(line: Line, discount_cents: Cents, rate: TaxRate) -> PricedLine {
       rate.percent_for(line.product.tax_class),
     ),
   }
+}
+
+spec fn is_shipment_of(shipment: Shipment, load: Load) -> Bool {
+  shipment.warehouse == load.source.warehouse
+    and shipment.kind == load.source.kind
+    and identical(shipment.items, load.items)
 }
 
 fn shipment_for(load: Load, rate: TaxRate) -> Shipment {

@@ -22,3 +22,28 @@ pub spec fn bills_the_cart(quote: Quote, shop: Shop, cart: Items) -> Bool {
         and cart.get(line.sku) == line.quantity
     }
 }
+
+// A download is never shipped, nothing else is downloaded, and no shipment mixes parcels with bulky
+// goods.
+pub spec fn sends_by_kind(quote: Quote, shop: Shop) -> Bool {
+  (every sku, _ in quote.downloads { shop.products.row(sku)?.kind is some(:download) })
+    and every shipment in quote.shipments {
+      shipment.kind is not :download
+        and every sku, _ in shipment.items { shop.products.row(sku)?.kind == shipment.kind }
+    }
+}
+
+// A warehouse makes at most one shipment of each kind. None is empty, or has more than is in stock.
+pub spec fn ships_from_stock(quote: Quote, shop: Shop) -> Bool {
+  shipments = quote.shipments
+  (every j in 0..shipments.size {
+    every i in 0..j {
+      shipments[i].warehouse != shipments[j].warehouse or shipments[i].kind != shipments[j].kind
+    }
+  })
+    and every shipment in shipments {
+      not shipment.items.is_empty() and every sku, units in shipment.items {
+        units <= (shop.stock.row((sku, shipment.warehouse)) else 0)
+      }
+    }
+}

@@ -42,10 +42,22 @@ pub fn split(wanted: Items, sources: [Source]) -> Split {
     }
   }
 
+  // Each load has something, and is from one of the sources. No source is used twice.
+  claim every load in result.loads { not load.items.is_empty() and is_among(load.source, sources) }
+  claim if are_apart(sources) { are_from_apart(result.loads) }
+
   var unused = worth_using(wanted, sources), loads = List<Load>(), missing = copy wanted
   while unused.find_min_by(source => rank(source, missing)) is some(best) {
     invariant every sku: Code {
       shortfall(missing, unused, sku) == shortfall(wanted, sources, sku)
+    }
+
+    invariant every source in unused { is_among(source, sources) }
+    invariant every load in loads { not load.items.is_empty() and is_among(load.source, sources) }
+    invariant if are_apart(sources) {
+      are_apart(unused) and are_from_apart(loads) and every load in loads {
+        every source in unused { load.source.differs_from(source) }
+      }
     }
 
     source = unused.remove(best)
@@ -55,6 +67,26 @@ pub fn split(wanted: Items, sources: [Source]) -> Split {
   }
 
   Split { loads, missing }
+}
+
+pub spec fn is_among(source: Source, sources: [Source]) -> Bool {
+  any other in sources { identical(other, source) }
+}
+
+pub spec fn Source.differs_from(self, other: Source) -> Bool {
+  @warehouse != other.warehouse or @kind != other.kind
+}
+
+pub spec fn are_apart(sources: [Source]) -> Bool {
+  every j in 0..sources.size {
+    every i in 0..j { sources[i].differs_from(sources[j]) }
+  }
+}
+
+pub spec fn are_from_apart(loads: [Load]) -> Bool {
+  every j in 0..loads.size {
+    every i in 0..j { loads[i].source.differs_from(loads[j].source) }
+  }
 }
 
 spec fn shortfall(wanted: Items, sources: [Source], sku: Code) -> Int {
@@ -76,6 +108,9 @@ fn worth_using(wanted: Items, sources: [Source]) -> List<Source> {
     shortfall(wanted, result, sku) == shortfall(wanted, sources, sku)
   }
 
+  claim every source in result { is_among(source, sources) }
+  claim if are_apart(sources) { are_apart(result) }
+
   var short = copy wanted
   for at, source in sources {
     invariant every sku: Code {
@@ -96,6 +131,9 @@ fn worth_using(wanted: Items, sources: [Source]) -> List<Source> {
     invariant every sku: Code {
       if short.has(sku) { total_stock(useful, sku) == total_stock(sources[..at], sku) }
     }
+
+    invariant every kept in useful { is_among(kept, sources[..at]) }
+    invariant if are_apart(sources) { are_apart(useful) }
 
     if source.chosen is not none or not common_part(short, source.stock).is_empty() {
       useful.push(source)
