@@ -30,9 +30,23 @@ pub fn Address.place(self) -> Place { Place { country: @country, postcode: @post
 // The part of a country whose postcodes begin with a prefix. With none, it's the whole country.
 pub data Area is Json { country: Country, postcode_prefix: PostcodePrefix = "" }
 
+pub spec fn Area.has(self, place: Place) -> Bool {
+  @country == place.country and @postcode_prefix.bytes.is_prefix_of(place.plain_postcode().bytes)
+}
+
+// In capitals, with no spaces or hyphens.
+pub fn Place.plain_postcode(self) -> Text {
+  @postcode.replace(" ", "").replace("-", "").upper_ascii()
+}
+
 // The prefixes of the areas that this place is in, from the narrowest to the whole country.
 pub fn Place.prefixes(self) -> List<Text> {
-  postcode = @postcode.replace(" ", "").replace("-", "").upper_ascii()
+  claim result.size == @plain_postcode().size + 1
+  claim every dropped, prefix in result {
+    prefix.bytes == @plain_postcode().bytes[..result.size - 1 - dropped]
+  }
+
+  postcode = @plain_postcode()
   List.filled_by(postcode.size + 1, dropped => copy postcode[..postcode.size - dropped])
 }
 

@@ -47,6 +47,12 @@ pub fn plan_for(shop: Shop, checkout: Checkout) -> Plan {
       and is_in_stock(load.items, shop, load.source.warehouse, load.source.kind)
   }
 
+  // Each load is sent by one of the services to her address, and keeps her pick if that's on offer.
+  claim result.is_served == not services_for(shop, checkout).is_empty()
+  claim every load in result.loads {
+    follows_her_pick(load.source, services_for(shop, checkout), checkout.deliveries)
+  }
+
   var downloads: Items = Map(), goods: Items = Map()
   for sku, quantity in checkout.cart {
     invariant every other: Code {
@@ -82,6 +88,7 @@ fn sources_for(
   deliveries: Deliveries,
 ) -> List<Source> {
   claim are_apart(result)
+  claim every source in result { follows_her_pick(source, all_services, deliveries) }
   claim every source in result {
     is_in_stock(source.stock, shop, source.warehouse, source.kind)
   }
@@ -98,6 +105,19 @@ fn sources_for(
         chosen: services.first_where(service => picked == service.method),
       }
     })
+}
+
+// The source has a service. If she has picked one of them then that's chosen, and otherwise none
+// is.
+pub spec fn follows_her_pick(source: Source, services: [Service], deliveries: Deliveries) -> Bool {
+  (any service in services { source.offers(service) })
+    and if source.chosen is some(chosen) {
+      services.has(chosen) and source.offers(chosen) and chosen.is_picked(deliveries)
+    } else {
+      every service in services {
+        not (source.offers(service) and service.is_picked(deliveries))
+      }
+    }
 }
 
 // What a warehouse has for sale of these goods, of one kind.

@@ -33,6 +33,7 @@ pub fn quote_for(plan: Plan, address: Address?, rate: TaxRate, coupon: ValidCoup
   // Its shipments and downloads are the plan's.
   claim if result is some(quote) {
     identical(quote.downloads, plan.downloads)
+      and (plan.loads.is_empty() or quote.address == address)
       and quote.shipments.size == plan.loads.size
       and every i, load in plan.loads { is_shipment_of(quote.shipments[i], load) }
   }
@@ -102,6 +103,11 @@ spec fn is_shipment_of(shipment: Shipment, load: Load) -> Bool {
   shipment.warehouse == load.source.warehouse
     and shipment.kind == load.source.kind
     and identical(shipment.items, load.items)
+    and load.source.chosen is some(service)
+    and shipment.method == service.method
+    and shipment.days == service.days
+    and shipment.price_cents
+      == service.base_cents + service.per_unit_cents * shipment.items.values().sum()
 }
 
 fn shipment_for(load: Load, rate: TaxRate) -> Shipment {

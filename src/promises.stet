@@ -2,8 +2,11 @@
 // These are only for claims. They call none of the code that they judge, so that one slip can't
 // change both.
 import ./catalog { Code, Items }
-import ./quote { Quote }
+import ./checkout { Checkout }
+import ./places { Place }
+import ./quote { Quote, Shipment }
 import ./shop { Shop }
+import ./zones { Service, Zone }
 
 // There's one line for each product in the cart, and no other. It has her quantity and the shop's
 // price, and its product is on sale.
@@ -46,4 +49,27 @@ pub spec fn ships_from_stock(quote: Quote, shop: Shop) -> Bool {
         units <= (shop.stock.row((sku, shipment.warehouse)) else 0)
       }
     }
+}
+
+// Anything that ships goes to her address, by a service of that address's zone. The service is the
+// one that she picked, and is billed at its price.
+pub spec fn is_deliverable(quote: Quote, shop: Shop, checkout: Checkout) -> Bool {
+  quote.shipments.is_empty()
+    or (checkout.address is some(address) and quote.address == address and any zone: Zone {
+      shop.is_zone_for(Place { country: address.country, postcode: address.postcode }, zone)
+        and every shipment in quote.shipments {
+          any service in zone.services {
+            service.is_picked(checkout.deliveries) and goes_by(shipment, service)
+          }
+        }
+    })
+}
+
+pub spec fn goes_by(shipment: Shipment, service: Service) -> Bool {
+  shipment.warehouse == service.warehouse
+    and shipment.kind == service.kind
+    and shipment.method == service.method
+    and shipment.days == service.days
+    and shipment.price_cents
+      == service.base_cents + service.per_unit_cents * shipment.items.values().sum()
 }

@@ -99,6 +99,7 @@ pub fn agreed_quote(shop: Shop, checkout: Checkout, now: Moment) -> Quote {
   claim if succeeds { promises.bills_the_cart(result, shop, checkout.cart) }
   claim if succeeds { promises.sends_by_kind(result, shop) }
   claim if succeeds { promises.ships_from_stock(result, shop) }
+  claim if succeeds { promises.is_deliverable(result, shop, checkout) }
 
   // Nothing is sold to someone who's too young for it, or who hasn't said.
   claim if succeeds {

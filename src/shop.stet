@@ -34,11 +34,35 @@ pub fn Shop.uses_of(self, coupon: Code) -> Size { @coupon_uses.get(coupon) else 
 
 // The zone with the narrowest area that has this place in it.
 pub fn Shop.zone_at(self, place: Place) -> Zone? {
-  for prefix in place.prefixes() {
+  claim if result is some(zone) { @is_zone_for(place, zone) } else { @has_no_area_for(place, 0) }
+
+  prefixes = place.prefixes()
+  for dropped, prefix in prefixes {
+    invariant @has_no_area_for(place, prefixes.size - dropped)
+
     if @zones.find(it => it.area, (place.country, prefix)) is some((_, zone)) { return zone }
   }
 
   none
+}
+
+// It's one of the shop's zones, the place is in one of its areas, and no area is narrower.
+pub spec fn Shop.is_zone_for(self, place: Place, zone: Zone) -> Bool {
+  (any id: Code { @zones.row(id) is some(stored) and identical(stored, zone) })
+    and any area in zone.areas {
+      area.has(place) and @has_no_area_for(place, area.postcode_prefix.size + 1)
+    }
+}
+
+// The place is in no zone's area whose prefix has at least this size.
+pub spec fn Shop.has_no_area_for(self, place: Place, least_size: Int) -> Bool {
+  every id: Code {
+    if @zones.row(id) is some(zone) {
+      every area in zone.areas {
+        not area.has(place) or area.postcode_prefix.size < least_size
+      }
+    }
+  }
 }
 
 // The rate for the narrowest area that has this place in it.

@@ -73,6 +73,10 @@ pub spec fn is_among(source: Source, sources: [Source]) -> Bool {
   any other in sources { identical(other, source) }
 }
 
+pub spec fn Source.offers(self, service: Service) -> Bool {
+  @warehouse == service.warehouse and @kind == service.kind
+}
+
 pub spec fn Source.differs_from(self, other: Source) -> Bool {
   @warehouse != other.warehouse or @kind != other.kind
 }

@@ -21,6 +21,10 @@ pub data Service is Json {
 // A shipment is named for its source and not its contents, so it keeps its name through an edit.
 pub fn shipment_id(warehouse: Code, kind: ShippedKind) -> Text { "{warehouse}.{kind.name}" }
 
+pub spec fn Service.is_picked(self, picks: Map<Text, Code>) -> Bool {
+  picks.get(shipment_id(@warehouse, @kind)) == @method
+}
+
 pub type Areas = List<Area> where 1 <= it.size <= 1000, "must have 1 to 1,000 areas"
 
 pub type Services = List<Service>
@@ -41,6 +45,12 @@ pub data ZoneIndexes { area: store.Index<(Text, Text)> }
 pub ZoneIndexes is store.Indexes<Code, Zone> {
   // No area is in two zones, so there's never a tie for an address.
   fn add_keys(edit self, _id: Code, zone: Zone) {
+    claim every key: (Text, Text) {
+      @area.has(key)
+        == ((old @area).has(key)
+          or any area in zone.areas { key == (area.country, area.postcode_prefix) })
+    }
+
     for area in zone.areas { @area.add_unique((area.country, area.postcode_prefix)) }
   }
 }
