@@ -2,6 +2,7 @@
 import json { Json }
 import ./catalog { Code }
 import ./money { Cents, Percent, Price, percent_of }
+import ./promises
 
 pub type Discount = percent(Percent) | cents(Price)
 pub Discount is Json
@@ -23,6 +24,8 @@ pub fn Coupon.covers(self, sku: Code) -> Bool { @only_skus?.has(sku) else true }
 
 // `covered` is the price of the cart's products that the coupon covers.
 pub fn Coupon.problem(self, covered: Cents, uses: Size, now: Moment) -> CouponProblem? {
+  claim (result is none) == promises.applies(self, covered, uses, now)
+
   if @expires_at is some(end) and now >= end { return :expired }
   if @max_uses is some(limit) and uses >= limit { return :used_up }
   if covered < @minimum_cents { return :below_minimum }
@@ -31,6 +34,7 @@ pub fn Coupon.problem(self, covered: Cents, uses: Size, now: Moment) -> CouponPr
 
 pub fn Coupon.amount_off(self, covered: Cents) -> Cents {
   claim result <= covered
+  claim result == promises.worth(self, covered)
 
   match @discount {
     :percent(percent) => percent_of(covered, percent)

@@ -28,10 +28,17 @@ pub fn spread(discount: Cents, amounts: [Cents]) -> List<Cents> {
   require discount <= amounts.sum()
   claim result.size == amounts.size and result.sum() == discount
   claim every i in 0..amounts.size { result[i] <= amounts[i] }
+  claim every i in 0..amounts.size { is_share(result[i], discount, amounts[i], amounts.sum()) }
 
   if discount == 0 { return amounts.map(_ => 0) }
   shares = Whole.units(discount).split_by_weights(amounts) else panic("some amount is positive")
   shares.map(share => share.units)
+}
+
+// `share` is less than a cent from `discount * part / whole`.
+pub spec fn is_share(share: Int, discount: Int, part: Int, whole: Int) -> Bool {
+  opaque
+  (share * whole - discount * part).abs() < max(whole, 1)
 }
 
 expect spread(100, [500, 500, 500]) == [34, 33, 33]

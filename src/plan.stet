@@ -4,6 +4,7 @@ import ./catalog { Code, Items, Kind, Product, Quantity, units_of }
 import ./checkout { Checkout, Deliveries }
 import ./coupons { Coupon }
 import ./money { Cents }
+import ./promises
 import ./shop { Shop }
 import ./splitting { Load, Source, Split, are_apart, are_from_apart, split }
 import ./zones { Service, shipment_id }
@@ -17,7 +18,7 @@ pub fn Line.subtotal(self) -> Cents { @product.price_cents * @quantity }
 
 pub data Plan {
   lines: List<Line>,
-  is_served: Bool,  // There's an address, and the shop delivers there.
+  services: List<Service>,  // To her address. There are none unless the shop delivers there.
   downloads: Items,
   loads: List<Load>,
   missing: Items,  // With no address, that's everything but the downloads.
@@ -48,9 +49,9 @@ pub fn plan_for(shop: Shop, checkout: Checkout) -> Plan {
   }
 
   // Each load is sent by one of the services to her address, and keeps her pick if that's on offer.
-  claim result.is_served == not services_for(shop, checkout).is_empty()
+  claim promises.are_services_to(checkout.address, shop, result.services)
   claim every load in result.loads {
-    follows_her_pick(load.source, services_for(shop, checkout), checkout.deliveries)
+    follows_her_pick(load.source, result.services, checkout.deliveries)
   }
 
   var downloads: Items = Map(), goods: Items = Map()
@@ -73,10 +74,12 @@ pub fn plan_for(shop: Shop, checkout: Checkout) -> Plan {
 
   // Lines and loads are sorted, so that a mere change of order can't spoil a confirmation.
   lines = lines_for(shop, checkout.cart, is_served, missing)
-  Plan { lines, is_served, downloads, loads: loads.sorted_by(load => load.id()), missing }
+  Plan { lines, services, downloads, loads: loads.sorted_by(load => load.id()), missing }
 }
 
 fn services_for(shop: Shop, checkout: Checkout) -> List<Service> {
+  claim promises.are_services_to(checkout.address, shop, result)
+
   address = checkout.address else return []
   shop.zone_at(address.place())?.services else []
 }
@@ -194,6 +197,16 @@ pub fn Plan.is_complete(self) -> Bool {
 pub fn Plan.covered_by(self, coupon: Coupon) -> List<Cents> {
   claim result.size == @lines.size
   claim every i, line in @lines { result[i] <= line.product.price_cents * line.quantity }
+  claim every i, line in @lines { result[i] == line.covered_part(coupon) }
+  claim result.sum() == @covered_total(coupon)
 
   @lines.map(line => if coupon.covers(line.sku) { line.subtotal() } else { 0 })
+}
+
+pub spec fn Plan.covered_total(self, coupon: Coupon) -> Int {
+  @lines.sum(line => line.covered_part(coupon))
+}
+
+pub spec fn Line.covered_part(self, coupon: Coupon) -> Int {
+  promises.covered_part(coupon, @sku, @product.price_cents * @quantity)
 }

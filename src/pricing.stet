@@ -1,9 +1,10 @@
 // Turns a plan into a quote.
 import ./catalog { Code, units_of }
 import ./coupons { Coupon }
-import ./money { Cents, percent_of, spread }
+import ./money { Cents, is_share, percent_of, spread }
 import ./places { Address }
 import ./plan { Line, Plan }
+import ./promises
 import ./quote { PricedLine, Quote, Shipment }
 import ./splitting { Load }
 import ./tax { TaxRate }
@@ -52,6 +53,22 @@ pub fn quote_for(plan: Plan, address: Address?, rate: TaxRate, coupon: ValidCoup
       and every line in quote.lines { line.discount_cents <= line.price_cents * line.quantity }
   }
 
+  claim if result is some(quote) {
+    every terms: Coupon {
+      promises.covered_total(quote, terms) == plan.covered_total(terms)
+    }
+  }
+
+  // The discount is the coupon's, and there's none without one.
+  claim if result is some(quote) {
+    quote.coupon == coupon?.code
+      and if coupon is some(valid) {
+        promises.is_discounted_by(quote, valid.terms)
+      } else {
+        promises.is_undiscounted(quote)
+      }
+  }
+
   if not plan.is_complete() { return none }
 
   (discount_cents, shares) = discount_for(plan, coupon?.terms)
@@ -79,6 +96,17 @@ pub fn quote_for(plan: Plan, address: Address?, rate: TaxRate, coupon: ValidCoup
 
 // The whole discount, and each line's share of it.
 fn discount_for(plan: Plan, coupon: Coupon?) -> (Cents, List<Cents>) {
+  claim result.1.size == plan.lines.size and result.1.sum() == result.0
+  claim if coupon is some(terms) {
+    whole = plan.covered_total(terms)
+    result.0 == promises.worth(terms, whole) and every i, line in plan.lines {
+      part = line.covered_part(terms)
+      result.1[i] <= part and is_share(result.1[i], result.0, part, whole)
+    }
+  } else {
+    result.0 == 0 and every share in result.1 { share == 0 }
+  }
+
   terms = coupon else return (0, plan.lines.map(_ => 0))
   covered = plan.covered_by(terms)
   discount = terms.amount_off(covered.sum())

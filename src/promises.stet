@@ -3,10 +3,20 @@
 // change both.
 import ./catalog { Code, Items }
 import ./checkout { Checkout }
-import ./places { Place }
+import ./coupons { Coupon }
+import ./money { is_share }
+import ./places { Address, Place }
 import ./quote { Quote, Shipment }
 import ./shop { Shop }
 import ./zones { Service, Zone }
+
+pub spec fn are_kept(quote: Quote, shop: Shop, checkout: Checkout, now: Moment) -> Bool {
+  bills_the_cart(quote, shop, checkout.cart)
+    and sends_by_kind(quote, shop)
+    and ships_from_stock(quote, shop)
+    and is_deliverable(quote, shop, checkout)
+    and honors_the_coupon(quote, shop, checkout.coupon, now)
+}
 
 // There's one line for each product in the cart, and no other. It has her quantity and the shop's
 // price, and its product is on sale.
@@ -55,14 +65,22 @@ pub spec fn ships_from_stock(quote: Quote, shop: Shop) -> Bool {
 // one that she picked, and is billed at its price.
 pub spec fn is_deliverable(quote: Quote, shop: Shop, checkout: Checkout) -> Bool {
   quote.shipments.is_empty()
-    or (checkout.address is some(address) and quote.address == address and any zone: Zone {
-      shop.is_zone_for(Place { country: address.country, postcode: address.postcode }, zone)
-        and every shipment in quote.shipments {
-          any service in zone.services {
-            service.is_picked(checkout.deliveries) and goes_by(shipment, service)
-          }
+    or (quote.address == checkout.address and any services: List<Service> {
+      are_services_to(checkout.address, shop, services) and every shipment in quote.shipments {
+        any service in services {
+          service.is_picked(checkout.deliveries) and goes_by(shipment, service)
         }
+      }
     })
+}
+
+// These are the services of the address's zone. There are none without an address, or a zone.
+pub spec fn are_services_to(address: Address?, shop: Shop, services: [Service]) -> Bool {
+  opaque
+  Address { country, postcode, .. } = address else return services.is_empty()
+  place = Place { country, postcode }
+  (any zone: Zone { shop.is_zone_for(place, zone) and zone.services == services })
+    or (shop.has_no_area_for(place, 0) and services.is_empty())
 }
 
 pub spec fn goes_by(shipment: Shipment, service: Service) -> Bool {
@@ -72,4 +90,52 @@ pub spec fn goes_by(shipment: Shipment, service: Service) -> Bool {
     and shipment.days == service.days
     and shipment.price_cents
       == service.base_cents + service.per_unit_cents * shipment.items.values().sum()
+}
+
+// The discount is just what her coupon is worth now, and there's none if that's nothing.
+pub spec fn honors_the_coupon(quote: Quote, shop: Shop, entered: Code?, now: Moment) -> Bool {
+  if entered is some(code)
+      and shop.coupons.row(code) is some(coupon)
+      and applies(coupon, covered_total(quote, coupon), shop.coupon_uses.row(code) else 0, now) {
+    quote.coupon == code and is_discounted_by(quote, coupon)
+  } else {
+    quote.coupon is none and is_undiscounted(quote)
+  }
+}
+
+pub spec fn applies(coupon: Coupon, covered: Int, uses: Int, now: Moment) -> Bool {
+  (if coupon.expires_at is some(end) { now < end })
+    and (if coupon.max_uses is some(limit) { uses < limit })
+    and covered >= coupon.minimum_cents
+    and worth(coupon, covered) > 0
+}
+
+pub spec fn is_undiscounted(quote: Quote) -> Bool {
+  quote.discount_cents == 0 and every line in quote.lines { line.discount_cents == 0 }
+}
+
+// A line that the coupon doesn't cover gets none of the discount, and any other gets its share.
+pub spec fn is_discounted_by(quote: Quote, coupon: Coupon) -> Bool {
+  covered = covered_total(quote, coupon)
+  quote.discount_cents == worth(coupon, covered) and every line in quote.lines {
+    price = covered_part(coupon, line.sku, line.price_cents * line.quantity)
+    line.discount_cents <= price
+      and is_share(line.discount_cents, quote.discount_cents, price, covered)
+  }
+}
+
+// A percentage goes to the nearest cent, and half a cent goes up.
+pub spec fn worth(coupon: Coupon, covered: Int) -> Int {
+  match coupon.discount {
+    :percent(percent) => (covered * percent.units + 50_000) / 100_000
+    :cents(cents) => min(cents, covered)
+  }
+}
+
+pub spec fn covered_total(quote: Quote, coupon: Coupon) -> Int {
+  quote.lines.sum(line => covered_part(coupon, line.sku, line.price_cents * line.quantity))
+}
+
+pub spec fn covered_part(coupon: Coupon, sku: Code, cents: Int) -> Int {
+  if coupon.only_skus is some(skus) and not skus.has(sku) { 0 } else { cents }
 }

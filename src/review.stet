@@ -24,6 +24,14 @@ pub data Review {
 }
 
 pub fn review_of(shop: Shop, checkout: Checkout, now: Moment) -> Review {
+  claim if result.quote is some(quote) { promises.bills_the_cart(quote, shop, checkout.cart) }
+  claim if result.quote is some(quote) { promises.sends_by_kind(quote, shop) }
+  claim if result.quote is some(quote) { promises.ships_from_stock(quote, shop) }
+  claim if result.quote is some(quote) { promises.is_deliverable(quote, shop, checkout) }
+  claim if result.quote is some(quote) {
+    promises.honors_the_coupon(quote, shop, checkout.coupon, now)
+  }
+
   plan = plan_for(shop, checkout)
   (coupon, coupon_problem) = judge_coupon(shop, plan, checkout.coupon, now)
   quote = pricing.quote_for(plan, checkout.address, tax_rate_for(shop, plan, checkout), coupon)
@@ -59,6 +67,19 @@ fn judge_coupon(
   entered: Code?,
   now: Moment,
 ) -> (ValidCoupon?, CouponProblem?) {
+  claim if entered is some(code)
+      and shop.coupons.row(code) is some(terms)
+      and promises.applies(
+        terms,
+        plan.covered_total(terms),
+        shop.coupon_uses.row(code) else 0,
+        now,
+      ) {
+    result.0 is some(valid) and valid.code == code and identical(valid.terms, terms)
+  } else {
+    result.0 is none
+  }
+
   code = entered else return (none, none)
   terms = shop.coupons.get(code) else return (none, :withdrawn)
   match terms.problem(plan.covered_by(terms).sum(), shop.uses_of(code), now) {
@@ -96,10 +117,7 @@ pub fn agreed_quote(shop: Shop, checkout: Checkout, now: Moment) -> Quote {
     every sku: Code { result.units_sent(sku) == units_of(checkout.cart, sku) }
   }
 
-  claim if succeeds { promises.bills_the_cart(result, shop, checkout.cart) }
-  claim if succeeds { promises.sends_by_kind(result, shop) }
-  claim if succeeds { promises.ships_from_stock(result, shop) }
-  claim if succeeds { promises.is_deliverable(result, shop, checkout) }
+  claim if succeeds { promises.are_kept(result, shop, checkout, now) }
 
   // Nothing is sold to someone who's too young for it, or who hasn't said.
   claim if succeeds {

@@ -34,7 +34,7 @@ pub fn cart_status(lines: [Line]) -> Status {
 pub fn address_status(plan: Plan, address: Address?) -> Status {
   if not plan.has_goods_to_ship() { return :not_needed }
   if address is none { return :open(:unanswered) }
-  if plan.is_served { :done } else { :open(:no_delivery_there) }
+  if plan.services.is_empty() { :open(:no_delivery_there) } else { :done }
 }
 
 pub fn delivery_status(plan: Plan, deliveries: Deliveries) -> Status {
