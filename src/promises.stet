@@ -139,3 +139,13 @@ pub spec fn covered_total(quote: Quote, coupon: Coupon) -> Int {
 pub spec fn covered_part(coupon: Coupon, sku: Code, cents: Int) -> Int {
   if coupon.only_skus is some(skus) and not skus.has(sku) { 0 } else { cents }
 }
+
+// Something in the cart has to be shipped.
+pub spec fn has_goods(shop: Shop, cart: Items) -> Bool {
+  any sku, _ in cart { shop.products.row(sku)?.kind is some(:parcel | :bulky) }
+}
+
+// Everything in the cart may be sold to someone of this age.
+pub spec fn suits_age(shop: Shop, cart: Items, age: Int) -> Bool {
+  every sku, _ in cart { (shop.products.row(sku)?.minimum_age else 0) <= age }
+}

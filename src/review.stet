@@ -24,6 +24,7 @@ pub data Review {
 }
 
 pub fn review_of(shop: Shop, checkout: Checkout, now: Moment) -> Review {
+  // Each quote that she's shown keeps the shop's promises.
   claim if result.quote is some(quote) { promises.bills_the_cart(quote, shop, checkout.cart) }
   claim if result.quote is some(quote) { promises.sends_by_kind(quote, shop) }
   claim if result.quote is some(quote) { promises.ships_from_stock(quote, shop) }
@@ -31,6 +32,43 @@ pub fn review_of(shop: Shop, checkout: Checkout, now: Moment) -> Review {
   claim if result.quote is some(quote) {
     promises.honors_the_coupon(quote, shop, checkout.coupon, now)
   }
+
+  // She's asked for just the steps that her cart calls for.
+  claim result.cart is not :not_needed
+  claim (result.address is :not_needed) == not promises.has_goods(shop, checkout.cart)
+  claim (result.delivery is :not_needed) == not promises.has_goods(shop, checkout.cart)
+  claim (result.age is :not_needed) == promises.suits_age(shop, checkout.cart, 0)
+  claim (result.payment is :not_needed)
+    == (checkout.cart.is_empty() or result.quote?.total_cents == 0)
+  claim (result.confirmation is :not_needed) == checkout.cart.is_empty()
+
+  // A step that's called for is done if its own answer is valid now, whatever has been edited.
+  claim promises.are_services_to(checkout.address, shop, result.plan.services)
+  claim if result.address is not :not_needed {
+    (result.address is :done) == not result.plan.services.is_empty()
+  }
+
+  claim if result.delivery is not :not_needed {
+    (result.delivery is :done)
+      == (not result.plan.loads.is_empty() and every load in result.plan.loads {
+        any service in result.plan.services {
+          load.source.offers(service) and service.is_picked(checkout.deliveries)
+        }
+      })
+  }
+
+  claim if result.age is not :not_needed {
+    (result.age is :done)
+      == (checkout.birth_date is some(born)
+        and promises.suits_age(shop, checkout.cart, steps.age_on(born, time.date(now))))
+  }
+
+  claim if result.payment is not :not_needed {
+    (result.payment is :done) == (checkout.payment is some(payment) and not payment.was_declined)
+  }
+
+  claim (result.confirmation is :done)
+    == (result.quote is some(quote) and checkout.confirmed == quote)
 
   plan = plan_for(shop, checkout)
   (coupon, coupon_problem) = judge_coupon(shop, plan, checkout.coupon, now)
