@@ -1,4 +1,6 @@
 // How the shop would fill a cart right now: what's downloaded, and what's shipped from where.
+part proofs/plan
+
 import json { Json }
 import ./catalog { Code, Items, Kind, Product, Quantity, units_of }
 import ./checkout { Checkout, Deliveries }
@@ -6,7 +8,9 @@ import ./coupons { Coupon }
 import ./money { Cents }
 import ./promises
 import ./shop { Shop }
-import ./splitting { Load, Source, Split, are_apart, are_from_apart, split }
+import ./splitting {
+  Load, Source, Split, are_apart, are_from_apart, chosen_stock, chosen_suffice, split,
+}
 import ./zones { Service, shipment_id }
 
 pub type LineProblem = not_for_sale | out_of_stock | cannot_reach_address
@@ -54,6 +58,11 @@ pub fn plan_for(shop: Shop, checkout: Checkout) -> Plan {
     follows_her_pick(load.source, result.services, checkout.deliveries)
   }
 
+  // Her picks hold the split in place, for as long as they can carry the cart.
+  claim if promises.picks_suffice(shop, checkout, result.services) {
+    result.missing.is_empty() and every load in result.loads { load.source.chosen is not none }
+  }
+
   var downloads: Items = Map(), goods: Items = Map()
   for sku, quantity in checkout.cart {
     invariant every other: Code {
@@ -70,7 +79,16 @@ pub fn plan_for(shop: Shop, checkout: Checkout) -> Plan {
 
   services = services_for(shop, checkout)
   is_served = not services.is_empty()
-  Split { loads, missing } = split(goods, sources_for(shop, goods, services, checkout.deliveries))
+  sources = sources_for(shop, goods, services, checkout.deliveries)
+  prove every sku, quantity in goods {
+    checkout.cart.get(sku) == quantity and shop.products.row(sku)?.kind is some(:parcel | :bulky)
+  }
+
+  prove if promises.picks_suffice(shop, checkout, services) { chosen_suffice(goods, sources) } by {
+    picks_are_chosen(shop, checkout, goods, services, sources)
+  }
+
+  Split { loads, missing } = split(goods, sources)
 
   // Lines and loads are sorted, so that a mere change of order can't spoil a confirmation.
   lines = lines_for(shop, checkout.cart, is_served, missing)
@@ -91,6 +109,14 @@ fn sources_for(
   deliveries: Deliveries,
 ) -> List<Source> {
   claim are_apart(result)
+  claim every service in all_services {
+    any source in result { source.offers(service) }
+  }
+
+  claim every source in result {
+    has_all_it_can(source.stock, shop, goods, source.warehouse, source.kind)
+  }
+
   claim every source in result { follows_her_pick(source, all_services, deliveries) }
   claim every source in result {
     is_in_stock(source.stock, shop, source.warehouse, source.kind)
@@ -126,6 +152,7 @@ pub spec fn follows_her_pick(source: Source, services: [Service], deliveries: De
 // What a warehouse has for sale of these goods, of one kind.
 fn stock_for(shop: Shop, goods: Items, warehouse: Code, kind: Kind) -> Items {
   claim is_in_stock(result, shop, warehouse, kind)
+  claim has_all_it_can(result, shop, goods, warehouse, kind)
 
   var stock: Items = Map()
   for sku, wanted in goods {
@@ -135,6 +162,20 @@ fn stock_for(shop: Shop, goods: Items, warehouse: Code, kind: Kind) -> Items {
   }
 
   stock
+}
+
+spec fn has_all_it_can(
+  stock: Items,
+  shop: Shop,
+  goods: Items,
+  warehouse: Code,
+  kind: Kind,
+) -> Bool {
+  every sku, wanted in goods {
+    if shop.products.row(sku) is some(product) and product.kind == kind and product.is_for_sale {
+      units_of(stock, sku) == min(wanted, shop.stock.row((sku, warehouse)) else 0)
+    }
+  }
 }
 
 pub spec fn is_in_stock(items: Items, shop: Shop, warehouse: Code, kind: Kind) -> Bool {

@@ -1,8 +1,8 @@
 // What the shop promises about an order, in terms of the stored rows and the shopper's answers.
 // These are only for claims. They call none of the code that they judge, so that one slip can't
 // change both.
-import ./catalog { Code, Items }
-import ./checkout { Checkout }
+import ./catalog { Code, Items, Kind }
+import ./checkout { Checkout, Deliveries }
 import ./coupons { Coupon }
 import ./money { is_share }
 import ./places { Address, Place }
@@ -148,4 +148,37 @@ pub spec fn has_goods(shop: Shop, cart: Items) -> Bool {
 // Everything in the cart may be sold to someone of this age.
 pub spec fn suits_age(shop: Shop, cart: Items, age: Int) -> Bool {
   every sku, _ in cart { (shop.products.row(sku)?.minimum_age else 0) <= age }
+}
+
+// Each of the cart's goods is on sale, and some warehouses have enough of it between them. For each
+// of those, she has picked a method that's among these services.
+pub spec fn picks_suffice(shop: Shop, checkout: Checkout, services: [Service]) -> Bool {
+  every sku, quantity in checkout.cart {
+    shop.products.row(sku) is some(product)
+      and (product.kind is :download
+        or (product.is_for_sale and any warehouses: List<Code> {
+          are_picked_for(warehouses, product.kind, services, checkout.deliveries)
+            and quantity <= stock_in(warehouses, shop, sku)
+        }))
+  }
+}
+
+pub spec fn are_picked_for(
+  warehouses: [Code],
+  kind: Kind,
+  services: [Service],
+  picks: Deliveries,
+) -> Bool {
+  (every j in 0..warehouses.size {
+    every i in 0..j { warehouses[i] != warehouses[j] }
+  })
+    and every warehouse in warehouses {
+      any service in services {
+        service.warehouse == warehouse and service.kind == kind and service.is_picked(picks)
+      }
+    }
+}
+
+pub spec fn stock_in(warehouses: [Code], shop: Shop, sku: Code) -> Int {
+  warehouses.sum(warehouse => shop.stock.row((sku, warehouse)) else 0)
 }

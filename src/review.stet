@@ -57,6 +57,11 @@ pub fn review_of(shop: Shop, checkout: Checkout, now: Moment) -> Review {
       })
   }
 
+  // Nor does a new shipment reopen that step, while those that she has picked for would do.
+  claim if promises.picks_suffice(shop, checkout, result.plan.services) {
+    result.delivery is :done | :not_needed
+  }
+
   claim if result.age is not :not_needed {
     (result.age is :done)
       == (checkout.birth_date is some(born)

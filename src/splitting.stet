@@ -46,6 +46,11 @@ pub fn split(wanted: Items, sources: [Source]) -> Split {
   claim every load in result.loads { not load.items.is_empty() and is_among(load.source, sources) }
   claim if are_apart(sources) { are_from_apart(result.loads) }
 
+  // No other source is brought in while the chosen ones have everything between them.
+  claim if chosen_suffice(wanted, sources) {
+    result.missing.is_empty() and every load in result.loads { load.source.chosen is not none }
+  }
+
   var unused = worth_using(wanted, sources), loads = List<Load>(), missing = copy wanted
   while unused.find_min_by(source => rank(source, missing)) is some(best) {
     invariant every sku: Code {
@@ -64,6 +69,11 @@ pub fn split(wanted: Items, sources: [Source]) -> Split {
     items = common_part(missing, source.stock)
     missing = without(missing, items)
     if not items.is_empty() { loads.push(Load { source, items }) }
+  }
+
+  prove every sku: Code { chosen_stock(sources, sku) <= total_stock(sources, sku) }
+  prove if chosen_suffice(wanted, sources) {
+    every sku, _ in missing { units_of(missing, sku) == 0 }
   }
 
   Split { loads, missing }
@@ -115,6 +125,10 @@ fn worth_using(wanted: Items, sources: [Source]) -> List<Source> {
   claim every source in result { is_among(source, sources) }
   claim if are_apart(sources) { are_apart(result) }
 
+  claim if chosen_suffice(wanted, sources) {
+    every source in result { source.chosen is not none }
+  }
+
   var short = copy wanted
   for at, source in sources {
     invariant every sku: Code {
@@ -122,6 +136,10 @@ fn worth_using(wanted: Items, sources: [Source]) -> List<Source> {
     }
 
     if source.chosen is not none { short = without(short, source.stock) }
+  }
+
+  prove if chosen_suffice(wanted, sources) {
+    every sku: Code { units_of(short, sku) == 0 }
   }
 
   var useful = List<Source>()
@@ -138,6 +156,9 @@ fn worth_using(wanted: Items, sources: [Source]) -> List<Source> {
 
     invariant every kept in useful { is_among(kept, sources[..at]) }
     invariant if are_apart(sources) { are_apart(useful) }
+    invariant if chosen_suffice(wanted, sources) {
+      every kept in useful { kept.chosen is not none }
+    }
 
     if source.chosen is not none or not common_part(short, source.stock).is_empty() {
       useful.push(source)
@@ -151,7 +172,11 @@ spec fn total_stock(sources: [Source], sku: Code) -> Int {
   sources.sum(source => units_of(source.stock, sku))
 }
 
-spec fn chosen_stock(sources: [Source], sku: Code) -> Int {
+pub spec fn chosen_suffice(wanted: Items, sources: [Source]) -> Bool {
+  every sku: Code { units_of(wanted, sku) <= chosen_stock(sources, sku) }
+}
+
+pub spec fn chosen_stock(sources: [Source], sku: Code) -> Int {
   sources.sum(source => if source.chosen is none { 0 } else { units_of(source.stock, sku) })
 }
 
@@ -159,6 +184,8 @@ fn common_part(items: Items, others: Items) -> Items {
   claim every sku: Code {
     units_of(result, sku) == min(units_of(items, sku), units_of(others, sku))
   }
+
+  claim every sku, _ in result { units_of(items, sku) > 0 }
 
   var common: Items = Map()
   for sku, quantity in items {

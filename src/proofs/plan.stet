@@ -1,0 +1,76 @@
+// Why a shopper's picks hold the split in place.
+part of plan
+
+// If the warehouses that she has picked for can fill the cart, so can the sources that are chosen.
+proof fn picks_are_chosen(
+  shop: Shop,
+  checkout: Checkout,
+  goods: Items,
+  services: [Service],
+  sources: [Source],
+) {
+  require promises.picks_suffice(shop, checkout, services)
+  require every sku, quantity in goods {
+    checkout.cart.get(sku) == quantity and shop.products.row(sku)?.kind is some(:parcel | :bulky)
+  }
+
+  require every service in services {
+    any source in sources { source.offers(service) }
+  }
+
+  require every source in sources {
+    follows_her_pick(source, services, checkout.deliveries)
+      and has_all_it_can(source.stock, shop, goods, source.warehouse, source.kind)
+  }
+
+  claim chosen_suffice(goods, sources)
+
+  prove every sku, wanted in goods { wanted <= chosen_stock(sources, sku) } by {
+    if shop.products.row(sku) is some(product) {
+      prove every warehouses: List<Code> {
+        if promises.are_picked_for(warehouses, product.kind, services, checkout.deliveries) {
+          min(wanted, promises.stock_in(warehouses, shop, sku)) <= chosen_stock(sources, sku)
+        }
+      } by {
+        chosen_hold_as_much(warehouses, sources, shop, sku, wanted)
+      }
+    }
+  }
+}
+
+// Each warehouse has a source of its own, so no stock is counted twice.
+proof fn chosen_hold_as_much(
+  warehouses: [Code],
+  sources: [Source],
+  shop: Shop,
+  sku: Code,
+  wanted: Quantity,
+) {
+  require every j in 0..warehouses.size {
+    every i in 0..j { warehouses[i] != warehouses[j] }
+  }
+
+  require every warehouse in warehouses {
+    any source in sources { stands_for(source, warehouse, shop, sku, wanted) }
+  }
+
+  claim min(wanted, promises.stock_in(warehouses, shop, sku)) <= chosen_stock(sources, sku)
+  decreases warehouses.size
+
+  if warehouses.last() is some(last)
+      and sources.find_where(source => stands_for(source, last, shop, sku, wanted)) is some(at) {
+    chosen_hold_as_much(warehouses[..warehouses.size - 1], sources.without(at), shop, sku, wanted)
+  }
+}
+
+spec fn stands_for(
+  source: Source,
+  warehouse: Code,
+  shop: Shop,
+  sku: Code,
+  wanted: Quantity,
+) -> Bool {
+  source.warehouse == warehouse
+    and source.chosen is not none
+    and units_of(source.stock, sku) == min(wanted, shop.stock.row((sku, warehouse)) else 0)
+}
