@@ -7,13 +7,33 @@ import ./catalog { StockLevel }
 import ./checkout { Payment }
 import ./processor { Charge }
 import ./quote { Order, Quote }
-import ./review { agreed_quote }
+import ./review { agreed_quote, review_of }
 import ./shop { Shop }
 import ./state { State }
 
 // Returns the order and its id. Fails with 409 if a step isn't done, and 402 if the card is
 // declined.
 pub fn place_order(edit state: State, edit tx: Tx) -> (Text, Order) {
+  spec answers = access.own_checkout(old state, access.writer_for(old tx))
+  spec review = review_of(old state.shop, answers, old tx.now)
+
+  // A finished checkout is accepted unless its card is declined, and no other is.
+  claim succeeds
+    == (review.is_finished()
+      and (review.quote?.total_cents == 0 or answers.payment?.card is some(:test_approved)))
+
+  // The order that she's sent is the one that's saved, and is the quote that she was shown.
+  claim if succeeds {
+    identical(review.quote, some(result.1.quote))
+      and identical(access.own_order(state, access.writer_for(tx), result.0), result.1)
+  }
+
+  // It uses up her confirmation.
+  claim if succeeds {
+    answers.confirmed == result.1.quote
+      and access.own_checkout(state, access.writer_for(tx)).confirmed is none
+  }
+
   shopper = access.writer_for(tx)
   var checkout = access.own_checkout(state, shopper)
   quote = agreed_quote(state.shop, checkout, tx.now) catch unfinished {

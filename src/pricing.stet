@@ -39,20 +39,7 @@ pub fn quote_for(plan: Plan, address: Address?, rate: TaxRate, coupon: ValidCoup
       and every i, load in plan.loads { is_shipment_of(quote.shipments[i], load) }
   }
 
-  // The total is the sum of the lines and shipments that she's shown.
-  claim if result is some(quote) {
-    quote.total_cents
-      == quote.lines.sum(
-        line => line.price_cents * line.quantity - line.discount_cents + line.tax_cents
-      ) + quote.shipments.sum(shipment => shipment.price_cents + shipment.tax_cents)
-  }
-
-  // The lines' discounts add up to the cent, and none is more than its line's price.
-  claim if result is some(quote) {
-    quote.lines.sum(line => line.discount_cents) == quote.discount_cents
-      and every line in quote.lines { line.discount_cents <= line.price_cents * line.quantity }
-  }
-
+  claim if result is some(quote) { promises.adds_up(quote) }
   claim if result is some(quote) {
     every terms: Coupon {
       promises.covered_total(quote, terms) == plan.covered_total(terms)

@@ -1,21 +1,58 @@
 // What the shop promises about an order, in terms of the stored rows and the shopper's answers.
 // These are only for claims. They call none of the code that they judge, so that one slip can't
 // change both.
-import ./catalog { Code, Items, Kind }
+import time
+import ./catalog { Code, Items, Kind, units_of }
 import ./checkout { Checkout, Deliveries }
 import ./coupons { Coupon }
 import ./money { is_share }
 import ./places { Address, Place }
 import ./quote { Quote, Shipment }
 import ./shop { Shop }
+import ./steps { age_on }
 import ./zones { Service, Zone }
 
+// What has to be true of an order, given the shop and her checkout just before she placed it.
 pub spec fn are_kept(quote: Quote, shop: Shop, checkout: Checkout, now: Moment) -> Bool {
-  bills_the_cart(quote, shop, checkout.cart)
+  opaque
+  checkout.confirmed == quote
+    and is_old_enough(shop, checkout, now)
+    and adds_up(quote)
+    and bills_the_cart(quote, shop, checkout.cart)
+    and sends_the_cart(quote, checkout.cart)
     and sends_by_kind(quote, shop)
     and ships_from_stock(quote, shop)
     and is_deliverable(quote, shop, checkout)
     and honors_the_coupon(quote, shop, checkout.coupon, now)
+}
+
+// Nothing is sold to someone who's too young for it, or who hasn't said.
+pub spec fn is_old_enough(shop: Shop, checkout: Checkout, now: Moment) -> Bool {
+  every sku, _ in checkout.cart {
+    if shop.products.row(sku) is some(product) and product.minimum_age > 0 {
+      checkout.birth_date is some(born) and age_on(born, time.date(now)) >= product.minimum_age
+    }
+  }
+}
+
+// The total is the sum of the lines and shipments that she's shown, and so is each subtotal. The
+// lines' discounts add up to the cent, and none is more than its line's price.
+pub spec fn adds_up(quote: Quote) -> Bool {
+  Quote { lines, shipments, .. } = quote
+  quote.total_cents
+      == lines.sum(line => line.price_cents * line.quantity - line.discount_cents + line.tax_cents)
+        + shipments.sum(shipment => shipment.price_cents + shipment.tax_cents)
+    and quote.subtotal_cents == lines.sum(line => line.price_cents * line.quantity)
+    and quote.delivery_cents == shipments.sum(shipment => shipment.price_cents)
+    and quote.tax_cents
+      == lines.sum(line => line.tax_cents) + shipments.sum(shipment => shipment.tax_cents)
+    and quote.discount_cents == lines.sum(line => line.discount_cents)
+    and every line in lines { line.discount_cents <= line.price_cents * line.quantity }
+}
+
+// Each unit of the cart is in exactly one shipment or download, and nothing else is.
+pub spec fn sends_the_cart(quote: Quote, cart: Items) -> Bool {
+  every sku: Code { quote.units_sent(sku) == units_of(cart, sku) }
 }
 
 // There's one line for each product in the cart, and no other. It has her quantity and the shop's

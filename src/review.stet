@@ -1,6 +1,6 @@
 // Judges a shopper's answers against the shop as it is now.
 import time
-import ./catalog { Code, units_of }
+import ./catalog { Code }
 import ./checkout { Checkout }
 import ./coupons { CouponProblem }
 import ./plan { Plan, plan_for }
@@ -25,6 +25,8 @@ pub data Review {
 
 pub fn review_of(shop: Shop, checkout: Checkout, now: Moment) -> Review {
   // Each quote that she's shown keeps the shop's promises.
+  claim if result.quote is some(quote) { promises.adds_up(quote) }
+  claim if result.quote is some(quote) { promises.sends_the_cart(quote, checkout.cart) }
   claim if result.quote is some(quote) { promises.bills_the_cart(quote, shop, checkout.cart) }
   claim if result.quote is some(quote) { promises.sends_by_kind(quote, shop) }
   claim if result.quote is some(quote) { promises.ships_from_stock(quote, shop) }
@@ -74,6 +76,11 @@ pub fn review_of(shop: Shop, checkout: Checkout, now: Moment) -> Review {
 
   claim (result.confirmation is :done)
     == (result.quote is some(quote) and checkout.confirmed == quote)
+
+  // A finished checkout has all that an order needs.
+  claim if result.is_finished() {
+    result.quote is some(quote) and (quote.total_cents == 0 or checkout.payment is not none)
+  }
 
   plan = plan_for(shop, checkout)
   (coupon, coupon_problem) = judge_coupon(shop, plan, checkout.coupon, now)
@@ -151,26 +158,36 @@ pub fn Review.next_step(self) -> Step? {
   none
 }
 
+pub spec fn Review.is_finished(self) -> Bool {
+  // A new step won't compile until it's listed here.
+  Review {
+    plan: _,
+    quote: _,
+    coupon_problem: _,
+    cart,
+    address,
+    delivery,
+    age,
+    payment,
+    confirmation,
+  } = self
+
+  every status in [cart, address, delivery, age, payment, confirmation] {
+    status is :done | :not_needed
+  }
+}
+
 pub data Unfinished { step: Step }
 
 // The quote to place an order for, once every step that the cart calls for is done.
 pub fn agreed_quote(shop: Shop, checkout: Checkout, now: Moment) -> Quote {
-  claim if succeeds { checkout.confirmed?.total_cents == result.total_cents }
+  claim succeeds == review_of(shop, checkout, now).is_finished()
   claim if succeeds {
-    every sku: Code { result.units_sent(sku) == units_of(checkout.cart, sku) }
+    identical(review_of(shop, checkout, now).quote, some(result))
   }
 
+  claim if succeeds { checkout.confirmed == result }
   claim if succeeds { promises.are_kept(result, shop, checkout, now) }
-
-  // Nothing is sold to someone who's too young for it, or who hasn't said.
-  claim if succeeds {
-    every sku, _ in checkout.cart {
-      if shop.products.row(sku) is some(product) and product.minimum_age > 0 {
-        checkout.birth_date is some(born)
-          and steps.age_on(born, time.date(now)) >= product.minimum_age
-      }
-    }
-  }
 
   review = review_of(shop, checkout, now)
   if review.next_step() is some(step) { fail Unfinished { step } }

@@ -3,9 +3,9 @@ import server/private_rows { Private }
 import server/saved_state { Tx }
 import server/store
 import ./checkout { Checkout }
-import ./money { Cents }
 import ./processor { Charge }
-import ./quote { Order }
+import ./promises
+import ./quote { Order, Quote }
 import ./shop { Shop }
 
 // Ids are in the order that they were made, so this lists all shoppers' orders by time.
@@ -69,8 +69,8 @@ pub State is saved_state.Stored {
         old_charge is none
           and new_charge is some(charge)
           and orders.has((shopper, id))
-          and confirmed_total(before, shopper) == charge.cents
-          and confirmed_total(after, shopper) is none
+          and confirmed_quote(before, shopper)?.total_cents == charge.cents
+          and confirmed_quote(after, shopper) is none
       })
 
     kept_as_confirmed = tx.keeps_rule(
@@ -80,14 +80,39 @@ pub State is saved_state.Stored {
     proved require kept_as_confirmed
 
     paid_for = orders.all_changes(before.orders, (key, old_order, new_order) => {
+      stored = new_order else return false
+      total_cents = opened(stored).quote.total_cents
       old_order is none
-        and new_order is some(stored)
         and key.0 == tx.user_id
         and stored.owner == tx.user_id
-        and (charges.get(key)?.cents else 0) == opened(stored).quote.total_cents
+        and (total_cents == 0 or charges.get(key)?.cents == total_cents)
     })
 
-    tx.guard_rule("an order is its shopper's, is paid for in full and never changes", paid_for)
+    kept_paid_for =
+      tx.keeps_rule("an order is its shopper's, is paid for in full and never changes", paid_for)
+    proved require kept_paid_for
+
+    // This covers a free order too, which has no charge.
+    is_confirmed = orders.size() <= before.orders.size() + 1
+      and orders.all_changes(before.orders, (_, _, new_order) => {
+        new_order is some(stored)
+          and confirmed_quote(before, tx.user_id) == opened(stored).quote
+          and confirmed_quote(after, tx.user_id) is none
+      })
+
+    kept_confirmed =
+      tx.keeps_rule("an order is the quote that she last confirmed, and uses that up", is_confirmed)
+    proved require kept_confirmed
+
+    // This is only proved, since a test of it would have to price the cart again.
+    if not tx.skips_proof {
+      proved require every key: (Text, Text) {
+        if orders.row(key) is some(stored) and before.orders.row(key) is none {
+          before.checkouts.row(key.0) is some(answers)
+            and promises.are_kept(opened(stored).quote, before.shop, opened(answers), tx.now)
+        }
+      }
+    }
 
     units_shipped = orders.total_change(before.orders, stored => {
       opened(stored).quote.shipments.sum(shipment => shipment.items.values().sum())
@@ -120,6 +145,6 @@ fn opened<T: Copy>(stored: Private<T>) -> T {
   stored.read(private_rows.read_as(stored.owner)) else panic("a row's owner can read it")
 }
 
-fn confirmed_total(state: State, shopper: Str) -> Cents? {
-  opened(try state.checkouts.get(shopper)).confirmed?.total_cents
+fn confirmed_quote(state: State, shopper: Str) -> Quote? {
+  opened(try state.checkouts.get(shopper)).confirmed
 }

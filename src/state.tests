@@ -2,8 +2,9 @@
 // would notice if a rule were weakened or removed.
 import ./catalog { Items, Product }
 import ./coupons { Coupon }
+import ./money { Cents }
 import ./places { Area }
-import ./quote { Quote, Shipment }
+import ./quote { Shipment }
 import ./zones { Zone }
 
 const mug = Product { name: "Mug", kind: :parcel, price_cents: 1000 }
@@ -94,15 +95,16 @@ test "a removed member's checkout is deleted, and nobody else's is" {
   expect state.checkouts.all().keys() == ["bo"]
 }
 
-fn order_mug(edit state: State, id: Str, cents: Cents) {
-  state.orders.put(("ann", id), Private("ann", Order {
-    placed_at: Moment.epoch(),
-    quote: quote_for_mug(cents),
-  }))
+// Saves Ann's order, and empties her checkout.
+fn save_order(edit state: State, id: Str, quote: Quote) {
+  state.orders.put(("ann", id), Private("ann", Order { placed_at: Moment.epoch(), quote }))
+  state.checkouts.put("ann", Private("ann", Checkout()))
+}
 
+fn order_mug(edit state: State, id: Str, cents: Cents) {
+  save_order(edit state, id, quote_for_mug(cents))
   state.charges.put(("ann", id), Charge { card: :test_approved, cents })
   state.shop.stock.put(("mug", "north"), state.shop.stock_at("mug", "north") - 1)
-  state.checkouts.put("ann", Private("ann", Checkout()))
 }
 
 test "a shopper is charged once, for the total that she last confirmed" {
@@ -125,6 +127,29 @@ test "an order is paid for, and neither it nor its charge ever changes" {
   order_mug(edit ordered, "1", 1000)
   expect not is_allowed_from(ordered, "manager", state => state.orders.remove(("ann", "1")))
   expect not is_allowed_from(ordered, "manager", state => state.charges.remove(("ann", "1")))
+}
+
+test "an order is the quote that she last confirmed, even if it's free, and uses that up" {
+  var before = first_state(), checkout = Checkout()
+  free = Quote { ..quote_for_mug(0), shipments: [] }
+  expect checkout.confirm(free, 0)
+  before.checkouts.put("ann", Private("ann", checkout))
+
+  expect is_allowed_from(before, "ann", state => save_order(edit state, "1", free))
+  expect not is_allowed_from(before, "ann", state => save_order(edit state, "1", Quote {
+    ..free,
+    downloads: Map.of_pairs([("film", 1)]),
+  }))
+
+  expect not is_allowed_from(
+    before,
+    "ann",
+    state => for id in ["1", "2"] { save_order(edit state, id, free) },
+  )
+  expect not is_allowed_from(before, "ann", state => {
+    save_order(edit state, "1", free)
+    state.checkouts.put("ann", Private("ann", checkout))
+  })
 }
 
 test "only the manager or an order moves stock" {
