@@ -3,10 +3,11 @@
 import error
 import server/saved_state { Tx }
 import ./access
-import ./catalog { StockLevel }
+import ./catalog { Code, StockLevel, units_of }
 import ./checkout { Payment }
 import ./processor { Charge }
-import ./quote { Order, Quote }
+import ./promises
+import ./quote { Order, Quote, Shipment }
 import ./review { agreed_quote, review_of }
 import ./shop { Shop }
 import ./state { State }
@@ -27,6 +28,9 @@ pub fn place_order(edit state: State, edit tx: Tx) -> (Text, Order) {
     identical(review.quote, some(result.1.quote))
       and identical(access.own_order(state, access.writer_for(tx), result.0), result.1)
   }
+
+  // It takes each unit from the warehouse that sends it, and moves no other stock.
+  claim if succeeds { has_sent(state.shop, old state.shop, result.1.quote) }
 
   // It uses up her confirmation.
   claim if succeeds {
@@ -50,6 +54,7 @@ pub fn place_order(edit state: State, edit tx: Tx) -> (Text, Order) {
     state.charges.insert((tx.user_id, id), Charge { card: payment.card, cents: quote.total_cents })
   }
 
+  proof promises.is_within_stock(quote, state.shop)
   take_stock(edit state.shop, quote)
   if quote.coupon is some(code) {
     state.shop.coupon_uses.put(code, state.shop.uses_of(code) + 1)
@@ -73,11 +78,55 @@ pub fn remember_decline(edit state: State, tx: Tx) {
 }
 
 fn take_stock(edit shop: Shop, quote: Quote) {
-  for shipment in quote.shipments {
+  // So the panic below can't happen.
+  proved require every sku: Code {
+    every warehouse: Code {
+      quote.units_from(warehouse, sku) <= shop.stock_at(sku, warehouse)
+    }
+  }
+
+  claim identical(shop, Shop { ..old shop, stock: shop.stock })
+  claim has_sent(shop, old shop, quote)
+
+  for at, shipment in quote.shipments {
+    invariant every sku: Code {
+      every warehouse: Code {
+        shop.stock_at(sku, warehouse)
+          == (old shop).stock_at(sku, warehouse) - taken_by(quote.shipments[..at], sku, warehouse)
+      }
+    }
+
+    spec earlier = shop
     for sku, quantity in shipment.items {
+      invariant every other: Code {
+        every warehouse: Code {
+          is_done = warehouse == shipment.warehouse and not _rest.has(other)
+          shop.stock_at(other, warehouse)
+            == earlier.stock_at(other, warehouse)
+              - if is_done { units_of(shipment.items, other) } else { 0 }
+        }
+      }
+
       left = StockLevel.of(shop.stock_at(sku, shipment.warehouse) - quantity)
         else panic("a shipment has no more than its warehouse holds")
       shop.stock.put((sku, shipment.warehouse), left)
     }
   }
+}
+
+spec fn has_sent(shop: Shop, before: Shop, quote: Quote) -> Bool {
+  every sku: Code {
+    every warehouse: Code {
+      shop.stock_at(sku, warehouse)
+        == before.stock_at(sku, warehouse) - quote.units_from(warehouse, sku)
+    }
+  }
+}
+
+spec fn taken_by(shipments: [Shipment], sku: Code, warehouse: Code) -> Int {
+  shipments.sum(shipment => if shipment.warehouse == warehouse {
+    units_of(shipment.items, sku)
+  } else {
+    0
+  })
 }

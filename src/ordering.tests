@@ -2,7 +2,7 @@
 // words. `Trip` keeps its own record of what she chose, and works out by hand what's still valid.
 import time { Date }
 import server/saved_state
-import ./catalog { Code, Kind, Product }
+import ./catalog { Kind, Product }
 import ./checkout { Checkout }
 import ./coupons { Coupon }
 import ./places { Address, Area, Place }

@@ -98,6 +98,16 @@ pub spec fn ships_from_stock(quote: Quote, shop: Shop) -> Bool {
     }
 }
 
+// So all of the shipments together take no more than a warehouse has.
+pub proof fn is_within_stock(quote: Quote, shop: Shop) {
+  require sends_by_kind(quote, shop), ships_from_stock(quote, shop)
+  claim every sku: Code {
+    every warehouse: Code {
+      quote.units_from(warehouse, sku) <= shop.stock_at(sku, warehouse)
+    }
+  }
+}
+
 // Anything that ships goes to her address, by a service of that address's zone. The service is the
 // one that she picked, and is billed at its price.
 pub spec fn is_deliverable(quote: Quote, shop: Shop, checkout: Checkout) -> Bool {

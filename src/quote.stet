@@ -44,3 +44,12 @@ pub data Shipment is Json {
 pub spec fn Quote.units_sent(self, sku: Code) -> Int {
   @shipments.sum(shipment => units_of(shipment.items, sku)) + units_of(@downloads, sku)
 }
+
+// How many units of a product are sent from one warehouse.
+pub fn Quote.units_from(self, warehouse: Code, sku: Code) -> Int {
+  @shipments.sum(shipment => if shipment.warehouse == warehouse {
+    units_of(shipment.items, sku)
+  } else {
+    0
+  })
+}

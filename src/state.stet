@@ -2,6 +2,7 @@
 import server/private_rows { Private }
 import server/saved_state { Tx }
 import server/store
+import ./catalog { Code }
 import ./checkout { Checkout }
 import ./processor { Charge }
 import ./promises
@@ -114,15 +115,29 @@ pub State is saved_state.Stored {
       }
     }
 
-    units_shipped = orders.total_change(before.orders, stored => {
-      opened(stored).quote.shipments.sum(shipment => shipment.items.values().sum())
+    // An order takes each product from the warehouse that sends it, even if it's the manager's own.
+    takes_its_stock = orders.all_changes(before.orders, (_, _, new_order) => {
+      quote = opened(new_order else return false).quote
+      takes_nothing_else = stock.all_changes(before.shop.stock, ((sku, warehouse), _, _) => {
+        is_taken_for(quote, before.shop, shop, sku, warehouse)
+      })
+
+      takes_nothing_else and quote.shipments.all(shipment => {
+        shipment.items.all(
+          (sku, _) => is_taken_for(quote, before.shop, shop, sku, shipment.warehouse)
+        )
+      })
     })
 
-    stock_adds_up = stock.total_change(before.shop.stock, units => units) == -units_shipped
-    tx.guard_rule(
-      "only the manager or an order moves stock",
-      tx.role >= manager_role or stock_adds_up,
-    )
+    kept_takes_its_stock =
+      tx.keeps_rule("an order takes just the stock that it ships", takes_its_stock)
+    proved require kept_takes_its_stock
+
+    has_new_order = orders.size() > before.orders.size()
+    may_move_stock = tx.role >= manager_role
+      or has_new_order
+      or stock.all_changes(before.shop.stock, (_, _, _) => false)
+    tx.guard_rule("only the manager or an order moves stock", may_move_stock)
 
     within_uses = coupon_uses.all_changes(before.shop.coupon_uses, (code, old_uses, new_uses) => {
       coupon = coupons.get(code) else return new_uses is none
@@ -147,4 +162,10 @@ fn opened<T: Copy>(stored: Private<T>) -> T {
 
 fn confirmed_quote(state: State, shopper: Str) -> Quote? {
   opened(try state.checkouts.get(shopper)).confirmed
+}
+
+// Whether this warehouse's stock of this product fell by just what the quote sends from it.
+fn is_taken_for(quote: Quote, before: Shop, after: Shop, sku: Code, warehouse: Code) -> Bool {
+  taken = (before.stock.get((sku, warehouse)) else 0) - (after.stock.get((sku, warehouse)) else 0)
+  taken == quote.units_from(warehouse, sku)
 }

@@ -161,6 +161,35 @@ test "only the manager or an order moves stock" {
   })
 }
 
+test "an order takes just the stock that it ships, from the warehouse that sends it" {
+  (sku, warehouse) = each(("mug", "south"), ("pot", "north"))
+  var before = first_state()
+  before.shop.stock.put((sku, warehouse), 5)
+
+  // The total is right in each of these.
+  expect not is_allowed_from(before, "ann", state => {
+    order_mug(edit state, "1", 1000)
+    state.shop.stock.put(("mug", "north"), 5)
+    state.shop.stock.put((sku, warehouse), 4)
+  })
+
+  expect not is_allowed_from(before, "ann", state => {
+    order_mug(edit state, "1", 1000)
+    state.shop.stock.put(("cup", "west"), 1)
+    state.shop.stock.put((sku, warehouse), 4)
+  })
+}
+
+test "a manager's own order takes its stock too" {
+  before = first_state()
+  takes_stock = each(true, false)
+  var after = copy before, tx = saved_state.fake_tx("ann", Moment.epoch(), manager_role)
+  order_mug(edit after, "1", 1000)
+  if not takes_stock { after.shop.stock.put(("mug", "north"), 5) }
+  saved_state.run_rules(before, after, edit tx)
+  expect (tx.broken_rule is none) == takes_stock
+}
+
 test "a coupon's uses are counted, and stay within its limit" {
   expect is_allowed("ann", state => state.shop.coupon_uses.put("once", 1))
   expect not is_allowed("ann", state => state.shop.coupon_uses.put("spent", 2))
