@@ -191,6 +191,10 @@ pub fn agreed_quote(shop: Shop, checkout: Checkout, now: Moment) -> Quote {
     promises.sends_by_kind(result, shop) and promises.ships_from_stock(result, shop)
   }
 
+  claim if succeeds {
+    promises.honors_the_coupon(result, shop, checkout.coupon, now)
+  }
+
   claim if succeeds { promises.are_kept(result, shop, checkout, now) }
 
   review = review_of(shop, checkout, now)

@@ -145,7 +145,18 @@ pub State is saved_state.Stored {
       uses == (old_uses else 0) + 1 and uses <= (coupon.max_uses else uses)
     })
 
-    tx.guard_rule("a coupon's uses are counted, and stay within its limit", within_uses)
+    kept_within_uses =
+      tx.keeps_rule("a coupon's uses are counted, and stay within its limit", within_uses)
+    proved require kept_within_uses
+
+    // Without this, an order could keep a coupon within its limit by not counting itself.
+    counts_its_use = orders.all_changes(before.orders, (_, _, new_order) => {
+      code = opened(new_order else return false).quote.coupon else return true
+      (coupon_uses.get(code) else 0) == (before.shop.coupon_uses.get(code) else 0) + 1
+    })
+
+    kept_counts_its_use = tx.keeps_rule("an order counts a use of its coupon", counts_its_use)
+    proved require kept_counts_its_use
 
     tx.guard_rule(
       "a shopper has at most 10,000 orders",

@@ -196,6 +196,19 @@ test "a coupon's uses are counted, and stay within its limit" {
   expect not is_allowed("ann", state => state.shop.coupon_uses.remove("spent"))
 }
 
+test "an order counts a use of its coupon" {
+  var before = first_state(), checkout = Checkout()
+  free = Quote { ..quote_for_mug(0), shipments: [], coupon: "once" }
+  expect checkout.confirm(free, 0)
+  before.checkouts.put("ann", Private("ann", checkout))
+
+  expect not is_allowed_from(before, "ann", state => save_order(edit state, "1", free))
+  expect is_allowed_from(before, "ann", state => {
+    save_order(edit state, "1", free)
+    state.shop.coupon_uses.put("once", 1)
+  })
+}
+
 test "a shopper has at most 10,000 orders" {
   earlier = each(9_999, 10_000)
   var before = first_state()
