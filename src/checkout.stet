@@ -3,6 +3,7 @@
 // calendar reopens just the steps whose answers no longer fit.
 import time { Date }
 import server/store
+import ./answers
 import ./catalog { Code, Items, Quantity }
 import ./money { Cents }
 import ./places { Address, Place }
@@ -34,12 +35,20 @@ pub fn Checkout.new() -> Checkout { Checkout {} }
 
 // Returns false if the cart has no room for another line.
 pub fn Checkout.set_quantity(edit self, sku: Code, quantity: Quantity) -> Bool {
+  claim answers.is_one_edit(old self, self)
+  claim if result { @cart.get(sku) == quantity }
+
   if not @cart.has(sku) and @cart.size == max_cart_lines { return false }
   @cart[sku] = quantity
   true
 }
 
-pub fn Checkout.remove_line(edit self, sku: Code) { _ = @cart.swap_remove(sku) }
+pub fn Checkout.remove_line(edit self, sku: Code) {
+  claim answers.is_one_edit(old self, self)
+  claim not @cart.has(sku)
+
+  _ = @cart.swap_remove(sku)
+}
 
 // Agrees to the quote, unless its total isn't the one that she was shown.
 pub fn Checkout.confirm(edit self, quote: Quote, shown_cents: Cents) -> Bool {

@@ -5,6 +5,7 @@ import time { Date }
 import server/http { Request, Response, SignedIn }
 import server/verbs { Verbs }
 import ./access
+import ./answers
 import ./catalog { Code, Label, Quantity }
 import ./checkout { Checkout, Deliveries, Payment, max_cart_lines }
 import ./checkout_view { CheckoutView, view_of }
@@ -77,20 +78,30 @@ fn put_address(caller: SignedIn<Text>, request: Request, address: Address) -> Re
 
 data NewDeliveries is Json { methods: Deliveries }
 
-// Shipments that aren't named keep their methods.
 fn put_delivery(caller: SignedIn<Text>, request: Request, new: NewDeliveries) -> Response {
-  edit_checkout(caller, request, (checkout, shop, _) => {
-    loads = plan_for(shop, checkout).loads
-    for id, method in new.methods {
-      load = loads.first_where(each => each.id() == id)
-        else fail error.conflict("The checkout has no such shipment.", code: "no_such_shipment")
-      if not load.source.services.any(service => service.method == method) {
-        fail error.conflict("That shipment can't go that way.", code: "method_not_offered")
-      }
+  edit_checkout(caller, request, (checkout, shop, _) => add_picks(edit checkout, shop, new.methods))
+}
 
-      checkout.deliveries[id] = method
+fn add_picks(edit checkout: Checkout, shop: Shop, methods: Deliveries) {
+  claim answers.is_one_edit(old checkout, checkout)
+
+  // Shipments that aren't named keep their methods.
+  claim if succeeds {
+    every id: Text {
+      checkout.deliveries.get(id) == (methods.get(id) else (old checkout).deliveries.get(id))
     }
-  })
+  }
+
+  loads = plan_for(shop, checkout).loads
+  for id, method in methods {
+    load = loads.first_where(each => each.id() == id)
+      else fail error.conflict("The checkout has no such shipment.", code: "no_such_shipment")
+    if not load.source.services.any(service => service.method == method) {
+      fail error.conflict("That shipment can't go that way.", code: "method_not_offered")
+    }
+
+    checkout.deliveries[id] = method
+  }
 }
 
 // Her picks hold the split in place, so this is how she asks for a fresh one.

@@ -3,6 +3,7 @@
 import error
 import server/saved_state { Tx }
 import ./access
+import ./answers
 import ./catalog { Code, StockLevel, units_of }
 import ./checkout { Payment }
 import ./processor { Charge }
@@ -15,13 +16,13 @@ import ./state { State }
 // Returns the order and its id. Fails with 409 if a step isn't done, and 402 if the card is
 // declined.
 pub fn place_order(edit state: State, edit tx: Tx) -> (Text, Order) {
-  spec answers = access.own_checkout(old state, access.writer_for(old tx))
-  spec review = review_of(old state.shop, answers, old tx.now)
+  spec entered = access.own_checkout(old state, access.writer_for(old tx))
+  spec review = review_of(old state.shop, entered, old tx.now)
 
   // A finished checkout is accepted unless its card is declined, and no other is.
   claim succeeds
     == (review.is_finished()
-      and (review.quote?.total_cents == 0 or answers.payment?.card is some(:test_approved)))
+      and (review.quote?.total_cents == 0 or entered.payment?.card is some(:test_approved)))
 
   // The order that she's sent is the one that's saved, and is the quote that she was shown.
   claim if succeeds {
@@ -32,10 +33,12 @@ pub fn place_order(edit state: State, edit tx: Tx) -> (Text, Order) {
   // It takes each unit from the warehouse that sends it, and moves no other stock.
   claim if succeeds { has_sent(state.shop, old state.shop, result.1.quote) }
 
-  // It uses up her confirmation.
+  // It uses up her confirmation, and leaves her details for next time.
   claim if succeeds {
-    answers.confirmed == result.1.quote
-      and access.own_checkout(state, access.writer_for(tx)).confirmed is none
+    next = access.own_checkout(state, access.writer_for(tx))
+    entered.confirmed == result.1.quote
+      and next.confirmed is none
+      and answers.keeps_details(entered, next)
   }
 
   shopper = access.writer_for(tx)

@@ -2,6 +2,7 @@
 import server/private_rows { Private }
 import server/saved_state { Tx }
 import server/store
+import ./answers
 import ./catalog { Code }
 import ./checkout { Checkout }
 import ./processor { Charge }
@@ -64,6 +65,21 @@ pub State is saved_state.Stored {
     kept_own_checkout = tx.keeps_rule("a shopper changes only her own checkout", only_own_checkout)
     proved require kept_own_checkout
 
+    has_new_order = orders.size() > before.orders.size()
+    answers_survive = checkouts.all_changes(before.checkouts, (_, old_checkout, new_checkout) => {
+      // It's removed when she leaves.
+      edited = opened(new_checkout else return true)
+      was = if old_checkout is some(stored) { opened(stored) } else { Checkout() }
+      if has_new_order {
+        answers.keeps_details(was, edited)
+      } else {
+        answers.is_one_edit(was, edited)
+      }
+    })
+
+    kept_answers = tx.keeps_rule("an edit to one answer leaves her other answers", answers_survive)
+    proved require kept_answers
+
     // The confirmation is spent by the charge, so it can't be charged again.
     as_confirmed = charges.size() <= before.charges.size() + 1
       and charges.all_changes(before.charges, ((shopper, id), old_charge, new_charge) => {
@@ -109,8 +125,8 @@ pub State is saved_state.Stored {
     if not tx.skips_proof {
       proved require every key: (Text, Text) {
         if orders.row(key) is some(stored) and before.orders.row(key) is none {
-          before.checkouts.row(key.0) is some(answers)
-            and promises.are_kept(opened(stored).quote, before.shop, opened(answers), tx.now)
+          before.checkouts.row(key.0) is some(checkout)
+            and promises.are_kept(opened(stored).quote, before.shop, opened(checkout), tx.now)
         }
       }
     }
@@ -133,7 +149,6 @@ pub State is saved_state.Stored {
       tx.keeps_rule("an order takes just the stock that it ships", takes_its_stock)
     proved require kept_takes_its_stock
 
-    has_new_order = orders.size() > before.orders.size()
     may_move_stock = tx.role >= manager_role
       or has_new_order
       or stock.all_changes(before.shop.stock, (_, _, _) => false)
@@ -167,7 +182,7 @@ pub State is saved_state.Stored {
 }
 
 // Only the rules may call this, as a claim in main.stet checks.
-fn opened<T: Copy>(stored: Private<T>) -> T {
+fn opened<T: Copy>(stored: Private<T>) -> read T {
   stored.read(private_rows.read_as(stored.owner)) else panic("a row's owner can read it")
 }
 

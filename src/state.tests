@@ -1,9 +1,11 @@
 // These tests break each rule in `State.rules` on purpose. The routes never do, so nothing else
 // would notice if a rule were weakened or removed.
+import time { Date }
 import ./catalog { Items, Product }
+import ./checkout { Payment }
 import ./coupons { Coupon }
 import ./money { Cents }
-import ./places { Area }
+import ./places { Address, Area, Place }
 import ./quote { Shipment }
 import ./zones { Zone }
 
@@ -86,6 +88,90 @@ test "a shopper changes only her own checkout" {
   expect is_allowed("ann", state => state.checkouts.put("ann", anns))
   expect not is_allowed("bo", state => state.checkouts.put("ann", anns))
   expect not is_allowed("bo", state => state.checkouts.put("bo", anns))
+}
+
+table Answer | is_kept_by_order: Bool {
+  cart       | false
+  address    | true
+  deliveries | false
+  birth_date | true
+  payment    | true
+  coupon     | false
+  confirmed  | false
+}
+
+fn give(edit checkout: Checkout, answer: Answer) {
+  match answer {
+    :cart => checkout.cart = Map.of_pairs([("mug", 1), ("pot", 1)])
+    :address => checkout.address = Address {
+      name: "Ann",
+      street: "1",
+      city: "Town",
+      postcode: "",
+      country: "GB",
+    }
+    :deliveries =>
+      checkout.deliveries = Map.of_pairs([("north.parcel", "post"), ("south.bulky", "van")])
+    :birth_date => checkout.birth_date = Date.of(1990, 5, 17)
+    :payment => checkout.payment = Payment {
+      card: :test_approved,
+      billing: Place { country: "GB", postcode: "" },
+    }
+    :coupon => checkout.coupon = "once"
+    :confirmed => expect checkout.confirm(quote_for_mug(1000), 1000)
+  }
+}
+
+// A checkout with every answer but these.
+fn lacking(left_out: [Answer]) -> Checkout {
+  var checkout = Checkout()
+  for answer in Answer.all.filter(answer => not left_out.has(answer)) {
+    give(edit checkout, answer)
+  }
+
+  checkout
+}
+
+fn state_with(checkout: Checkout) -> State {
+  var state = first_state()
+  state.checkouts.put("ann", Private("ann", checkout))
+  state
+}
+
+fn may_edit(was: Checkout, edited: Checkout) -> Bool {
+  is_allowed_from(
+    state_with(was),
+    "ann",
+    state => state.checkouts.put("ann", Private("ann", edited)),
+  )
+}
+
+test "giving one answer erases no other" {
+  (given, erased) = (each(Answer.all), each(Answer.all))
+  expect may_edit(lacking([given]), lacking([]))
+  expect may_edit(lacking([given]), lacking([erased])) == (given == erased)
+}
+
+test "an edit to one line or one pick leaves the others" {
+  var edited = lacking([])
+  edited.remove_line("mug")
+  expect may_edit(lacking([]), edited)
+  expect not may_edit(lacking([]), lacking([:cart]))
+
+  edited = lacking([])
+  _ = edited.deliveries.swap_remove("south.bulky")
+  expect not may_edit(lacking([]), edited)
+  expect may_edit(lacking([]), lacking([:deliveries]))
+}
+
+test "an order leaves her address, date of birth and card" {
+  erased = each(Answer.all)
+  is_kept = is_allowed_from(state_with(lacking([])), "ann", state => {
+    order_mug(edit state, "1", 1000)
+    state.checkouts.put("ann", Private("ann", lacking([:confirmed, erased])))
+  })
+
+  expect is_kept == not erased.is_kept_by_order
 }
 
 test "a removed member's checkout is deleted, and nobody else's is" {
