@@ -15,7 +15,7 @@ import ./plan { plan_for }
 import ./processor { Card }
 import ./review { review_of }
 import ./shop { Shop }
-import ./state { database }
+import ./state { State, database }
 
 pub fn add_routes(edit router: http.Router<Text>) {
   router.read("GET /checkout", show)
@@ -37,10 +37,12 @@ pub fn add_routes(edit router: http.Router<Text>) {
 
 fn show(caller: SignedIn<Text>, request: Request) -> CheckoutView {
   now = Clock.now()
-  database.read(request, state => {
-    checkout = access.own_checkout(state, access.viewer_for(caller))
-    view_of(checkout, review_of(state.shop, checkout, now))
-  })
+  database.read(request, state => checkout_for(state, caller, now))
+}
+
+pub fn checkout_for(state: State, caller: SignedIn<Text>, now: Moment) -> CheckoutView {
+  checkout = access.own_checkout(state, access.viewer_for(caller))
+  view_of(checkout, review_of(state.shop, checkout, now))
 }
 
 fn edit_checkout(

@@ -13,6 +13,7 @@ import ./access
 import ./accounts
 import ./checkout_routes
 import ./order_routes
+import ./privacy
 import ./shop_routes
 import ./state { database, manager_role }
 

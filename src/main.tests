@@ -3,7 +3,9 @@ import server/access_test { Customer }
 import server/request_search
 import server/scenarios { anonymous, day, wait }
 import server/two_worlds
-import ./scenes { add, answer, get_ready, log_in, open_shop, sign_up, with_server }
+import ./scenes {
+  add, answer, confirm, get_ready, give_card, log_in, move_to, open_shop, sign_up, with_server,
+}
 
 with scenarios
 
@@ -36,6 +38,33 @@ test "no other shopper can tell what's in Ann's cart" {
   two_worlds.run(with_server, worlds => {
     (ann, bo) = (set_up_customer("ann").people[0], set_up_customer("bo").people[0])
     _ = worlds.secretly(owner: ann, outsiders: [bo, anonymous()], () => add(ann, "sofa", 1))
+  })
+}
+
+test "no other shopper can tell where Ann lives, how old she is or how she pays" {
+  set_time_limit(5m)
+  two_worlds.run(with_server, worlds => {
+    (ann, bo) = (set_up_customer("ann").people[0], set_up_customer("bo").people[0])
+    _ = worlds.secretly(owner: ann, outsiders: [bo, anonymous()], () => {
+      _ = move_to(ann, "GB", "IV1 1AA")
+      _ = answer(ann, "age", `{"birth_date":"2015-01-01"}`)
+      _ = answer(ann, "coupon", `{"code":"tenner"}`)
+      give_card(ann, "test_declined")
+    })
+  })
+}
+
+// It's a download, since anyone can find out how much stock is left.
+test "no other shopper can tell that Ann has placed an order" {
+  set_time_limit(5m)
+  two_worlds.run(with_server, worlds => {
+    (ann, bo) = (set_up_customer("ann").people[0], set_up_customer("bo").people[0])
+    _ = ann.delete("/checkout/cart/wine")
+    _ = add(ann, "ebook", 1)
+    _ = confirm(ann)
+    order = worlds.secretly(owner: ann, outsiders: [bo, anonymous()], () => ann.post("/orders", ""))
+    expect bo.get("/orders/{order.text_at("id")}").status() == 404
+    worlds.also_get(["/orders?limit=1"])
   })
 }
 

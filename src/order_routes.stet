@@ -17,8 +17,8 @@ pub fn add_routes(edit router: http.Router<Text>) {
 }
 
 // A free order has no charge.
-data OrderView { id: Text, shopper: Text, placed_at: Moment, quote: Quote, charge: Charge? }
-OrderView is Json { writes_null = true }
+pub data OrderView { id: Text, shopper: Text, placed_at: Moment, quote: Quote, charge: Charge? }
+pub OrderView is Json { writes_null = true }
 
 fn view_of(state: State, shopper: Str, id: Str, order: Order) -> OrderView {
   charge = state.charges.get((shopper, id))
@@ -40,9 +40,11 @@ fn place(caller: SignedIn<Text>, request: Request) -> Response {
 }
 
 fn show(caller: SignedIn<Text>, request: Request, id: Str) -> OrderView {
-  database.read(request, state => {
-    view_of(state, caller.id, id, access.own_order(state, access.viewer_for(caller), id))
-  })
+  database.read(request, state => order_for(state, caller, id))
+}
+
+pub fn order_for(state: State, caller: SignedIn<Text>, id: Str) -> OrderView {
+  view_of(state, caller.id, id, access.own_order(state, access.viewer_for(caller), id))
 }
 
 fn list_own(caller: SignedIn<Text>, request: Request, wanted: Wanted) -> Response {
