@@ -106,6 +106,16 @@ test "a shipment stays with the warehouse that she picked for, until she clears 
   })
 }
 
+test "one request can pick for several shipments" {
+  with_server(() => {
+    (_, ann) = (open_shop(), sign_up("ann"))
+    _ = add(ann, "mug", 4)
+    _ = move_to(ann, "GB", "N1 9GU")
+    picked = answer(ann, "delivery", `{"methods":{"north.parcel":"express","south.parcel":"post"}}`)
+    expect [0, 1].map(i => picked.text_at("quote.shipments.{i}.method")) == ["express", "post"]
+  })
+}
+
 test "a request with a pick that isn't on offer saves none of its picks" {
   with_server(() => {
     (_, ann) = (open_shop(), sign_up("ann"))

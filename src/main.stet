@@ -11,6 +11,7 @@ import server/private_rows
 import server/saved_state
 import ./access
 import ./accounts
+import ./checkout
 import ./checkout_routes
 import ./order_routes
 import ./privacy
@@ -25,6 +26,9 @@ claim never uses private_rows.read_as except [
   access.order_for_manager,
   state.State.rules,
 ]
+
+// No other route can confirm a quote for her.
+claim never uses checkout.Checkout.confirm except [checkout_routes.put_confirmation]
 
 fn add_routes(edit router: http.Router<Text>) {
   accounts.add_routes(edit router)

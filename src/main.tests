@@ -15,6 +15,11 @@ fn set_up_customer(name: Str) -> Customer {
   _ = get_ready(shopper)
   expect shopper.post("/orders", "").status() == 201
   _ = get_ready(shopper)
+
+  // The tests vary requests that have worked, so this gives them one with two picks.
+  _ = add(shopper, "sofa", 1)
+  _ = answer(shopper, "delivery", `{"methods":{"north.parcel":"post","south.bulky":"van"}}`)
+  _ = shopper.delete("/checkout/cart/sofa")
   Customer {
     people: [shopper],
     staff: [manager],
