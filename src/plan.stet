@@ -58,6 +58,15 @@ pub fn plan_for(shop: Shop, checkout: Checkout) -> Plan {
     follows_her_pick(load.source, result.services, checkout.deliveries)
   }
 
+  // What can't be sent to an address that the shop serves shows as a problem on its line.
+  claim if not result.services.is_empty() {
+    every line in result.lines { not result.missing.has(line.sku) or line.problem is not none }
+  }
+
+  claim every sku, _ in result.missing {
+    shop.products.row(sku)?.kind is some(:parcel | :bulky) and checkout.cart.has(sku)
+  }
+
   // Her picks hold the split in place, for as long as they can carry the cart.
   claim if promises.picks_suffice(shop, checkout, result.services) {
     result.missing.is_empty() and every load in result.loads { load.source.chosen is not none }

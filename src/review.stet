@@ -77,6 +77,12 @@ pub fn review_of(shop: Shop, checkout: Checkout, now: Moment) -> Review {
   claim (result.confirmation is :done)
     == (result.quote is some(quote) and checkout.confirmed == quote)
 
+  // There's a quote as soon as the steps that decide it are done.
+  claim (result.quote is not none)
+    == (result.cart is :done
+      and result.address is :done | :not_needed
+      and result.delivery is :done | :not_needed)
+
   // A finished checkout has all that an order needs.
   claim if result.is_finished() {
     result.quote is some(quote) and (quote.total_cents == 0 or checkout.payment is not none)
