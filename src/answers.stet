@@ -1,10 +1,24 @@
 // What one change may do to a shopper's answers. `State.rules` holds every route to these. They
 // don't call the code that edits a checkout, so that a slip there can't excuse itself.
-import ./checkout { Checkout }
+import ./catalog { Items }
+import ./checkout { Checkout, Deliveries }
 
 // An edit is to one answer, and leaves the others as they were. Within that answer, it changes no
 // other line of the cart, and drops no pick unless it clears them all.
 pub fn is_one_edit(before: Checkout, after: Checkout) -> Bool {
+  // This spares each route's proof from comparing the answers that it didn't touch.
+  claim if identical(after.cart, before.cart)
+      and (identical(after.deliveries, before.deliveries) or after.deliveries.is_empty())
+      and Int(not identical(after.address, before.address))
+          + Int(not identical(after.deliveries, before.deliveries))
+          + Int(not identical(after.birth_date, before.birth_date))
+          + Int(not identical(after.payment, before.payment))
+          + Int(not identical(after.coupon, before.coupon))
+          + Int(not identical(after.confirmed, before.confirmed))
+        <= 1 {
+    result
+  }
+
   // A new answer won't compile until it's listed here.
   Checkout { cart, address, deliveries, birth_date, payment, coupon, confirmed } = after
   edited = Int(cart != before.cart)
@@ -15,13 +29,24 @@ pub fn is_one_edit(before: Checkout, after: Checkout) -> Bool {
     + Int(coupon != before.coupon)
     + Int(confirmed != before.confirmed)
 
-  keeps_other_lines = before.cart.all((sku, quantity) => {
-    cart.get(sku) == quantity
-      or before.cart.all((other, units) => other == sku or cart.get(other) == units)
-  })
+  edited <= 1
+    and keeps_other_lines(before.cart, cart)
+    and keeps_other_picks(before.deliveries, deliveries)
+}
 
-  keeps_other_picks = deliveries.is_empty() or before.deliveries.all((id, _) => deliveries.has(id))
-  edited <= 1 and keeps_other_lines and keeps_other_picks
+fn keeps_other_lines(before: Items, after: Items) -> Bool {
+  claim if identical(before, after) { result }
+
+  before.all((sku, quantity) => {
+    after.get(sku) == quantity
+      or before.all((other, units) => other == sku or after.get(other) == units)
+  })
+}
+
+fn keeps_other_picks(before: Deliveries, after: Deliveries) -> Bool {
+  claim if identical(before, after) or after.is_empty() { result }
+
+  after.is_empty() or before.all((id, _) => after.has(id))
 }
 
 // An order leaves her address, date of birth and card for the next one.

@@ -13,6 +13,8 @@ pub data ValidCoupon { code: Code, terms: Coupon }
 
 // Returns none until all of the cart can be sent, and each shipment has a method.
 pub fn quote_for(plan: Plan, address: Address?, rate: TaxRate, coupon: ValidCoupon?) -> Quote? {
+  claim (result is not none) == plan.is_complete()
+
   // The quote sends just what the plan does, and leaves nothing out.
   claim if result is some(quote) {
     plan.missing.is_empty() and every sku: Code {

@@ -1,15 +1,18 @@
 // Judges a shopper's answers against the shop as it is now.
+part proofs/review
+
 import time
-import ./catalog { Code }
+import ./catalog { Code, units_of }
 import ./checkout { Checkout }
 import ./coupons { CouponProblem }
-import ./plan { Plan, plan_for }
+import ./plan { Plan, is_in_stock, lists_the_cart, plan_for }
 import ./pricing { ValidCoupon }
 import ./promises
 import ./quote { Quote }
 import ./shop { Shop }
 import ./steps { Status, Step }
 import ./tax { TaxRate, untaxed }
+import ./zones { Service }
 
 pub data Review {
   plan: Plan,
@@ -91,6 +94,11 @@ pub fn review_of(shop: Shop, checkout: Checkout, now: Moment) -> Review {
   plan = plan_for(shop, checkout)
   (coupon, coupon_problem) = judge_coupon(shop, plan, checkout.coupon, now)
   quote = pricing.quote_for(plan, checkout.address, tax_rate_for(shop, plan, checkout), coupon)
+  proof goods_are_placed(plan, shop, checkout)
+  proof {
+    if quote is some(priced) { deliverable_by(plan.services, priced, shop, checkout) }
+  }
+
   Review {
     plan,
     quote,
