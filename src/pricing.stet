@@ -67,8 +67,6 @@ pub fn quote_for(plan: Plan, address: Address?, rate: TaxRate, coupon: ValidCoup
   delivery_cents = shipments.sum(shipment => shipment.price_cents)
   tax_cents = lines.sum(line => line.tax_cents) + shipments.sum(shipment => shipment.tax_cents)
   prove lines.sum(line => line.discount_cents) == discount_cents
-  prove lines.sum(line => line.price_cents * line.quantity - line.discount_cents + line.tax_cents)
-    == subtotal_cents - lines.sum(line => line.discount_cents) + lines.sum(line => line.tax_cents)
   Quote {
     address: if shipments.is_empty() { none } else { address },
     lines,

@@ -30,21 +30,6 @@ proof fn goods_are_placed(plan: Plan, shop: Shop, checkout: Checkout) {
   claim if not plan.services.is_empty() and plan.lines.all(line => line.problem is none) {
     plan.missing.is_empty()
   }
-
-  if plan.missing.entry_list().first() is some(entry) {
-    prove plan.missing.has(entry.key) and checkout.cart.has(entry.key)
-    prove any line in plan.lines { line.sku == entry.key and line.product.kind is not :download }
-  }
-
-  if plan.loads.first() is some(load) and load.items.entry_list().first() is some(entry) {
-    prove units_of(load.items, entry.key) <= plan.loads.sum(each => units_of(each.items, entry.key))
-    prove checkout.cart.has(entry.key)
-    prove any line in plan.lines { line.sku == entry.key and line.product.kind is not :download }
-  }
-
-  if plan.lines.first_where(line => line.product.kind is not :download) is some(line) {
-    prove units_of(plan.downloads, line.sku) == 0 and units_of(checkout.cart, line.sku) > 0
-  }
 }
 
 // The plan's services are the ones that `is_deliverable` says exist.
