@@ -14,8 +14,10 @@ SPEC.md is a short brief. These are the guesses that its owner is likeliest to w
 
 ## What must always hold
 1. I'm never charged a total other than the one I last confirmed, and never twice for one order.
-2. Everything I buy is in exactly one shipment or download, and nothing else is.
-3. The discounts on my lines add up to my discount to the cent, and no line costs less than nothing.
+2. Everything I buy is billed once at the shop's price, and is in exactly one shipment or download
+   of its own kind. Nothing else is.
+3. My discount is what my coupon is worth. The discounts on the lines that it covers add up to that
+   to the cent, and no line costs less than nothing.
 4. I'm asked only for the steps that my cart calls for, and a choice that's still valid survives
    any edit.
 5. No order is placed while a step is open: nothing goes to someone too young for it, or to a place

@@ -92,25 +92,57 @@ with a `reason`.
 A sku, a warehouse, a zone, a method or a coupon is named by up to 40 of `a-z`, `0-9`, `-` and `_`.
 
 ## How sure it is
-**Proved,** taking the server library's store and sign-in on trust:
-- Whichever route records a charge, it's for the total that the shopper last confirmed, and it uses
-  up that confirmation. That the confirmation is the total that her request named is only tested.
-- A quote that's cleared for ordering has each unit of the cart in exactly one shipment or download,
-  and nothing else. It has nothing that she's too young for, by the date that she gave. That a
-  finished checkout is cleared, and its order saves that quote, is only tested.
-- A quote's total is the sum of its lines and shipments. The lines' discounts add up to its discount,
-  and none is more than its line's price. Which coupon and tax rate apply is only tested.
-- The split reports as missing just what the warehouses lack between them. Finding the warehouses
-  that reach the address, and their stock, is only tested.
+The proofs take the server library's store and sign-in on trust. They don't rule out a panic, which
+fails one request and saves nothing. They stop at the stored rows and the judged checkout, so reading
+a request and writing its reply are only tested.
+
+**Proved of every order, whichever route saves it** (`State.rules`, and src/promises.stet):
+- It's the quote that she last confirmed, and it uses up that confirmation. Any charge is for that
+  total, and an order that isn't free has one. Neither ever changes. Only `PUT /checkout/confirmation`
+  confirms a quote. That it passes on the total that she sent is only tested.
+- It has one line for each product in the cart and no other, at her quantity and the shop's price.
+  Each product is on sale, and she's old enough for it by the date that she gave.
+- Each unit is in exactly one shipment or download, and nothing else is. A download is never shipped,
+  nothing else is downloaded, and bulky goods are never put in a parcel.
+- Each shipment goes to her address, by the method that she picked and at its price. That method is
+  offered by the zone with the narrowest area that has the address. That case, spaces and hyphens in
+  a postcode are ignored is only tested.
+- Its discount is what her coupon is worth at that moment, or nothing if that doesn't apply. The
+  lines' discounts add up to it exactly. A line that the coupon doesn't cover gets none, and any other
+  gets its proportion to within a cent, and no more than its price. Which lines get the odd cents is
+  only tested.
+- Its total is the sum of its lines and shipments. The amount of tax is only tested.
+- It takes just the units that it ships, each from the warehouse that sends it, which had them. It
+  counts one use of its coupon, within the coupon's limit.
+
+**Proved of the steps** (`review_of` and `place_order`):
+- She's asked for just the steps that the table above says her cart calls for.
+- The address, delivery, age, payment and confirmation steps are each done exactly when their answer
+  is valid now. The delivery step stays done while the warehouses that she has picked for can fill
+  the cart.
+- There's a quote exactly when the cart, address and delivery steps are done or aren't called for.
+- An order is refused unless every step is done. If they are, it's accepted unless the card is
+  declined or the account has 10,000 orders, and the quote is saved as it stands.
+- The split reports as missing just what its warehouses lack between them.
+- Only tested: that the cart step is done whenever its products are available, the reason that an
+  open step gives, `next_step`, and which warehouse goes first.
+
+**Proved of her answers and her privacy** (`State.rules`, and src/privacy.stet):
+- A change that isn't an order edits at most one answer. It changes or removes at most one of the
+  cart's lines, and drops no pick unless it clears them all. An order keeps her address, date of birth
+  and card. That a route edits the answer that she sent, and that a whole checkout is deleted only
+  with its account, are only tested.
 - A shopper can change only her own checkout. Checkouts and orders can be opened only as their
-  signed-in owner, apart from the manager's list of orders and the checks below.
+  signed-in owner, apart from the manager's list of orders and the store's rules.
+- What `GET /checkout` and `GET /orders/:id` give her, a refusal included, doesn't depend on another
+  shopper's checkout, orders or charges. The other routes are only tested for that. The stock and a
+  coupon's uses aren't hidden, so she may notice that someone has bought something.
 
 **Checked on every change,** which is refused if it breaks one: only the manager changes products,
-zones, tax rates and coupons; an order is paid in full and never changes; stock never goes below
-zero, and a shopper's change lowers its total by just what she ordered; a coupon's count of uses
-stays within its limit.
+zones, tax rates and coupons; only the manager or an order moves stock; an account has at most 10,000
+orders.
 
-**Tested:** which steps a cart calls for, and that valid choices survive edits, by examples and by
-generated shopping trips against a model; zones, tax and coupons; orders that race for the last unit
-or a coupon's last use; crashes and disk faults during an order; that every route keeps shoppers
-apart; and the largest order, on the built server.
+**Also tested:** generated shopping trips through the routes, against a model of every answer, step,
+price and stock level (src/trips.tests); that the store's run-time rules refuse a bad change; orders
+that race for the last unit or a coupon's last use; crashes and disk faults during an order; that
+every route keeps shoppers apart; and the largest order, on the built server.

@@ -200,6 +200,9 @@ pub fn agreed_quote(shop: Shop, checkout: Checkout, now: Moment) -> Quote {
     identical(review_of(shop, checkout, now).quote, some(result))
   }
 
+  claim if succeeds { promises.are_kept(result, shop, checkout, now) }
+
+  // `are_kept` is opaque, so these repeat the parts of it that `place_order`'s proofs need.
   claim if succeeds { checkout.confirmed == result }
   claim if succeeds {
     promises.sends_by_kind(result, shop) and promises.ships_from_stock(result, shop)
@@ -208,8 +211,6 @@ pub fn agreed_quote(shop: Shop, checkout: Checkout, now: Moment) -> Quote {
   claim if succeeds {
     promises.honors_the_coupon(result, shop, checkout.coupon, now)
   }
-
-  claim if succeeds { promises.are_kept(result, shop, checkout, now) }
 
   review = review_of(shop, checkout, now)
   if review.next_step() is some(step) { fail Unfinished { step } }
