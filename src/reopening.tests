@@ -42,6 +42,22 @@ test "a change that leaves the order as it was reopens nothing" {
   })
 }
 
+test "stock that arrives after she confirms leaves her order as it was" {
+  with_server(() => {
+    (manager, ann) = (open_shop(), sign_up("ann"))
+    _ = add(ann, "mug", 4)
+    _ = move_to(ann, "GB", "N1 9GU")
+    _ = answer(ann, "delivery", `{"methods":{"north.parcel":"express","south.parcel":"post"}}`)
+    _ = give_card(ann)
+    confirmed = confirm(ann)
+
+    // South could now send all four by post, but north still has the three that she's expecting.
+    expect manager.post("/manage/stock/mug/south/receipts", `{"units":2}`).status() == 200
+    expect steps_in(ann.get("/checkout")) == "cart address delivery payment confirmation"
+    expect ann.post("/orders", "").json_at("quote") == confirmed.json_at("quote")
+  })
+}
+
 test "a change to the order reopens just its confirmation, and undoing it closes that again" {
   when_ready((manager, ann) => {
     expect steps_in(add(ann, "wine", 2)) == only_confirmation
