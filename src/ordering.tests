@@ -219,6 +219,27 @@ fn Trip.order(edit self) {
   @confirmed_cents = none
 }
 
+// This takes any checkout that she has confirmed, and has the manager count some stock again.
+test "a change of stock reopens a confirmation only if a shipment loses its goods" (
+  early: List<Move>,
+  counts: List<(Good, Depot, Few)>,
+) {
+  var trip = start_trip()
+  for move in [Move.want(:mug, 3), :move_to(:city), :be_aged(3)] { trip.play(move) }
+  for move in early { trip.play(move) }
+  for move in [Move.pick_all(:fast), :confirm] { trip.play(move) }
+  agreed = trip.review().quote else return
+
+  for (good, depot, units) in counts {
+    trip.play(:restock(good, depot, units))
+    is_in_stock = agreed.shipments.all(shipment => shipment.items.all((sku, quantity) => {
+      quantity <= trip.state.shop.stock_at(sku, shipment.warehouse)
+    }))
+
+    expect (trip.review().confirmation is :done) == is_in_stock
+  }
+}
+
 // Each round is some moves, a run through the steps, perhaps a late move and an attempt to order.
 test "every trip asks just what it must, keeps valid choices, and is charged as confirmed" (
   rounds: List<(Good, List<Move>, Move?)>,

@@ -210,6 +210,38 @@ pub spec fn picks_suffice(shop: Shop, checkout: Checkout, services: [Service]) -
   }
 }
 
+// The shop could still send her cart as this quote does. Its goods are on sale, its warehouses have
+// them, and for each of those she has picked a method that's among these services.
+pub spec fn can_still_send(
+  quote: Quote,
+  shop: Shop,
+  checkout: Checkout,
+  services: [Service],
+) -> Bool {
+  sends_the_cart(quote, checkout.cart)
+    and sends_by_kind(quote, shop)
+    and ships_from_stock(quote, shop)
+    and every shipment in quote.shipments {
+      (every sku, _ in shipment.items { shop.products.row(sku)?.is_for_sale == true })
+        and any service in services {
+          service.warehouse == shipment.warehouse
+            and service.kind == shipment.kind
+            and service.is_picked(checkout.deliveries)
+        }
+    }
+}
+
+// Both send the same goods from the same warehouses.
+pub spec fn has_same_split(quote: Quote, other: Quote) -> Bool {
+  quote.shipments.size == other.shipments.size and every shipment in other.shipments {
+    any twin in quote.shipments {
+      twin.warehouse == shipment.warehouse
+        and twin.kind == shipment.kind
+        and identical(twin.items, shipment.items)
+    }
+  }
+}
+
 pub spec fn are_picked_for(
   warehouses: [Code],
   kind: Kind,

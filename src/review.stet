@@ -80,6 +80,13 @@ pub fn review_of(shop: Shop, checkout: Checkout, now: Moment) -> Review {
   claim (result.confirmation is :done)
     == (result.quote is some(quote) and checkout.confirmed == quote)
 
+  // Nothing is moved out of a shipment that she has confirmed, while they can all still be sent.
+  claim if checkout.confirmed is some(agreed)
+      and promises.can_still_send(agreed, shop, checkout, result.plan.services)
+      and result.quote is some(quote) {
+    promises.has_same_split(quote, agreed)
+  }
+
   // There's a quote as soon as the steps that decide it are done.
   claim (result.quote is not none)
     == (result.cart is :done
