@@ -44,8 +44,9 @@ SPEC.md is a short brief. These are the guesses that its owner is likeliest to w
   one that the zone lists first.
 - No other warehouse is brought in while those that she has picked for can fill the cart.
   `DELETE /checkout/delivery` forgets her picks, and so splits the cart afresh.
-- A change of stock can move units between the warehouses that she has picked for. Her picks stand,
-  but she has to confirm again.
+- Until she confirms, a change of stock can move units between the warehouses that she has picked for.
+- Once she has confirmed, those shipments are used whenever they carry just the cart's goods, each
+  warehouse has its units, and she has a valid pick for each. Otherwise the cart is split again.
 - A shipment costs its service's `base_cents`, and `per_unit_cents` for each unit.
 
 **Zones and tax**

@@ -120,6 +120,8 @@ a request and writing its reply are only tested.
 - The address, delivery, age, payment and confirmation steps are each done exactly when their answer
   is valid now. The delivery step stays done while the warehouses that she has picked for can fill
   the cart.
+- Goods stay in the shipments that she confirmed, while her cart is the same, the warehouses have
+  them and her picks are on offer. That her confirmation then stands too is only tested.
 - There's a quote exactly when the cart, address and delivery steps are done or aren't called for.
 - An order is refused unless every step is done. If they are, it's accepted unless the card is
   declined or the account has 10,000 orders, and the quote is saved as it stands.

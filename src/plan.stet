@@ -7,9 +7,11 @@ import ./checkout { Checkout, Deliveries }
 import ./coupons { Coupon }
 import ./money { Cents }
 import ./promises
+import ./quote { Quote }
 import ./shop { Shop }
 import ./splitting {
-  Load, Source, Split, are_apart, are_from_apart, chosen_stock, chosen_suffice, split,
+  Load, Source, Split, are_apart, are_from_apart, can_repeat, chosen_stock, chosen_suffice, split,
+  units_in,
 }
 import ./zones { Service, shipment_id }
 
@@ -72,6 +74,12 @@ pub fn plan_for(shop: Shop, checkout: Checkout) -> Plan {
     result.missing.is_empty() and every load in result.loads { load.source.chosen is not none }
   }
 
+  // So do the shipments that she has confirmed, down to the unit.
+  claim if checkout.confirmed is some(agreed)
+      and promises.can_still_send(agreed, shop, checkout, result.services) {
+    has_loads_for(result.loads, agreed)
+  }
+
   var downloads: Items = Map(), goods: Items = Map()
   for sku, quantity in checkout.cart {
     invariant every other: Code {
@@ -97,11 +105,24 @@ pub fn plan_for(shop: Shop, checkout: Checkout) -> Plan {
     picks_are_chosen(shop, checkout, goods, services, sources)
   }
 
-  Split { loads, missing } = split(goods, sources)
+  proof {
+    if checkout.confirmed is some(agreed)
+        and promises.can_still_send(agreed, shop, checkout, services) {
+      agreed_can_repeat(agreed, shop, checkout, goods, services, sources)
+    }
+  }
+
+  Split { loads, missing } = split(goods, sources, checkout.confirmed?.shipments else [])
 
   // Lines and loads are sorted, so that a mere change of order can't spoil a confirmation.
   lines = lines_for(shop, checkout.cart, is_served, missing)
   Plan { lines, services, downloads, loads: loads.sorted_by(load => load.id()), missing }
+}
+
+pub spec fn has_loads_for(loads: [Load], quote: Quote) -> Bool {
+  loads.size == quote.shipments.size and every shipment in quote.shipments {
+    any load in loads { load.is_for(shipment) }
+  }
 }
 
 fn services_for(shop: Shop, checkout: Checkout) -> List<Service> {

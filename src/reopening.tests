@@ -58,6 +58,22 @@ test "stock that arrives after she confirms leaves her order as it was" {
   })
 }
 
+test "confirmed shipments outlast a new method, but not a new quantity or clearing her picks" {
+  with_server(() => {
+    (manager, ann) = (open_shop(), sign_up("ann"))
+    _ = add(ann, "mug", 4)
+    _ = move_to(ann, "GB", "N1 9GU")
+    _ = answer(ann, "delivery", `{"methods":{"north.parcel":"express","south.parcel":"post"}}`)
+    _ = confirm(ann)
+    enter(manager, "stock/mug/south", `{"units":9}`)
+
+    expect pick(ann, "north.parcel", "post").json_at("shipments.0.items") == `{"mug":3}`
+    expect add(ann, "mug", 5).json_at("shipments.0.items") == `{"mug":5}`
+    expect add(ann, "mug", 4).json_at("shipments.0.items") == `{"mug":3}`
+    expect ann.delete("/checkout/delivery").json_at("shipments.0.items") == `{"mug":4}`
+  })
+}
+
 test "a change to the order reopens just its confirmation, and undoing it closes that again" {
   when_ready((manager, ann) => {
     expect steps_in(add(ann, "wine", 2)) == only_confirmation

@@ -1,5 +1,6 @@
 // Splits goods among the warehouses that can send them.
 import ./catalog { Code, Items, Quantity, units_of }
+import ./quote { Shipment }
 import ./zones { Service, ShippedKind, shipment_id }
 
 // A warehouse, as the sender of one kind of goods to one zone. Each makes at most one shipment.
@@ -21,9 +22,10 @@ pub fn Load.cost_by(self, service: Service) -> Int {
   service.base_cents + service.per_unit_cents * @items.values().sum()
 }
 
-// Takes from the source that can send the most, and then from the best of the rest. That makes few
+// Keeps the shipments that she has agreed to, if they can all still be sent. Otherwise it takes
+// from the source that can send the most, and then from the best of the rest. That makes few
 // shipments, though not always the fewest.
-pub fn split(wanted: Items, sources: [Source]) -> Split {
+pub fn split(wanted: Items, sources: [Source], agreed: [Shipment]) -> Split {
   // Each unit is in exactly one load, or else reported as missing.
   claim every sku: Code {
     result.loads.sum(load => units_of(load.items, sku)) + units_of(result.missing, sku)
@@ -49,6 +51,14 @@ pub fn split(wanted: Items, sources: [Source]) -> Split {
   // No other source is brought in while the chosen ones have everything between them.
   claim if chosen_suffice(wanted, sources) {
     result.missing.is_empty() and every load in result.loads { load.source.chosen is not none }
+  }
+
+  claim if are_apart(sources) and can_repeat(agreed, wanted, sources) {
+    repeats(result.loads, agreed)
+  }
+
+  if agreed_loads(wanted, sources, agreed) is some(kept) {
+    return Split { loads: kept, missing: Map() }
   }
 
   var unused = worth_using(wanted, sources), loads = List<Load>(), missing = copy wanted
@@ -77,6 +87,108 @@ pub fn split(wanted: Items, sources: [Source]) -> Split {
   }
 
   Split { loads, missing }
+}
+
+// Returns none unless these shipments have just what's wanted, and each one's source is still
+// chosen and still has its items.
+fn agreed_loads(wanted: Items, sources: [Source], agreed: [Shipment]) -> List<Load>? {
+  claim if are_apart(sources) and can_repeat(agreed, wanted, sources) { result is not none }
+  claim if result is some(loads) { repeats(loads, agreed) }
+  claim if result is some(loads) and are_apart(sources) { are_from_apart(loads) }
+  claim if result is some(loads) {
+    every load in loads {
+      is_among(load.source, sources) and load.source.can_send(load.items)
+    }
+  }
+
+  claim if result is some(loads) {
+    every sku: Code {
+      loads.sum(load => units_of(load.items, sku))
+        == units_of(wanted, sku)
+        <= total_stock(sources, sku)
+    }
+  }
+
+  var unused: List<Source> = copy sources, loads = List<Load>(), missing = copy wanted
+  for at, shipment in agreed {
+    invariant loads.size == at and every i in 0..at { loads[i].is_for(agreed[i]) }
+    invariant every sku: Code {
+      loads.sum(load => units_of(load.items, sku)) + units_of(missing, sku) == units_of(wanted, sku)
+    }
+
+    invariant every sku: Code {
+      units_of(wanted, sku) - units_of(missing, sku) == units_in(agreed[..at], sku)
+    }
+
+    invariant every sku: Code {
+      units_of(wanted, sku) - units_of(missing, sku) + total_stock(unused, sku)
+        <= total_stock(sources, sku)
+    }
+
+    invariant every source in unused { is_among(source, sources) }
+    invariant every load in loads {
+      is_among(load.source, sources) and load.source.can_send(load.items)
+    }
+
+    invariant if are_apart(sources) {
+      are_apart(unused) and are_from_apart(loads) and every load in loads {
+        every source in unused { load.source.differs_from(source) }
+      }
+    }
+
+    invariant if are_apart(sources) and can_repeat(agreed, wanted, sources) {
+      every j in at..agreed.size {
+        any source in unused {
+          source.is_for(agreed[j]) and source.can_send(agreed[j].items)
+        }
+      }
+    }
+
+    source = unused.remove(try unused.find_where(each => each.is_for(shipment)))
+    if not (source.can_send(shipment.items) and is_within(shipment.items, missing)) { return none }
+    missing = without(missing, shipment.items)
+    loads.push(Load { source, items: shipment.items })
+  }
+
+  prove if can_repeat(agreed, wanted, sources) {
+    every sku, _ in missing { units_of(missing, sku) == 0 }
+  }
+
+  if missing.is_empty() { loads } else { none }
+}
+
+pub fn Source.is_for(self, shipment: Shipment) -> Bool {
+  @warehouse == shipment.warehouse and @kind == shipment.kind
+}
+
+pub fn Source.can_send(self, items: Items) -> Bool {
+  @chosen is not none and not items.is_empty() and is_within(items, @stock)
+}
+
+pub spec fn Load.is_for(self, shipment: Shipment) -> Bool {
+  @source.warehouse == shipment.warehouse
+    and @source.kind == shipment.kind
+    and identical(@items, shipment.items)
+}
+
+pub spec fn repeats(loads: [Load], agreed: [Shipment]) -> Bool {
+  loads.size == agreed.size and every i in 0..agreed.size { loads[i].is_for(agreed[i]) }
+}
+
+pub spec fn can_repeat(agreed: [Shipment], wanted: Items, sources: [Source]) -> Bool {
+  (every sku: Code { units_in(agreed, sku) == units_of(wanted, sku) })
+    and (every j in 0..agreed.size {
+      every i in 0..j {
+        agreed[i].warehouse != agreed[j].warehouse or agreed[i].kind != agreed[j].kind
+      }
+    })
+    and every shipment in agreed {
+      any source in sources { source.is_for(shipment) and source.can_send(shipment.items) }
+    }
+}
+
+pub spec fn units_in(shipments: [Shipment], sku: Code) -> Int {
+  shipments.sum(shipment => units_of(shipment.items, sku))
 }
 
 pub spec fn is_among(source: Source, sources: [Source]) -> Bool {
@@ -178,6 +290,12 @@ pub spec fn chosen_suffice(wanted: Items, sources: [Source]) -> Bool {
 
 pub spec fn chosen_stock(sources: [Source], sku: Code) -> Int {
   sources.sum(source => if source.chosen is none { 0 } else { units_of(source.stock, sku) })
+}
+
+fn is_within(items: Items, others: Items) -> Bool {
+  claim result == every sku: Code { units_of(items, sku) <= units_of(others, sku) }
+
+  items.all((sku, quantity) => quantity <= units_of(others, sku))
 }
 
 fn common_part(items: Items, others: Items) -> Items {

@@ -13,7 +13,7 @@ fn source_of(warehouse: Code, mugs: Int, pots: Int, is_chosen: Bool = false) -> 
 
 // Each load's warehouse, mugs and pots.
 fn loads_for(mugs: Int, pots: Int, sources: [Source]) -> List<Text> {
-  split(items_of(mugs, pots), sources).loads.map(load => {
+  split(items_of(mugs, pots), sources, []).loads.map(load => {
     "{load.source.warehouse} {units_of(load.items, "mug")} {units_of(load.items, "pot")}"
   })
 }
@@ -25,7 +25,7 @@ test "one warehouse that has everything beats an earlier one that has some" {
 test "a line is divided when no warehouse has all of it" {
   sources = [source_of("north", 2, 0), source_of("south", 3, 0)]
   expect loads_for(5, 0, sources) == ["south 3 0", "north 2 0"]
-  expect split(items_of(7, 1), sources).missing == items_of(2, 1)
+  expect split(items_of(7, 1), sources, []).missing == items_of(2, 1)
 }
 
 test "a tie goes to the chosen warehouse, and then to the first" {
@@ -52,7 +52,7 @@ test "no source is used twice, for nothing, or unchosen when the chosen would do
 ) {
   sources =
     List.filled_by(stocks.size, i => source_of("w{i}", stocks[i].0, stocks[i].1, stocks[i].2))
-  loads = split(items_of(mugs, pots), sources).loads
+  loads = split(items_of(mugs, pots), sources, []).loads
   expect Set.of(loads.map(load => load.source.warehouse)).size == loads.size
   expect loads.all(load => not load.items.is_empty())
 

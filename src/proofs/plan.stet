@@ -1,4 +1,4 @@
-// Why a shopper's picks hold the split in place.
+// Why a shopper's picks, and her confirmation, hold the split in place.
 part of plan
 
 // If the warehouses that she has picked for can fill the cart, so can the sources that are chosen.
@@ -73,4 +73,52 @@ spec fn stands_for(
   source.warehouse == warehouse
     and source.chosen is not none
     and units_of(source.stock, sku) == min(wanted, shop.stock.row((sku, warehouse)) else 0)
+}
+
+// If the shop could still send her cart as she confirmed it, then these sources can.
+proof fn agreed_can_repeat(
+  agreed: Quote,
+  shop: Shop,
+  checkout: Checkout,
+  goods: Items,
+  services: [Service],
+  sources: [Source],
+) {
+  require promises.can_still_send(agreed, shop, checkout, services)
+  require every sku: Code {
+    units_of(goods, sku)
+      == if shop.products.row(sku)?.kind is some(:download) {
+        0
+      } else {
+        units_of(checkout.cart, sku)
+      }
+  }
+
+  require every service in services {
+    any source in sources { source.offers(service) }
+  }
+
+  require every source in sources {
+    follows_her_pick(source, services, checkout.deliveries)
+      and has_all_it_can(source.stock, shop, goods, source.warehouse, source.kind)
+  }
+
+  claim can_repeat(agreed.shipments, goods, sources)
+
+  prove every sku: Code { units_in(agreed.shipments, sku) == units_of(goods, sku) }
+  prove every shipment in agreed.shipments {
+    every sku: Code { units_of(shipment.items, sku) <= units_of(goods, sku) }
+  }
+
+  prove every shipment in agreed.shipments {
+    every source in sources {
+      if source.is_for(shipment) {
+        every sku: Code { units_of(shipment.items, sku) <= units_of(source.stock, sku) }
+      }
+    }
+  }
+
+  prove every shipment in agreed.shipments {
+    any source in sources { source.is_for(shipment) and source.chosen is not none }
+  }
 }
