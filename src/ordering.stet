@@ -31,7 +31,9 @@ pub fn place_order(edit state: State, edit tx: Tx) -> (Text, Order) {
   }
 
   // It takes each unit from the warehouse that sends it, and moves no other stock.
-  claim if succeeds { has_sent(state.shop, old state.shop, result.1.quote) }
+  claim if succeeds {
+    promises.has_sent(state.shop, old state.shop, result.1.quote)
+  }
 
   // It uses up her confirmation, and leaves her details for next time.
   claim if succeeds {
@@ -89,7 +91,7 @@ fn take_stock(edit shop: Shop, quote: Quote) {
   }
 
   claim identical(shop, Shop { ..old shop, stock: shop.stock })
-  claim has_sent(shop, old shop, quote)
+  claim promises.has_sent(shop, old shop, quote)
 
   for at, shipment in quote.shipments {
     invariant every sku: Code {
@@ -113,15 +115,6 @@ fn take_stock(edit shop: Shop, quote: Quote) {
       left = StockLevel.of(shop.stock_at(sku, shipment.warehouse) - quantity)
         else panic("a shipment has no more than its warehouse holds")
       shop.stock.put((sku, shipment.warehouse), left)
-    }
-  }
-}
-
-spec fn has_sent(shop: Shop, before: Shop, quote: Quote) -> Bool {
-  every sku: Code {
-    every warehouse: Code {
-      shop.stock_at(sku, warehouse)
-        == before.stock_at(sku, warehouse) - quote.units_from(warehouse, sku)
     }
   }
 }

@@ -114,6 +114,13 @@ pub fn plan_for(shop: Shop, checkout: Checkout) -> Plan {
 
   Split { loads, missing } = split(goods, sources, checkout.confirmed?.shipments else [])
 
+  // These are much quicker to prove before the loads are sorted.
+  prove every load in loads {
+    not load.items.is_empty()
+      and is_in_stock(load.items, shop, load.source.warehouse, load.source.kind)
+      and follows_her_pick(load.source, services, checkout.deliveries)
+  }
+
   // Lines and loads are sorted, so that a mere change of order can't spoil a confirmation.
   lines = lines_for(shop, checkout.cart, is_served, missing)
   Plan { lines, services, downloads, loads: loads.sorted_by(load => load.id()), missing }

@@ -108,6 +108,16 @@ pub proof fn is_within_stock(quote: Quote, shop: Shop) {
   }
 }
 
+// Each warehouse's stock of each product has fallen by just what the quote sends from it.
+pub spec fn has_sent(shop: Shop, before: Shop, quote: Quote) -> Bool {
+  every sku: Code {
+    every warehouse: Code {
+      shop.stock_at(sku, warehouse)
+        == before.stock_at(sku, warehouse) - quote.units_from(warehouse, sku)
+    }
+  }
+}
+
 // Anything that ships goes to her address, by a service of that address's zone. The service is the
 // one that she picked, and is billed at its price.
 pub spec fn is_deliverable(quote: Quote, shop: Shop, checkout: Checkout) -> Bool {
@@ -218,6 +228,7 @@ pub spec fn can_still_send(
   checkout: Checkout,
   services: [Service],
 ) -> Bool {
+  opaque
   sends_the_cart(quote, checkout.cart)
     and sends_by_kind(quote, shop)
     and ships_from_stock(quote, shop)
@@ -233,6 +244,7 @@ pub spec fn can_still_send(
 
 // Both send the same goods from the same warehouses.
 pub spec fn has_same_split(quote: Quote, other: Quote) -> Bool {
+  opaque
   quote.shipments.size == other.shipments.size and every shipment in other.shipments {
     any twin in quote.shipments {
       twin.warehouse == shipment.warehouse

@@ -176,6 +176,7 @@ pub spec fn repeats(loads: [Load], agreed: [Shipment]) -> Bool {
 }
 
 pub spec fn can_repeat(agreed: [Shipment], wanted: Items, sources: [Source]) -> Bool {
+  opaque
   (every sku: Code { units_in(agreed, sku) == units_of(wanted, sku) })
     and (every j in 0..agreed.size {
       every i in 0..j {

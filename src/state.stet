@@ -133,16 +133,7 @@ pub State is saved_state.Stored {
 
     // An order takes each product from the warehouse that sends it, even if it's the manager's own.
     takes_its_stock = orders.all_changes(before.orders, (_, _, new_order) => {
-      quote = opened(new_order else return false).quote
-      takes_nothing_else = stock.all_changes(before.shop.stock, ((sku, warehouse), _, _) => {
-        is_taken_for(quote, before.shop, shop, sku, warehouse)
-      })
-
-      takes_nothing_else and quote.shipments.all(shipment => {
-        shipment.items.all(
-          (sku, _) => is_taken_for(quote, before.shop, shop, sku, shipment.warehouse)
-        )
-      })
+      takes_just_its_stock(opened(new_order else return false).quote, before.shop, shop)
     })
 
     kept_takes_its_stock =
@@ -188,6 +179,19 @@ fn opened<T: Copy>(stored: Private<T>) -> read T {
 
 fn confirmed_quote(state: State, shopper: Str) -> Quote? {
   opened(try state.checkouts.get(shopper)).confirmed
+}
+
+fn takes_just_its_stock(quote: Quote, before: Shop, after: Shop) -> Bool {
+  // This spares the route's proof from going through the shipments.
+  claim if promises.has_sent(after, before, quote) { result }
+
+  takes_nothing_else = after.stock.all_changes(before.stock, ((sku, warehouse), _, _) => {
+    is_taken_for(quote, before, after, sku, warehouse)
+  })
+
+  takes_nothing_else and quote.shipments.all(shipment => {
+    shipment.items.all((sku, _) => is_taken_for(quote, before, after, sku, shipment.warehouse))
+  })
 }
 
 // Whether this warehouse's stock of this product fell by just what the quote sends from it.
