@@ -11,6 +11,24 @@ SPEC.md is a short brief. These are the guesses that its owner is likeliest to w
   the same, such as another street. A different card alone doesn't.
 - **Is stock held during checkout?** No. It's taken when the order is placed, so the first to pay
   gets the last unit, and the other shopper's cart step reopens.
+- **Is it enough to confirm just the total?** That's all that she sends. So if the order changes
+  between her reading it and confirming, and the total doesn't, she confirms the new one: say, a
+  30-day delivery for a 1-day one. The reply shows it. She could instead send an id of the quote.
+- **Should a space in a postcode count?** It doesn't, so `PA2 0AB` in Paisley gets the zone and tax
+  of the prefix `PA20`, on Bute. An empty postcode gets the whole country's, and so passes an area
+  that the shop has cut out. Doing better needs each country's own rules.
+- **Which matters more before she confirms, few shipments or her picks?** Few shipments. If she adds
+  something from a warehouse that can send the whole cart, her express shipment from another is
+  dropped. A pick can also move units between shipments, changing their prices, or replace one.
+- **Should editing a product keep the fields that are left out?** It doesn't. A new price that's
+  sent without `minimum_age` removes the age limit, and without `is_for_sale` puts it back on sale.
+  A coupon loses its limits in the same way.
+- **Are coupon codes secret?** They aren't treated so. Anyone who joins can try thousands a second,
+  and one shopper can take all of a coupon's uses.
+- **May the manager delete her own account?** She may, even if she's the only one. README.md says
+  how to add another.
+- **Does the shop need a record of where downloads were taxed?** It has none. An order keeps the
+  amount of tax, but not the billing address.
 
 ## What must always hold
 1. I'm never charged a total other than the one I last confirmed, and never twice for one order.

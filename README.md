@@ -12,8 +12,10 @@ the steps that it spoils, and undoing the change closes them again. NOTES.md has
     stet build
     MANAGER_NAME=manager MANAGER_PASSWORD='a long password' tmp/main
 
-It listens on 127.0.0.1:8080 and saves in data/. `HOST`, `PORT` and `DATA` change those. In another
-shell, open a shop and buy something:
+It listens on 127.0.0.1:8080 and saves in data/. `HOST`, `PORT` and `DATA` change those. A manager's
+name is used only once, so to replace a lost account or password, start it with a new name.
+
+In another shell, open a shop and buy something:
 
 ```sh
 call() {
@@ -43,8 +45,11 @@ call $A POST /orders
 
 ## Routes
 Amounts are whole cents, and prices don't include tax. A field with `?` may be left out. A list is
-`{items, next}`, and takes `?limit=` and `?from=NEXT`. An error is `{error, message}`. A write that
-repeats an `idempotency-key` header gets its first response.
+`{items, next}`, and takes `?limit=` and `?from=NEXT`. An error is `{error, message}`.
+
+A write to the checkout, the orders or the shop isn't done again if it repeats an `idempotency-key`
+header within a day. It gets its first response, or 409 `already_done` if that was too large to
+keep. One that was refused is tried again, so a declined order's key works with a new card.
 
 | Anyone | Body |
 |-|-|
@@ -99,7 +104,8 @@ a request and writing its reply are only tested.
 **Proved of every order, whichever route saves it** (`State.rules`, and src/promises.stet):
 - It's the quote that she last confirmed, and it uses up that confirmation. Any charge is for that
   total, and an order that isn't free has one. Neither ever changes. Only `PUT /checkout/confirmation`
-  confirms a quote. That it passes on the total that she sent is only tested.
+  confirms a quote. That it passes on the total that she sent is only tested. She sends nothing else,
+  so the rest of the quote may have changed since she read it.
 - It has one line for each product in the cart and no other, at her quantity and the shop's price.
   Each product is on sale, and she's old enough for it by the date that she gave.
 - Each unit is in exactly one shipment or download, and nothing else is. A download is never shipped,
@@ -120,8 +126,9 @@ a request and writing its reply are only tested.
 - The address, delivery, age, payment and confirmation steps are each done exactly when their answer
   is valid now. The delivery step stays done while the warehouses that she has picked for can fill
   the cart.
-- Goods stay in the shipments that she confirmed, while her cart is the same, the warehouses have
-  them and her picks are on offer. That her confirmation then stands too is only tested.
+- Goods stay in the shipments that she confirmed, while her cart is the same, they're on sale and in
+  those warehouses, and her picks are on offer. That such a change of stock leaves her confirmation
+  standing is only tested.
 - There's a quote exactly when the cart, address and delivery steps are done or aren't called for.
 - An order is refused unless every step is done. If they are, it's accepted unless the card is
   declined or the account has 10,000 orders, and the quote is saved as it stands.
