@@ -67,6 +67,7 @@ pub fn split(wanted: Items, sources: [Source], agreed: [Shipment]) -> Split {
       shortfall(missing, unused, sku) == shortfall(wanted, sources, sku)
     }
 
+    // Each load comes from a source that was given, which is then no longer among the unused.
     invariant every source in unused { is_among(source, sources) }
     invariant every load in loads { not load.items.is_empty() and is_among(load.source, sources) }
     invariant if are_apart(sources) {

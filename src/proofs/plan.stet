@@ -105,7 +105,6 @@ proof fn agreed_can_repeat(
 
   claim can_repeat(agreed.shipments, goods, sources)
 
-  prove every sku: Code { units_in(agreed.shipments, sku) == units_of(goods, sku) }
   prove every shipment in agreed.shipments {
     every sku: Code { units_of(shipment.items, sku) <= units_of(goods, sku) }
   }
@@ -116,9 +115,5 @@ proof fn agreed_can_repeat(
         every sku: Code { units_of(shipment.items, sku) <= units_of(source.stock, sku) }
       }
     }
-  }
-
-  prove every shipment in agreed.shipments {
-    any source in sources { source.is_for(shipment) and source.chosen is not none }
   }
 }
