@@ -3,17 +3,6 @@
 ## Open questions
 SPEC.md is a short brief. These are the guesses that its owner is likeliest to want changed.
 
-- **Is an "item" a unit or a cart line?** A unit. Five mugs may go as three from one warehouse and
-  two from another, since refusing them would lose a sale that the shop can fill.
-- **Where is a cart of downloads taxed, since it has no address step?** At the card's billing
-  address. A cart that ships anything is taxed, all of it, at the delivery address.
-- **What spoils a confirmation?** Any difference in the priced order, even one that leaves the total
-  the same, such as another street. A different card alone doesn't.
-- **Is stock held during checkout?** No. It's taken when the order is placed, so the first to pay
-  gets the last unit, and the other shopper's cart step reopens.
-- **Is it enough to confirm just the total?** That's all that she sends. So if the order changes
-  between her reading it and confirming, and the total doesn't, she confirms the new one: say, a
-  30-day delivery for a 1-day one. The reply shows it. She could instead send an id of the quote.
 - **Should a space in a postcode count?** It doesn't, so `PA2 0AB` in Paisley gets the zone and tax
   of the prefix `PA20`, on Bute. An empty postcode gets the whole country's, and so passes an area
   that the shop has cut out. Doing better needs each country's own rules.
@@ -23,10 +12,6 @@ SPEC.md is a short brief. These are the guesses that its owner is likeliest to w
 - **Should editing a product keep the fields that are left out?** It doesn't. A new price that's
   sent without `minimum_age` removes the age limit, and without `is_for_sale` puts it back on sale.
   A coupon loses its limits in the same way.
-- **Are coupon codes secret?** They aren't treated so. Anyone who joins can try thousands a second,
-  and one shopper can take all of a coupon's uses.
-- **May the manager delete her own account?** She may, even if she's the only one. README.md says
-  how to add another.
 - **Does the shop need a record of where downloads were taxed?** It has none. An order keeps the
   amount of tax, but not the billing address.
 
@@ -53,9 +38,17 @@ SPEC.md is a short brief. These are the guesses that its owner is likeliest to w
 - A declined card keeps the payment step open until she gives a card again. It leaves no charge.
 - An order clears the cart, the coupon, the delivery picks and the confirmation. Her address, date
   of birth and card stay for the next one.
+- She confirms by sending just the total. If the order changed after she read it and the total
+  didn't, she confirms the new one, which the reply shows.
+- Any difference in the priced order reopens the confirmation, even one that leaves the total the
+  same, such as another street. A different card alone doesn't.
 - Deleting an account deletes its checkout. Its orders and charges stay, addresses included.
+- The manager may delete her own account, even if she's the only one.
 
 **Shipments**
+- An item is a unit, so five mugs may go as three from one warehouse and two from another.
+- Stock isn't reserved. It's taken when the order is placed, so the first to pay gets the last unit,
+  and the other shopper's cart step reopens.
 - Each warehouse sends at most one shipment of parcels and one of bulky goods.
 - The warehouse that can send the most units goes first, which makes few shipments but not always
   the fewest or the cheapest. A tie goes to one that she has picked a method for, and then to the
@@ -74,12 +67,14 @@ SPEC.md is a short brief. These are the guesses that its owner is likeliest to w
 - A place with no tax rate is untaxed. Reduced goods pay the standard rate if there's no reduced one.
 - Tax is worked out on each line after its discount, and on each delivery at the standard rate. Half
   a cent rounds up.
-- A cart of downloads is quoted without tax until she gives a card.
+- A cart that ships anything is taxed, all of it, at the delivery address. Downloads alone are taxed
+  at the card's billing address, and quoted without tax until she gives a card.
 
 **Coupons**
 - A checkout has one coupon, typed in any case. While it doesn't apply, the quote is without it and
   `coupon_problem` says why, but no step is held open.
-- It never discounts delivery, and its minimum counts only the products that it covers.
+- Codes aren't secret. Anyone who joins can try them, and one shopper can take all of a coupon's uses.
+- A coupon never discounts delivery, and its minimum counts only the products that it covers.
 - The discount is spread in proportion to the lines' prices. Odd cents go to the lines that lost the
   most by rounding down, and then in the order of their skus.
 - `max_uses` counts all shoppers' orders. Editing a coupon keeps its count, and deleting it resets it.
