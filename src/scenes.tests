@@ -61,6 +61,34 @@ pub fn open_shop() -> TestClient {
   manager
 }
 
+// A shop with no tax. North has 3 mugs and sends by express. South has 3 mugs and 10 pots, and
+// sends by post.
+const pottery_entries: List<(Text, Text)> = [
+  ("products/mug", `{"name":"Mug","kind":"parcel","price_cents":1000}`),
+  ("products/pot", `{"name":"Pot","kind":"parcel","price_cents":2000}`),
+  ("stock/mug/north", `{"units":3}`),
+  ("stock/mug/south", `{"units":3}`),
+  ("stock/pot/south", `{"units":10}`),
+  (
+    "zones/britain",
+    """
+      \{"areas":[\{"country":"GB"}],"services":[
+        \{"warehouse":"north","kind":"parcel","method":"express","days":1,"base_cents":900},
+        \{"warehouse":"south","kind":"parcel","method":"post","days":5,"base_cents":400}]}
+      """,
+  ),
+]
+
+// Plays a scene in that shop, for its manager and Ann, who has given a London address.
+pub fn in_pottery(scene: fn(TestClient, TestClient)) {
+  with_server(() => {
+    (manager, ann) = (log_in("manager"), sign_up("ann"))
+    for (path, body) in pottery_entries { enter(manager, path, body) }
+    _ = move_to(ann, "GB", "N1 9GU")
+    scene(manager, ann)
+  })
+}
+
 // Gives one of the checkout's answers, and returns the checkout.
 pub fn answer(shopper: TestClient, path: Str, body: Str) -> Reply {
   reply = shopper.put("/checkout/{path}", body)
