@@ -4,13 +4,14 @@ import ./catalog { Items }
 import ./checkout { Checkout, Deliveries }
 
 // An edit is to one answer, and leaves the others as they were. Within that answer, it changes no
-// other line of the cart, and drops no pick unless it clears them all.
+// other line of the cart, and drops no pick unless it clears them all. Her picks and her holds are
+// one answer.
 pub fn is_one_edit(before: Checkout, after: Checkout) -> Bool {
   // This spares each route's proof from comparing the answers that it didn't touch.
   claim if identical(after.cart, before.cart)
       and (identical(after.deliveries, before.deliveries) or after.deliveries.is_empty())
       and Int(not identical(after.address, before.address))
-          + Int(not identical(after.deliveries, before.deliveries))
+          + Int(not identical((after.deliveries, after.holds), (before.deliveries, before.holds)))
           + Int(not identical(after.birth_date, before.birth_date))
           + Int(not identical(after.payment, before.payment))
           + Int(not identical(after.coupon, before.coupon))
@@ -20,10 +21,10 @@ pub fn is_one_edit(before: Checkout, after: Checkout) -> Bool {
   }
 
   // A new answer won't compile until it's listed here.
-  Checkout { cart, address, deliveries, birth_date, payment, coupon, confirmed } = after
+  Checkout { cart, address, deliveries, holds, birth_date, payment, coupon, confirmed } = after
   edited = Int(cart != before.cart)
     + Int(address != before.address)
-    + Int(deliveries != before.deliveries)
+    + Int(deliveries != before.deliveries or holds != before.holds)
     + Int(birth_date != before.birth_date)
     + Int(payment != before.payment)
     + Int(coupon != before.coupon)

@@ -17,12 +17,17 @@ pub type Cart = Items where it.size <= max_cart_lines
 // edit brings that back.
 pub type Deliveries = Map<Text, Code>
 
+// The goods that were in each shipment with a method when she last picked, by its id. They stay
+// there while it can carry them. No stock is reserved for them.
+pub type Holds = Map<Text, Items>
+
 pub data Payment { card: Card, billing: Place, was_declined: Bool = false }
 
 pub type Checkout {
   pub cart: Cart = Map(),
   pub address: Address? = none,
   pub deliveries: Deliveries = Map(),
+  pub holds: Holds = Map(),
   pub birth_date: Date? = none,
   pub payment: Payment? = none,
   pub coupon: Code? = none,

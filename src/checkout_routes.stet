@@ -11,7 +11,7 @@ import ./checkout { Checkout, Deliveries, Payment, max_cart_lines }
 import ./checkout_view { CheckoutView, view_of }
 import ./money { Cents }
 import ./places { Address, Place }
-import ./plan { plan_for }
+import ./plan { are_holds_for, holds_for, plan_for }
 import ./processor { Card }
 import ./review { review_of }
 import ./shop { Shop }
@@ -84,7 +84,7 @@ fn put_delivery(caller: SignedIn<Text>, request: Request, new: NewDeliveries) ->
   edit_checkout(caller, request, (checkout, shop, _) => add_picks(edit checkout, shop, new.methods))
 }
 
-fn add_picks(edit checkout: Checkout, shop: Shop, methods: Deliveries) {
+pub fn add_picks(edit checkout: Checkout, shop: Shop, methods: Deliveries) {
   claim answers.is_one_edit(old checkout, checkout)
 
   // Shipments that aren't named keep their methods.
@@ -94,6 +94,12 @@ fn add_picks(edit checkout: Checkout, shop: Shop, methods: Deliveries) {
     }
   }
 
+  // A pick holds the goods where they were, and not where a new split would put them.
+  claim if succeeds and not methods.is_empty() {
+    are_holds_for(checkout.holds, plan_for(shop, old checkout).loads, methods)
+  }
+
+  if methods.is_empty() { return }
   loads = plan_for(shop, checkout).loads
   for id, method in methods {
     load = loads.first_where(each => each.id() == id)
@@ -104,11 +110,16 @@ fn add_picks(edit checkout: Checkout, shop: Shop, methods: Deliveries) {
 
     checkout.deliveries[id] = method
   }
+
+  checkout.holds = holds_for(loads, methods)
 }
 
-// Her picks hold the split in place, so this is how she asks for a fresh one.
+// Her picks and holds keep the split in place, so this is how she asks for a fresh one.
 fn delete_delivery(caller: SignedIn<Text>, request: Request) -> Response {
-  edit_checkout(caller, request, (checkout, _, _) => checkout.deliveries = Map())
+  edit_checkout(caller, request, (checkout, _, _) => {
+    checkout.deliveries = Map()
+    checkout.holds = Map()
+  })
 }
 
 data NewAge is Json { birth_date: Date }

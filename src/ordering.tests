@@ -3,7 +3,8 @@
 import time { Date }
 import server/saved_state
 import ./catalog { Kind, Product }
-import ./checkout { Checkout }
+import ./checkout { Checkout, Deliveries }
+import ./checkout_routes { add_picks }
 import ./coupons { Coupon }
 import ./places { Address, Area, Place }
 import ./review { Review, review_of }
@@ -123,12 +124,17 @@ fn Trip.play(edit self, move: Move) {
 
       @home = home
     }
-    :pick_all(wish) => for load in @review().plan.loads {
-      (depot, kind) =
-        (Depot.from_name(load.source.warehouse) else panic("a depot"), load.source.kind)
-      method: Method = if @can_send(depot, kind, wish) { wish } else { :slow }
-      checkout.deliveries[load.id()] = method.name
-      @picks[(depot, kind)] = method
+    :pick_all(wish) => {
+      var methods: Deliveries = Map()
+      for load in @review().plan.loads {
+        (depot, kind) =
+          (Depot.from_name(load.source.warehouse) else panic("a depot"), load.source.kind)
+        method: Method = if @can_send(depot, kind, wish) { wish } else { :slow }
+        methods[load.id()] = method.name
+        @picks[(depot, kind)] = method
+      }
+
+      expect add_picks(edit checkout, @state.shop, methods) succeeds
     }
     :be_aged(step) => {
       age = [17, 18, 20, 21][step]
@@ -237,6 +243,37 @@ test "a change of stock reopens a confirmation only if a shipment loses its good
     }))
 
     expect (trip.review().confirmation is :done) == is_in_stock
+  }
+}
+
+// This takes any checkout that she has picked for, and makes any changes short of picking again or
+// confirming.
+test "goods that she has picked a delivery for stay there while it can carry them" (
+  early: List<Move>,
+  late: List<Move>,
+) {
+  var trip = start_trip()
+  for move in [Move.want(:mug, 3), :move_to(:city)] { trip.play(move) }
+  for move in early.filter(move => move is not :confirm) { trip.play(move) }
+  picked = trip.review().plan.loads
+  trip.play(:pick_all(:fast))
+
+  for move in late.filter(move => move is not :confirm | :pick_all(_)) {
+    trip.play(move)
+    loads = trip.review().plan.loads
+    for good, quantity in trip.cart {
+      var left = quantity
+      for load in picked.filter(load => load.source.kind == good.kind) {
+        depot = Depot.from_name(load.source.warehouse) else panic("a depot")
+        if not trip.can_send(depot, good.kind, trip.picks[(depot, good.kind)]) { continue }
+        kept = min(left, min(units_of(load.items, good.name), trip.stock[(good, depot)]))
+        expect loads
+            .filter(each => each.id() == load.id())
+            .sum(each => units_of(each.items, good.name))
+          >= kept
+        left -= kept
+      }
+    }
   }
 }
 

@@ -3,7 +3,7 @@ part proofs/plan
 
 import json { Json }
 import ./catalog { Code, Items, Kind, Product, Quantity, units_of }
-import ./checkout { Checkout, Deliveries }
+import ./checkout { Checkout, Deliveries, Holds }
 import ./coupons { Coupon }
 import ./money { Cents }
 import ./promises
@@ -80,6 +80,13 @@ pub fn plan_for(shop: Shop, checkout: Checkout) -> Plan {
     has_loads_for(result.loads, agreed)
   }
 
+  // Unless those shipments are used, her held goods stay where they are.
+  claim promises.keeps_holds(result.loads, result.missing, shop, checkout, result.services)
+    or (checkout.confirmed is some(agreed)
+      and has_loads_for(result.loads, agreed)
+      and result.missing.is_empty()
+      and every load in result.loads { load.source.chosen is not none })
+
   var downloads: Items = Map(), goods: Items = Map()
   for sku, quantity in checkout.cart {
     invariant every other: Code {
@@ -130,6 +137,31 @@ pub spec fn has_loads_for(loads: [Load], quote: Quote) -> Bool {
   loads.size == quote.shipments.size and every shipment in quote.shipments {
     any load in loads { load.is_for(shipment) }
   }
+}
+
+// What's held once she has picked these methods for these loads.
+pub fn holds_for(loads: [Load], methods: Deliveries) -> Holds {
+  claim if are_from_apart(loads) { are_holds_for(result, loads, methods) }
+
+  var holds: Holds = Map()
+  for load in loads {
+    if load.source.chosen is not none or methods.has(load.id()) { holds[load.id()] = load.items }
+  }
+
+  holds
+}
+
+// Each load that had a method, or is getting one, holds just its goods. Nothing else is held.
+pub spec fn are_holds_for(holds: Holds, loads: [Load], methods: Deliveries) -> Bool {
+  opaque
+  (every id, _ in holds { any load in loads { load.id() == id } })
+    and every load in loads {
+      if load.source.chosen is not none or methods.has(load.id()) {
+        holds.get(load.id()) is some(items) and identical(items, load.items)
+      } else {
+        not holds.has(load.id())
+      }
+    }
 }
 
 fn services_for(shop: Shop, checkout: Checkout) -> List<Service> {

@@ -3,14 +3,15 @@
 // change both.
 import time
 import ./catalog { Code, Items, Kind, units_of }
-import ./checkout { Checkout, Deliveries }
+import ./checkout { Checkout, Deliveries, Holds }
 import ./coupons { Coupon }
 import ./money { is_share }
 import ./places { Address, Place }
 import ./quote { Quote, Shipment }
 import ./shop { Shop }
+import ./splitting { Load }
 import ./steps { age_on }
-import ./zones { Service, Zone }
+import ./zones { Service, Zone, shipment_id }
 
 // What has to be true of an order, given the shop and her checkout just before she placed it.
 pub spec fn are_kept(quote: Quote, shop: Shop, checkout: Checkout, now: Moment) -> Bool {
@@ -240,6 +241,48 @@ pub spec fn can_still_send(
             and service.is_picked(checkout.deliveries)
         }
     }
+}
+
+// A shipment whose method is on offer has the units that she's holding there, as far as they're on
+// sale, in its warehouse and in her cart. It has fewer only if earlier ones have kept the rest.
+pub spec fn keeps_holds(
+  loads: [Load],
+  missing: Items,
+  shop: Shop,
+  checkout: Checkout,
+  services: [Service],
+) -> Bool {
+  opaque
+  every service in services {
+    every sku, quantity in checkout.cart {
+      id = shipment_id(service.warehouse, service.kind)
+      in_stock = shop.stock.row((sku, service.warehouse)) else 0
+      units = min(units_held(checkout.holds, id, sku), min(in_stock, quantity))
+      if service.is_picked(checkout.deliveries)
+          and shop.products.row(sku) is some(product)
+          and product.kind == service.kind
+          and product.is_for_sale
+          and units > 0 {
+        (any load in loads { load.source.offers(service) and units_of(load.items, sku) >= units })
+          or is_all_held(sku, id, loads, missing, checkout.holds)
+      }
+    }
+  }
+}
+
+// Every unit of this product is in a shipment that holds it, and whose id isn't after this one.
+pub spec fn is_all_held(sku: Code, last_id: Text, loads: [Load], missing: Items, holds: Holds) -> Bool {
+  not missing.has(sku) and every load in loads {
+    if load.items.has(sku) {
+      load.id() <= last_id
+        and load.source.chosen is not none
+        and units_of(load.items, sku) <= units_held(holds, load.id(), sku)
+    }
+  }
+}
+
+pub spec fn units_held(holds: Holds, id: Text, sku: Code) -> Int {
+  if holds.get(id) is some(items) { units_of(items, sku) } else { 0 }
 }
 
 // Both send the same goods from the same warehouses.

@@ -110,8 +110,10 @@ fn give(edit checkout: Checkout, answer: Answer) {
       postcode: "",
       country: "GB",
     }
-    :deliveries =>
+    :deliveries => {
       checkout.deliveries = Map.of_pairs([("north.parcel", "post"), ("south.bulky", "van")])
+      checkout.holds["north.parcel"] = Map.of_pairs([("mug", 1)])
+    }
     :birth_date => checkout.birth_date = Date.of(1990, 5, 17)
     :payment => checkout.payment = Payment {
       card: :test_approved,
@@ -162,6 +164,13 @@ test "an edit to one line or one pick leaves the others" {
   _ = edited.deliveries.swap_remove("south.bulky")
   expect not may_edit(lacking([]), edited)
   expect may_edit(lacking([]), lacking([:deliveries]))
+}
+
+test "an edit to another answer leaves her holds" {
+  var edited = lacking([])
+  edited.remove_line("mug")
+  edited.holds = Map()
+  expect not may_edit(lacking([]), edited)
 }
 
 test "an order leaves her address, date of birth and card" {

@@ -25,6 +25,7 @@ table Home  | country: Str | postcode: Str {
   paris     | "FR"         | "75001"
 }
 
+// In the order of their ids.
 table Sender   | id: Str        | warehouse: Str | kind: Str {
   north_parcel | "north.parcel" | "north"        | "parcel"
   south_bulky  | "south.bulky"  | "south"        | "bulky"
@@ -94,6 +95,7 @@ type Trip {
   cart: Map<Good, Int> = Map(),
   home: Home? = none,
   picks: Map<Sender, Method> = Map(),
+  holds: Map<(Good, Sender), Int> = Map(),
   is_adult: Bool? = none,
   card: Card? = none,
   was_declined: Bool = false,
@@ -120,11 +122,14 @@ fn Trip.play(edit self, move: Move) {
       is_valid = @shipments.any(shipment => shipment.id == sender.id) and @offers(sender, method)
       body = json.object().object("methods", json.object().put(sender.id, method.name)).finish()
       expect @ann.put("/checkout/delivery", body).status() == if is_valid { 200 } else { 409 }
-      if is_valid { @picks[sender] = method }
+      if is_valid {
+        @picks[sender] = method
+        @hold_picked_goods()
+      }
     }
     :forget_picks => {
       expect @ann.delete("/checkout/delivery").status() == 200
-      @picks = Map()
+      (@picks, @holds) = (Map(), Map())
     }
     :give_age(is_adult) => {
       _ = answer(@ann, "age", json.object().put("birth_date", birth_date(is_adult)).finish())
@@ -246,13 +251,14 @@ fn Trip.order(edit self) {
   }
 
   if bill.lines.any(line => line.discount_cents > 0) { @uses += 1 }
-  (@cart, @picks, @has_coupon, @confirmed) = (Map(), Map(), false, none)
+  (@cart, @picks, @holds, @has_coupon, @confirmed) = (Map(), Map(), Map(), false, none)
 }
 
 fn Trip.compare(edit self, seen: Reply) {
   @shipments = json.decode<List<Shipment>>(seen.json_at("shipments"))
   @expect_answers(seen)
   @expect_fair_split()
+  @expect_kept_goods()
   expect steps_in(seen) == @steps()
   if @bill() is some(bill) {
     expect_quote(seen, bill)
@@ -296,7 +302,7 @@ fn Trip.expect_fair_split(self) {
   }
 
   for good in Good.all {
-    expect Sender.all.all(sender => @units_sent(good, sender) <= @held(good, sender))
+    expect Sender.all.all(sender => @units_sent(good, sender) <= @in_stock(good, sender))
     expect Sender.all.sum(sender => @units_sent(good, sender))
       == min(@cart.get(good) else 0, @in_reach(good))
   }
@@ -304,11 +310,48 @@ fn Trip.expect_fair_split(self) {
   picked = Sender.all.filter(sender => @valid_pick(sender) is not none)
   if @cart.all(
     (good, quantity) => good.kind == "download"
-      or quantity <= picked.sum(sender => @held(good, sender))
+      or quantity <= picked.sum(sender => @in_stock(good, sender))
   ) {
     expect @shipments.all(shipment => shipment.method is not none)
   }
 }
+
+fn Trip.hold_picked_goods(edit self) {
+  @holds = Map()
+  for sender in Sender.all.filter(sender => @valid_pick(sender) is not none) {
+    for good in Good.all { @holds[(good, sender)] = @units_sent(good, sender) }
+  }
+}
+
+// Her confirmed shipments come first. Failing those, each sender in turn keeps what it holds.
+fn Trip.expect_kept_goods(self) {
+  if @confirmed is some(bill) and @can_send(bill.shipments) {
+    expect @shipments.map(each => (each.id, each.items))
+      == bill.shipments.map(each => (each.id, each.items))
+    return
+  }
+
+  for good, quantity in @cart {
+    var left = quantity
+    for sender in Sender.all.filter(sender => @valid_pick(sender) is not none) {
+      kept = min(left, min(@holds.get((good, sender)) else 0, @in_stock(good, sender)))
+      expect @units_sent(good, sender) >= kept
+      left -= kept
+    }
+  }
+}
+
+fn Trip.can_send(self, shipments: [Shipment]) -> Bool {
+  shipments.all(shipment => @valid_pick(sender_of(shipment)) is not none)
+    and Good.all.filter(good => good.kind != "download").all(good => {
+      shipments.sum(shipment => shipment.units_of(good)) == (@cart.get(good) else 0)
+        and shipments.all(
+          shipment => shipment.units_of(good) <= @in_stock(good, sender_of(shipment))
+        )
+    })
+}
+
+fn Shipment.units_of(self, good: Good) -> Int { @items.get(good.name) else 0 }
 
 fn expect_quote(seen: Reply, bill: Bill) {
   expect json.decode<List<Line>>(seen.json_at("quote.lines")) == bill.lines
@@ -344,24 +387,26 @@ fn Trip.valid_pick(self, sender: Sender) -> Method? {
   if @offers(sender, method) { method } else { none }
 }
 
-fn Trip.held(self, good: Good, sender: Sender) -> Int {
+fn Trip.in_stock(self, good: Good, sender: Sender) -> Int {
   if @off_sale.has(good) { 0 } else { @stock.get((good, sender)) else 0 }
 }
 
 fn Trip.in_reach(self, good: Good) -> Int {
-  Sender.all.filter(sender => @reaches(sender)).sum(sender => @held(good, sender))
+  Sender.all.filter(sender => @reaches(sender)).sum(sender => @in_stock(good, sender))
 }
 
 fn Trip.units_sent(self, good: Good, sender: Sender) -> Int {
-  @shipments
-    .filter(shipment => shipment.id == sender.id)
-    .sum(shipment => shipment.items.get(good.name) else 0)
+  @shipments.filter(shipment => shipment.id == sender.id).sum(shipment => shipment.units_of(good))
 }
 
 fn Trip.is_available(self, good: Good) -> Bool {
   if good.kind == "download" { return not @off_sale.has(good) }
   @cart[good]
-    <= if @is_served() { @in_reach(good) } else { Sender.all.sum(sender => @held(good, sender)) }
+    <= if @is_served() {
+      @in_reach(good)
+    } else {
+      Sender.all.sum(sender => @in_stock(good, sender))
+    }
 }
 
 // As `steps_in` writes them.
@@ -507,6 +552,8 @@ fn Trip.finish(edit self) {
 
 type Moves = List<Move> where it.size <= 6
 type Rounds = List<(Good, Moves, Move)> where 1 <= it.size <= 6
+type Parcel = Good where it is :mug | :wine
+type Changes = List<(Parcel, Sender, Few, Few)> where 1 <= it.size <= 8
 
 // Each round is some moves, a run through the open steps, a late move and an attempt to order.
 test "a trip through the routes agrees with the model after every move" (rounds: Rounds) {
@@ -519,6 +566,25 @@ test "a trip through the routes agrees with the model after every move" (rounds:
       trip.finish()
       trip.play(late)
       trip.play(:order)
+    }
+  })
+}
+
+// She starts with mugs in two shipments, and hasn't confirmed, so only her holds keep them there.
+test "a checkout with picks agrees with the model as its cart and the stock change" (
+  changes: Changes,
+) {
+  set_time_limit(5m)
+  with_server(() => {
+    var trip = start_trip()
+    for move in [Move.want(:mug, 3), :move_to(:london), :pick(:north_parcel, :express)] {
+      trip.play(move)
+    }
+
+    trip.play(:pick(:south_parcel, :post))
+    for (good, sender, units, quantity) in changes {
+      trip.play(:restock(good, sender, units))
+      trip.play(:want(good, quantity))
     }
   })
 }
