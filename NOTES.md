@@ -6,9 +6,6 @@ SPEC.md is a short brief. These are the guesses that its owner is likeliest to w
 - **Should a space in a postcode count?** It doesn't, so `PA2 0AB` in Paisley gets the zone and tax
   of the prefix `PA20`, on Bute. An empty postcode gets the whole country's, and so passes an area
   that the shop has cut out. Doing better needs each country's own rules.
-- **Which matters more before she confirms, few shipments or her picks?** Few shipments. If she adds
-  something from a warehouse that can send the whole cart, her express shipment from another is
-  dropped. A pick can also move units between shipments, changing their prices, or replace one.
 - **Should editing a product keep the fields that are left out?** It doesn't. A new price that's
   sent without `minimum_age` removes the age limit, and without `is_for_sale` puts it back on sale.
   A coupon loses its limits in the same way.
@@ -28,6 +25,8 @@ SPEC.md is a short brief. These are the guesses that its owner is likeliest to w
 6. The shop never sells stock that it doesn't have, or honors a coupon more often than it allows.
 7. No other shopper can see or change my checkout or my orders, and only the manager can change the
    shop.
+8. Goods that I picked a delivery for stay in that shipment while it can still carry them, unless
+   I've confirmed other shipments that still stand.
 
 ## Other rules
 **Answers**
@@ -36,8 +35,8 @@ SPEC.md is a short brief. These are the guesses that its owner is likeliest to w
 - A method stays picked when its price changes. The new price reopens only the confirmation.
 - Age is self-declared, and goes by the date in UTC. Someone born on February 29 ages on March 1.
 - A declined card keeps the payment step open until she gives a card again. It leaves no charge.
-- An order clears the cart, the coupon, the delivery picks and the confirmation. Her address, date
-  of birth and card stay for the next one.
+- An order clears the cart, the coupon, the delivery picks and holds, and the confirmation. Her
+  address, date of birth and card stay for the next one.
 - She confirms by sending just the total. If the order changed after she read it and the total
   didn't, she confirms the new one, which the reply shows.
 - Any difference in the priced order reopens the confirmation, even one that leaves the total the
@@ -50,14 +49,19 @@ SPEC.md is a short brief. These are the guesses that its owner is likeliest to w
 - Stock isn't reserved. It's taken when the order is placed, so the first to pay gets the last unit,
   and the other shopper's cart step reopens.
 - Each warehouse sends at most one shipment of parcels and one of bulky goods.
-- The warehouse that can send the most units goes first, which makes few shipments but not always
-  the fewest or the cheapest. A tie goes to one that she has picked a method for, and then to the
-  one that the zone lists first.
-- No other warehouse is brought in while those that she has picked for can fill the cart.
-  `DELETE /checkout/delivery` forgets her picks, and so splits the cart afresh.
-- Until she confirms, a change of stock can move units between the warehouses that she has picked for.
 - Once she has confirmed, those shipments are used whenever they carry just the cart's goods, each
-  warehouse has its units, and she has a valid pick for each. Otherwise the cart is split again.
+  warehouse has its units, and she has a valid pick for each. Otherwise the cart is split as below.
+- Each time she picks, the goods then in every shipment that has a method, or is getting one, become
+  held there. That replaces earlier holds, and reserves no stock. A request that names no shipment
+  isn't a pick. Picks that were saved before there were holds have none until she picks again.
+- Held units stay in their shipment as far as her cart has them, they're on sale and in that
+  warehouse, and its method is on offer. They return when such a change is undone. If she lowers a
+  quantity, shipments keep their units in the order of their ids.
+- The other units are split over the remaining stock. The warehouse that can send the most of them
+  goes first, which makes few shipments but not always the fewest or the cheapest. A tie goes to one
+  that she has picked a method for, and then to the one that the zone lists first.
+- No other warehouse is brought in while those that she has picked for can fill the cart.
+  `DELETE /checkout/delivery` forgets her picks and holds, and so splits the cart afresh.
 - A shipment costs its service's `base_cents`, and `per_unit_cents` for each unit.
 
 **Zones and tax**

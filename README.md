@@ -61,7 +61,7 @@ keep. One that was refused is tried again, so a declined order's key works with 
 | `GET /checkout` | |
 | `PUT`, `DELETE /checkout/cart/:sku` | `quantity` |
 | `PUT /checkout/address` | `name`, `street`, `city`, `postcode`, `country` |
-| `PUT`, `DELETE /checkout/delivery` | `methods`, from shipment ids to methods |
+| `PUT`, `DELETE /checkout/delivery` | `methods`, from shipment ids to methods. The shipments that have a method then hold their goods |
 | `PUT /checkout/age` | `birth_date`, such as `"1990-05-17"` |
 | `PUT /checkout/payment` | `card` (`test_approved` or `test_declined`), `billing: {country, postcode}` |
 | `PUT`, `DELETE /checkout/coupon` | `code` |
@@ -121,7 +121,7 @@ a request and writing its reply are only tested.
 - It takes just the units that it ships, each from the warehouse that sends it, which had them. It
   counts one use of its coupon, within the coupon's limit.
 
-**Proved of the steps** (`review_of` and `place_order`):
+**Proved of the steps** (`review_of`, `plan_for`, `add_picks` and `place_order`):
 - She's asked for just the steps that the table above says her cart calls for.
 - The address, delivery, age, payment and confirmation steps are each done exactly when their answer
   is valid now. The delivery step stays done while the warehouses that she has picked for can fill
@@ -129,12 +129,16 @@ a request and writing its reply are only tested.
 - Goods stay in the shipments that she confirmed, while her cart is the same, they're on sale and in
   those warehouses, and her picks are on offer. That such a change of stock leaves her confirmation
   standing is only tested.
+- A pick holds just the goods that were in each shipment that has a method or is getting one. Unless
+  her confirmed shipments are used, held units stay there as far as they're in her cart, on sale and
+  in that warehouse, and the method is on offer. A lower quantity leaves them in the order of the
+  shipments' ids. That only a pick, clearing her picks or an order changes her holds is only tested.
 - There's a quote exactly when the cart, address and delivery steps are done or aren't called for.
 - An order is refused unless every step is done. If they are, it's accepted unless the card is
   declined or the account has 10,000 orders, and the quote is saved as it stands.
 - The split reports as missing just what its warehouses lack between them.
 - Only tested: that the cart step is done whenever its products are available, the reason that an
-  open step gives, `next_step`, and which warehouse goes first.
+  open step gives, `next_step`, and which warehouse goes first for the units that aren't held.
 
 **Proved of her answers and her privacy** (`State.rules`, and src/privacy.stet):
 - A change that isn't an order edits at most one answer. It changes or removes at most one of the

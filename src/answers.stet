@@ -9,7 +9,8 @@ import ./checkout { Checkout, Deliveries }
 pub fn is_one_edit(before: Checkout, after: Checkout) -> Bool {
   // This spares each route's proof from comparing the answers that it didn't touch.
   claim if identical(after.cart, before.cart)
-      and (identical(after.deliveries, before.deliveries) or after.deliveries.is_empty())
+      and (after.deliveries.is_empty()
+        or every id, _ in before.deliveries { after.deliveries.has(id) })
       and Int(not identical(after.address, before.address))
           + Int(not identical((after.deliveries, after.holds), (before.deliveries, before.holds)))
           + Int(not identical(after.birth_date, before.birth_date))
@@ -45,7 +46,7 @@ fn keeps_other_lines(before: Items, after: Items) -> Bool {
 }
 
 fn keeps_other_picks(before: Deliveries, after: Deliveries) -> Bool {
-  claim if identical(before, after) or after.is_empty() { result }
+  claim if after.is_empty() or every id, _ in before { after.has(id) } { result }
 
   after.is_empty() or before.all((id, _) => after.has(id))
 }

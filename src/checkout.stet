@@ -55,6 +55,19 @@ pub fn Checkout.remove_line(edit self, sku: Code) {
   _ = @cart.swap_remove(sku)
 }
 
+// Adds to her picks, and replaces her holds.
+pub fn Checkout.pick(edit self, methods: Deliveries, take holds: Holds) {
+  claim answers.is_one_edit(old self, self)
+  claim every id: Text {
+    @deliveries.get(id) == (methods.get(id) else (old @deliveries).get(id))
+  }
+
+  claim identical(@holds, old holds)
+
+  for id, method in methods { @deliveries[id] = method }
+  @holds = holds
+}
+
 // Agrees to the quote, unless its total isn't the one that she was shown.
 pub fn Checkout.confirm(edit self, quote: Quote, shown_cents: Cents) -> Bool {
   claim result == (quote.total_cents == shown_cents)

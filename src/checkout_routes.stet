@@ -107,11 +107,9 @@ pub fn add_picks(edit checkout: Checkout, shop: Shop, methods: Deliveries) {
     if not load.source.services.any(service => service.method == method) {
       fail error.conflict("That shipment can't go that way.", code: "method_not_offered")
     }
-
-    checkout.deliveries[id] = method
   }
 
-  checkout.holds = holds_for(loads, methods)
+  checkout.pick(methods, holds_for(loads, methods))
 }
 
 // Her picks and holds keep the split in place, so this is how she asks for a fresh one.

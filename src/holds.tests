@@ -113,7 +113,10 @@ test "confirmed shipments come before her holds, and an order clears both" {
     _ = give_card(ann)
     _ = confirm(ann)
     count_mugs(manager, "north", 3)
-    expect sent(ann.get("/checkout")) == ["north 1 mug express", "south 1 mug 1 pot post"]
+    confirmed = sent(ann.get("/checkout"))
+    expect confirmed == ["north 1 mug express", "south 1 mug 1 pot post"]
+    expect sent(add(ann, "pot", 2)) == ["north 2 mug express", "south 2 pot post"]
+    expect sent(add(ann, "pot", 1)) == confirmed
 
     expect ann.post("/orders", "").status() == 201
     _ = add(ann, "mug", 2)

@@ -119,7 +119,8 @@ pub fn plan_for(shop: Shop, checkout: Checkout) -> Plan {
     }
   }
 
-  Split { loads, missing } = split(goods, sources, checkout.confirmed?.shipments else [])
+  Split { loads, missing } =
+    split(goods, sources, checkout.confirmed?.shipments else [], checkout.holds)
 
   // These are much quicker to prove before the loads are sorted.
   prove every load in loads {
@@ -129,8 +130,16 @@ pub fn plan_for(shop: Shop, checkout: Checkout) -> Plan {
   }
 
   // Lines and loads are sorted, so that a mere change of order can't spoil a confirmation.
+  spec unsorted = Split { loads, missing }
+  by_id = loads.sorted_by(load => load.id())
+  proof {
+    if unsorted.keeps_holds(sources, checkout.holds) {
+      holds_are_kept(unsorted, by_id, shop, checkout, goods, services, sources)
+    }
+  }
+
   lines = lines_for(shop, checkout.cart, is_served, missing)
-  Plan { lines, services, downloads, loads: loads.sorted_by(load => load.id()), missing }
+  Plan { lines, services, downloads, loads: by_id, missing }
 }
 
 pub spec fn has_loads_for(loads: [Load], quote: Quote) -> Bool {
@@ -154,7 +163,9 @@ pub fn holds_for(loads: [Load], methods: Deliveries) -> Holds {
 // Each load that had a method, or is getting one, holds just its goods. Nothing else is held.
 pub spec fn are_holds_for(holds: Holds, loads: [Load], methods: Deliveries) -> Bool {
   opaque
-  (every id, _ in holds { any load in loads { load.id() == id } })
+  (every id, _ in holds {
+    any load in loads { load.id() == id }
+  })
     and every load in loads {
       if load.source.chosen is not none or methods.has(load.id()) {
         holds.get(load.id()) is some(items) and identical(items, load.items)

@@ -263,15 +263,22 @@ pub spec fn keeps_holds(
           and product.kind == service.kind
           and product.is_for_sale
           and units > 0 {
-        (any load in loads { load.source.offers(service) and units_of(load.items, sku) >= units })
-          or is_all_held(sku, id, loads, missing, checkout.holds)
+        (any load in loads {
+          load.source.offers(service) and units_of(load.items, sku) >= units
+        }) or is_all_held(sku, id, loads, missing, checkout.holds)
       }
     }
   }
 }
 
 // Every unit of this product is in a shipment that holds it, and whose id isn't after this one.
-pub spec fn is_all_held(sku: Code, last_id: Text, loads: [Load], missing: Items, holds: Holds) -> Bool {
+pub spec fn is_all_held(
+  sku: Code,
+  last_id: Text,
+  loads: [Load],
+  missing: Items,
+  holds: Holds,
+) -> Bool {
   not missing.has(sku) and every load in loads {
     if load.items.has(sku) {
       load.id() <= last_id

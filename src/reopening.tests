@@ -58,7 +58,7 @@ test "stock that arrives after she confirms leaves her order as it was" {
   })
 }
 
-test "confirmed shipments outlast a new method, but not a new quantity or clearing her picks" {
+test "confirmed shipments outlast a new method and an extra unit, but not clearing her picks" {
   with_server(() => {
     (manager, ann) = (open_shop(), sign_up("ann"))
     _ = add(ann, "mug", 4)
@@ -68,7 +68,8 @@ test "confirmed shipments outlast a new method, but not a new quantity or cleari
     enter(manager, "stock/mug/south", `{"units":9}`)
 
     expect pick(ann, "north.parcel", "post").json_at("shipments.0.items") == `{"mug":3}`
-    expect add(ann, "mug", 5).json_at("shipments.0.items") == `{"mug":5}`
+    five = add(ann, "mug", 5)
+    expect [0, 1].map(i => five.int_at("shipments.{i}.items.mug")) == [3, 2]
     expect add(ann, "mug", 4).json_at("shipments.0.items") == `{"mug":3}`
     expect ann.delete("/checkout/delivery").json_at("shipments.0.items") == `{"mug":4}`
   })

@@ -1,5 +1,7 @@
 // Splits goods among the warehouses that can send them.
 import ./catalog { Code, Items, Quantity, units_of }
+import ./checkout { Holds }
+import ./promises { is_all_held, units_held }
 import ./quote { Shipment }
 import ./zones { Service, ShippedKind, shipment_id }
 
@@ -15,17 +17,17 @@ pub data Source {
 pub data Load { source: Source, items: Items }
 pub data Split { loads: List<Load>, missing: Items }
 
-pub fn Load.id(self) -> Text { shipment_id(@source.warehouse, @source.kind) }
+fn Source.id(self) -> Text { shipment_id(@warehouse, @kind) }
+pub fn Load.id(self) -> Text { @source.id() }
 
 // What it costs to send this load by a service, before tax.
 pub fn Load.cost_by(self, service: Service) -> Int {
   service.base_cents + service.per_unit_cents * @items.values().sum()
 }
 
-// Keeps the shipments that she has agreed to, if they can all still be sent. Otherwise it takes
-// from the source that can send the most, and then from the best of the rest. That makes few
-// shipments, though not always the fewest.
-pub fn split(wanted: Items, sources: [Source], agreed: [Shipment]) -> Split {
+// Keeps the shipments that she has agreed to, if they can all still be sent. Otherwise her held
+// goods stay where they are, and the rest are split around them.
+pub fn split(wanted: Items, sources: [Source], agreed: [Shipment], holds: Holds) -> Split {
   // Each unit is in exactly one load, or else reported as missing.
   claim every sku: Code {
     result.loads.sum(load => units_of(load.items, sku)) + units_of(result.missing, sku)
@@ -57,37 +59,194 @@ pub fn split(wanted: Items, sources: [Source], agreed: [Shipment]) -> Split {
     repeats(result.loads, agreed)
   }
 
+  claim result.keeps_holds(sources, holds)
+    or (repeats(result.loads, agreed)
+      and result.missing.is_empty()
+      and every load in result.loads { load.source.chosen is not none })
+
   if agreed_loads(wanted, sources, agreed) is some(kept) {
     return Split { loads: kept, missing: Map() }
   }
 
-  var unused = worth_using(wanted, sources), loads = List<Load>(), missing = copy wanted
-  while unused.find_min_by(source => rank(source, missing)) is some(best) {
+  useful = worth_using(wanted, sources)
+  held = held_part(wanted, useful, holds)
+  whole = filled(held)
+  prove every sku: Code { chosen_stock(sources, sku) <= total_stock(sources, sku) }
+  prove if chosen_suffice(wanted, sources) {
+    every sku, _ in whole.missing { units_of(whole.missing, sku) == 0 }
+  }
+
+  prove every source in useful { whole.keeps_hold(source, holds) }
+  whole
+}
+
+// Gives each source a load, which has just the goods that stay held there, and so may be empty.
+fn held_part(wanted: Items, sources: [Source], holds: Holds) -> Split {
+  claim result.loads.size == sources.size
+  claim every i, load in result.loads { identical(load.source, sources[i]) and load.fits() }
+  claim every sku: Code {
+    units_loaded(result.loads, sku) + units_of(result.missing, sku) == units_of(wanted, sku)
+  }
+
+  claim every sku: Code {
+    units_loaded(result.loads, sku) + spare_stock(result.loads, sku) == total_stock(sources, sku)
+  }
+
+  claim every source in sources { result.keeps_hold(source, holds) }
+
+  var loads = sources.map(source => Load { source, items: Map() }), missing = copy wanted
+  by_id = List.filled_by(sources.size, at => at).sorted_by(at => sources[at].id())
+  for done, at in by_id {
+    invariant loads.size == sources.size
+    invariant every i, load in loads { identical(load.source, sources[i]) and load.fits() }
+    invariant every j in done..by_id.size { loads[by_id[j]].items.is_empty() }
     invariant every sku: Code {
-      shortfall(missing, unused, sku) == shortfall(wanted, sources, sku)
+      units_loaded(loads, sku) + units_of(missing, sku) == units_of(wanted, sku)
     }
 
-    // Each load comes from a source that was given, which is then no longer among the unused.
-    invariant every source in unused { is_among(source, sources) }
-    invariant every load in loads { not load.items.is_empty() and is_among(load.source, sources) }
-    invariant if are_apart(sources) {
-      are_apart(unused) and are_from_apart(loads) and every load in loads {
-        every source in unused { load.source.differs_from(source) }
+    invariant every load in loads {
+      every sku: Code { units_of(load.items, sku) <= load.source.holding(holds, sku) }
+    }
+
+    // A load is short of what it holds only if the cart had run out by its turn.
+    invariant every i in 0..done {
+      every sku: Code {
+        if units_of(loads[by_id[i]].items, sku) < sources[by_id[i]].holding(holds, sku) {
+          not missing.has(sku)
+            and every j in i + 1..by_id.size { not loads[by_id[j]].items.has(sku) }
+        }
       }
     }
 
-    source = unused.remove(best)
-    items = common_part(missing, source.stock)
-    missing = without(missing, items)
-    if not items.is_empty() { loads.push(Load { source, items }) }
-  }
-
-  prove every sku: Code { chosen_stock(sources, sku) <= total_stock(sources, sku) }
-  prove if chosen_suffice(wanted, sources) {
-    every sku, _ in missing { units_of(missing, sku) == 0 }
+    source = sources[at]
+    if source.chosen is not none and holds.get(source.id()) is some(held) {
+      items = common_part(common_part(missing, source.stock), held)
+      missing = without(missing, items)
+      loads[at].items = items
+    }
   }
 
   Split { loads, missing }
+}
+
+// Adds what's missing to the load whose source can send the most of it, and then to the best of the
+// rest. That makes few shipments, though not always the fewest. Loads that stay empty are dropped.
+fn filled(start: Split) -> Split {
+  proved require every load in start.loads { load.fits() }
+  claim every sku: Code {
+    units_loaded(result.loads, sku) + units_of(result.missing, sku)
+      == units_loaded(start.loads, sku) + units_of(start.missing, sku)
+  }
+
+  claim every sku: Code {
+    units_of(result.missing, sku)
+      == max(0, units_of(start.missing, sku) - spare_stock(start.loads, sku))
+  }
+
+  claim every load in result.loads {
+    not load.items.is_empty()
+      and load.fits()
+      and any first in start.loads { load.grows_from(first, start.missing) }
+  }
+
+  claim every first in start.loads {
+    first.items.is_empty() or any load in result.loads { load.grows_from(first, start.missing) }
+  }
+
+  claim if are_from_apart(start.loads) { are_from_apart(result.loads) }
+
+  var unused = copy start.loads, loads = List<Load>(), missing = copy start.missing
+  while unused.find_min_by(load => rank(load, missing)) is some(best) {
+    invariant every sku: Code {
+      units_loaded(loads, sku) + units_loaded(unused, sku) + units_of(missing, sku)
+        == units_loaded(start.loads, sku) + units_of(start.missing, sku)
+    }
+
+    invariant every sku: Code {
+      max(0, units_of(missing, sku) - spare_stock(unused, sku))
+        == max(0, units_of(start.missing, sku) - spare_stock(start.loads, sku))
+    }
+
+    invariant every sku: Code { units_of(missing, sku) <= units_of(start.missing, sku) }
+
+    // Each load comes from one that was given, which is then no longer among the unused.
+    invariant every load in unused {
+      any first in start.loads { identical(load, first) }
+    }
+
+    invariant every load in loads {
+      not load.items.is_empty()
+        and load.fits()
+        and any first in start.loads { load.grows_from(first, start.missing) }
+    }
+
+    invariant every first in start.loads {
+      first.items.is_empty()
+        or (any load in unused { identical(load, first) })
+        or any load in loads { load.grows_from(first, start.missing) }
+    }
+
+    invariant if are_from_apart(start.loads) {
+      are_from_apart(unused) and are_from_apart(loads) and every load in loads {
+        every other in unused { load.source.differs_from(other.source) }
+      }
+    }
+
+    spec first = unused[best]
+    Load { source, items: held } = unused.remove(best)
+    load = Load { items: topped_up(held, missing, source.stock), source }
+    prove load.grows_from(first, start.missing)
+    prove every sku, _ in held { units_of(load.items, sku) > 0 }
+    prove held.is_empty() or not load.items.is_empty()
+    missing = without(missing, without(load.items, held))
+    if not load.items.is_empty() { loads.push(load) }
+  }
+
+  Split { loads, missing }
+}
+
+// How many units of a product are held at this source, and can be sent from it.
+pub spec fn Source.holding(self, holds: Holds, sku: Code) -> Int {
+  if @chosen is none {
+    0
+  } else {
+    min(units_held(holds, shipment_id(@warehouse, @kind), sku), units_of(@stock, sku))
+  }
+}
+
+pub spec fn Split.keeps_holds(self, sources: [Source], holds: Holds) -> Bool {
+  opaque
+  every source in sources { @keeps_hold(source, holds) }
+}
+
+pub spec fn Split.keeps_hold(self, source: Source, holds: Holds) -> Bool {
+  every sku: Code {
+    units = source.holding(holds, sku)
+    units == 0
+      or (any load in @loads {
+        identical(load.source, source) and units_of(load.items, sku) >= units
+      })
+      or is_all_held(sku, shipment_id(source.warehouse, source.kind), @loads, @missing, holds)
+  }
+}
+
+spec fn Load.fits(self) -> Bool {
+  every sku: Code { units_of(@items, sku) <= units_of(@source.stock, sku) }
+}
+
+// It has all of the first one's goods, and no others but some of the extra ones.
+spec fn Load.grows_from(self, first: Load, extra: Items) -> Bool {
+  identical(@source, first.source) and every sku: Code {
+    0 <= units_of(@items, sku) - units_of(first.items, sku) <= units_of(extra, sku)
+  }
+}
+
+spec fn units_loaded(loads: [Load], sku: Code) -> Int {
+  loads.sum(load => units_of(load.items, sku))
+}
+
+spec fn spare_stock(loads: [Load], sku: Code) -> Int {
+  loads.sum(load => max(0, units_of(load.source.stock, sku) - units_of(load.items, sku)))
 }
 
 // Returns none unless these shipments have just what's wanted, and each one's source is still
@@ -223,10 +382,15 @@ spec fn shortfall(wanted: Items, sources: [Source], sku: Code) -> Int {
 
 // The lowest goes first. A tie goes to a source that the shopper has chosen a delivery for, and
 // then to the earlier one.
-fn rank(source: Source, missing: Items) -> (Int, Bool) {
+fn rank(load: Load, missing: Items) -> (Int, Bool) {
   var units = 0
-  for sku, in_stock in source.stock { units += min(in_stock, units_of(missing, sku)) }
-  (-units, source.chosen is none)
+  for sku, in_stock in load.source.stock {
+    if missing.get(sku) is some(wanted) {
+      units += min(in_stock - units_of(load.items, sku), wanted)
+    }
+  }
+
+  (-units, load.source.chosen is none)
 }
 
 // Another source would reopen the delivery step, so it's only worth using if it has something that
@@ -237,6 +401,7 @@ fn worth_using(wanted: Items, sources: [Source]) -> List<Source> {
   }
 
   claim every source in result { is_among(source, sources) }
+  claim every source in sources { source.chosen is none or is_among(source, result) }
   claim if are_apart(sources) { are_apart(result) }
 
   claim if chosen_suffice(wanted, sources) {
@@ -269,6 +434,7 @@ fn worth_using(wanted: Items, sources: [Source]) -> List<Source> {
     }
 
     invariant every kept in useful { is_among(kept, sources[..at]) }
+    invariant every given in sources[..at] { given.chosen is none or is_among(given, useful) }
     invariant if are_apart(sources) { are_apart(useful) }
     invariant if chosen_suffice(wanted, sources) {
       every kept in useful { kept.chosen is not none }
@@ -313,6 +479,22 @@ fn common_part(items: Items, others: Items) -> Items {
   }
 
   common
+}
+
+// Both sets of items together, as far as the stock goes.
+fn topped_up(items: Items, extra: Items, stock: Items) -> Items {
+  claim every sku: Code {
+    units_of(result, sku) == min(units_of(items, sku) + units_of(extra, sku), units_of(stock, sku))
+  }
+
+  var both: Items = Map()
+  for sku, in_stock in stock {
+    if Quantity.of(min(units_of(items, sku) + units_of(extra, sku), in_stock)) is some(units) {
+      both[sku] = units
+    }
+  }
+
+  both
 }
 
 fn without(items: Items, taken: Items) -> Items {

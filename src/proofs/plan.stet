@@ -1,4 +1,4 @@
-// Why a shopper's picks, and her confirmation, hold the split in place.
+// Why a shopper's picks, her holds and her confirmation keep the split in place.
 part of plan
 
 // If the warehouses that she has picked for can fill the cart, so can the sources that are chosen.
@@ -115,5 +115,45 @@ proof fn agreed_can_repeat(
         every sku: Code { units_of(shipment.items, sku) <= units_of(source.stock, sku) }
       }
     }
+  }
+}
+
+// What a source holds is what she's holding at its warehouse, as far as the shop can send it.
+proof fn holds_are_kept(
+  whole: Split,
+  sorted: [Load],
+  shop: Shop,
+  checkout: Checkout,
+  goods: Items,
+  services: [Service],
+  sources: [Source],
+) {
+  require whole.keeps_holds(sources, checkout.holds), is_permutation(sorted, whole.loads)
+  require every sku: Code {
+    units_of(goods, sku)
+      == if shop.products.row(sku)?.kind is some(:download) {
+        0
+      } else {
+        units_of(checkout.cart, sku)
+      }
+  }
+
+  require every service in services {
+    any source in sources { source.offers(service) }
+  }
+
+  require every source in sources {
+    follows_her_pick(source, services, checkout.deliveries)
+      and has_all_it_can(source.stock, shop, goods, source.warehouse, source.kind)
+  }
+
+  claim promises.keeps_holds(sorted, whole.missing, shop, checkout, services)
+
+  prove every load in sorted {
+    any other in whole.loads { identical(load, other) }
+  }
+
+  prove every load in whole.loads {
+    any other in sorted { identical(load, other) }
   }
 }
