@@ -27,11 +27,34 @@ pub data Address is Json {
 
 pub fn Address.place(self) -> Place { Place { country: @country, postcode: @postcode } }
 
-// The part of a country whose postcodes begin with a prefix. With none, it's the whole country.
+// The part of a country whose postcodes match a prefix. With none, it's the whole country.
 pub data Area is Json { country: Country, postcode_prefix: PostcodePrefix = "" }
 
 pub spec fn Area.has(self, place: Place) -> Bool {
-  @country == place.country and @postcode_prefix.bytes.is_prefix_of(place.plain_postcode().bytes)
+  @country == place.country and place.matches(@postcode_prefix.bytes)
+}
+
+// In Britain a prefix goes by the district, which is all of a postcode but its last three. It can't
+// stop between two letters or two digits of that, so E1 has E1W in it, and not E14.
+pub spec fn Place.matches(self, prefix: [u8]) -> Bool {
+  postcode = @plain_postcode().bytes
+  if @country != "GB" or prefix.is_empty() { return prefix.is_prefix_of(postcode) }
+  if @has_bad_postcode() { return false }
+
+  district = postcode[..postcode.size - 3]
+  prefix.is_prefix_of(district)
+    and (prefix.size == district.size
+      or district[prefix.size - 1].is_digit() != district[prefix.size].is_digit())
+}
+
+// A British postcode is 5 to 7 letters and digits, ending in a digit and two letters. Other
+// countries' aren't checked.
+pub fn Place.has_bad_postcode(self) -> Bool {
+  claim if @country == "GB" and not result { @plain_postcode().size >= 5 }
+
+  postcode = @plain_postcode()
+  @country == "GB"
+    and not (5 <= postcode.size <= 7 and postcode.bytes is [.., '0'..='9', 'A'..='Z', 'A'..='Z'])
 }
 
 // In capitals, with no spaces or hyphens.

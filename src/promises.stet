@@ -132,11 +132,13 @@ pub spec fn is_deliverable(quote: Quote, shop: Shop, checkout: Checkout) -> Bool
     })
 }
 
-// These are the services of the address's zone. There are none without an address, or a zone.
+// These are the services of the address's zone. There are none without an address, or a zone, or
+// for a bad postcode.
 pub spec fn are_services_to(address: Address?, shop: Shop, services: [Service]) -> Bool {
   opaque
   Address { country, postcode, .. } = address else return services.is_empty()
   place = Place { country, postcode }
+  if place.has_bad_postcode() { return services.is_empty() }
   (any zone: Zone { shop.is_zone_for(place, zone) and zone.services == services })
     or (shop.has_no_area_for(place, 0) and services.is_empty())
 }

@@ -67,6 +67,16 @@ pub spec fn Shop.has_no_area_for(self, place: Place, least_size: Int) -> Bool {
 
 // The rate for the narrowest area that has this place in it.
 pub fn Shop.tax_rate_at(self, place: Place) -> TaxRate {
+  claim if @tax_rates.row(place.country) is some(rates)
+      and (any rate in rates { place.matches(rate.postcode_prefix.bytes) }) {
+    rates.has(result) and place.matches(result.postcode_prefix.bytes) and every rate in rates {
+      not place.matches(rate.postcode_prefix.bytes)
+        or rate.postcode_prefix.size <= result.postcode_prefix.size
+    }
+  } else {
+    result == untaxed
+  }
+
   rates = @tax_rates.get(place.country) else return untaxed
   for prefix in place.prefixes() {
     if rates.first_where(each => each.postcode_prefix == prefix) is some(rate) { return rate }
