@@ -3,9 +3,6 @@
 ## Open questions
 SPEC.md is a short brief. These are the guesses that its owner is likeliest to want changed.
 
-- **Should a space in a postcode count?** It doesn't, so `PA2 0AB` in Paisley gets the zone and tax
-  of the prefix `PA20`, on Bute. An empty postcode gets the whole country's, and so passes an area
-  that the shop has cut out. Doing better needs each country's own rules.
 - **Should editing a product keep the fields that are left out?** It doesn't. A new price that's
   sent without `minimum_age` removes the age limit, and without `is_for_sale` puts it back on sale.
   A coupon loses its limits in the same way.
@@ -27,6 +24,7 @@ SPEC.md is a short brief. These are the guesses that its owner is likeliest to w
    shop.
 8. Goods that I picked a delivery for stay in that shipment while it can still carry them, unless
    I've confirmed other shipments that still stand.
+9. A British address never gets a zone or a tax rate that was set for another district.
 
 ## Other rules
 **Answers**
@@ -66,7 +64,8 @@ SPEC.md is a short brief. These are the guesses that its owner is likeliest to w
 
 **Zones and tax**
 - The longest matching postcode prefix decides the zone, and likewise the tax rate. Case, spaces and
-  hyphens in a postcode are ignored, so the prefix `E1` also matches `E14 5AB`. Addresses aren't verified.
+  hyphens in a postcode are ignored. README.md gives the rule for British postcodes. Addresses aren't
+  verified.
 - No area is in two zones. A zone with no services is a place that the shop doesn't deliver to.
 - A place with no tax rate is untaxed. Reduced goods pay the standard rate if there's no reduced one.
 - Tax is worked out on each line after its discount, and on each delivery at the standard rate. Half

@@ -78,7 +78,7 @@ with a `reason`.
 | Step | Called for when | Open because |
 |-|-|-|
 | `cart` | Always | `cart_is_empty`, or `item_unavailable`, and the line's `problem` says why |
-| `address` | Something ships | `unanswered`, `no_delivery_there` |
+| `address` | Something ships | `unanswered`, `bad_postcode`, `no_delivery_there` |
 | `delivery` | Something ships | `unanswered`, `method_not_offered` |
 | `age` | Something has a minimum age | `unanswered`, `too_young` |
 | `payment` | The order isn't free | `unanswered`, `card_declined` |
@@ -96,6 +96,14 @@ with a `reason`.
 
 A sku, a warehouse, a zone, a method or a coupon is named by up to 40 of `a-z`, `0-9`, `-` and `_`.
 
+A British (`GB`) postcode is 5 to 7 letters and digits that end in a digit and two letters, and its
+district is all but those last three. A zone's or a tax rate's prefix matches if the district begins
+with it, and it doesn't stop between two letters or two digits of the district. So `E1` matches
+`E1 4NS` and `E1W 1AA` but not `E14 5AB`, and `G` doesn't match `GU1 1AA`. **Nothing finer than a
+district can be matched.** Any other GB postcode is kept, but opens the address step with
+`bad_postcode`, and nothing is offered for delivery. As a billing postcode it gets the whole country's
+rate. In other countries a prefix matches any postcode that begins with it.
+
 ## How sure it is
 The proofs take the server library's store and sign-in on trust. They don't rule out a panic, which
 fails one request and saves nothing. They stop at the stored rows and the judged checkout, so reading
@@ -111,8 +119,9 @@ a request and writing its reply are only tested.
 - Each unit is in exactly one shipment or download, and nothing else is. A download is never shipped,
   nothing else is downloaded, and bulky goods are never put in a parcel.
 - Each shipment goes to her address, by the method that she picked and at its price. That method is
-  offered by the zone with the narrowest area that has the address. That case, spaces and hyphens in
-  a postcode are ignored is only tested.
+  offered by the zone with the narrowest area that has the address, by the rule above for British
+  districts, and nothing goes to a bad British postcode. Which postcodes are bad, and that case, spaces
+  and hyphens are ignored, are only tested.
 - Its discount is what her coupon is worth at that moment, or nothing if that doesn't apply. The
   lines' discounts add up to it exactly. A line that the coupon doesn't cover gets none, and any other
   gets its proportion to within a cent, and no more than its price. Which lines get the odd cents is
@@ -136,6 +145,8 @@ a request and writing its reply are only tested.
 - There's a quote exactly when the cart, address and delivery steps are done or aren't called for.
 - An order is refused unless every step is done. If they are, it's accepted unless the card is
   declined or the account has 10,000 orders, and the quote is saved as it stands.
+- A place's tax rate is the one with the longest prefix that matches it, by the same rule as its zone
+  (`tax_rate_at`). Which place is taxed is only tested.
 - The split reports as missing just what its warehouses lack between them.
 - Only tested: that the cart step is done whenever its products are available, the reason that an
   open step gives, `next_step`, and which warehouse goes first for the units that aren't held.

@@ -20,7 +20,13 @@ table Good | kind: Kind | minimum_age: Int {
 }
 
 type Depot = north | south
-type Home = city | island | abroad
+
+table Home | postcode: Str {
+  city     | "N1 9GU"
+  island   | "PA20 9AB"
+  abroad   | "75001"
+}
+
 type Method = slow | fast
 type Few = Int where 0 <= it <= 3
 type Amount = Int where 0 <= it <= 2000
@@ -83,7 +89,7 @@ fn start_trip() -> Trip {
   trip.state.shop.zones.put("city", zone_for(:city, Area { country: "GB" }))
   trip.state.shop.zones.put("island", zone_for(:island, Area {
     country: "GB",
-    postcode_prefix: "ISL",
+    postcode_prefix: "PA20",
   }))
 
   trip.state.shop.tax_rates.put("GB", [TaxRate { standard_percent: 17.5 }])
@@ -118,7 +124,7 @@ fn Trip.play(edit self, move: Move) {
         name: "Ann",
         street: "1",
         city: "Town",
-        postcode: home.name,
+        postcode: home.postcode,
         country,
       }
 

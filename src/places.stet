@@ -64,14 +64,37 @@ pub fn Place.plain_postcode(self) -> Text {
 
 // The prefixes of the areas that this place is in, from the narrowest to the whole country.
 pub fn Place.prefixes(self) -> List<Text> {
-  claim result.size == @plain_postcode().size + 1
-  claim every dropped, prefix in result {
-    prefix.bytes == @plain_postcode().bytes[..result.size - 1 - dropped]
+  claim every prefix in result { @matches(prefix.bytes) }
+  claim every prefix: PostcodePrefix {
+    if @matches(prefix.bytes) { result.has(prefix) }
   }
 
-  postcode = @plain_postcode()
-  List.filled_by(postcode.size + 1, dropped => copy postcode[..postcode.size - dropped])
+  claim every j in 0..result.size {
+    every i in 0..j { result[i].size > result[j].size }
+  }
+
+  if @has_bad_postcode() { return [""] }
+  (postcode, is_british) = (@plain_postcode(), @country == "GB")
+  longest = if is_british { postcode.size - 3 } else { postcode.size }
+  var prefixes = List<Text>()
+  for size in reverse 0..longest + 1 {
+    invariant every prefix in prefixes { @matches(prefix.bytes) and prefix.size >= size }
+    invariant every prefix: PostcodePrefix {
+      if @matches(prefix.bytes) and prefix.size >= size { prefixes.has(prefix) }
+    }
+
+    invariant every j in 0..prefixes.size {
+      every i in 0..j { prefixes[i].size > prefixes[j].size }
+    }
+
+    stops_midway = 0 < size < longest and postcode[size - 1].is_digit() == postcode[size].is_digit()
+    if not (is_british and stops_midway) { prefixes.push(postcode[..size]) }
+  }
+
+  prefixes
 }
 
-expect Place { country: "GB", postcode: " e1-6 " }.prefixes() == ["E16", "E1", "E", ""]
+expect Place { country: "GB", postcode: " ec1a-1bb " }.prefixes() == ["EC1A", "EC1", "EC", ""]
+expect Place { country: "GB", postcode: "E16" }.prefixes() == [""]
+expect Place { country: "IE", postcode: " e1-6 " }.prefixes() == ["E16", "E1", "E", ""]
 expect Place { country: "HK", postcode: "" }.prefixes() == [""]

@@ -178,8 +178,9 @@ pub spec fn are_holds_for(holds: Holds, loads: [Load], methods: Deliveries) -> B
 fn services_for(shop: Shop, checkout: Checkout) -> List<Service> {
   claim promises.are_services_to(checkout.address, shop, result)
 
-  address = checkout.address else return []
-  shop.zone_at(address.place())?.services else []
+  place = checkout.address?.place() else return []
+  if place.has_bad_postcode() { return [] }
+  shop.zone_at(place)?.services else []
 }
 
 fn sources_for(

@@ -37,8 +37,14 @@ pub fn Shop.zone_at(self, place: Place) -> Zone? {
   claim if result is some(zone) { @is_zone_for(place, zone) } else { @has_no_area_for(place, 0) }
 
   prefixes = place.prefixes()
-  for dropped, prefix in prefixes {
-    invariant @has_no_area_for(place, prefixes.size - dropped)
+  for at, prefix in prefixes {
+    invariant every id: Code {
+      if @zones.row(id) is some(zone) {
+        every area in zone.areas {
+          not (area.has(place) and prefixes[..at].has(area.postcode_prefix))
+        }
+      }
+    }
 
     if @zones.find(it => it.area, (place.country, prefix)) is some((_, zone)) { return zone }
   }

@@ -61,7 +61,14 @@ test "a British place gets the narrowest zone and tax rate that were set for its
     standard_percent: 1,
   }))
 
-  own = [Reach.district, :number, :town, :country].map(reach => home.name(reach))
+  // A district such as EC20W makes a postcode that's too long, which has only its country.
+  reaches: List<Reach> = if home.name(:district).size > 4 {
+    [:country]
+  } else {
+    [:district, :number, :town, :country]
+  }
+
+  own = reaches.map(reach => home.name(reach))
   expected = own.first_where(prefix => prefixes.has(prefix))
   written = "{home.name(:district)}{each("", " ", " - ")}{sector}AB"
   for postcode in [written.lower_ascii(), written] {

@@ -15,6 +15,7 @@ pub type Reason =
   | cart_is_empty
   | item_unavailable
   | unanswered
+  | bad_postcode
   | no_delivery_there
   | method_not_offered
   | too_young
@@ -33,7 +34,8 @@ pub fn cart_status(lines: [Line]) -> Status {
 
 pub fn address_status(plan: Plan, address: Address?) -> Status {
   if not plan.has_goods_to_ship() { return :not_needed }
-  if address is none { return :open(:unanswered) }
+  place = address?.place() else return :open(:unanswered)
+  if place.has_bad_postcode() { return :open(:bad_postcode) }
   if plan.services.is_empty() { :open(:no_delivery_there) } else { :done }
 }
 

@@ -22,6 +22,7 @@ table Home  | country: Str | postcode: Str {
   london    | "GB"         | "N1 9GU"
   leeds     | "GB"         | "LS1 1UR"
   highlands | "GB"         | "iv1 1aa"
+  nowhere   | "GB"         | "IV1"
   paris     | "FR"         | "75001"
 }
 
@@ -419,6 +420,8 @@ fn Trip.steps(self) -> Text {
     steps.push(
       if @home is none {
         "address:unanswered"
+      } else if @home is some(:nowhere) {
+        "address:bad_postcode"
       } else if @is_served() {
         "address"
       } else {
@@ -596,6 +599,7 @@ const late_moves: List<Move> = [
   :want(:sample, 1),
   :move_to(:leeds),
   :move_to(:highlands),
+  :move_to(:nowhere),
   :move_to(:paris),
   :pick(:north_parcel, :express),
   :pick(:south_parcel, :express),

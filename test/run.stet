@@ -49,7 +49,8 @@ fn put(client: web.Client, path: Url, body: Str) {
 // The longest code, for a product or a warehouse.
 fn code(number: Int) -> Text { number.zero_pad(40) }
 
-data Area is Json { country: Text = "GB", postcode_prefix: Text }
+// These are in France, since a British postcode is too short for the longest prefix.
+data Area is Json { country: Text = "FR", postcode_prefix: Text }
 data Rate is Json { postcode_prefix: Text, standard_percent: Int = 100 }
 
 data Service is Json {
@@ -83,7 +84,7 @@ fn fill_shop(manager: web.Client) {
   )
 
   rates = areas.map(area => Rate { postcode_prefix: area.postcode_prefix })
-  put(manager, "/manage/tax-rates/GB", json.object().put("rates", rates).finish())
+  put(manager, "/manage/tax-rates/FR", json.object().put("rates", rates).finish())
 
   coupon = json.object().object("discount", json.object().put("percent", 10))
   put(
@@ -101,7 +102,7 @@ fn check_out(shopper: web.Client) {
   put(
     shopper,
     "/checkout/address",
-    `{"name":"Ann","street":"1 High St","city":"Town","postcode":"0000000000000999","country":"GB"}`,
+    `{"name":"Ann","street":"1 High St","city":"Town","postcode":"0000000000000999","country":"FR"}`,
   )
 
   methods = Map.of_pairs(List.filled_by(size, i => ("{code(i)}.parcel", code(0))))
