@@ -63,3 +63,52 @@ test "an edit is refused if it lacks a required field, or has a null that remove
     }
   })
 }
+
+// Each optional field, in the order that it's listed, with its default and two other values in
+// JSON.
+table Field     | row: Str       | usual: Str   | one: Str                     | other: Str {
+  tax_class     | "products/gin" | `"standard"` | `"reduced"`                  | `"exempt"`
+  minimum_age   | "products/gin" | "0"          | "18"                         | "21"
+  is_for_sale   | "products/gin" | "true"       | "false"                      | "false"
+  only_skus     | "coupons/off"  | "null"       | `["mug"]`                    | `["gin","pot"]`
+  minimum_cents | "coupons/off"  | "0"          | "500"                        | "1"
+  expires_at    | "coupons/off"  | "null"       | `"2030-01-01T00:00:00.000Z"` | `"2020-01-01T00:00:00.000Z"`
+  max_uses      | "coupons/off"  | "null"       | "5"                          | "0"
+}
+
+type Choice = usual | one | other
+type Edits = List<List<(Field, Choice)>> where it.size <= 8
+
+// These fields of one row, as they follow its required ones in JSON.
+fn members(values: Map<Field, Text>, row: Str) -> Text {
+  Field.all
+    .filter(field => field.row == row and values.has(field))
+    .map(field => ",\"{field.name}\":{values[field]}")
+    .join("")
+}
+
+test "each optional field has the value that was last sent for it, or else its default" (
+  edits: Edits,
+) {
+  set_time_limit(5m)
+  with_server(() => {
+    manager = log_in("manager")
+    var latest = Map.of(Field.all, field => (field, copy field.usual))
+    for cents, choices in edits {
+      sent = Map.of(
+        choices,
+        ((field, choice)) => (field, copy [field.usual, field.one, field.other][Int(choice)]),
+      )
+      product = `"name":"Gin","kind":"parcel","price_cents":` + "{cents}"
+      coupon = `"discount":{"cents":` + "{cents}}"
+      enter(manager, "products/gin", "\{{product}{members(sent, "products/gin")}}")
+      enter(manager, "coupons/off", "\{{coupon}{members(sent, "coupons/off")}}")
+
+      for field, value in sent { latest[field] = value }
+      latest.retain((_, value) => value != "null")  // A list leaves those out.
+      expect listed_product() == `{"sku":"gin",` + "{product}{members(latest, "products/gin")}}"
+      expect listed_coupon(manager)
+        == `{"code":"off","uses":0,` + "{coupon}{members(latest, "coupons/off")}}"
+    }
+  })
+}
