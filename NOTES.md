@@ -3,9 +3,6 @@
 ## Open questions
 SPEC.md is a short brief. These are the guesses that its owner is likeliest to want changed.
 
-- **Should editing a product keep the fields that are left out?** It doesn't. A new price that's
-  sent without `minimum_age` removes the age limit, and without `is_for_sale` puts it back on sale.
-  A coupon loses its limits in the same way.
 - **Does the shop need a record of where downloads were taxed?** It has none. An order keeps the
   amount of tax, but not the billing address.
 
@@ -25,6 +22,7 @@ SPEC.md is a short brief. These are the guesses that its owner is likeliest to w
 8. Goods that I picked a delivery for stay in that shipment while it can still carry them, unless
    I've confirmed other shipments that still stand.
 9. A British address never gets a zone or a tax rate that was set for another district.
+10. Editing a product or a coupon changes only what I sent.
 
 ## Other rules
 **Answers**

@@ -94,6 +94,11 @@ with a `reason`.
 | `PUT`, `DELETE /manage/coupons/:code` | `discount` (`{percent}` or `{cents}`), `only_skus?`, `minimum_cents?`, `expires_at?`, `max_uses?` |
 | `GET /manage/stock`, `zones`, `tax-rates`, `coupons`, `orders` | |
 
+When a product or a coupon is edited, an optional field that's left out keeps its value. `null`
+removes a coupon's `only_skus`, `expires_at` or `max_uses`. A new product is for sale, at the standard
+rate and with no age limit, and a new coupon has no limits, unless she says otherwise. A zone, or a
+country's tax rates, is replaced whole.
+
 A sku, a warehouse, a zone, a method or a coupon is named by up to 40 of `a-z`, `0-9`, `-` and `_`.
 
 A British (`GB`) postcode is 5 to 7 letters and digits that end in a digit and two letters, and its
@@ -167,6 +172,7 @@ zones, tax rates and coupons; only the manager or an order moves stock; an accou
 orders.
 
 **Also tested:** generated shopping trips through the routes, against a model of every answer, step,
-price and stock level (src/trips.tests); that the store's run-time rules refuse a bad change; orders
+price and stock level (src/trips.tests); that an edit to a product or a coupon changes only what was
+sent (src/edits.tests); that the store's run-time rules refuse a bad change; orders
 that race for the last unit or a coupon's last use; crashes and disk faults during an order; that
 every route keeps shoppers apart; and the largest order, on the built server.

@@ -27,6 +27,28 @@ pub data Product is Json {
   is_for_sale: Bool = true,
 }
 
+// What the manager sends for a product. A field that she leaves out is none.
+pub data ProductEdit {
+  name: Label,
+  kind: Kind,
+  price_cents: Price,
+  tax_class: TaxClass?,
+  minimum_age: Age?,
+  is_for_sale: Bool?,
+}
+
+pub ProductEdit is Json { null_is_none = false }
+
+// A field that's left out keeps its value, which in a new product is the default.
+pub fn ProductEdit.applied_to(self, stored: Product?) -> Product {
+  var product = stored else Product { name: @name, kind: @kind, price_cents: @price_cents }
+  (product.name, product.kind, product.price_cents) = (@name, @kind, @price_cents)
+  if @tax_class is some(class) { product.tax_class = class }
+  if @minimum_age is some(age) { product.minimum_age = age }
+  if @is_for_sale is some(is_for_sale) { product.is_for_sale = is_for_sale }
+  product
+}
+
 // How many units of a product one warehouse holds.
 pub type StockLevel = Int where 0 <= it <= 1_000_000_000
 

@@ -17,6 +17,29 @@ pub data Coupon is Json {
   max_uses: Size? = none,
 }
 
+// What the manager sends for a coupon. A field that she leaves out is none, and a null, which
+// removes a limit, is `some(none)`.
+pub data CouponEdit {
+  discount: Discount,
+  only_skus: Skus??,
+  minimum_cents: Price?,
+  expires_at: Moment??,
+  max_uses: Size??,
+}
+
+pub CouponEdit is Json { null_is_none = false }
+
+// A field that's left out keeps its value, which in a new coupon is the default.
+pub fn CouponEdit.applied_to(self, stored: Coupon?) -> Coupon {
+  var coupon = stored else Coupon { discount: @discount }
+  coupon.discount = @discount
+  if @only_skus is some(skus) { coupon.only_skus = skus }
+  if @minimum_cents is some(cents) { coupon.minimum_cents = cents }
+  if @expires_at is some(end) { coupon.expires_at = end }
+  if @max_uses is some(limit) { coupon.max_uses = limit }
+  coupon
+}
+
 pub type CouponProblem = withdrawn | expired | used_up | below_minimum | nothing_to_discount
 pub CouponProblem is Json
 

@@ -1,5 +1,4 @@
 // Editing a product or a coupon changes only what the manager sent.
-import json
 import server/scenarios { TestClient, anonymous }
 import ./scenes { enter, log_in, with_server }
 

@@ -28,7 +28,7 @@ test "the last unit, or a coupon's last use, goes to one of two shoppers" {
     (manager, shoppers) = (open_shop(), [sign_up("ann"), sign_up("bo")])
     (path, body) = each(
       ("stock/wine/north", `{"units":1}`),
-      ("coupons/tenner", `{"discount":{"cents":1000},"max_uses":1}`),
+      ("coupons/tenner", `{"discount":{"cents":1000},"minimum_cents":0,"max_uses":1}`),
     )
     enter(manager, path, body)
     for shopper in shoppers {

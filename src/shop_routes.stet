@@ -4,8 +4,8 @@ import format { Flat }
 import json { Json }
 import server/http { Anyone, Request, Response, Staff }
 import server/verbs { Verbs }
-import ./catalog { Code, Product, StockLevel }
-import ./coupons { Coupon }
+import ./catalog { Code, Product, ProductEdit, StockLevel }
+import ./coupons { Coupon, CouponEdit }
 import ./paging { Wanted }
 import ./places { Country }
 import ./shop { Shop }
@@ -15,8 +15,6 @@ import ./zones { Zone }
 
 pub fn add_routes(edit router: http.Router<Text>) {
   router.read("GET /products", list_products)
-
-  // allow(mass-assignment): the manager sets every field
   router.write("PUT /manage/products/:sku", put_product)
 
   router.read("GET /manage/stock", list_stock)
@@ -36,8 +34,6 @@ pub fn add_routes(edit router: http.Router<Text>) {
 
   router.read("GET /manage/coupons", list_coupons)
   router.write("DELETE /manage/coupons/:code", delete_coupon)
-
-  // allow(mass-assignment): the manager sets every field
   router.write("PUT /manage/coupons/:code", put_coupon)
 }
 
@@ -51,9 +47,9 @@ fn list_products(_: Anyone, request: Request, wanted: Wanted) -> Response {
   }))
 }
 
-fn put_product(manager: Staff<Text>, request: Request, sku: Code, product: Product) -> Response {
+fn put_product(manager: Staff<Text>, request: Request, sku: Code, sent: ProductEdit) -> Response {
   database.write(request, manager, (state, _) => {
-    state.shop.products.put(sku, product)
+    state.shop.products.put(sku, sent.applied_to(state.shop.products.get(sku)))
     http.empty(204)
   })
 }
@@ -168,9 +164,9 @@ fn list_coupons(_: Staff<Text>, request: Request, wanted: Wanted) -> Response {
   }))
 }
 
-fn put_coupon(manager: Staff<Text>, request: Request, code: Code, coupon: Coupon) -> Response {
+fn put_coupon(manager: Staff<Text>, request: Request, code: Code, sent: CouponEdit) -> Response {
   database.write(request, manager, (state, _) => {
-    state.shop.coupons.put(code, coupon)
+    state.shop.coupons.put(code, sent.applied_to(state.shop.coupons.get(code)))
     http.empty(204)
   })
 }

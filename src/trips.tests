@@ -182,6 +182,7 @@ fn Trip.play(edit self, move: Move) {
         .object()
         .object("discount", json.object().put("cents", offer.cents))
         .put("only_skus", offer.only.map(good => List.filled(1, copy good.name)))
+        .put("minimum_cents", 0)
         .put("max_uses", offer.max_uses)
       enter(@manager, "coupons/tenner", coupon.finish())
       @offer = offer
