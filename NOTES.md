@@ -1,10 +1,9 @@
 # Notes
 
 ## Open questions
-SPEC.md is a short brief. These are the guesses that its owner is likeliest to want changed.
-
-- **Does the shop need a record of where downloads were taxed?** It has none. An order keeps the
-  amount of tax, but not the billing address.
+- **Should a GB prefix that's finer than a district be refused?** It's accepted, as before, and
+  matches nothing. So a zone or a tax rate that was saved for `PA209` no longer applies, and its
+  addresses get the next widest. One for `N19`, meant as `N1 9`, now applies only to the district N19.
 
 ## What must always hold
 1. I'm never charged a total other than the one I last confirmed, and never twice for one order.
@@ -70,6 +69,8 @@ SPEC.md is a short brief. These are the guesses that its owner is likeliest to w
   a cent rounds up.
 - A cart that ships anything is taxed, all of it, at the delivery address. Downloads alone are taxed
   at the card's billing address, and quoted without tax until she gives a card.
+- An order has `taxed_at` even if that place has no tax, or the order is free. It isn't part of what
+  she confirms.
 
 **Coupons**
 - A checkout has one coupon, typed in any case. While it doesn't apply, the quote is without it and

@@ -70,6 +70,10 @@ keep. One that was refused is tried again, so a declined order's key works with 
 | `GET /orders`, `GET /orders/:id` | |
 | `POST /logout`, `DELETE /me` | `password`, to leave more than ten minutes after logging in |
 
+An order has its `quote`, its `charge`, and `taxed_at`, which is the `{country, postcode}` that its
+tax was worked out for, as she wrote it. That's null for free downloads with no card, and on orders
+from before it was recorded.
+
 Each /checkout route replies with the whole checkout: her answers, `next_step` (null when she can
 order), the `steps` that her cart calls for, the `shipments` with their delivery `options`, and a
 `quote` once all of the cart can be sent. A step is `done`, `waiting` for an earlier one, or `open`
@@ -151,7 +155,9 @@ a request and writing its reply are only tested.
 - An order is refused unless every step is done. If they are, it's accepted unless the card is
   declined or the account has 10,000 orders, and the quote is saved as it stands.
 - A place's tax rate is the one with the longest prefix that matches it, by the same rule as its zone
-  (`tax_rate_at`). Which place is taxed is only tested.
+  (`tax_rate_at`).
+- An order's `taxed_at` is her address if anything ships, and otherwise her card's billing address.
+  That its tax is at that place's rate is only tested.
 - The split reports as missing just what its warehouses lack between them.
 - Only tested: that the cart step is done whenever its products are available, the reason that an
   open step gives, `next_step`, and which warehouse goes first for the units that aren't held.

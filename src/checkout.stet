@@ -78,6 +78,12 @@ pub fn Checkout.confirm(edit self, quote: Quote, shown_cents: Cents) -> Bool {
   true
 }
 
+// A cart of downloads has no address step, so it's taxed at the card's billing address, and has no
+// tax until there is one.
+pub fn Checkout.taxed_at(self, ships: Bool) -> Place? {
+  if ships { @address?.place() } else { @payment?.billing }
+}
+
 // After an order. Her address, date of birth and card are kept for the next one.
 pub fn Checkout.start_over(edit self) {
   self = Checkout { address: @address, birth_date: @birth_date, payment: @payment }

@@ -5,6 +5,7 @@ import server/verbs { Verbs }
 import ./access
 import ./ordering
 import ./paging { Wanted }
+import ./places { Place }
 import ./processor { Charge }
 import ./quote { Order, Quote }
 import ./state { State, database }
@@ -17,12 +18,27 @@ pub fn add_routes(edit router: http.Router<Text>) {
 }
 
 // A free order has no charge.
-pub data OrderView { id: Text, shopper: Text, placed_at: Moment, quote: Quote, charge: Charge? }
+pub data OrderView {
+  id: Text,
+  shopper: Text,
+  placed_at: Moment,
+  quote: Quote,
+  taxed_at: Place?,
+  charge: Charge?,
+}
+
 pub OrderView is Json { writes_null = true }
 
 fn view_of(state: State, shopper: Str, id: Str, order: Order) -> OrderView {
   charge = state.charges.get((shopper, id))
-  OrderView { id, shopper, placed_at: order.placed_at, quote: order.quote, charge }
+  OrderView {
+    id,
+    shopper,
+    placed_at: order.placed_at,
+    quote: order.quote,
+    taxed_at: order.taxed_at,
+    charge,
+  }
 }
 
 fn place(caller: SignedIn<Text>, request: Request) -> Response {

@@ -1,6 +1,7 @@
 import server/scenarios { Reply, TestClient, wait }
 import ./scenes {
-  add, answer, confirm, enter, get_ready, give_card, open_shop, sign_up, steps_in, with_server,
+  add, answer, confirm, enter, get_ready, give_card, in_pottery, move_to, open_shop, pick, sign_up,
+  steps_in, with_server,
 }
 
 with scenarios
@@ -64,7 +65,35 @@ test "a free order needs no card, and has no charge" {
     (_, ann) = (open_shop(), sign_up("ann"))
     _ = add(ann, "sample", 1)
     _ = confirm(ann)
-    expect place_for(ann).json_at("charge") == "null"
+    order = place_for(ann)
+    expect order.json_at("charge") == "null" and order.json_at("taxed_at") == "null"
+  })
+}
+
+test "an order shows where it was taxed, as she wrote it, and that isn't part of what she confirms" {
+  in_pottery((manager, ann) => {
+    enter(manager, "products/book", `{"name":"Book","kind":"download","price_cents":1000}`)
+    enter(manager, "tax-rates/FR", `{"rates":[{"standard_percent":20}]}`)
+    _ = add(ann, "book", 1)
+    _ = give_card(ann, country: "FR", postcode: "75001")
+    _ = answer(ann, "confirmation", `{"total_cents":1200}`)
+    expect steps_in(give_card(ann, country: "FR", postcode: "75002")) == "cart payment confirmation"
+
+    order = place_for(ann)
+    paris = `{"country":"FR","postcode":"75002"}`
+    expect order.json_at("taxed_at") == paris
+
+    for postcode in ["N1 9GU", "n1-9gu"] {
+      _ = add(ann, "mug", 1)
+      _ = move_to(ann, "GB", postcode)
+      _ = pick(ann, "north.parcel", "express")
+      _ = confirm(ann)
+      expect place_for(ann).json_at("taxed_at") == `{"country":"GB","postcode":"` + postcode + `"}`
+    }
+
+    expect ann.get("/orders/{order.text_at("id")}").json_at("taxed_at") == paris
+    expect ann.get("/orders").json_at("items.2.taxed_at") == paris
+    expect manager.get("/manage/orders").json_at("items.2.taxed_at") == paris
   })
 }
 

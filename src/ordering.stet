@@ -30,6 +30,16 @@ pub fn place_order(edit state: State, edit tx: Tx) -> (Text, Order) {
       and identical(access.own_order(state, access.writer_for(tx), result.0), result.1)
   }
 
+  // It records her address if any of her cart ships, and otherwise her card's billing address.
+  claim if succeeds {
+    result.1.taxed_at
+      == if promises.has_goods(old state.shop, entered.cart) {
+        entered.address?.place()
+      } else {
+        entered.payment?.billing
+      }
+  }
+
   // It takes each unit from the warehouse that sends it, and moves no other stock.
   claim if succeeds {
     promises.has_sent(state.shop, old state.shop, result.1.quote)
@@ -65,7 +75,8 @@ pub fn place_order(edit state: State, edit tx: Tx) -> (Text, Order) {
     state.shop.coupon_uses.put(code, state.shop.uses_of(code) + 1)
   }
 
-  order = Order { placed_at: tx.now, quote }
+  taxed_at = checkout.taxed_at(ships: not quote.shipments.is_empty())
+  order = Order { placed_at: tx.now, quote, taxed_at }
   access.add_order(edit state, shopper, id, order)
   checkout.start_over()
   access.save_checkout(edit state, shopper, checkout)

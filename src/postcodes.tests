@@ -1,7 +1,6 @@
 // A British address gets the zone and the tax rate of its own district.
-import json
-import server/scenarios { Reply, TestClient }
-import ./scenes { add, answer, enter, in_pottery, move_to, pick, steps_in }
+import server/scenarios { TestClient }
+import ./scenes { add, enter, give_card, in_pottery, move_to, pick, steps_in }
 
 with scenarios
 
@@ -41,15 +40,6 @@ test "a malformed British postcode is kept, but nothing is offered for it" {
   })
 }
 
-fn bill_to(ann: TestClient, country: Str, postcode: Str) -> Reply {
-  billing = json.object().put("country", country).put("postcode", postcode)
-  answer(
-    ann,
-    "payment",
-    json.object().put("card", "test_approved").object("billing", billing).finish(),
-  )
-}
-
 test "tax goes by the district in Britain, and by any prefix elsewhere" {
   in_pottery((manager, ann) => {
     enter(manager, "products/book", `{"name":"Book","kind":"download","price_cents":1000}`)
@@ -63,8 +53,10 @@ test "tax goes by the district in Britain, and by any prefix elsewhere" {
       ("PA20", 200, 50),
       ("", 200, 200),
     ] {
-      expect bill_to(ann, "GB", postcode).int_at("quote.tax_cents") == british_cents
-      expect bill_to(ann, "IE", postcode).int_at("quote.tax_cents") == other_cents
+      expect give_card(ann, country: "GB", postcode: postcode).int_at("quote.tax_cents")
+        == british_cents
+      expect give_card(ann, country: "IE", postcode: postcode).int_at("quote.tax_cents")
+        == other_cents
     }
   })
 }

@@ -3,7 +3,7 @@
 import json { Json }
 import ./catalog { Code, Items, Label, Quantity, units_of }
 import ./money { Cents, Price }
-import ./places { Address }
+import ./places { Address, Place }
 import ./zones { Days, ShippedKind }
 
 pub data Quote is Json {
@@ -19,7 +19,13 @@ pub data Quote is Json {
   total_cents: Cents,
 }
 
-pub data Order { placed_at: Moment, quote: Quote }
+pub data Order {
+  placed_at: Moment,
+  quote: Quote,
+
+  // It's outside the quote, since she doesn't confirm it. Older orders didn't record it.
+  taxed_at: Place? = none,
+}
 
 pub data PricedLine is Json {
   sku: Code,

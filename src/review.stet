@@ -119,16 +119,8 @@ pub fn review_of(shop: Shop, checkout: Checkout, now: Moment) -> Review {
   }
 }
 
-// A cart of downloads has no address step, so it's taxed at the card's billing address, and shown
-// without tax until there is one.
 fn tax_rate_for(shop: Shop, plan: Plan, checkout: Checkout) -> TaxRate {
-  place = if plan.has_goods_to_ship() {
-    checkout.address?.place()
-  } else {
-    checkout.payment?.billing
-  }
-
-  shop.tax_rate_at(place else return untaxed)
+  shop.tax_rate_at(checkout.taxed_at(ships: plan.has_goods_to_ship()) else return untaxed)
 }
 
 // A coupon that doesn't apply stays in the checkout, and applies again if its problem goes away.
@@ -208,6 +200,10 @@ pub fn agreed_quote(shop: Shop, checkout: Checkout, now: Moment) -> Quote {
   }
 
   claim if succeeds { promises.are_kept(result, shop, checkout, now) }
+
+  claim if succeeds {
+    promises.has_goods(shop, checkout.cart) == not result.shipments.is_empty()
+  }
 
   // `are_kept` is opaque, so these repeat the parts of it that `place_order`'s proofs need.
   claim if succeeds { checkout.confirmed == result }

@@ -113,8 +113,13 @@ pub fn pick(shopper: TestClient, shipment: Str, method: Str) -> Reply {
   )
 }
 
-pub fn give_card(shopper: TestClient, card: Str = "test_approved", country: Str = "GB") -> Reply {
-  billing = json.object().put("country", country).put("postcode", "")
+pub fn give_card(
+  shopper: TestClient,
+  card: Str = "test_approved",
+  country: Str = "GB",
+  postcode: Str = "",
+) -> Reply {
+  billing = json.object().put("country", country).put("postcode", postcode)
   answer(shopper, "payment", json.object().put("card", card).object("billing", billing).finish())
 }
 

@@ -237,6 +237,11 @@ fn Trip.order(edit self) {
   expect reply.status() == 201
   saved = @ann.get("/orders/{reply.text_at("id")}")
   expect_quote(saved, bill)
+  expect json.decode<GivenPlace?>(saved.json_at("taxed_at")) == match bill.home {
+    some(home) => some(GivenPlace { country: home.country, postcode: home.postcode })
+    none => @card.map(card => GivenPlace { country: card.country(), postcode: "" })
+  }
+
   if bill.total_cents > 0 {
     expect saved.int_at("charge.cents") == bill.total_cents
   } else {
@@ -279,7 +284,7 @@ data Given is Json {
 }
 
 data GivenLine { sku: Text, quantity: Int }
-data GivenPlace { country: Text, postcode: Text }
+data GivenPlace is Json { country: Text, postcode: Text }
 data GivenPayment { card: Text, billing: GivenPlace }
 
 fn Trip.expect_answers(self, seen: Reply) {
