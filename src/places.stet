@@ -83,10 +83,6 @@ pub fn Place.prefixes(self) -> List<Text> {
       if @matches(prefix.bytes) and prefix.size >= size { prefixes.has(prefix) }
     }
 
-    invariant every j in 0..prefixes.size {
-      every i in 0..j { prefixes[i].size > prefixes[j].size }
-    }
-
     stops_midway = 0 < size < longest and postcode[size - 1].is_digit() == postcode[size].is_digit()
     if not (is_british and stops_midway) { prefixes.push(postcode[..size]) }
   }

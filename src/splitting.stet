@@ -174,6 +174,7 @@ fn filled(start: Split) -> Split {
       any first in start.loads { identical(load, first) }
     }
 
+    // Topping a load up takes nothing out of it, which is why held goods stay.
     invariant every load in loads {
       not load.items.is_empty()
         and load.fits()
