@@ -3,7 +3,8 @@
 ## Open questions
 - **Should a GB prefix that's finer than a district be refused?** It's accepted, as before, and
   matches nothing. So a zone or a tax rate that was saved for `PA209` no longer applies, and its
-  addresses get the next widest. One for `N19`, meant as `N1 9`, now applies only to the district N19.
+  addresses get the next widest. One for `N19`, meant as `N1 9`, now applies only to the district
+  N19.
 
 ## What must always hold
 1. I'm never charged a total other than the one I last confirmed, and never twice for one order.
@@ -75,7 +76,8 @@
 **Coupons**
 - A checkout has one coupon, typed in any case. While it doesn't apply, the quote is without it and
   `coupon_problem` says why, but no step is held open.
-- Codes aren't secret. Anyone who joins can try them, and one shopper can take all of a coupon's uses.
+- Codes aren't secret. Anyone who joins can try them, and one shopper can take all of a coupon's
+  uses.
 - A coupon never discounts delivery, and its minimum counts only the products that it covers.
 - The discount is spread in proportion to the lines' prices. Odd cents go to the lines that lost the
   most by rounding down, and then in the order of their skus.

@@ -99,9 +99,9 @@ with a `reason`.
 | `GET /manage/stock`, `zones`, `tax-rates`, `coupons`, `orders` | |
 
 When a product or a coupon is edited, an optional field that's left out keeps its value. `null`
-removes a coupon's `only_skus`, `expires_at` or `max_uses`. A new product is for sale, at the standard
-rate and with no age limit, and a new coupon has no limits, unless she says otherwise. A zone, or a
-country's tax rates, is replaced whole.
+removes a coupon's `only_skus`, `expires_at` or `max_uses`. A new product is for sale, at the
+standard rate and with no age limit, and a new coupon has no limits, unless she says otherwise. A
+zone, or a country's tax rates, is replaced whole.
 
 A sku, a warehouse, a zone, a method or a coupon is named by up to 40 of `a-z`, `0-9`, `-` and `_`.
 
@@ -110,8 +110,8 @@ district is all but those last three. A zone's or a tax rate's prefix matches if
 with it, and it doesn't stop between two letters or two digits of the district. So `E1` matches
 `E1 4NS` and `E1W 1AA` but not `E14 5AB`, and `G` doesn't match `GU1 1AA`. **Nothing finer than a
 district can be matched.** Any other GB postcode is kept, but opens the address step with
-`bad_postcode`, and nothing is offered for delivery. As a billing postcode it gets the whole country's
-rate. In other countries a prefix matches any postcode that begins with it.
+`bad_postcode`, and nothing is offered for delivery. As a billing postcode it gets the whole
+country's rate. In other countries a prefix matches any postcode that begins with it.
 
 ## How sure it is
 The proofs take the server library's store and sign-in on trust. They don't rule out a panic, which
@@ -129,8 +129,8 @@ a request and writing its reply are only tested.
   nothing else is downloaded, and bulky goods are never put in a parcel.
 - Each shipment goes to her address, by the method that she picked and at its price. That method is
   offered by the zone with the narrowest area that has the address, by the rule above for British
-  districts, and nothing goes to a bad British postcode. Which postcodes are bad, and that case, spaces
-  and hyphens are ignored, are only tested.
+  districts, and nothing goes to a bad British postcode. Which postcodes are bad, and that case,
+  spaces and hyphens are ignored, are only tested.
 - Its discount is what her coupon is worth at that moment, or nothing if that doesn't apply. The
   lines' discounts add up to it exactly. A line that the coupon doesn't cover gets none, and any other
   gets its proportion to within a cent, and no more than its price. Which lines get the odd cents is
@@ -179,6 +179,6 @@ orders.
 
 **Also tested:** generated shopping trips through the routes, against a model of every answer, step,
 price and stock level (src/trips.tests); that an edit to a product or a coupon changes only what was
-sent (src/edits.tests); that the store's run-time rules refuse a bad change; orders
-that race for the last unit or a coupon's last use; crashes and disk faults during an order; that
-every route keeps shoppers apart; and the largest order, on the built server.
+sent (src/edits.tests); that the store's run-time rules refuse a bad change; orders that race for
+the last unit or a coupon's last use; crashes and disk faults during an order; that every route
+keeps shoppers apart; and the largest order, on the built server.
