@@ -95,3 +95,15 @@ test "whatever fails, an order that's tried again is charged once and takes its 
     expect manager.get("/manage/stock").contains(`"sku":"wine","warehouse":"north","units":5`)
   })
 }
+
+test "two edits of a coupon that arrive together each keep the other's limit" {
+  with_server(() => {
+    manager = open_shop()
+    limits = [`"minimum_cents":7}`, `"max_uses":3}`]
+    _ = simulate(only: [], () => tasks.map_index(limits.size, i => {
+      enter(manager, "coupons/tenner", `{"discount":{"cents":1000},` + limits[i])
+    }))
+
+    expect manager.get("/manage/coupons").contains(`"minimum_cents":7,"max_uses":3}`)
+  })
+}
