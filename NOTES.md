@@ -1,10 +1,7 @@
 # Notes
 
 ## Open questions
-- **Should a GB prefix that's finer than a district be refused?** It's accepted, as before, and
-  matches nothing. So a zone or a tax rate that was saved for `PA209` no longer applies, and its
-  addresses get the next widest. One for `N19`, meant as `N1 9`, now applies only to the district
-  N19.
+None.
 
 ## What must always hold
 1. I'm never charged a total other than the one I last confirmed, and never twice for one order.
@@ -17,12 +14,17 @@
 5. No order is placed while a step is open: nothing goes to someone too young for it, or to a place
    that the shop doesn't deliver to.
 6. The shop never sells stock that it doesn't have, or honors a coupon more often than it allows.
-7. No other shopper can see or change my checkout or my orders, and only the manager can change the
-   shop.
+7. No other shopper can see or change my checkout or my orders. Only the manager can change the
+   shop, though my orders and cancellations move its stock and its coupons' uses.
 8. Goods that I picked a delivery for stay in that shipment while it can still carry them, unless
    I've confirmed other shipments that still stand.
 9. A British address never gets a zone or a tax rate that was set for another district.
 10. Editing a product or a coupon changes only what I sent.
+11. An order's refunds never add up to more than its charge. Cancelling all of it refunds exactly
+    the charge, in however many pieces. Its quote and its charge never change.
+12. No unit is both sent and cancelled, or refunded twice, even when requests arrive together.
+13. Stock comes back only for units that were cancelled or returned, once, to the warehouse that
+    they were taken from.
 
 ## Other rules
 **Answers**
@@ -64,6 +66,8 @@
 - The longest matching postcode prefix decides the zone, and likewise the tax rate. Case, spaces and
   hyphens in a postcode are ignored. README.md gives the rule for British postcodes. Addresses aren't
   verified.
+- A GB prefix of over four characters is refused, since no district is that long. One that was
+  saved earlier stays and matches nothing, and has to be left out when its zone or rates are next put.
 - No area is in two zones. A zone with no services is a place that the shop doesn't deliver to.
 - A place with no tax rate is untaxed. Reduced goods pay the standard rate if there's no reduced one.
 - Tax is worked out on each line after its discount, and on each delivery at the standard rate. Half
@@ -82,9 +86,28 @@
 - The discount is spread in proportion to the lines' prices. Odd cents go to the lines that lost the
   most by rounding down, and then in the order of their skus.
 - `max_uses` counts all shoppers' orders. Editing a coupon keeps its count, and deleting it resets it.
+- An order gives its use back when every unit of it has been cancelled, unless the coupon has been
+  deleted since, even if it was entered again. So an order with a download, or with a shipment that
+  was sent, never does.
+
+**Sending, cancelling and returns**
+- Shipments of orders from before these were tracked count as sent, and can be returned.
+- Sending, cancelling and returning edit nobody's checkout, and still work for the manager once the
+  shopper has deleted her account.
+- Each cancellation or return makes one refund, even of 0, by the order as it was placed. What she
+  keeps retains its discount, even below the coupon's minimum.
+- A line's units are counted together, whichever shipments they're in and whether they're cancelled
+  or returned.
+- Units go back to their warehouse even if the product is now off sale or a download, or the
+  warehouse is no longer in a zone. A refunded download moves no stock.
+- Naming a product that isn't in the shipment, such as a download, gets `too_many_units`.
+- `null` for `shipment`, `items` or `restock` gets 400, so that a slip can't cancel more than was meant.
+- The manager is a shopper like any other on the routes outside /manage.
 
 **Limits**
-- A cart has up to 100 products and 999 units of each, and an account up to 10,000 orders.
+- A cart has up to 100 products and 999 units of each, and an account up to 10,000 orders,
+  cancelled ones included.
+- Once an order has 100 refunds, its shopper can cancel only whole shipments. The manager has no limit.
 - A price is at most 100,000,000 cents, and a warehouse holds up to a billion units of a product.
 - A zone has up to 1,000 areas and 100 services, a country 1,000 tax rates, and a coupon 1,000 skus.
 - A product can be taken off sale, but not deleted. It stays in the catalog, marked as such.
