@@ -109,9 +109,10 @@ A British (`GB`) postcode is 5 to 7 letters and digits that end in a digit and t
 district is all but those last three. A zone's or a tax rate's prefix matches if the district begins
 with it, and it doesn't stop between two letters or two digits of the district. So `E1` matches
 `E1 4NS` and `E1W 1AA` but not `E14 5AB`, and `G` doesn't match `GU1 1AA`. **Nothing finer than a
-district can be matched.** Any other GB postcode is kept, but opens the address step with
-`bad_postcode`, and nothing is offered for delivery. As a billing postcode it gets the whole
-country's rate. In other countries a prefix matches any postcode that begins with it.
+district can be matched,** and a prefix of over four characters gets 400. Any other GB postcode is
+kept, but opens the address step with `bad_postcode`, and nothing is offered for delivery. As a
+billing postcode it gets the whole country's rate. In other countries a prefix matches any postcode
+that begins with it.
 
 ## How sure it is
 The proofs take the server library's store and sign-in on trust. They don't rule out a panic, which

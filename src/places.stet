@@ -30,6 +30,17 @@ pub fn Address.place(self) -> Place { Place { country: @country, postcode: @post
 // The part of a country whose postcodes match a prefix. With none, it's the whole country.
 pub data Area is Json { country: Country, postcode_prefix: PostcodePrefix = "" }
 
+// No British district is longer than four. This isn't a rule of the type, since zones and tax rates
+// were once saved with such prefixes, and still have to be read.
+pub fn is_too_long(country: Country, prefix: PostcodePrefix) -> Bool {
+  // No prefix that could match is turned away.
+  claim every place: Place {
+    if result and place.country == country { not place.matches(prefix.bytes) }
+  }
+
+  country == "GB" and prefix.size > 4
+}
+
 pub spec fn Area.has(self, place: Place) -> Bool {
   @country == place.country and place.matches(@postcode_prefix.bytes)
 }

@@ -1,4 +1,5 @@
 // A British address gets the zone and the tax rate of its own district.
+import json
 import server/scenarios { TestClient }
 import ./scenes { add, enter, give_card, in_pottery, move_to, pick, steps_in }
 
@@ -57,6 +58,25 @@ test "tax goes by the district in Britain, and by any prefix elsewhere" {
         == british_cents
       expect give_card(ann, country: "IE", postcode: postcode).int_at("quote.tax_cents")
         == other_cents
+    }
+  })
+}
+
+test "a British prefix that's longer than any district is refused" {
+  in_pottery((manager, _) => {
+    for (country, prefix, status) in [
+      ("GB", "PA209", 400),
+      ("GB", "PA20", 204),
+      ("FR", "75001", 204),
+    ] {
+      areas = "\{\"country\":\"IE\"},\{\"country\":\"{country}\",\"postcode_prefix\":\"{prefix}\"}"
+      zone = manager.put("/manage/zones/far", `{"services":[],"areas":[` + areas + "]}")
+      rate = json.object().put("postcode_prefix", prefix).put("standard_percent", 5).finish()
+      rates = manager.put("/manage/tax-rates/{country}", `{"rates":[` + rate + "]}")
+      expect zone.status() == status and rates.status() == status
+      for list in ["zones", "tax-rates"] {
+        expect manager.get("/manage/{list}").contains(prefix) == (status == 204)
+      }
     }
   })
 }

@@ -7,7 +7,7 @@ import server/verbs { Verbs }
 import ./catalog { Code, Product, ProductEdit, StockLevel }
 import ./coupons { Coupon, CouponEdit }
 import ./paging { Wanted }
-import ./places { Country }
+import ./places { Country, PostcodePrefix }
 import ./shop { Shop }
 import ./state { database }
 import ./tax { TaxRates }
@@ -113,6 +113,7 @@ fn list_zones(_: Staff<Text>, request: Request, wanted: Wanted) -> Response {
 }
 
 fn put_zone(manager: Staff<Text>, request: Request, id: Code, zone: Zone) -> Response {
+  for area in zone.areas { check_prefix(area.country, area.postcode_prefix) }
   database.write(request, manager, (state, _) => {
     if state.shop.zones.has_conflict(id, zone) {
       fail error.conflict("Another zone has one of those areas.", code: "area_taken")
@@ -121,6 +122,12 @@ fn put_zone(manager: Staff<Text>, request: Request, id: Code, zone: Zone) -> Res
     state.shop.zones.put(id, zone)
     http.empty(204)
   })
+}
+
+fn check_prefix(country: Country, prefix: PostcodePrefix) {
+  if places.is_too_long(country, prefix) {
+    fail error.bad_request("A GB postcode prefix has at most four characters.")
+  }
 }
 
 fn delete_zone(manager: Staff<Text>, request: Request, id: Code) -> Response {
@@ -148,6 +155,7 @@ fn put_tax_rates(
   country: Country,
   new: NewTaxRates,
 ) -> Response {
+  for rate in new.rates { check_prefix(country, rate.postcode_prefix) }
   database.write(request, manager, (state, _) => {
     state.shop.tax_rates.put(country, new.rates)
     http.empty(204)
