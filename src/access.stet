@@ -4,7 +4,9 @@ import server/http
 import server/private_rows { Private, Reader }
 import server/saved_state { Tx }
 import ./checkout { Checkout }
+import ./fulfillment
 import ./quote { Order }
+import ./sale { Sale }
 import ./state { State }
 
 // Who is asking. The field is private, so that handlers can't read a row themselves.
@@ -34,23 +36,33 @@ pub fn save_checkout(edit state: State, viewer: Viewer, take checkout: Checkout)
 }
 
 pub fn add_order(edit state: State, viewer: Viewer, id: Str, take order: Order) {
-  state.orders.insert((viewer.reader.owner, id), Private(viewer.reader.owner, order))
-}
-
-// Returns none if it isn't the viewer's.
-pub fn read_order(viewer: Viewer, stored: Private<Order>) -> Order? {
-  claim if result is not none { stored.owner == viewer.reader.owner }
-
-  stored.read(viewer.reader)
+  shopper = viewer.reader.owner
+  state.fulfillments.put((shopper, id), Private(shopper, fulfillment.of_new_order(order.quote)))
+  state.orders.insert((shopper, id), Private(shopper, order))
 }
 
 // Someone else's order gets 404, as if it didn't exist.
-pub fn own_order(state: State, viewer: Viewer, id: Str) -> Order {
-  stored = error.found(state.orders.get((viewer.reader.owner, id)))
-  error.found(read_order(viewer, stored))
+pub fn own_sale(state: State, viewer: Viewer, id: Str) -> Sale {
+  claim if succeeds {
+    state.orders.row((viewer.reader.owner, id))?.owner == viewer.reader.owner
+  }
+
+  read_sale(state, viewer.reader, id)
 }
 
 // The manager sees every order, since she has to send them. She can't see anyone's checkout.
-pub fn order_for_manager(_manager: http.Staff<Text>, stored: Private<Order>) -> Order {
-  stored.read(private_rows.read_as(stored.owner)) else panic("a row's owner can read it")
+pub fn sale_for_manager(state: State, _manager: http.Staff<Text>, id: Str) -> Sale {
+  [(shopper, _)] = state.orders.all_with_key(it => it.id, id).keys() else fail error.not_found()
+  read_sale(state, private_rows.read_as(shopper), id)
+}
+
+fn read_sale(state: State, reader: Reader, id: Str) -> Sale {
+  stored = error.found(state.orders.get((reader.owner, id)))
+  order = stored.read(reader) else fail error.not_found()
+  progress = match state.fulfillments.get((reader.owner, id)) {
+    some(row) => row.read(reader) else panic("a fulfillment is stored under its owner's id")
+    none => fulfillment.of_older_order(order.quote)
+  }
+
+  Sale { shopper: reader.owner, id, order, fulfillment: progress }
 }

@@ -23,7 +23,7 @@ import ./state { database, manager_role }
 claim never uses private_rows.read_as except [
   access.viewer_for,
   access.writer_for,
-  access.order_for_manager,
+  access.sale_for_manager,
   state.State.rules,
 ]
 

@@ -1,7 +1,7 @@
 import server/scenarios { Reply, TestClient, wait }
 import ./scenes {
-  add, answer, confirm, enter, get_ready, give_card, in_pottery, move_to, open_shop, pick, sign_up,
-  steps_in, with_server,
+  add, answer, confirm, enter, get_ready, give_card, in_pottery, in_taxed_pottery, move_to,
+  open_shop, pick, place_large_order, sign_up, steps_in, with_server,
 }
 
 with scenarios
@@ -121,4 +121,20 @@ test "a shopper reads her own orders and the manager reads all, newest first, as
 
 fn ids_in(page: Reply) -> List<Text> {
   List.filled_by(page.int_at("items.size"), i => page.text_at("items.{i}.id"))
+}
+
+test "a new order's shipments are waiting, and the manager can open it" {
+  in_taxed_pottery((manager, ann) => {
+    path = place_large_order(ann)
+    order = ann.get(path)
+    expect order.int_at("shipments.size") == 2
+    expect order.json_at("shipments.0")
+      == `{"id":"north.parcel","status":"waiting","items":{"mug":3},"tracking":null,"sent_at":null}`
+    expect order.json_at("shipments.1")
+      == `{"id":"south.parcel","status":"waiting","items":{"pot":1},"tracking":null,"sent_at":null}`
+
+    expect manager.get("/manage{path}").body == order.body
+    expect manager.get("/manage/orders/unknown").status() == 404
+    expect ann.get("/manage{path}").status() == 403
+  })
 }

@@ -27,7 +27,7 @@ pub fn place_order(edit state: State, edit tx: Tx) -> (Text, Order) {
   // The order that she's sent is the one that's saved, and is the quote that she was shown.
   claim if succeeds {
     identical(review.quote, some(result.1.quote))
-      and identical(access.own_order(state, access.writer_for(tx), result.0), result.1)
+      and identical(access.own_sale(state, access.writer_for(tx), result.0).order, result.1)
   }
 
   // It records her address if any of her cart ships, and otherwise her card's billing address.

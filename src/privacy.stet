@@ -5,7 +5,9 @@ import server/http { SignedIn }
 import server/private_rows { Private }
 import ./checkout { Checkout }
 import ./checkout_routes
-import ./order_routes { OrderView }
+import ./fulfillment { Fulfillment }
+import ./order_routes
+import ./order_view { OrderView }
 import ./processor { Charge }
 import ./quote { Order }
 import ./state { State }
@@ -17,6 +19,7 @@ pub data Hidden {
   order_id: Text,
   order: Order?,
   charge: Charge?,
+  fulfillment: Fulfillment?,
 }
 
 // `fails nothing` makes sure that refusals are caught, and compared too.
@@ -45,7 +48,7 @@ fn order_outcome(state: State, caller: SignedIn<Text>, id: Str) -> Outcome {
 }
 
 fn put_hidden(edit state: State, hidden: Hidden) {
-  Hidden { shopper, checkout, order_id, order, charge } = hidden
+  Hidden { shopper, checkout, order_id, order, charge, fulfillment } = hidden
   match checkout {
     some(row) => state.checkouts.put(shopper, Private(shopper, row))
     none => state.checkouts.remove(shopper)
@@ -59,5 +62,10 @@ fn put_hidden(edit state: State, hidden: Hidden) {
   match charge {
     some(row) => state.charges.put((shopper, order_id), row)
     none => state.charges.remove((shopper, order_id))
+  }
+
+  match fulfillment {
+    some(row) => state.fulfillments.put((shopper, order_id), Private(shopper, row))
+    none => state.fulfillments.remove((shopper, order_id))
   }
 }

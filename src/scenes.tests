@@ -3,9 +3,11 @@ import json
 import server/scenarios { Reply, TestClient, anonymous, as_user }
 import ./main
 
-pub fn with_server(scene: fn()) {
+pub fn with_server(scene: fn()) { with_files([], scene) }
+
+pub fn with_files(files: [(Str, [u8])], scene: fn()) {
   settings = ["MANAGER_NAME=manager", "MANAGER_PASSWORD=manager password"]
-  scenarios.run(main.main, settings: settings, scene)
+  scenarios.run(main.main, settings: settings, files: files, scene)
 }
 
 pub fn sign_up(name: Str) -> TestClient {
@@ -87,6 +89,44 @@ pub fn in_pottery(scene: fn(TestClient, TestClient)) {
     _ = move_to(ann, "GB", "N1 9GU")
     scene(manager, ann)
   })
+}
+
+// The same, but south has no mugs, and there's a book to download, a tax of 20% and a coupon that
+// can be used once.
+pub fn in_taxed_pottery(scene: fn(TestClient, TestClient)) {
+  in_pottery((manager, ann) => {
+    enter(manager, "stock/mug/south", `{"units":0}`)
+    enter(manager, "products/book", `{"name":"Book","kind":"download","price_cents":1000}`)
+    enter(manager, "tax-rates/GB", `{"rates":[{"standard_percent":20}]}`)
+    enter(manager, "coupons/hello", `{"discount":{"cents":1000},"max_uses":1}`)
+    scene(manager, ann)
+  })
+}
+
+// Orders 3 mugs and a pot in that shop, with its coupon. Returns the order's path.
+pub fn place_small_order(shopper: TestClient) -> Text { order_pottery(shopper, 6360) }
+
+// The same with the book.
+pub fn place_large_order(shopper: TestClient) -> Text {
+  _ = add(shopper, "book", 1)
+  order_pottery(shopper, 7560)
+}
+
+fn order_pottery(shopper: TestClient, total_cents: Int) -> Text {
+  _ = add(shopper, "mug", 3)
+  _ = add(shopper, "pot", 1)
+  _ = answer(shopper, "delivery", `{"methods":{"north.parcel":"express","south.parcel":"post"}}`)
+  _ = answer(shopper, "coupon", `{"code":"hello"}`)
+  path = pay(shopper)
+  expect shopper.get(path).int_at("charge.cents") == total_cents
+  path
+}
+
+// Takes her through the last steps, and returns the order's path.
+pub fn pay(shopper: TestClient) -> Text {
+  _ = give_card(shopper)
+  _ = confirm(shopper)
+  "/orders/{shopper.post("/orders", "").text_at("id")}"
 }
 
 // Gives one of the checkout's answers, and returns the checkout.

@@ -5,6 +5,7 @@ import server/store
 import ./answers
 import ./catalog { Code }
 import ./checkout { Checkout }
+import ./fulfillment { Fulfillment }
 import ./processor { Charge }
 import ./promises
 import ./quote { Order, Quote }
@@ -21,10 +22,11 @@ pub type State {
   pub shop: Shop = Shop {},
   pub checkouts: store.Table<Text, Private<Checkout>> = store.Table(),  // by shopper
 
-  // Both are by shopper and order id.
+  // These are by shopper and order id.
   pub orders: store.Table<(Text, Text), Private<Order>, store.InMemory, OrderIndexes> =
     store.Table(),
   pub charges: store.Table<(Text, Text), Charge> = store.Table(),
+  pub fulfillments: store.Table<(Text, Text), Private<Fulfillment>> = store.Table(),
 }
 
 pub State is store.Tables
@@ -35,7 +37,7 @@ pub const manager_role = 1
 // The library calls this as the member who has left. Her orders stay, as the shop's records.
 pub fn State.remove_member(edit self, edit tx: Tx, _member_id: Str) {
   // A new table won't compile until it's listed here.
-  State { shop: _, checkouts: _, orders: _, charges: _ } = self
+  State { shop: _, checkouts: _, orders: _, charges: _, fulfillments: _ } = self
   @checkouts.remove(tx.user_id)
 }
 
@@ -45,7 +47,7 @@ pub State is saved_state.Stored {
   // A change that breaks one of these saves nothing, whichever route made it.
   fn rules(before: State, after: State, edit tx: Tx) {
     // A new table won't compile until it's listed here.
-    State { shop, checkouts, orders, charges } = after
+    State { shop, checkouts, orders, charges, fulfillments } = after
     Shop { products, stock, zones, tax_rates, coupons, coupon_uses } = shop
 
     is_shop_untouched = products.all_changes(before.shop.products, (_, _, _) => false)
@@ -130,6 +132,16 @@ pub State is saved_state.Stored {
         }
       }
     }
+
+    // Without its fulfillment, a new order would be taken for an older one, and never be sent.
+    starts_waiting = orders.all_changes(before.orders, (key, _, new_order) => {
+      new_order is some(stored)
+        and fulfillments.get(key) is some(row)
+        and opened(row) == fulfillment.of_new_order(opened(stored).quote)
+    })
+
+    kept_starts_waiting = tx.keeps_rule("all of a new order is waiting to be sent", starts_waiting)
+    proved require kept_starts_waiting
 
     // An order takes each product from the warehouse that sends it, even if it's the manager's own.
     takes_its_stock = orders.all_changes(before.orders, (_, _, new_order) => {

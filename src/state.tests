@@ -193,6 +193,7 @@ test "a removed member's checkout is deleted, and nobody else's is" {
 // Saves Ann's order, and empties her checkout.
 fn save_order(edit state: State, id: Str, quote: Quote) {
   state.orders.put(("ann", id), Private("ann", Order { placed_at: Moment.epoch(), quote }))
+  state.fulfillments.put(("ann", id), Private("ann", fulfillment.of_new_order(quote)))
   state.checkouts.put("ann", Private("ann", Checkout()))
 }
 
@@ -311,4 +312,17 @@ test "a shopper has at most 10,000 orders" {
   for i in 0..earlier { before.orders.put(("ann", "{i}"), order) }
   expect is_allowed_from(before, "ann", state => order_mug(edit state, "new", 1000))
     == (earlier < 10_000)
+}
+
+test "all of a new order is waiting to be sent" {
+  expect not is_allowed("ann", state => {
+    order_mug(edit state, "1", 1000)
+    state.fulfillments.remove(("ann", "1"))
+  })
+
+  expect not is_allowed("ann", state => {
+    order_mug(edit state, "1", 1000)
+    sent = fulfillment.of_older_order(quote_for_mug(1000))
+    state.fulfillments.put(("ann", "1"), Private("ann", sent))
+  })
 }

@@ -1,0 +1,53 @@
+// What has happened to an order since it was placed. It's stored apart from the order, which never
+// changes.
+import json { Json }
+import ./catalog { Code, Items }
+import ./quote { Quote }
+import ./zones { ShippedKind, shipment_id }
+
+pub type Tracking = Text where 1 <= it.char_count() <= 120, "must be 1 to 120 characters"
+
+// What left the warehouse. Only an older order's has no tracking and no time.
+pub data Dispatch { items: Items, tracking: Tracking?, sent_at: Moment? }
+
+// One of the quote's shipments.
+pub data Consignment {
+  warehouse: Code,
+  kind: ShippedKind,
+  kept: Items,  // The units that haven't been cancelled or returned.
+  dispatch: Dispatch? = none,
+}
+
+pub type ShipmentStatus = waiting | sent | cancelled
+pub ShipmentStatus is Json
+
+pub fn Consignment.id(self) -> Text { shipment_id(@warehouse, @kind) }
+
+pub fn Consignment.status(self) -> ShipmentStatus {
+  if @dispatch is not none { :sent } else if @kept.is_empty() { :cancelled } else { :waiting }
+}
+
+pub data Fulfillment {
+  shipments: List<Consignment>,  // In the quote's order.
+  downloads: Items,              // Those that haven't been refunded.
+}
+
+pub fn of_new_order(quote: Quote) -> Fulfillment {
+  shipments = quote.shipments.map(shipment => {
+    Consignment { warehouse: shipment.warehouse, kind: shipment.kind, kept: shipment.items }
+  })
+
+  Fulfillment { shipments, downloads: quote.downloads }
+}
+
+// Orders were once saved with no fulfillment. Their shipments count as sent.
+pub fn of_older_order(quote: Quote) -> Fulfillment {
+  shipments = quote.shipments.map(shipment => Consignment {
+    warehouse: shipment.warehouse,
+    kind: shipment.kind,
+    kept: shipment.items,
+    dispatch: Dispatch { items: shipment.items, tracking: none, sent_at: none },
+  })
+
+  Fulfillment { shipments, downloads: quote.downloads }
+}

@@ -1,0 +1,36 @@
+// Opens data that the program wrote before it tracked shipments. That has Ann's small order in the
+// taxed pottery, and a zone and a tax rate for the prefix PA209.
+import server/scenarios { TestClient }
+import ./scenes { log_in, with_files }
+
+with scenarios
+
+const header: [u8] = embed "older_data/state.0"
+const journal: [u8] = embed "older_data/state.1"
+
+// Plays a scene for a new manager, with the order's path. Ann can't log in, since a scene hashes
+// passwords in its own way.
+fn with_older_data(scene: fn(TestClient, Str)) {
+  with_files([("data/state.0", header), ("data/state.1", journal)], () => {
+    manager = log_in("manager")
+    scene(manager, "/manage/orders/{manager.get("/manage/orders").text_at("items.0.id")}")
+  })
+}
+
+test "a GB prefix that was saved stays, though it's too long" {
+  with_older_data((manager, _) => {
+    expect manager.get("/manage/zones").text_at("items.1.areas.0.postcode_prefix") == "PA209"
+    expect manager.get("/manage/tax-rates").text_at("items.0.rates.1.postcode_prefix") == "PA209"
+  })
+}
+
+test "an older order's shipments count as sent" {
+  with_older_data((manager, path) => {
+    order = manager.get(path)
+    expect order.int_at("charge.cents") == 6360
+    expect order.json_at("shipments.0")
+      == `{"id":"north.parcel","status":"sent","items":{"mug":3},"tracking":null,"sent_at":null}`
+    expect order.json_at("shipments.1")
+      == `{"id":"south.parcel","status":"sent","items":{"pot":1},"tracking":null,"sent_at":null}`
+  })
+}
