@@ -41,6 +41,10 @@ pub fn add_order(edit state: State, viewer: Viewer, id: Str, take order: Order) 
   state.orders.insert((shopper, id), Private(shopper, order))
 }
 
+pub fn save_fulfillment(edit state: State, sale: Sale) {
+  state.fulfillments.put((sale.shopper, sale.id), Private(sale.shopper, sale.fulfillment))
+}
+
 // Someone else's order gets 404, as if it didn't exist.
 pub fn own_sale(state: State, viewer: Viewer, id: Str) -> Sale {
   claim if succeeds {

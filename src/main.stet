@@ -13,6 +13,7 @@ import ./access
 import ./accounts
 import ./checkout
 import ./checkout_routes
+import ./fulfillment_routes
 import ./order_routes
 import ./privacy
 import ./shop_routes
@@ -37,6 +38,7 @@ fn add_routes(edit router: http.Router<Text>) {
   router.with(http.Options { cpu: 1s }, group => {
     checkout_routes.add_routes(edit group)
     order_routes.add_routes(edit group)
+    fulfillment_routes.add_routes(edit group)
   })
 
   // A zone, a coupon or a country's tax rates may list a thousand things.

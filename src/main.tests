@@ -13,6 +13,11 @@ fn set_up_customer(name: Str) -> Customer {
   (manager, shopper, spare) = (open_shop(), sign_up(name), log_in(name))
   _ = answer(shopper, "coupon", `{"code":"tenner"}`)
   _ = get_ready(shopper)
+  sent = "/manage/orders/{shopper.post("/orders", "").text_at("id")}"
+  dispatch = `{"shipment":"north.parcel","items":{"wine":1},"tracking":"RM1"}`
+  expect manager.post("{sent}/dispatches", dispatch).status() == 200
+
+  _ = get_ready(shopper)
   expect shopper.post("/orders", "").status() == 201
   _ = get_ready(shopper)
 

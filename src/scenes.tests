@@ -129,6 +129,21 @@ pub fn pay(shopper: TestClient) -> Text {
   "/orders/{shopper.post("/orders", "").text_at("id")}"
 }
 
+// Sends north's parcel of an order, as if it had this many mugs.
+pub fn dispatch_mugs(manager: TestClient, path: Str, mugs: Int) -> Reply {
+  body = json.object().put("shipment", "north.parcel").put("tracking", "RM1")
+  manager.post(
+    "/manage{path}/dispatches",
+    body.object("items", json.object().put("mug", mugs)).finish(),
+  )
+}
+
+// The code of a 409.
+pub fn conflict_in(reply: Reply) -> Text {
+  expect reply.status() == 409
+  reply.text_at("error")
+}
+
 // Gives one of the checkout's answers, and returns the checkout.
 pub fn answer(shopper: TestClient, path: Str, body: Str) -> Reply {
   reply = shopper.put("/checkout/{path}", body)

@@ -7,6 +7,7 @@ import ./catalog { Code }
 import ./checkout { Checkout }
 import ./fulfillment { Fulfillment }
 import ./processor { Charge }
+import ./progress { Progress }
 import ./promises
 import ./quote { Order, Quote }
 import ./shop { Shop }
@@ -143,6 +144,26 @@ pub State is saved_state.Stored {
     kept_starts_waiting = tx.keeps_rule("all of a new order is waiting to be sent", starts_waiting)
     proved require kept_starts_waiting
 
+    stays_with_order = fulfillments.all_changes(before.fulfillments, (key, _, stored) => {
+      orders.has(key) and stored?.owner == key.0
+    })
+
+    tx.guard_rule("a fulfillment is its order's, and is never removed", stays_with_order)
+
+    // So the rules below can account for all of a change's stock by one order.
+    is_one_order = fulfillments.all_changes(before.fulfillments, (key, _, _) => {
+      fulfillments.all_changes(before.fulfillments, (other, _, _) => other == key)
+    })
+
+    tx.guard_rule("a change is to at most one order", is_one_order)
+
+    may_follow_up = tx.role >= manager_role
+      or all_progress(before, after, step => step.shopper == tx.user_id and step.only_cancels())
+    tx.guard_rule("a shopper only cancels, and only her own order", may_follow_up)
+
+    goes_forward = all_progress(before, after, step => step.goes_forward())
+    tx.guard_rule("no unit is both sent and cancelled, or sent twice", goes_forward)
+
     // An order takes each product from the warehouse that sends it, even if it's the manager's own.
     takes_its_stock = orders.all_changes(before.orders, (_, _, new_order) => {
       takes_just_its_stock(opened(new_order else return false).quote, before.shop, shop)
@@ -191,6 +212,16 @@ fn opened<T: Copy>(stored: Private<T>) -> read T {
 
 fn confirmed_quote(state: State, shopper: Str) -> Quote? {
   opened(try state.checkouts.get(shopper)).confirmed
+}
+
+// Tests what a change did to each order that had already been placed.
+fn all_progress(before: State, after: State, rule: fn(Progress) -> Bool) -> Bool {
+  after.fulfillments.all_changes(before.fulfillments, (key, old_row, new_row) => {
+    stored = before.orders.get(key) else return true
+    order = opened(stored)
+    was = if old_row is some(row) { opened(row) } else { fulfillment.of_older_order(order.quote) }
+    rule(Progress { shopper: key.0, order, before: was, after: opened(new_row else return false) })
+  })
 }
 
 fn takes_just_its_stock(quote: Quote, before: Shop, after: Shop) -> Bool {

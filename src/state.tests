@@ -4,6 +4,7 @@ import time { Date }
 import ./catalog { Items, Product }
 import ./checkout { Payment }
 import ./coupons { Coupon }
+import ./fulfillment { Dispatch }
 import ./money { Cents }
 import ./places { Address, Area, Place }
 import ./quote { Shipment }
@@ -324,5 +325,62 @@ test "all of a new order is waiting to be sent" {
     order_mug(edit state, "1", 1000)
     sent = fulfillment.of_older_order(quote_for_mug(1000))
     state.fulfillments.put(("ann", "1"), Private("ann", sent))
+  })
+}
+
+// Ann has ordered the mug, and it's waiting.
+fn ordered_state() -> State {
+  var state = first_state()
+  order_mug(edit state, "1", 1000)
+  state
+}
+
+fn follow_up(edit state: State, make_edit: fn(edit Fulfillment)) {
+  var edited: Fulfillment =
+    opened(state.fulfillments.get(("ann", "1")) else panic("she has ordered"))
+  make_edit(edit edited)
+  state.fulfillments.put(("ann", "1"), Private("ann", edited))
+}
+
+fn mugs(units: Int) -> Items {
+  if units == 0 { Map() } else { Map.of_pairs([("mug", units)]) }
+}
+
+fn send_mugs(edit state: State, units: Int, tracking: Str = "RM1") {
+  dispatch = Dispatch { items: mugs(units), tracking, sent_at: Moment.epoch() }
+  follow_up(edit state, it => it.shipments[0].dispatch = dispatch)
+}
+
+test "only the manager sends a shipment, once, with just its units" {
+  var state = ordered_state()
+  expect is_allowed_from(state, "manager", after => send_mugs(edit after, 1))
+  expect not is_allowed_from(state, "ann", after => send_mugs(edit after, 1))
+  expect not is_allowed_from(state, "manager", after => send_mugs(edit after, each(0, 2)))
+
+  send_mugs(edit state, 1)
+  expect not is_allowed_from(state, "manager", after => send_mugs(edit after, 1, "RM2"))
+  expect not is_allowed_from(state, "manager", after => {
+    follow_up(edit after, it => it.shipments[0].dispatch = none)
+  })
+}
+
+test "an order gains no units, and its shipments stay with their warehouses" {
+  expect not is_allowed_from(ordered_state(), "manager", state => {
+    follow_up(edit state, it => match each(0..5) {
+      0 => it.shipments[0].kept = mugs(2)
+      1 => it.downloads = mugs(1)
+      2 => it.shipments[0].warehouse = "south"
+      3 => it.shipments[0].kind = :bulky
+      else => it.shipments.clear()
+    })
+  })
+}
+
+test "a fulfillment is its order's, and is never removed" {
+  waiting = fulfillment.of_new_order(quote_for_mug(1000))
+  expect not is_allowed_from(ordered_state(), "manager", state => match each(0..3) {
+    0 => state.fulfillments.remove(("ann", "1"))
+    1 => state.fulfillments.put(("ann", "1"), Private("bo", waiting))
+    else => state.fulfillments.put(("ann", "2"), Private("ann", waiting))
   })
 }

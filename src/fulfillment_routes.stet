@@ -1,0 +1,31 @@
+// What happens after an order. Each write responds with the order.
+import json { Json }
+import server/http { Request, Response, Staff }
+import server/verbs { Verbs }
+import ./access
+import ./catalog { Items }
+import ./fulfillment { Tracking }
+import ./order_view { view_of }
+import ./sale { Sale }
+import ./state { State, database }
+
+pub fn add_routes(edit router: http.Router<Text>) {
+  router.write("POST /manage/orders/:id/dispatches", dispatch)
+}
+
+type SomeItems = Items where not it.is_empty(), "can't be empty"
+
+fn save(edit state: State, sale: Sale) -> Response {
+  access.save_fulfillment(edit state, sale)
+  http.json_of(200, view_of(state, sale))
+}
+
+data NewDispatch is Json { shipment: Text, items: SomeItems, tracking: Tracking }
+
+fn dispatch(manager: Staff<Text>, request: Request, id: Str, new: NewDispatch) -> Response {
+  database.write(request, manager, (state, tx) => {
+    var sale = access.sale_for_manager(state, manager, id)
+    sale.dispatch(new.shipment, new.items, new.tracking, tx.now)
+    save(edit state, sale)
+  })
+}
