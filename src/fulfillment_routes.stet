@@ -3,14 +3,28 @@ import json { Json }
 import server/http { Request, Response, Staff }
 import server/verbs { Verbs }
 import ./access
-import ./catalog { Items }
+import ./catalog { Code, Items }
 import ./fulfillment { Tracking }
 import ./order_view { view_of }
+import ./packing
+import ./paging { Wanted }
 import ./sale { Sale }
 import ./state { State, database }
 
 pub fn add_routes(edit router: http.Router<Text>) {
+  router.read("GET /manage/warehouses/:warehouse/shipments", list_waiting)
   router.write("POST /manage/orders/:id/dispatches", dispatch)
+}
+
+fn list_waiting(
+  manager: Staff<Text>,
+  request: Request,
+  warehouse: Code,
+  wanted: Wanted,
+) -> Response {
+  paging.respond(
+    database.read(request, state => packing.waiting_at(state, manager, warehouse, wanted))
+  )
 }
 
 type SomeItems = Items where not it.is_empty(), "can't be empty"

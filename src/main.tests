@@ -4,7 +4,8 @@ import server/request_search
 import server/scenarios { anonymous, day, wait }
 import server/two_worlds
 import ./scenes {
-  add, answer, confirm, get_ready, give_card, log_in, move_to, open_shop, sign_up, with_server,
+  add, answer, confirm, get_ready, give_card, log_in, move_to, open_shop, sign_up, waiting_at,
+  with_server,
 }
 
 with scenarios
@@ -19,6 +20,7 @@ fn set_up_customer(name: Str) -> Customer {
 
   _ = get_ready(shopper)
   expect shopper.post("/orders", "").status() == 201
+  expect waiting_at(manager, "north").status() == 200
   _ = get_ready(shopper)
 
   // The tests vary requests that have worked, so this gives them one with two picks.

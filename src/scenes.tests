@@ -138,6 +138,10 @@ pub fn dispatch_mugs(manager: TestClient, path: Str, mugs: Int) -> Reply {
   )
 }
 
+pub fn waiting_at(manager: TestClient, warehouse: Str, query: Str = "") -> Reply {
+  manager.get("/manage/warehouses/{warehouse}/shipments{query}")
+}
+
 // The code of a 409.
 pub fn conflict_in(reply: Reply) -> Text {
   expect reply.status() == 409

@@ -19,6 +19,17 @@ pub OrderIndexes is store.Indexes<(Text, Text), Private<Order>> {
   fn add_keys(edit self, key: (Text, Text), _order: Private<Order>) { @id.add(key.1) }
 }
 
+// The orders that each warehouse has something to send for, by warehouse and order id.
+pub data FulfillmentIndexes { waiting: store.Index<(Text, Text)> }
+
+pub FulfillmentIndexes is store.Indexes<(Text, Text), Private<Fulfillment>> {
+  fn add_keys(edit self, key: (Text, Text), stored: Private<Fulfillment>) {
+    for shipment in stored.read_for_index(@waiting).shipments {
+      if shipment.status() is :waiting { @waiting.add((shipment.warehouse, key.1)) }
+    }
+  }
+}
+
 pub type State {
   pub shop: Shop = Shop {},
   pub checkouts: store.Table<Text, Private<Checkout>> = store.Table(),  // by shopper
@@ -27,7 +38,10 @@ pub type State {
   pub orders: store.Table<(Text, Text), Private<Order>, store.InMemory, OrderIndexes> =
     store.Table(),
   pub charges: store.Table<(Text, Text), Charge> = store.Table(),
-  pub fulfillments: store.Table<(Text, Text), Private<Fulfillment>> = store.Table(),
+  pub fulfillments: store.Table<(
+    Text,
+    Text,
+  ), Private<Fulfillment>, store.InMemory, FulfillmentIndexes> = store.Table(),
 }
 
 pub State is store.Tables

@@ -1,7 +1,7 @@
 // Opens data that the program wrote before it tracked shipments. That has Ann's small order in the
 // taxed pottery, and a zone and a tax rate for the prefix PA209.
 import server/scenarios { TestClient }
-import ./scenes { log_in, with_files }
+import ./scenes { log_in, waiting_at, with_files }
 
 with scenarios
 
@@ -32,5 +32,8 @@ test "an older order's shipments count as sent" {
       == `{"id":"north.parcel","status":"sent","items":{"mug":3},"tracking":null,"sent_at":null}`
     expect order.json_at("shipments.1")
       == `{"id":"south.parcel","status":"sent","items":{"pot":1},"tracking":null,"sent_at":null}`
+    for warehouse in ["north", "south"] {
+      expect waiting_at(manager, warehouse).int_at("items.size") == 0
+    }
   })
 }
