@@ -1,7 +1,8 @@
 // What has happened to an order since it was placed. It's stored apart from the order, which never
 // changes.
 import json { Json }
-import ./catalog { Code, Items }
+import ./catalog { Code, Items, units_of }
+import ./money { Cents }
 import ./quote { Quote }
 import ./zones { ShippedKind, shipment_id }
 
@@ -27,9 +28,27 @@ pub fn Consignment.status(self) -> ShipmentStatus {
   if @dispatch is not none { :sent } else if @kept.is_empty() { :cancelled } else { :waiting }
 }
 
+pub type RefundReason = cancellation | returned
+pub RefundReason is Json { returned as "return" }
+
+// `cents` includes the tax.
+pub data Refund is Json {
+  reason: RefundReason,
+  items: Items,
+  cents: Cents,
+  tax_cents: Cents,
+  at: Moment,
+}
+
 pub data Fulfillment {
   shipments: List<Consignment>,  // In the quote's order.
   downloads: Items,              // Those that haven't been refunded.
+  refunds: List<Refund> = [],    // Oldest first.
+}
+
+// How many units of a product haven't been cancelled or returned.
+pub fn Fulfillment.units_kept(self, sku: Code) -> Int {
+  @shipments.sum(shipment => units_of(shipment.kept, sku)) + units_of(@downloads, sku)
 }
 
 pub fn of_new_order(quote: Quote) -> Fulfillment {

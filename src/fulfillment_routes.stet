@@ -8,12 +8,14 @@ import ./fulfillment { Tracking }
 import ./order_view { view_of }
 import ./packing
 import ./paging { Wanted }
+import ./restocking
 import ./sale { Sale }
 import ./state { State, database }
 
 pub fn add_routes(edit router: http.Router<Text>) {
   router.read("GET /manage/warehouses/:warehouse/shipments", list_waiting)
   router.write("POST /manage/orders/:id/dispatches", dispatch)
+  router.write("POST /manage/orders/:id/returns", take_back)
 }
 
 fn list_waiting(
@@ -40,6 +42,18 @@ fn dispatch(manager: Staff<Text>, request: Request, id: Str, new: NewDispatch) -
   database.write(request, manager, (state, tx) => {
     var sale = access.sale_for_manager(state, manager, id)
     sale.dispatch(new.shipment, new.items, new.tracking, tx.now)
+    save(edit state, sale)
+  })
+}
+
+data NewReturn { shipment: Text?, items: SomeItems, restock: Bool = true }
+NewReturn is Json { null_is_none = false }
+
+fn take_back(manager: Staff<Text>, request: Request, id: Str, new: NewReturn) -> Response {
+  database.write(request, manager, (state, tx) => {
+    var sale = access.sale_for_manager(state, manager, id)
+    goods = sale.take_back(new.shipment, new.items, tx.now)
+    if new.restock { restocking.put_back(edit state.shop, goods) }
     save(edit state, sale)
   })
 }

@@ -17,6 +17,8 @@ fn set_up_customer(name: Str) -> Customer {
   sent = "/manage/orders/{shopper.post("/orders", "").text_at("id")}"
   dispatch = `{"shipment":"north.parcel","items":{"wine":1},"tracking":"RM1"}`
   expect manager.post("{sent}/dispatches", dispatch).status() == 200
+  returned = `{"shipment":"north.parcel","items":{"wine":1},"restock":true}`
+  expect manager.post("{sent}/returns", returned).status() == 200
 
   _ = get_ready(shopper)
   expect shopper.post("/orders", "").status() == 201

@@ -1,7 +1,7 @@
 // What's sent for an order, to its shopper or to the manager.
 import json { Json }
 import ./catalog { Items }
-import ./fulfillment { Consignment, ShipmentStatus, Tracking }
+import ./fulfillment { Consignment, Refund, ShipmentStatus, Tracking }
 import ./places { Place }
 import ./processor { Charge }
 import ./quote { Quote }
@@ -17,6 +17,7 @@ pub data OrderView {
   taxed_at: Place?,
   charge: Charge?,
   shipments: List<ConsignmentView>,
+  refunds: List<Refund>,
 }
 
 pub OrderView is Json { writes_null = true }
@@ -41,6 +42,7 @@ pub fn view_of(state: State, sale: Sale) -> OrderView {
     taxed_at: order.taxed_at,
     charge: state.charges.get((shopper, id)),
     shipments: fulfillment.shipments.map(consignment_view),
+    refunds: fulfillment.refunds,
   }
 }
 

@@ -1,6 +1,6 @@
 // What one change may do to an order once it's placed. `State.rules` holds every route to these.
 // They don't call the code that makes the change, so that a slip there can't excuse itself.
-import ./catalog { Items, units_of }
+import ./catalog { Code, Items, units_of }
 import ./fulfillment { Consignment, Fulfillment }
 import ./quote { Order }
 
@@ -37,4 +37,32 @@ pub fn Progress.only_cancels(self) -> Bool {
     @before.shipments.get(i) is some(was)
       and if was.dispatch is none { shipment.dispatch is none } else { shipment == was }
   }
+}
+
+// Earlier refunds stay as they were, and a new one is for just the units that have left the order.
+pub fn Progress.refunds_what_left(self) -> Bool {
+  earlier = @before.refunds.size
+  if @after.refunds.size < earlier or @after.refunds[..earlier] != @before.refunds { return false }
+  match @after.refunds[earlier..] {
+    [] => @order.quote.lines.all(line => @units_gone(line.sku) == 0)
+    [refund] => (every sku, units in refund.items { @units_gone(sku) == units })
+      and @order.quote.lines.all(line => refund.items.has(line.sku) or @units_gone(line.sku) == 0)
+    else => false
+  }
+}
+
+fn Progress.units_gone(self, sku: Code) -> Int { @before.units_kept(sku) - @after.units_kept(sku) }
+
+// How many units of a product have left one warehouse's shipments.
+pub fn Progress.units_gone_from(self, warehouse: Code, sku: Code) -> Int {
+  units_from(@before.shipments, warehouse, sku) - units_from(@after.shipments, warehouse, sku)
+}
+
+pub fn units_from(shipments: [Consignment], warehouse: Code, sku: Code) -> Int {
+  shipments.sum(each => if each.warehouse == warehouse { units_of(each.kept, sku) } else { 0 })
+}
+
+// The charge is the quote's total.
+pub fn Progress.is_within_charge(self) -> Bool {
+  @after.refunds.sum(refund => refund.cents) <= @order.quote.total_cents
 }

@@ -1,5 +1,5 @@
 // Helpers for the tests that run the real server on a simulated network, disk and clock.
-import json
+import json { Json }
 import server/scenarios { Reply, TestClient, anonymous, as_user }
 import ./main
 
@@ -140,6 +140,24 @@ pub fn dispatch_mugs(manager: TestClient, path: Str, mugs: Int) -> Reply {
 
 pub fn waiting_at(manager: TestClient, warehouse: Str, query: Str = "") -> Reply {
   manager.get("/manage/warehouses/{warehouse}/shipments{query}")
+}
+
+pub fn take_back(manager: TestClient, path: Str, body: Str) -> Reply {
+  manager.post("/manage{path}/returns", body)
+}
+
+// The cents and the tax of an order's latest refund.
+pub fn last_refund(order: Reply) -> (Int, Int) {
+  expect order.status() == 200
+  at = order.int_at("refunds.size") - 1
+  (order.int_at("refunds.{at}.cents"), order.int_at("refunds.{at}.tax_cents"))
+}
+
+data Stocked is Json { sku: Text, warehouse: Text, units: Int }
+
+pub fn stock_of(manager: TestClient, sku: Str, warehouse: Str) -> Int {
+  rows = json.decode<List<Stocked>>(manager.get("/manage/stock").json_at("items"))
+  rows.first_where(row => row.sku == sku and row.warehouse == warehouse)?.units else 0
 }
 
 // The code of a 409.

@@ -178,6 +178,23 @@ pub State is saved_state.Stored {
     goes_forward = all_progress(before, after, step => step.goes_forward())
     tx.guard_rule("no unit is both sent and cancelled, or sent twice", goes_forward)
 
+    refunds_once = all_progress(before, after, step => step.refunds_what_left())
+    tx.guard_rule("a unit is refunded once, as it leaves the order", refunds_once)
+
+    within_charge = all_progress(before, after, step => step.is_within_charge())
+    tx.guard_rule("an order's refunds are no more than its charge", within_charge)
+
+    restocks_once = all_progress(before, after, step => {
+      stock.all_changes(before.shop.stock, ((sku, warehouse), old_units, new_units) => {
+        (new_units else 0) - (old_units else 0) == step.units_gone_from(warehouse, sku)
+      })
+    })
+
+    tx.guard_rule(
+      "stock comes back only as it leaves an order, to its own warehouse",
+      restocks_once,
+    )
+
     // An order takes each product from the warehouse that sends it, even if it's the manager's own.
     takes_its_stock = orders.all_changes(before.orders, (_, _, new_order) => {
       takes_just_its_stock(opened(new_order else return false).quote, before.shop, shop)

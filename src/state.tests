@@ -4,10 +4,10 @@ import time { Date }
 import ./catalog { Items, Product }
 import ./checkout { Payment }
 import ./coupons { Coupon }
-import ./fulfillment { Dispatch }
+import ./fulfillment { Dispatch, Refund }
 import ./money { Cents }
 import ./places { Address, Area, Place }
-import ./quote { Shipment }
+import ./quote { PricedLine, Shipment }
 import ./zones { Zone }
 
 const mug = Product { name: "Mug", kind: :parcel, price_cents: 1000 }
@@ -17,7 +17,16 @@ fn quote_for_mug(total_cents: Cents) -> Quote {
   items["mug"] = 1
   Quote {
     address: none,
-    lines: [],
+    lines: [
+      PricedLine {
+        sku: "mug",
+        name: "Mug",
+        quantity: 1,
+        price_cents: total_cents,
+        discount_cents: 0,
+        tax_cents: 0,
+      },
+    ],
     shipments: [
       Shipment {
         warehouse: "north",
@@ -383,4 +392,55 @@ test "a fulfillment is its order's, and is never removed" {
     1 => state.fulfillments.put(("ann", "1"), Private("bo", waiting))
     else => state.fulfillments.put(("ann", "2"), Private("ann", waiting))
   })
+}
+
+fn sent_state() -> State {
+  var state = ordered_state()
+  send_mugs(edit state, 1)
+  state
+}
+
+fn add_refund(edit state: State, items: Items, cents: Cents) {
+  refund = Refund { reason: :returned, items, cents, tax_cents: 0, at: Moment.epoch() }
+  follow_up(edit state, it => it.refunds.push(refund))
+}
+
+fn refund_mug(edit state: State, cents: Cents = 1000) {
+  follow_up(edit state, it => it.shipments[0].kept = Map())
+  add_refund(edit state, mugs(1), cents)
+}
+
+test "only the manager takes a return, for no more than the charge" {
+  expect is_allowed_from(sent_state(), "manager", state => refund_mug(edit state))
+  expect not is_allowed_from(sent_state(), "ann", state => refund_mug(edit state))
+  expect not is_allowed_from(sent_state(), "manager", state => refund_mug(edit state, 1001))
+}
+
+test "a unit is refunded once, as it leaves the order" {
+  var state = sent_state()
+  expect not is_allowed_from(state, "manager", after => add_refund(edit after, mugs(1), 0))
+  expect not is_allowed_from(state, "manager", after => {
+    follow_up(edit after, it => it.shipments[0].kept = Map())
+    if each(true, false) { add_refund(edit after, mugs(0), 0) }
+  })
+
+  refund_mug(edit state, 500)
+  expect not is_allowed_from(state, "manager", after => refund_mug(edit after, 500))
+  expect not is_allowed_from(state, "manager", after => {
+    follow_up(edit after, it => if each(true, false) {
+      it.refunds.clear()
+    } else {
+      it.refunds[0].cents = 1
+    })
+  })
+}
+
+test "stock comes back only as it leaves an order, to its own warehouse" {
+  (sku, warehouse, units) = (each("mug", "pot"), each("north", "south"), each(1, 2))
+  is_kept = is_allowed_from(sent_state(), "manager", state => {
+    refund_mug(edit state)
+    state.shop.stock.put((sku, warehouse), state.shop.stock_at(sku, warehouse) + units)
+  })
+
+  expect is_kept == (sku == "mug" and warehouse == "north" and units == 1)
 }

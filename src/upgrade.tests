@@ -1,7 +1,7 @@
 // Opens data that the program wrote before it tracked shipments. That has Ann's small order in the
 // taxed pottery, and a zone and a tax rate for the prefix PA209.
 import server/scenarios { TestClient }
-import ./scenes { log_in, waiting_at, with_files }
+import ./scenes { conflict_in, last_refund, log_in, stock_of, take_back, waiting_at, with_files }
 
 with scenarios
 
@@ -13,7 +13,7 @@ const journal: [u8] = embed "older_data/state.1"
 fn with_older_data(scene: fn(TestClient, Str)) {
   with_files([("data/state.0", header), ("data/state.1", journal)], () => {
     manager = log_in("manager")
-    scene(manager, "/manage/orders/{manager.get("/manage/orders").text_at("items.0.id")}")
+    scene(manager, "/orders/{manager.get("/manage/orders").text_at("items.0.id")}")
   })
 }
 
@@ -26,7 +26,7 @@ test "a GB prefix that was saved stays, though it's too long" {
 
 test "an older order's shipments count as sent" {
   with_older_data((manager, path) => {
-    order = manager.get(path)
+    order = manager.get("/manage{path}")
     expect order.int_at("charge.cents") == 6360
     expect order.json_at("shipments.0")
       == `{"id":"north.parcel","status":"sent","items":{"mug":3},"tracking":null,"sent_at":null}`
@@ -35,5 +35,15 @@ test "an older order's shipments count as sent" {
     for warehouse in ["north", "south"] {
       expect waiting_at(manager, warehouse).int_at("items.size") == 0
     }
+  })
+}
+
+test "an older order's goods can be returned, once" {
+  with_older_data((manager, path) => {
+    (before, pot) = (manager.get("/manage{path}"), `{"shipment":"south.parcel","items":{"pot":1}}`)
+    returned = take_back(manager, path, pot)
+    expect last_refund(returned) == (1920, 320) and stock_of(manager, "pot", "south") == 10
+    expect returned.json_at("shipments") == before.json_at("shipments")
+    expect conflict_in(take_back(manager, path, pot)) == "too_many_units"
   })
 }

@@ -1,0 +1,21 @@
+// How much is refunded. Each refund is the rise in what's due for the whole order, so no cent is
+// lost to rounding, however many pieces it comes back in.
+import ./fulfillment { Fulfillment }
+import ./quote { Quote }
+
+// `cents` includes the tax.
+pub data Due { cents: Int, tax_cents: Int }
+
+// What's due for all that's been cancelled or returned so far.
+pub fn due_for(quote: Quote, fulfillment: Fulfillment) -> Due {
+  var cents = 0, tax_cents = 0
+  for line in quote.lines {
+    units = line.quantity - fulfillment.units_kept(line.sku)
+    paid = line.price_cents * line.quantity - line.discount_cents
+    tax = line.tax_cents * units / line.quantity
+    cents += paid * units / line.quantity + tax
+    tax_cents += tax
+  }
+
+  Due { cents, tax_cents }
+}
