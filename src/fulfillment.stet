@@ -51,6 +51,11 @@ pub fn Fulfillment.units_kept(self, sku: Code) -> Int {
   @shipments.sum(shipment => units_of(shipment.kept, sku)) + units_of(@downloads, sku)
 }
 
+// A download can't be cancelled, so this is never true of an order that has one.
+pub fn Fulfillment.is_all_cancelled(self, quote: Quote) -> Bool {
+  quote.downloads.is_empty() and @shipments.all(shipment => shipment.status() is :cancelled)
+}
+
 pub fn of_new_order(quote: Quote) -> Fulfillment {
   shipments = quote.shipments.map(shipment => {
     Consignment { warehouse: shipment.warehouse, kind: shipment.kind, kept: shipment.items }

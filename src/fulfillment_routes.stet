@@ -1,6 +1,7 @@
 // What happens after an order. Each write responds with the order.
+import error
 import json { Json }
-import server/http { Request, Response, Staff }
+import server/http { Request, Response, SignedIn, Staff }
 import server/verbs { Verbs }
 import ./access
 import ./catalog { Code, Items }
@@ -9,12 +10,14 @@ import ./order_view { view_of }
 import ./packing
 import ./paging { Wanted }
 import ./restocking
-import ./sale { Sale }
+import ./sale { Cancellation, Sale }
 import ./state { State, database }
 
 pub fn add_routes(edit router: http.Router<Text>) {
   router.read("GET /manage/warehouses/:warehouse/shipments", list_waiting)
   router.write("POST /manage/orders/:id/dispatches", dispatch)
+  router.write("POST /orders/:id/cancellations", cancel_own)
+  router.write("POST /manage/orders/:id/cancellations", cancel_any)
   router.write("POST /manage/orders/:id/returns", take_back)
 }
 
@@ -42,6 +45,51 @@ fn dispatch(manager: Staff<Text>, request: Request, id: Str, new: NewDispatch) -
   database.write(request, manager, (state, tx) => {
     var sale = access.sale_for_manager(state, manager, id)
     sale.dispatch(new.shipment, new.items, new.tracking, tx.now)
+    save(edit state, sale)
+  })
+}
+
+// A null isn't taken for a field that's left out, since that would cancel more than was meant.
+data OwnCancellation { shipment: Text?, items: SomeItems? }
+OwnCancellation is Json { null_is_none = false }
+
+data AnyCancellation { shipment: Text?, items: SomeItems?, restock: Bool = true }
+AnyCancellation is Json { null_is_none = false }
+
+fn cancellation_of(shipment: Text?, items: SomeItems?) -> Cancellation {
+  match (shipment, items) {
+    (none, none) => :all_waiting
+    (some(id), none) => :shipment(id)
+    (some(id), some(units)) => :units(id, units)
+    (none, some(_)) => fail error.bad_request("Say which shipment those items are in.")
+  }
+}
+
+const max_own_refunds = 100
+
+fn cancel_own(caller: SignedIn<Text>, request: Request, id: Str, new: OwnCancellation) -> Response {
+  wanted = cancellation_of(new.shipment, new.items)
+  database.write(request, caller, (state, tx) => {
+    var sale = access.own_sale(state, access.writer_for(tx), id)
+    earlier_refunds = sale.fulfillment.refunds.size
+    goods = sale.cancel(wanted, tx.now)
+
+    // This is tested after the cancellation, whose own refusals come first.
+    if wanted is :units(_, _) and earlier_refunds >= max_own_refunds {
+      fail error.conflict("Only whole shipments can be cancelled now.", code: "too_many_refunds")
+    }
+
+    restocking.put_back(edit state.shop, goods)
+    save(edit state, sale)
+  })
+}
+
+fn cancel_any(manager: Staff<Text>, request: Request, id: Str, new: AnyCancellation) -> Response {
+  wanted = cancellation_of(new.shipment, new.items)
+  database.write(request, manager, (state, tx) => {
+    var sale = access.sale_for_manager(state, manager, id)
+    goods = sale.cancel(wanted, tx.now)
+    if new.restock { restocking.put_back(edit state.shop, goods) }
     save(edit state, sale)
   })
 }

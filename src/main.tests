@@ -4,8 +4,8 @@ import server/request_search
 import server/scenarios { anonymous, day, wait }
 import server/two_worlds
 import ./scenes {
-  add, answer, confirm, get_ready, give_card, log_in, move_to, open_shop, sign_up, waiting_at,
-  with_server,
+  add, answer, cancel, confirm, get_ready, give_card, log_in, move_to, open_shop, sign_up,
+  waiting_at, with_server,
 }
 
 with scenarios
@@ -17,11 +17,16 @@ fn set_up_customer(name: Str) -> Customer {
   sent = "/manage/orders/{shopper.post("/orders", "").text_at("id")}"
   dispatch = `{"shipment":"north.parcel","items":{"wine":1},"tracking":"RM1"}`
   expect manager.post("{sent}/dispatches", dispatch).status() == 200
-  returned = `{"shipment":"north.parcel","items":{"wine":1},"restock":true}`
-  expect manager.post("{sent}/returns", returned).status() == 200
+  one_bottle = `{"shipment":"north.parcel","items":{"wine":1},"restock":true}`
+  expect manager.post("{sent}/returns", one_bottle).status() == 200
 
   _ = get_ready(shopper)
-  expect shopper.post("/orders", "").status() == 201
+  for sku in ["mug", "wine"] { _ = add(shopper, sku, 3) }
+  _ = confirm(shopper)
+  waiting = "/orders/{shopper.post("/orders", "").text_at("id")}"
+  one_of_each = `{"shipment":"north.parcel","items":{"mug":1,"wine":1}`
+  expect cancel(manager, "/manage{waiting}", one_of_each + `,"restock":false}`).status() == 200
+  expect cancel(shopper, waiting, one_of_each + "}").status() == 200
   expect waiting_at(manager, "north").status() == 200
   _ = get_ready(shopper)
 

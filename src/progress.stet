@@ -62,7 +62,9 @@ pub fn units_from(shipments: [Consignment], warehouse: Code, sku: Code) -> Int {
   shipments.sum(each => if each.warehouse == warehouse { units_of(each.kept, sku) } else { 0 })
 }
 
-// The charge is the quote's total.
+// The refunds are no more than the charge, which is the quote's total. They're all of it once the
+// whole order is cancelled.
 pub fn Progress.is_within_charge(self) -> Bool {
-  @after.refunds.sum(refund => refund.cents) <= @order.quote.total_cents
+  (refunded, charged) = (@after.refunds.sum(refund => refund.cents), @order.quote.total_cents)
+  if @after.is_all_cancelled(@order.quote) { refunded == charged } else { refunded <= charged }
 }

@@ -17,5 +17,12 @@ pub fn due_for(quote: Quote, fulfillment: Fulfillment) -> Due {
     tax_cents += tax
   }
 
+  for at, shipment in quote.shipments {
+    if fulfillment.shipments[at].status() is :cancelled {
+      cents += shipment.price_cents + shipment.tax_cents
+      tax_cents += shipment.tax_cents
+    }
+  }
+
   Due { cents, tax_cents }
 }

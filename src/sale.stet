@@ -21,6 +21,20 @@ pub fn Sale.dispatch(edit self, shipment: Str, packed: Items, tracking: Tracking
   @fulfillment.shipments[at].dispatch = Dispatch { items, tracking, sent_at: now }
 }
 
+pub type Cancellation = all_waiting | shipment(Text) | units(Text, Items)
+
+pub fn Sale.cancel(edit self, wanted: Cancellation, now: Moment) -> List<Goods> {
+  was_due = due_for(@order.quote, @fulfillment)
+  goods: List<Goods> = match wanted {
+    :all_waiting => @take_out_waiting()
+    :shipment(id) => [@take_out_whole(@find_waiting(id))]
+    :units(id, items) => [@take_out(@find_waiting(id), items)]
+  }
+
+  @add_refund(:cancellation, all_of(goods), was_due, now)
+  goods
+}
+
 // Refunds units of a shipment that was sent, or downloads if none is named.
 pub fn Sale.take_back(edit self, shipment: Text?, items: Items, now: Moment) -> List<Goods> {
   was_due = due_for(@order.quote, @fulfillment)
@@ -40,6 +54,24 @@ pub fn Sale.take_back(edit self, shipment: Text?, items: Items, now: Moment) -> 
   goods
 }
 
+fn Sale.take_out_waiting(edit self) -> List<Goods> {
+  var goods = List<Goods>()
+  for at in 0..@fulfillment.shipments.size {
+    if @fulfillment.shipments[at].status() is :waiting { goods.push(@take_out_whole(at)) }
+  }
+
+  if goods.is_empty() {
+    fail error.conflict("Nothing is waiting.", code: "not_waiting")
+  }
+
+  goods
+}
+
+fn Sale.take_out_whole(edit self, at: Int) -> Goods {
+  edit shipment = @fulfillment.shipments[at]
+  Goods { warehouse: shipment.warehouse, items: replace(edit shipment.kept, Map()) }
+}
+
 fn Sale.take_out(edit self, at: Int, items: Items) -> Goods {
   edit shipment = @fulfillment.shipments[at]
   shipment.kept = without(shipment.kept, items)
@@ -57,6 +89,17 @@ fn without(whole: Items, part: Items) -> Items {
   }
 
   left
+}
+
+fn all_of(goods: [Goods]) -> Items {
+  var items: Items = Map()
+  for batch in goods {
+    for sku, units in batch.items {
+      items[sku] = Quantity.of(units_of(items, sku) + units) else panic("they're from one line")
+    }
+  }
+
+  items
 }
 
 fn Sale.add_refund(edit self, reason: RefundReason, items: Items, was_due: Due, now: Moment) {

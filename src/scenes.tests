@@ -142,6 +142,10 @@ pub fn waiting_at(manager: TestClient, warehouse: Str, query: Str = "") -> Reply
   manager.get("/manage/warehouses/{warehouse}/shipments{query}")
 }
 
+pub fn cancel(shopper: TestClient, path: Str, body: Str = "\{}") -> Reply {
+  shopper.post("{path}/cancellations", body)
+}
+
 pub fn take_back(manager: TestClient, path: Str, body: Str) -> Reply {
   manager.post("/manage{path}/returns", body)
 }

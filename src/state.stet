@@ -182,7 +182,10 @@ pub State is saved_state.Stored {
     tx.guard_rule("a unit is refunded once, as it leaves the order", refunds_once)
 
     within_charge = all_progress(before, after, step => step.is_within_charge())
-    tx.guard_rule("an order's refunds are no more than its charge", within_charge)
+    tx.guard_rule(
+      "refunds are within the charge, and all of it for a cancelled order",
+      within_charge,
+    )
 
     restocks_once = all_progress(before, after, step => {
       stock.all_changes(before.shop.stock, ((sku, warehouse), old_units, new_units) => {
@@ -206,8 +209,9 @@ pub State is saved_state.Stored {
 
     may_move_stock = tx.role >= manager_role
       or has_new_order
+      or not all_progress(before, after, _ => false)
       or stock.all_changes(before.shop.stock, (_, _, _) => false)
-    tx.guard_rule("only the manager or an order moves stock", may_move_stock)
+    tx.guard_rule("only the manager, an order or its cancellation moves stock", may_move_stock)
 
     within_uses = coupon_uses.all_changes(before.shop.coupon_uses, (code, old_uses, new_uses) => {
       coupon = coupons.get(code) else return new_uses is none

@@ -444,3 +444,43 @@ test "stock comes back only as it leaves an order, to its own warehouse" {
 
   expect is_kept == (sku == "mug" and warehouse == "north" and units == 1)
 }
+
+test "a shopper cancels only her own order, and all of it refunds just the charge" {
+  (user_id, cents) = (each("ann", "bo", "manager"), each(999, 1000, 1001))
+  is_kept = is_allowed_from(ordered_state(), user_id, state => {
+    refund_mug(edit state, cents)
+    state.shop.stock.put(("mug", "north"), 5)
+  })
+
+  expect is_kept == (user_id != "bo" and cents == 1000)
+}
+
+test "a cancellation lets a shopper move no other stock" {
+  expect not is_allowed_from(ordered_state(), "ann", state => {
+    refund_mug(edit state)
+    state.shop.stock.put(each(("mug", "north"), ("mug", "south")), 6)
+  })
+}
+
+test "no unit is both sent and cancelled" {
+  expect not is_allowed_from(ordered_state(), "manager", state => {
+    refund_mug(edit state)
+    send_mugs(edit state, 1)
+  })
+
+  var cancelled = ordered_state()
+  refund_mug(edit cancelled)
+  expect not is_allowed_from(cancelled, "manager", state => send_mugs(edit state, each(0, 1)))
+}
+
+test "a change is to at most one order" {
+  var before = ordered_state()
+  save_order(edit before, "2", quote_for_mug(1000))
+  expect not is_allowed_from(before, "manager", state => {
+    send_mugs(edit state, 1)
+    state.fulfillments.put(
+      ("ann", "2"),
+      state.fulfillments.get(("ann", "1")) else panic("it's there"),
+    )
+  })
+}

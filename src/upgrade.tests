@@ -1,7 +1,9 @@
 // Opens data that the program wrote before it tracked shipments. That has Ann's small order in the
 // taxed pottery, and a zone and a tax rate for the prefix PA209.
 import server/scenarios { TestClient }
-import ./scenes { conflict_in, last_refund, log_in, stock_of, take_back, waiting_at, with_files }
+import ./scenes {
+  cancel, conflict_in, last_refund, log_in, stock_of, take_back, waiting_at, with_files,
+}
 
 with scenarios
 
@@ -38,9 +40,10 @@ test "an older order's shipments count as sent" {
   })
 }
 
-test "an older order's goods can be returned, once" {
+test "an older order's goods can't be cancelled, but can be returned once" {
   with_older_data((manager, path) => {
     (before, pot) = (manager.get("/manage{path}"), `{"shipment":"south.parcel","items":{"pot":1}}`)
+    expect conflict_in(cancel(manager, "/manage{path}")) == "not_waiting"
     returned = take_back(manager, path, pot)
     expect last_refund(returned) == (1920, 320) and stock_of(manager, "pot", "south") == 10
     expect returned.json_at("shipments") == before.json_at("shipments")
