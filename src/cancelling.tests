@@ -1,8 +1,9 @@
 // A shopper or the manager cancels what hasn't been sent.
-import server/scenarios { wait }
+import server/scenarios { TestClient, wait }
 import ./scenes {
-  add, cancel, conflict_in, dispatch_mugs, enter, in_taxed_pottery, last_refund, pay, pick,
-  place_large_order, place_small_order, sign_up, stock_of, take_back, waiting_at,
+  add, answer, cancel, move_to, steps_in, conflict_in, dispatch_mugs, enter, in_taxed_pottery,
+  last_refund, pay, pick, place_large_order, place_small_order, sign_up, stock_of, take_back,
+  waiting_at,
 }
 
 with scenarios
@@ -10,6 +11,10 @@ with scenarios
 const north = `{"shipment":"north.parcel"}`
 
 fn mugs(units: Int) -> Text { `{"shipment":"north.parcel","items":{"mug":` + "{units}}}" }
+
+fn uses_of_coupon(manager: TestClient) -> Int {
+  manager.get("/manage/coupons").int_at("items.0.uses")
+}
 
 test "she cancels a mug, and then the rest of its shipment with its delivery" {
   in_taxed_pottery((manager, ann) => {
@@ -62,7 +67,7 @@ test "with all else refunded, she has paid for just the delivery that was made" 
     expect conflict_in(cancel(ann, path)) == "not_waiting"
     expect last_refund(take_back(manager, path, mugs(3))).0 == 3000
     expect last_refund(take_back(manager, path, `{"items":{"book":1}}`)).0 == 1000
-    expect manager.get("/manage/coupons").int_at("items.0.uses") == 1
+    expect uses_of_coupon(manager) == 1
   })
 }
 
@@ -129,5 +134,65 @@ test "after 100 refunds, a shopper can cancel only whole shipments" {
 
     expect cancel(manager, "/manage{path}", mugs(1)).int_at("refunds.size") == 101
     expect last_refund(cancel(ann, path, each(north, "\{}"))) == (3480, 580)
+  })
+}
+
+test "cancelling a whole order refunds its charge, and frees its stock and its coupon" {
+  in_taxed_pottery((manager, ann) => {
+    (path, bea) = (place_small_order(ann), sign_up("bea"))
+    _ = add(bea, "mug", 1)
+    before = answer(bea, "coupon", `{"code":"hello"}`)
+    expect before.text_at("steps.0.status") == "open"
+      and before.text_at("coupon_problem") == "used_up"
+    anns_checkout = add(ann, "pot", 2)
+
+    order = cancel(ann, path)
+    expect order.int_at("refunds.size") == 1 and last_refund(order) == (6360, 1060)
+    expect order.json_at("refunds.0.items") == `{"mug":3,"pot":1}`
+    expect stock_of(manager, "mug", "north") == 3 and stock_of(manager, "pot", "south") == 10
+    expect uses_of_coupon(manager) == 0
+
+    after = bea.get("/checkout")
+    expect after.text_at("steps.0.status") == "done" and after.json_at("coupon_problem") == "null"
+    expect ann.get("/checkout").body == anns_checkout.body
+  })
+}
+
+test "a coupon that was deleted gets no use back, even if it's entered again" {
+  in_taxed_pottery((manager, ann) => {
+    (path, bea) = (place_small_order(ann), sign_up("bea"))
+    expect manager.delete("/manage/coupons/hello").status() == 204
+    if each(true, false) {
+      expect last_refund(cancel(ann, path)).0 == 6360
+      expect manager.get("/manage/coupons").int_at("items.size") == 0
+      return
+    }
+
+    enter(manager, "coupons/hello", `{"discount":{"cents":1000},"max_uses":1}`)
+    _ = add(bea, "pot", 1)
+    _ = move_to(bea, "GB", "N1 9GU")
+    _ = pick(bea, "south.parcel", "post")
+    _ = answer(bea, "coupon", `{"code":"hello"}`)
+    beas_path = pay(bea)
+    expect last_refund(cancel(ann, path)).0 == 6360 and uses_of_coupon(manager) == 1
+    expect last_refund(cancel(bea, beas_path)).0 == 1680 and uses_of_coupon(manager) == 0
+  })
+}
+
+test "a coupon that was edited gets its use back with the last unit, even if that's written off" {
+  in_taxed_pottery((manager, ann) => {
+    path = place_small_order(ann)
+    enter(manager, "coupons/hello", `{"discount":{"cents":5},"max_uses":0}`)
+    expect cancel(ann, path, north).status() == 200 and uses_of_coupon(manager) == 1
+    expect cancel(manager, "/manage{path}", `{"restock":false}`).status() == 200
+    expect uses_of_coupon(manager) == 0
+  })
+}
+
+test "an order with a download keeps its use, since that can only be returned" {
+  in_taxed_pottery((manager, ann) => {
+    path = place_large_order(ann)
+    expect last_refund(take_back(manager, path, `{"items":{"book":1}}`)).0 == 1000
+    expect last_refund(cancel(ann, path)).0 == 6560 and uses_of_coupon(manager) == 1
   })
 }

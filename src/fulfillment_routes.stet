@@ -80,6 +80,7 @@ fn cancel_own(caller: SignedIn<Text>, request: Request, id: Str, new: OwnCancell
     }
 
     restocking.put_back(edit state.shop, goods)
+    restocking.give_back_use(edit state.shop, sale)
     save(edit state, sale)
   })
 }
@@ -90,6 +91,7 @@ fn cancel_any(manager: Staff<Text>, request: Request, id: Str, new: AnyCancellat
     var sale = access.sale_for_manager(state, manager, id)
     goods = sale.cancel(wanted, tx.now)
     if new.restock { restocking.put_back(edit state.shop, goods) }
+    restocking.give_back_use(edit state.shop, sale)
     save(edit state, sale)
   })
 }

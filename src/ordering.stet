@@ -76,7 +76,8 @@ pub fn place_order(edit state: State, edit tx: Tx) -> (Text, Order) {
   }
 
   taxed_at = checkout.taxed_at(ships: not quote.shipments.is_empty())
-  order = Order { placed_at: tx.now, quote, taxed_at }
+  coupon_deletions = if quote.coupon is some(code) { state.shop.deletions_of(code) } else { 0 }
+  order = Order { placed_at: tx.now, quote, taxed_at, coupon_deletions }
   access.add_order(edit state, shopper, id, order)
   checkout.start_over()
   access.save_checkout(edit state, shopper, checkout)

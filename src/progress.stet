@@ -3,6 +3,7 @@
 import ./catalog { Code, Items, units_of }
 import ./fulfillment { Consignment, Fulfillment }
 import ./quote { Order }
+import ./shop { Shop }
 
 pub data Progress { shopper: Text, order: Order, before: Fulfillment, after: Fulfillment }
 
@@ -67,4 +68,12 @@ pub fn units_from(shipments: [Consignment], warehouse: Code, sku: Code) -> Int {
 pub fn Progress.is_within_charge(self) -> Bool {
   (refunded, charged) = (@after.refunds.sum(refund => refund.cents), @order.quote.total_cents)
   if @after.is_all_cancelled(@order.quote) { refunded == charged } else { refunded <= charged }
+}
+
+// This cancels the last of an order that used this coupon, and not an earlier one with its code.
+pub fn Progress.frees_use_of(self, code: Code, shop: Shop) -> Bool {
+  @order.quote.coupon == code
+    and @order.coupon_deletions == shop.deletions_of(code)
+    and @after.is_all_cancelled(@order.quote)
+    and not @before.is_all_cancelled(@order.quote)
 }

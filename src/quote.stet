@@ -25,6 +25,9 @@ pub data Order {
 
   // It's outside the quote, since she doesn't confirm it. Older orders didn't record it.
   taxed_at: Place? = none,
+
+  // How often its coupon's code had been deleted when it was placed.
+  coupon_deletions: Size = 0,
 }
 
 pub data PricedLine is Json {

@@ -16,6 +16,9 @@ pub type Shop {
 
   // These are apart from the coupons, so that editing a coupon doesn't reset its count.
   pub coupon_uses: store.Table<Code, Size> = store.Table(),
+
+  // How often each code has been deleted, which tells a coupon from an earlier one with its code.
+  pub coupon_deletions: store.Table<Code, Size> = store.Table(),
 }
 
 pub Shop is store.Tables
@@ -31,6 +34,8 @@ pub fn Shop.stock_at(self, sku: Code, warehouse: Code) -> StockLevel {
 }
 
 pub fn Shop.uses_of(self, coupon: Code) -> Size { @coupon_uses.get(coupon) else 0 }
+
+pub fn Shop.deletions_of(self, coupon: Code) -> Size { @coupon_deletions.get(coupon) else 0 }
 
 // The zone with the narrowest area that has this place in it.
 pub fn Shop.zone_at(self, place: Place) -> Zone? {

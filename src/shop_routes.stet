@@ -184,6 +184,7 @@ fn delete_coupon(manager: Staff<Text>, request: Request, code: Code) -> Response
     if not state.shop.coupons.has(code) { fail error.not_found() }
     state.shop.coupons.remove(code)
     state.shop.coupon_uses.remove(code)
+    state.shop.coupon_deletions.put(code, state.shop.deletions_of(code) + 1)
     http.empty(204)
   })
 }

@@ -63,12 +63,13 @@ pub State is saved_state.Stored {
   fn rules(before: State, after: State, edit tx: Tx) {
     // A new table won't compile until it's listed here.
     State { shop, checkouts, orders, charges, fulfillments } = after
-    Shop { products, stock, zones, tax_rates, coupons, coupon_uses } = shop
+    Shop { products, stock, zones, tax_rates, coupons, coupon_uses, coupon_deletions } = shop
 
     is_shop_untouched = products.all_changes(before.shop.products, (_, _, _) => false)
       and zones.all_changes(before.shop.zones, (_, _, _) => false)
       and tax_rates.all_changes(before.shop.tax_rates, (_, _, _) => false)
       and coupons.all_changes(before.shop.coupons, (_, _, _) => false)
+      and coupon_deletions.all_changes(before.shop.coupon_deletions, (_, _, _) => false)
     tx.guard_rule("only the manager changes the shop", tx.role >= manager_role or is_shop_untouched)
 
     products_stay = products.all_changes(before.shop.products, (sku, _, _) => products.has(sku))
@@ -216,7 +217,11 @@ pub State is saved_state.Stored {
     within_uses = coupon_uses.all_changes(before.shop.coupon_uses, (code, old_uses, new_uses) => {
       coupon = coupons.get(code) else return new_uses is none
       uses = new_uses else 0
-      uses == (old_uses else 0) + 1 and uses <= (coupon.max_uses else uses)
+      if uses == (old_uses else 0) - 1 {
+        not all_progress(before, after, step => not step.frees_use_of(code, before.shop))
+      } else {
+        uses == (old_uses else 0) + 1 and uses <= (coupon.max_uses else uses)
+      }
     })
 
     kept_within_uses =
@@ -231,6 +236,14 @@ pub State is saved_state.Stored {
 
     kept_counts_its_use = tx.keeps_rule("an order counts a use of its coupon", counts_its_use)
     proved require kept_counts_its_use
+
+    // Without this, a cancellation could give a use to a later coupon with the same code.
+    counts_deletions = coupons.all_changes(before.shop.coupons, (code, _, coupon) => {
+      coupon is not none or shop.deletions_of(code) == before.shop.deletions_of(code) + 1
+    })
+
+    kept_counts_deletions = tx.keeps_rule("deleting a coupon is counted", counts_deletions)
+    proved require kept_counts_deletions
 
     tx.guard_rule(
       "a shopper has at most 10,000 orders",

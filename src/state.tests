@@ -484,3 +484,32 @@ test "a change is to at most one order" {
     )
   })
 }
+
+test "a use comes back only with the last unit of an order, and not to a later coupon" {
+  (is_cancelled, deletions, uses) = (each(true, false), each(0, 1), each(0, 1))
+  var before = first_state()
+  save_order(edit before, "1", Quote { ..quote_for_mug(1000), coupon: "once" })
+  before.shop.coupon_uses.put("once", 2)
+  before.shop.coupon_deletions.put("once", deletions)
+  if not is_cancelled { send_mugs(edit before, 1) }
+  is_kept = is_allowed_from(before, "manager", state => {
+    refund_mug(edit state)
+    state.shop.coupon_uses.put("once", uses)
+  })
+
+  expect is_kept == (is_cancelled and deletions == 0 and uses == 1)
+  expect not is_allowed_from(before, "manager", state => state.shop.coupon_uses.put("once", 1))
+  expect not is_allowed_from(before, "manager", state => {
+    refund_mug(edit state)
+    state.shop.coupon_uses.put("spent", 0)
+  })
+}
+
+test "deleting a coupon is counted, and only the manager does so" {
+  expect not is_allowed("manager", state => state.shop.coupons.remove("once"))
+  expect not is_allowed("ann", state => state.shop.coupon_deletions.put("once", 1))
+  expect is_allowed("manager", state => {
+    state.shop.coupons.remove("once")
+    state.shop.coupon_deletions.put("once", 1)
+  })
+}
