@@ -1,9 +1,11 @@
-// Requests that arrive together, and crashes in the middle of an order. `simulate` runs each of
-// these in many orders, and with `only: []` it adds no faults.
+// Requests that arrive together, and crashes in the middle of an order or a refund. `simulate` runs
+// each of these in many orders, and with `only: []` it adds no faults.
 import tasks
 import server/scenarios { TestClient }
 import ./scenes {
-  add, answer, confirm, enter, get_ready, give_card, open_shop, sign_up, with_server,
+  add, answer, cancel, confirm, conflict_in, dispatch_mugs, enter, get_ready, give_card,
+  in_taxed_pottery, last_refund, open_shop, place_small_order, sign_up, stock_of, take_back,
+  with_server,
 }
 
 with scenarios
@@ -105,5 +107,67 @@ test "two edits of a coupon that arrive together each keep the other's limit" {
     }))
 
     expect manager.get("/manage/coupons").contains(`"minimum_cents":7,"max_uses":3}`)
+  })
+}
+
+test "a mug that's cancelled as it's being sent is either cancelled or sent" {
+  in_taxed_pottery((manager, ann) => {
+    path = place_small_order(ann)
+    (sent, cancelled) = simulate(
+      only: [],
+      () => tasks.all(
+        () => dispatch_mugs(manager, path, 3),
+        () => cancel(ann, path, `{"shipment":"north.parcel","items":{"mug":1}}`),
+      ),
+    )
+
+    if sent.status() == 200 {
+      expect conflict_in(cancelled) == "not_waiting" and ann.get(path).body == sent.body
+      expect sent.int_at("refunds.size") == 0 and stock_of(manager, "mug", "north") == 0
+    } else {
+      expect conflict_in(sent) == "shipment_changed" and ann.get(path).body == cancelled.body
+      expect last_refund(cancelled).0 == 960 and stock_of(manager, "mug", "north") == 1
+    }
+  })
+}
+
+test "an order that she and the manager both cancel comes back once" {
+  in_taxed_pottery((manager, ann) => {
+    path = place_small_order(ann)
+    (hers, managers) = simulate(
+      only: [],
+      () => tasks.all(() => cancel(ann, path), () => cancel(manager, "/manage{path}")),
+    )
+
+    expect [hers.status(), managers.status()].sorted() == [200, 409]
+    expect ann.get(path).int_at("refunds.size") == 1 and last_refund(ann.get(path)).0 == 6360
+    expect stock_of(manager, "mug", "north") == 3 and stock_of(manager, "pot", "south") == 10
+    expect manager.get("/manage/coupons").int_at("items.0.uses") == 0
+  })
+}
+
+test "two returns that arrive together can't take back the same mug" {
+  in_taxed_pottery((manager, ann) => {
+    path = place_small_order(ann)
+    _ = dispatch_mugs(manager, path, 3)
+    statuses = simulate(only: [], () => tasks.map_index(2, _ => {
+      take_back(manager, path, `{"shipment":"north.parcel","items":{"mug":2}}`).status()
+    }))
+
+    expect statuses.sorted() == [200, 409] and stock_of(manager, "mug", "north") == 2
+    expect ann.get(path).int_at("refunds.size") == 1 and last_refund(ann.get(path)).0 == 1920
+  })
+}
+
+test "whatever fails, a cancellation that's tried again is refunded once and restocked once" {
+  in_taxed_pottery((manager, ann) => {
+    path = place_small_order(ann)
+    keyed = ann.with_header("idempotency-key", "one-mug")
+    one_mug = `{"shipment":"north.parcel","items":{"mug":1}}`
+    first = simulate(() => cancel(keyed, path, one_mug))
+    if first.end is :status(200) { expect ann.get(path).body == first.body }
+
+    expect last_refund(cancel(keyed, path, one_mug)).0 == 960
+    expect ann.get(path).int_at("refunds.size") == 1 and stock_of(manager, "mug", "north") == 1
   })
 }

@@ -36,7 +36,11 @@ test "a download is refunded once, and moves no stock" {
     path = place_large_order(ann)
     enter(manager, "products/book", `{"name":"Book","kind":"parcel","price_cents":1}`)
     stock = manager.get("/manage/stock")
-    expect last_refund(take_back(manager, path, one_book)) == (1000, 167)
+    keyed = manager.with_header("idempotency-key", "book")
+    for _ in 0..2 {
+      expect last_refund(take_back(keyed, path, one_book)) == (1000, 167)
+    }
+
     expect conflict_in(take_back(manager, path, one_book)) == "too_many_units"
     expect manager.get("/manage/stock").body == stock.body
   })

@@ -18,7 +18,9 @@ test "a shipment is sent once, and stays so after a restart" {
     expect north.json_at("items.0.address") == ann.get("/checkout").json_at("address")
     expect north.json_at("items.0.items") == `{"mug":3}`
 
-    sent = dispatch_mugs(manager, path, 3)
+    keyed = manager.with_header("idempotency-key", "packed")
+    sent = dispatch_mugs(keyed, path, 3)
+    expect dispatch_mugs(keyed, path, 3).body == sent.body
     expect sent.status() == 200 and sent.is_time_near("shipments.0.sent_at", 0s)
     expect sent.text_at("shipments.0.status") == "sent"
     expect sent.text_at("shipments.0.tracking") == "RM1"
