@@ -1,6 +1,6 @@
 // Runs the largest order that the limits allow through the built server: 100 lines of 999 units at
 // the highest price, with each line divided among 100 warehouses. Then it kills the server, to see
-// that the order is really on the disk.
+// that the order is really on the disk. Lastly it sends, takes back or cancels all of that order.
 //
 // It starts in an empty folder, with the program's path in PROGRAM and its address in URL.
 import exec
@@ -122,19 +122,54 @@ fn check_out(shopper: web.Client) {
 }
 
 data Charge is Json { cents: Int }
-data Order is Json { charge: Charge }
+data Shipment is Json { id: Text, items: Map<Text, Int> }
+data Refund is Json { cents: Int }
+
+data Order is Json { id: Text, charge: Charge, shipments: List<Shipment>, refunds: List<Refund> }
+
 data Orders is Json { items: List<Order> }
+
+fn post_timed(client: web.Client, path: Url, body: Str, name: Str) -> Order {
+  started = Clock.monotonic()
+  order = client.post_json<Order>(path, body)
+  Console.print("the largest {name} took {Clock.monotonic() - started}")
+  order
+}
+
+// The first shipment is sent and returned, and she cancels the other 99.
+fn refund_all(manager: web.Client, shopper: web.Client, order: Order) {
+  Shipment { id, items } = order.shipments[0]
+  if not manager.get_json<json.RawJson>("/manage/warehouses/{code(0)}/shipments")
+      .text()
+      .contains(id) {
+    panic("the shipment isn't in its warehouse's list")
+  }
+
+  packed = json.object().put("shipment", id).put("items", items).put("tracking", "é".repeat(120))
+  _ = post_timed(manager, "/manage/orders/{order.id}/dispatches", packed.finish(), "dispatch")
+  returned = json.object().put("shipment", id).put("items", items).finish()
+  _ = post_timed(manager, "/manage/orders/{order.id}/returns", returned, "return")
+  refunds = post_timed(shopper, "/orders/{order.id}/cancellations", "\{}", "cancellation").refunds
+
+  delivery = 2 * (1 + items.values().sum()) * highest_price
+  if refunds.sum(refund => refund.cents) != expected_total - delivery {
+    panic("the refunds aren't the charge less the delivery that was made")
+  }
+}
 
 fn main() {
   url = settings.url("URL") else panic("URL isn't set")
   var server = start()
-  fill_shop(signed_in(url, "/login", "manager"))
+  manager = signed_in(url, "/login", "manager")
+  fill_shop(manager)
   shopper = signed_in(url, "/join", "ann")
   check_out(shopper)
 
   _ = exec.stop(server, :kill, 0s)
   server = start()
-  charged = shopper.get_json<Orders>("/orders").items.map(order => order.charge.cents)
+  orders = shopper.get_json<Orders>("/orders").items
+  charged = orders.map(order => order.charge.cents)
   if charged != [expected_total] { panic("the order is lost, or its charge is wrong") }
+  refund_all(manager, shopper, orders[0])
   if exec.stop(server, :term, 10s) is not :exited(0) { panic("the server didn't stop cleanly") }
 }
