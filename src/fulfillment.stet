@@ -3,6 +3,8 @@
 import json { Json }
 import ./catalog { Code, Items, units_of }
 import ./money { Cents }
+import ./progress
+import ./promises
 import ./quote { Quote }
 import ./zones { ShippedKind, shipment_id }
 
@@ -48,15 +50,23 @@ pub data Fulfillment {
 
 // How many units of a product haven't been cancelled or returned.
 pub fn Fulfillment.units_kept(self, sku: Code) -> Int {
+  claim result == promises.units_kept(self, sku)
+
   @shipments.sum(shipment => units_of(shipment.kept, sku)) + units_of(@downloads, sku)
 }
 
 // A download can't be cancelled, so this is never true of an order that has one.
 pub fn Fulfillment.is_all_cancelled(self, quote: Quote) -> Bool {
+  claim result
+    == (quote.downloads.is_empty()
+      and every at in 0..@shipments.size { promises.is_cancelled(self, at) })
+
   quote.downloads.is_empty() and @shipments.all(shipment => shipment.status() is :cancelled)
 }
 
 pub fn of_new_order(quote: Quote) -> Fulfillment {
+  claim progress.is_new(quote, result)
+
   shipments = quote.shipments.map(shipment => {
     Consignment { warehouse: shipment.warehouse, kind: shipment.kind, kept: shipment.items }
   })
@@ -66,6 +76,9 @@ pub fn of_new_order(quote: Quote) -> Fulfillment {
 
 // Orders were once saved with no fulfillment. Their shipments count as sent.
 pub fn of_older_order(quote: Quote) -> Fulfillment {
+  claim progress.is_whole(quote, result)
+  claim every shipment in result.shipments { shipment.dispatch is not none }
+
   shipments = quote.shipments.map(shipment => Consignment {
     warehouse: shipment.warehouse,
     kind: shipment.kind,

@@ -9,7 +9,7 @@ import ./fulfillment { Tracking }
 import ./order_view { view_of }
 import ./packing
 import ./paging { Wanted }
-import ./restocking
+import ./refunding
 import ./sale { Cancellation, Sale }
 import ./state { State, database }
 
@@ -65,22 +65,11 @@ fn cancellation_of(shipment: Text?, items: SomeItems?) -> Cancellation {
   }
 }
 
-const max_own_refunds = 100
-
 fn cancel_own(caller: SignedIn<Text>, request: Request, id: Str, new: OwnCancellation) -> Response {
   wanted = cancellation_of(new.shipment, new.items)
   database.write(request, caller, (state, tx) => {
     var sale = access.own_sale(state, access.writer_for(tx), id)
-    earlier_refunds = sale.fulfillment.refunds.size
-    goods = sale.cancel(wanted, tx.now)
-
-    // This is tested after the cancellation, whose own refusals come first.
-    if wanted is :units(_, _) and earlier_refunds >= max_own_refunds {
-      fail error.conflict("Only whole shipments can be cancelled now.", code: "too_many_refunds")
-    }
-
-    restocking.put_back(edit state.shop, goods)
-    restocking.give_back_use(edit state.shop, sale)
+    refunding.cancel(edit state.shop, edit sale, wanted, :shopper, tx.now)
     save(edit state, sale)
   })
 }
@@ -89,9 +78,7 @@ fn cancel_any(manager: Staff<Text>, request: Request, id: Str, new: AnyCancellat
   wanted = cancellation_of(new.shipment, new.items)
   database.write(request, manager, (state, tx) => {
     var sale = access.sale_for_manager(state, manager, id)
-    goods = sale.cancel(wanted, tx.now)
-    if new.restock { restocking.put_back(edit state.shop, goods) }
-    restocking.give_back_use(edit state.shop, sale)
+    refunding.cancel(edit state.shop, edit sale, wanted, :manager(new.restock), tx.now)
     save(edit state, sale)
   })
 }
@@ -102,8 +89,7 @@ NewReturn is Json { null_is_none = false }
 fn take_back(manager: Staff<Text>, request: Request, id: Str, new: NewReturn) -> Response {
   database.write(request, manager, (state, tx) => {
     var sale = access.sale_for_manager(state, manager, id)
-    goods = sale.take_back(new.shipment, new.items, tx.now)
-    if new.restock { restocking.put_back(edit state.shop, goods) }
+    refunding.take_back(edit state.shop, edit sale, new.shipment, new.items, new.restock, tx.now)
     save(edit state, sale)
   })
 }

@@ -7,6 +7,7 @@ import ./answers
 import ./catalog { Code, StockLevel, units_of }
 import ./checkout { Payment }
 import ./processor { Charge }
+import ./progress
 import ./promises
 import ./quote { Order, Quote, Shipment }
 import ./review { agreed_quote, review_of }
@@ -43,6 +44,15 @@ pub fn place_order(edit state: State, edit tx: Tx) -> (Text, Order) {
   // It takes each unit from the warehouse that sends it, and moves no other stock.
   claim if succeeds {
     promises.has_sent(state.shop, old state.shop, result.1.quote)
+  }
+
+  // All of it is waiting to be sent.
+  claim if succeeds {
+    state.fulfillments.row((tx.user_id, result.0)) is not none
+      and progress.is_new(
+        result.1.quote,
+        access.own_sale(state, access.writer_for(tx), result.0).fulfillment,
+      )
   }
 
   // It uses up her confirmation, and leaves her details for next time.

@@ -1,9 +1,29 @@
 // What one change may do to an order once it's placed. `State.rules` holds every route to these.
 // They don't call the code that makes the change, so that a slip there can't excuse itself.
-import ./catalog { Code, Items, units_of }
+import server/store
+import ./catalog { Code, Items, StockLevel, units_of }
 import ./fulfillment { Consignment, Fulfillment }
-import ./quote { Order }
+import ./promises
+import ./quote { Order, Quote }
 import ./shop { Shop }
+
+pub type Stock = store.Table<(Code, Code), StockLevel>
+
+// It has all that the quote does, and nothing has been refunded.
+pub fn is_whole(quote: Quote, fulfillment: Fulfillment) -> Bool {
+  fulfillment.refunds.is_empty()
+    and fulfillment.downloads == quote.downloads
+    and fulfillment.shipments.size == quote.shipments.size
+    and every i, shipment in fulfillment.shipments {
+      shipment.warehouse == quote.shipments[i].warehouse
+        and shipment.kind == quote.shipments[i].kind
+        and shipment.kept == quote.shipments[i].items
+    }
+}
+
+pub fn is_new(quote: Quote, fulfillment: Fulfillment) -> Bool {
+  is_whole(quote, fulfillment) and fulfillment.shipments.all(shipment => shipment.dispatch is none)
+}
 
 pub data Progress { shopper: Text, order: Order, before: Fulfillment, after: Fulfillment }
 
@@ -54,12 +74,32 @@ pub fn Progress.refunds_what_left(self) -> Bool {
 
 fn Progress.units_gone(self, sku: Code) -> Int { @before.units_kept(sku) - @after.units_kept(sku) }
 
+// Stock moves only by the units that have left the order, at the warehouse that they came from.
+pub fn Progress.restocks_once(self, before: Stock, after: Stock) -> Bool {
+  // This spares the routes' proofs from going through the stock.
+  claim if identical(after, before) or @is_restocked(before, after) { result }
+
+  after.all_changes(before, ((sku, warehouse), old_units, new_units) => {
+    (new_units else 0) - (old_units else 0) == @units_gone_from(warehouse, sku)
+  })
+}
+
+pub spec fn Progress.is_restocked(self, before: Stock, after: Stock) -> Bool {
+  opaque
+  every sku: Code {
+    every warehouse: Code {
+      (after.row((sku, warehouse)) else 0)
+        == (before.row((sku, warehouse)) else 0) + @units_gone_from(warehouse, sku)
+    }
+  }
+}
+
 // How many units of a product have left one warehouse's shipments.
 pub fn Progress.units_gone_from(self, warehouse: Code, sku: Code) -> Int {
   units_from(@before.shipments, warehouse, sku) - units_from(@after.shipments, warehouse, sku)
 }
 
-pub fn units_from(shipments: [Consignment], warehouse: Code, sku: Code) -> Int {
+fn units_from(shipments: [Consignment], warehouse: Code, sku: Code) -> Int {
   shipments.sum(each => if each.warehouse == warehouse { units_of(each.kept, sku) } else { 0 })
 }
 
@@ -76,4 +116,9 @@ pub fn Progress.frees_use_of(self, code: Code, shop: Shop) -> Bool {
     and @order.coupon_deletions == shop.deletions_of(code)
     and @after.is_all_cancelled(@order.quote)
     and not @before.is_all_cancelled(@order.quote)
+}
+
+// Each operation on a sale claims this, which spares the routes' proofs from going through it.
+pub spec fn Progress.is_sound(self) -> Bool {
+  @goes_forward() and @refunds_what_left() and promises.stays_settled(@order.quote, @before, @after)
 }

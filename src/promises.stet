@@ -1,13 +1,17 @@
 // What the shop promises about an order, in terms of the stored rows and the shopper's answers.
 // These are only for claims. They call none of the code that they judge, so that one slip can't
 // change both.
+part proofs/promises
+
 import time
 import ./catalog { Code, Items, Kind, units_of }
 import ./checkout { Checkout, Deliveries, Holds }
 import ./coupons { Coupon }
+import ./fulfillment { Fulfillment }
 import ./money { is_share }
 import ./places { Address, Place }
-import ./quote { Quote, Shipment }
+import ./progress
+import ./quote { PricedLine, Quote, Shipment }
 import ./shop { Shop }
 import ./splitting { Load }
 import ./steps { age_on }
@@ -198,6 +202,53 @@ pub spec fn covered_total(quote: Quote, coupon: Coupon) -> Int {
 
 pub spec fn covered_part(coupon: Coupon, sku: Code, cents: Int) -> Int {
   if coupon.only_skus is some(skus) and not skus.has(sku) { 0 } else { cents }
+}
+
+// The refunds add up to just what's due for the units that have been cancelled or returned, and for
+// the deliveries that have been cancelled.
+pub spec fn is_settled(quote: Quote, fulfillment: Fulfillment) -> Bool {
+  opaque
+  adds_up(quote)
+    and fulfillment.shipments.size == quote.shipments.size
+    and (if quote.downloads.is_empty() { fulfillment.downloads.is_empty() })
+    and fulfillment.refunds.sum(refund => refund.tax_cents) == tax_due(quote, fulfillment)
+    and fulfillment.refunds.sum(refund => refund.cents)
+      == price_due(quote, fulfillment) + tax_due(quote, fulfillment)
+}
+
+pub spec fn stays_settled(quote: Quote, before: Fulfillment, after: Fulfillment) -> Bool {
+  if is_settled(quote, before) { is_settled(quote, after) }
+}
+
+pub spec fn price_due(quote: Quote, fulfillment: Fulfillment) -> Int {
+  quote.lines.sum(line => {
+    share_due(line.price_cents * line.quantity - line.discount_cents, line, fulfillment)
+  })
+    + range_list(0, quote.shipments.size).sum(at => {
+      if is_cancelled(fulfillment, at) { quote.shipments.get(at)?.price_cents else 0 } else { 0 }
+    })
+}
+
+pub spec fn tax_due(quote: Quote, fulfillment: Fulfillment) -> Int {
+  quote.lines.sum(line => share_due(line.tax_cents, line, fulfillment))
+    + range_list(0, quote.shipments.size).sum(at => {
+      if is_cancelled(fulfillment, at) { quote.shipments.get(at)?.tax_cents else 0 } else { 0 }
+    })
+}
+
+// An amount for a whole line, in proportion to the units that are gone, and rounded down.
+pub spec fn share_due(cents: Int, line: PricedLine, fulfillment: Fulfillment) -> Int {
+  cents * (line.quantity - units_kept(fulfillment, line.sku)) / line.quantity
+}
+
+pub spec fn units_kept(fulfillment: Fulfillment, sku: Code) -> Int {
+  claim result >= 0
+
+  fulfillment.shipments.sum(each => units_of(each.kept, sku)) + units_of(fulfillment.downloads, sku)
+}
+
+pub spec fn is_cancelled(fulfillment: Fulfillment, at: Int) -> Bool {
+  fulfillment.shipments.get(at) is some(each) and each.dispatch is none and each.kept.is_empty()
 }
 
 // Something in the cart has to be shipped.

@@ -1,6 +1,7 @@
 // How much is refunded. Each refund is the rise in what's due for the whole order, so no cent is
 // lost to rounding, however many pieces it comes back in.
 import ./fulfillment { Fulfillment }
+import ./promises
 import ./quote { Quote }
 
 // `cents` includes the tax.
@@ -8,6 +9,9 @@ pub data Due { cents: Int, tax_cents: Int }
 
 // What's due for all that's been cancelled or returned so far.
 pub fn due_for(quote: Quote, fulfillment: Fulfillment) -> Due {
+  claim result.tax_cents == promises.tax_due(quote, fulfillment)
+  claim result.cents == promises.price_due(quote, fulfillment) + result.tax_cents
+
   var cents = 0, tax_cents = 0
   for line in quote.lines {
     units = line.quantity - fulfillment.units_kept(line.sku)

@@ -1,7 +1,9 @@
 // An order, together with what has happened to it.
 import error
 import ./catalog { Code, Items, Quantity, units_of }
-import ./fulfillment { Dispatch, Fulfillment, Refund, RefundReason, Tracking }
+import ./fulfillment { Consignment, Dispatch, Fulfillment, Refund, RefundReason, Tracking }
+import ./progress { Progress }
+import ./promises
 import ./quote { Order }
 import ./refunds { Due, due_for }
 
@@ -10,8 +12,45 @@ pub data Sale { shopper: Text, id: Text, order: Order, fulfillment: Fulfillment 
 // Units that have left a shipment, and the warehouse that they came from.
 pub data Goods { warehouse: Code, items: Items }
 
+pub spec fn units_in(goods: [Goods], warehouse: Code, sku: Code) -> Int {
+  goods.sum(batch => if batch.warehouse == warehouse { units_of(batch.items, sku) } else { 0 })
+}
+
+pub spec fn Sale.since(self, before: Sale) -> Progress {
+  Progress { shopper: @shopper, order: @order, before: before.fulfillment, after: @fulfillment }
+}
+
+// Just these goods have left the order's shipments.
+pub spec fn Sale.has_lost(self, before: Sale, goods: [Goods]) -> Bool {
+  every sku: Code {
+    every warehouse: Code {
+      @since(before).units_gone_from(warehouse, sku) == units_in(goods, warehouse, sku)
+    }
+  }
+}
+
+// These goods have been taken out of the order, and aren't refunded yet.
+spec fn Sale.owes_for(self, before: Sale, goods: [Goods]) -> Bool {
+  identical(self, Sale {
+    ..before,
+    fulfillment: Fulfillment { ..before.fulfillment, shipments: @fulfillment.shipments },
+  })
+    and @since(before).goes_forward()
+    and @has_lost(before, goods)
+    and every sku: Code {
+      promises.units_kept(before.fulfillment, sku) - promises.units_kept(@fulfillment, sku)
+        == goods.sum(batch => units_of(batch.items, sku))
+    }
+}
+
 // Marks a waiting shipment as sent, unless its items aren't the ones that were packed.
 pub fn Sale.dispatch(edit self, shipment: Str, packed: Items, tracking: Tracking, now: Moment) {
+  claim identical(self, Sale { ..old self, fulfillment: @fulfillment })
+  claim if succeeds { @since(old self).is_sound() }
+  claim if succeeds {
+    any each in @fulfillment.shipments { each.id() == shipment and each.dispatch?.items == packed }
+  }
+
   at = @find_waiting(shipment)
   items = @fulfillment.shipments[at].kept
   if packed != items {
@@ -19,11 +58,22 @@ pub fn Sale.dispatch(edit self, shipment: Str, packed: Items, tracking: Tracking
   }
 
   @fulfillment.shipments[at].dispatch = Dispatch { items, tracking, sent_at: now }
+  proof promises.is_still_settled(@order.quote, old @fulfillment, @fulfillment)
 }
 
 pub type Cancellation = all_waiting | shipment(Text) | units(Text, Items)
 
 pub fn Sale.cancel(edit self, wanted: Cancellation, now: Moment) -> List<Goods> {
+  claim identical(self, Sale { ..old self, fulfillment: @fulfillment })
+  claim if succeeds { @since(old self).is_sound() }
+  claim if succeeds { @has_lost(old self, result) }
+  claim if succeeds { @since(old self).only_cancels() }
+  claim if succeeds {
+    @fulfillment.refunds.size == old @fulfillment.refunds.size + 1
+  }
+
+  claim if succeeds { not (old @fulfillment).is_all_cancelled(@order.quote) }
+
   was_due = due_for(@order.quote, @fulfillment)
   goods: List<Goods> = match wanted {
     :all_waiting => @take_out_waiting()
@@ -31,12 +81,18 @@ pub fn Sale.cancel(edit self, wanted: Cancellation, now: Moment) -> List<Goods> 
     :units(id, items) => [@take_out(@find_waiting(id), items)]
   }
 
+  prove @owes_for(old self, goods)
+  prove @since(old self).only_cancels()
   @add_refund(:cancellation, all_of(goods), was_due, now)
   goods
 }
 
 // Refunds units of a shipment that was sent, or downloads if none is named.
 pub fn Sale.take_back(edit self, shipment: Text?, items: Items, now: Moment) -> List<Goods> {
+  claim identical(self, Sale { ..old self, fulfillment: @fulfillment })
+  claim if succeeds { @since(old self).is_sound() }
+  claim if succeeds { @has_lost(old self, result) }
+
   was_due = due_for(@order.quote, @fulfillment)
   var goods = List<Goods>()
   if shipment is some(id) {
@@ -55,8 +111,42 @@ pub fn Sale.take_back(edit self, shipment: Text?, items: Items, now: Moment) -> 
 }
 
 fn Sale.take_out_waiting(edit self) -> List<Goods> {
+  claim identical(self, Sale { ..old self, fulfillment: @fulfillment })
+  claim if succeeds {
+    @owes_for(old self, result) and @since(old self).only_cancels()
+  }
+
+  claim succeeds == any shipment in old @fulfillment.shipments { shipment.status() is :waiting }
+
   var goods = List<Goods>()
   for at in 0..@fulfillment.shipments.size {
+    invariant identical(self, Sale {
+      ..old self,
+      fulfillment: Fulfillment { ..old @fulfillment, shipments: @fulfillment.shipments },
+    })
+
+    invariant @fulfillment.shipments.size == old @fulfillment.shipments.size
+    invariant every i, was in old @fulfillment.shipments {
+      if i < at and was.status() is :waiting {
+        @fulfillment.shipments[i].kept.is_empty()
+          and identical(@fulfillment.shipments[i], Consignment {
+            ..was,
+            kept: @fulfillment.shipments[i].kept,
+          })
+      } else {
+        identical(@fulfillment.shipments[i], was)
+      }
+    }
+
+    invariant @has_lost(old self, goods)
+    invariant every sku: Code {
+      promises.units_kept(old @fulfillment, sku) - promises.units_kept(@fulfillment, sku)
+        == goods.sum(batch => units_of(batch.items, sku))
+    }
+
+    invariant goods.is_empty()
+      == every i in 0..at { (old @fulfillment).shipments[i].status() is not :waiting }
+
     if @fulfillment.shipments[at].status() is :waiting { goods.push(@take_out_whole(at)) }
   }
 
@@ -79,6 +169,13 @@ fn Sale.take_out(edit self, at: Int, items: Items) -> Goods {
 }
 
 fn without(whole: Items, part: Items) -> Items {
+  claim succeeds == every sku, units in part { units <= units_of(whole, sku) }
+  claim if succeeds {
+    every sku: Code {
+      units_of(result, sku) == units_of(whole, sku) - units_of(part, sku)
+    }
+  }
+
   if part.any((sku, units) => units > units_of(whole, sku)) {
     fail error.conflict("There aren't that many units left.", code: "too_many_units")
   }
@@ -92,6 +189,10 @@ fn without(whole: Items, part: Items) -> Items {
 }
 
 fn all_of(goods: [Goods]) -> Items {
+  claim every sku: Code {
+    units_of(result, sku) == goods.sum(batch => units_of(batch.items, sku))
+  }
+
   var items: Items = Map()
   for batch in goods {
     for sku, units in batch.items {
@@ -103,6 +204,19 @@ fn all_of(goods: [Goods]) -> Items {
 }
 
 fn Sale.add_refund(edit self, reason: RefundReason, items: Items, was_due: Due, now: Moment) {
+  claim identical(self, Sale {
+    ..old self,
+    fulfillment: Fulfillment { ..old @fulfillment, refunds: @fulfillment.refunds },
+  })
+
+  claim @fulfillment.refunds.last() is some(refund)
+    and identical(@fulfillment.refunds, old @fulfillment.refunds + [refund])
+    and identical(refund.items, items)
+    and was_due.tax_cents + refund.tax_cents == promises.tax_due(@order.quote, @fulfillment)
+    and was_due.cents + refund.cents
+      == promises.price_due(@order.quote, @fulfillment)
+        + promises.tax_due(@order.quote, @fulfillment)
+
   due = due_for(@order.quote, @fulfillment)
   @fulfillment.refunds.push(Refund {
     reason,

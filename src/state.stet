@@ -153,7 +153,7 @@ pub State is saved_state.Stored {
     starts_waiting = orders.all_changes(before.orders, (key, _, new_order) => {
       new_order is some(stored)
         and fulfillments.get(key) is some(row)
-        and opened(row) == fulfillment.of_new_order(opened(stored).quote)
+        and progress.is_new(opened(stored).quote, opened(row))
     })
 
     kept_starts_waiting = tx.keeps_rule("all of a new order is waiting to be sent", starts_waiting)
@@ -163,24 +163,31 @@ pub State is saved_state.Stored {
       orders.has(key) and stored?.owner == key.0
     })
 
-    tx.guard_rule("a fulfillment is its order's, and is never removed", stays_with_order)
+    kept_stays_with_order =
+      tx.keeps_rule("a fulfillment is its order's, and is never removed", stays_with_order)
+    proved require kept_stays_with_order
 
     // So the rules below can account for all of a change's stock by one order.
     is_one_order = fulfillments.all_changes(before.fulfillments, (key, _, _) => {
       fulfillments.all_changes(before.fulfillments, (other, _, _) => other == key)
     })
 
-    tx.guard_rule("a change is to at most one order", is_one_order)
+    kept_is_one_order = tx.keeps_rule("a change is to at most one order", is_one_order)
+    proved require kept_is_one_order
 
     may_follow_up = tx.role >= manager_role
       or all_progress(before, after, step => step.shopper == tx.user_id and step.only_cancels())
     tx.guard_rule("a shopper only cancels, and only her own order", may_follow_up)
 
     goes_forward = all_progress(before, after, step => step.goes_forward())
-    tx.guard_rule("no unit is both sent and cancelled, or sent twice", goes_forward)
+    kept_goes_forward =
+      tx.keeps_rule("no unit is both sent and cancelled, or sent twice", goes_forward)
+    proved require kept_goes_forward
 
     refunds_once = all_progress(before, after, step => step.refunds_what_left())
-    tx.guard_rule("a unit is refunded once, as it leaves the order", refunds_once)
+    kept_refunds_once =
+      tx.keeps_rule("a unit is refunded once, as it leaves the order", refunds_once)
+    proved require kept_refunds_once
 
     within_charge = all_progress(before, after, step => step.is_within_charge())
     tx.guard_rule(
@@ -188,16 +195,30 @@ pub State is saved_state.Stored {
       within_charge,
     )
 
-    restocks_once = all_progress(before, after, step => {
-      stock.all_changes(before.shop.stock, ((sku, warehouse), old_units, new_units) => {
-        (new_units else 0) - (old_units else 0) == step.units_gone_from(warehouse, sku)
-      })
-    })
+    // This proves that rule for every route. An order's refunds start settled, by `starts_settled`,
+    // and `is_within_total` says what follows from their staying so.
+    if not tx.skips_proof {
+      proved require every key: (Text, Text) {
+        if before.orders.row(key) is some(stored) and fulfillments.row(key) is some(row) {
+          quote = opened(stored).quote
+          if before.fulfillments.row(key) is some(earlier) {
+            promises.stays_settled(quote, opened(earlier), opened(row))
+          } else {
+            if fulfillment.of_older_order(quote) returns was {
+              promises.stays_settled(quote, was, opened(row))
+            }
+          }
+        }
+      }
+    }
 
-    tx.guard_rule(
+    restocks_once =
+      all_progress(before, after, step => step.restocks_once(before.shop.stock, stock))
+    kept_restocks_once = tx.keeps_rule(
       "stock comes back only as it leaves an order, to its own warehouse",
       restocks_once,
     )
+    proved require kept_restocks_once
 
     // An order takes each product from the warehouse that sends it, even if it's the manager's own.
     takes_its_stock = orders.all_changes(before.orders, (_, _, new_order) => {
@@ -208,9 +229,12 @@ pub State is saved_state.Stored {
       tx.keeps_rule("an order takes just the stock that it ships", takes_its_stock)
     proved require kept_takes_its_stock
 
+    // The rules about an order's progress say how far that may move stock and a coupon's uses.
+    has_progress =
+      not has_new_order and not fulfillments.all_changes(before.fulfillments, (_, _, _) => false)
     may_move_stock = tx.role >= manager_role
       or has_new_order
-      or not all_progress(before, after, _ => false)
+      or has_progress
       or stock.all_changes(before.shop.stock, (_, _, _) => false)
     tx.guard_rule("only the manager, an order or its cancellation moves stock", may_move_stock)
 
@@ -218,7 +242,7 @@ pub State is saved_state.Stored {
       coupon = coupons.get(code) else return new_uses is none
       uses = new_uses else 0
       if uses == (old_uses else 0) - 1 {
-        not all_progress(before, after, step => not step.frees_use_of(code, before.shop))
+        has_progress
       } else {
         uses == (old_uses else 0) + 1 and uses <= (coupon.max_uses else uses)
       }
@@ -227,6 +251,17 @@ pub State is saved_state.Stored {
     kept_within_uses =
       tx.keeps_rule("a coupon's uses are counted, and stay within its limit", within_uses)
     proved require kept_within_uses
+
+    frees_own_use = all_progress(before, after, step => {
+      coupon_uses.all_changes(
+        before.shop.coupon_uses,
+        (code, _, _) => step.frees_use_of(code, before.shop),
+      )
+    })
+
+    kept_frees_own_use =
+      tx.keeps_rule("only cancelling all of an order gives its use back", frees_own_use)
+    proved require kept_frees_own_use
 
     // Without this, an order could keep a coupon within its limit by not counting itself.
     counts_its_use = orders.all_changes(before.orders, (_, _, new_order) => {
