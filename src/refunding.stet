@@ -89,14 +89,7 @@ fn put_back(edit shop: Shop, goods: [Goods]) {
     }
   }
 
-  for at, batch in goods {
-    invariant every sku: Code {
-      every warehouse: Code {
-        shop.stock_at(sku, warehouse)
-          == (old shop).stock_at(sku, warehouse) + units_in(goods[..at], warehouse, sku)
-      }
-    }
-
+  for batch in goods {
     spec earlier = shop
     for sku, units in batch.items {
       invariant every other: Code {

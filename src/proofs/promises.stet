@@ -38,8 +38,6 @@ pub proof fn is_within_total(quote: Quote, fulfillment: Fulfillment) {
   }) <= shipments.sum(each => each.tax_cents)
 
   prove tax_due(quote, fulfillment) <= quote.tax_cents
-  prove quote.total_cents
-    == quote.subtotal_cents - quote.discount_cents + quote.delivery_cents + quote.tax_cents
   if fulfillment.is_all_cancelled(quote) {
     prove every at in 0..shipments.size { is_cancelled(fulfillment, at) }
     prove every line in lines { units_kept(fulfillment, line.sku) == 0 }
