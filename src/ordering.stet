@@ -55,6 +55,11 @@ pub fn place_order(edit state: State, edit tx: Tx) -> (Text, Order) {
       )
   }
 
+  // It records how often its coupon had been deleted.
+  claim if succeeds and result.1.quote.coupon is some(code) {
+    result.1.coupon_deletions == (old state.shop).deletions_of(code)
+  }
+
   // It uses up her confirmation, and leaves her details for next time.
   claim if succeeds {
     next = access.own_checkout(state, access.writer_for(tx))

@@ -276,6 +276,9 @@ pub State is saved_state.Stored {
     counts_deletions = coupons.all_changes(before.shop.coupons, (code, _, coupon) => {
       coupon is not none or shop.deletions_of(code) == before.shop.deletions_of(code) + 1
     })
+      and coupon_deletions.all_changes(before.shop.coupon_deletions, (_, old_count, new_count) => {
+        (new_count else 0) > (old_count else 0)
+      })
 
     kept_counts_deletions = tx.keeps_rule("deleting a coupon is counted", counts_deletions)
     proved require kept_counts_deletions

@@ -512,4 +512,12 @@ test "deleting a coupon is counted, and only the manager does so" {
     state.shop.coupons.remove("once")
     state.shop.coupon_deletions.put("once", 1)
   })
+
+  var deleted = first_state()
+  deleted.shop.coupon_deletions.put("once", 1)
+  expect not is_allowed_from(
+    deleted,
+    "manager",
+    state => state.shop.coupon_deletions.remove("once"),
+  )
 }
