@@ -67,7 +67,8 @@ None.
   hyphens in a postcode are ignored. README.md gives the rule for British postcodes. Addresses aren't
   verified.
 - A GB prefix of over four characters is refused, since no district is that long. One that was
-  saved earlier stays and matches nothing, and has to be left out when its zone or rates are next put.
+  saved earlier stays and matches nothing, and has to be left out when its zone or rates are next
+  put.
 - No area is in two zones. A zone with no services is a place that the shop doesn't deliver to.
 - A place with no tax rate is untaxed. Reduced goods pay the standard rate if there's no reduced one.
 - Tax is worked out on each line after its discount, and on each delivery at the standard rate. Half
@@ -85,7 +86,8 @@ None.
 - A coupon never discounts delivery, and its minimum counts only the products that it covers.
 - The discount is spread in proportion to the lines' prices. Odd cents go to the lines that lost the
   most by rounding down, and then in the order of their skus.
-- `max_uses` counts all shoppers' orders. Editing a coupon keeps its count, and deleting it resets it.
+- `max_uses` counts all shoppers' orders. Editing a coupon keeps its count, and deleting it resets
+  it.
 - An order gives its use back when every unit of it has been cancelled, unless the coupon has been
   deleted since, even if it was entered again. So an order with a download, or with a shipment that
   was sent, never does.
@@ -101,13 +103,15 @@ None.
 - Units go back to their warehouse even if the product is now off sale or a download, or the
   warehouse is no longer in a zone. A refunded download moves no stock.
 - Naming a product that isn't in the shipment, such as a download, gets `too_many_units`.
-- `null` for `shipment`, `items` or `restock` gets 400, so that a slip can't cancel more than was meant.
+- `null` for `shipment`, `items` or `restock` gets 400, so that a slip can't cancel more than was
+  meant.
 - The manager is a shopper like any other on the routes outside /manage.
 
 **Limits**
 - A cart has up to 100 products and 999 units of each, and an account up to 10,000 orders,
   cancelled ones included.
-- Once an order has 100 refunds, its shopper can cancel only whole shipments. The manager has no limit.
+- Once an order has 100 refunds, its shopper can cancel only whole shipments. The manager has no
+  limit.
 - A price is at most 100,000,000 cents, and a warehouse holds up to a billion units of a product.
 - A zone has up to 1,000 areas and 100 services, a country 1,000 tax rates, and a coupon 1,000 skus.
 - A product can be taken off sale, but not deleted. It stays in the catalog, marked as such.

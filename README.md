@@ -1,7 +1,8 @@
 # Checkout That Remembers
 
 An HTTP checkout service, written in Stet. It works out which steps a cart needs, splits the cart
-into shipments and downloads, prices it, and records payment with a pretend processor.
+into shipments and downloads, prices it, and records payment with a pretend processor. Then it
+tracks each shipment, and works out the refund for whatever is cancelled or returned.
 
 It stores a shopper's answers, and never that a step is done. Every request judges those answers
 against the shop as it is now. So a change by her, by the manager or by another shopper reopens only
@@ -68,11 +69,12 @@ keep. One that was refused is tried again, so a declined order's key works with 
 | `PUT /checkout/confirmation` | `total_cents`, which gets 409 unless it's the quote's |
 | `POST /orders` | None. It gets 201, 409 if a step isn't done, or 402 if the card is declined |
 | `GET /orders`, `GET /orders/:id` | |
+| `POST /orders/:id/cancellations` | `shipment?`, `items?` |
 | `POST /logout`, `DELETE /me` | `password`, to leave more than ten minutes after logging in |
 
 An order has its `quote`, its `charge`, and `taxed_at`, which is the `{country, postcode}` that its
 tax was worked out for, as she wrote it. That's null for free downloads with no card, and on orders
-from before it was recorded.
+from before it was recorded. It also has `shipments` and `refunds` (After an order, below).
 
 Each /checkout route replies with the whole checkout: her answers, `next_step` (null when she can
 order), the `steps` that her cart calls for, the `shipments` with their delivery `options`, and a
@@ -96,7 +98,11 @@ with a `reason`.
 | `PUT`, `DELETE /manage/zones/:id` | `areas: [{country, postcode_prefix?}]`, `services: [{warehouse, kind, method, days, base_cents, per_unit_cents?}]` |
 | `PUT /manage/tax-rates/:country` | `rates: [{postcode_prefix?, standard_percent, reduced_percent?}]` |
 | `PUT`, `DELETE /manage/coupons/:code` | `discount` (`{percent}` or `{cents}`), `only_skus?`, `minimum_cents?`, `expires_at?`, `max_uses?` |
-| `GET /manage/stock`, `zones`, `tax-rates`, `coupons`, `orders` | |
+| `GET /manage/stock`, `zones`, `tax-rates`, `coupons`, `orders`, `orders/:id` | |
+| `GET /manage/warehouses/:warehouse/shipments` | |
+| `POST /manage/orders/:id/dispatches` | `shipment`, `items`, `tracking` |
+| `POST /manage/orders/:id/cancellations` | `shipment?`, `items?`, `restock?` |
+| `POST /manage/orders/:id/returns` | `shipment?`, `items`, `restock?` |
 
 When a product or a coupon is edited, an optional field that's left out keeps its value. `null`
 removes a coupon's `only_skus`, `expires_at` or `max_uses`. A new product is for sale, at the
@@ -113,6 +119,42 @@ district can be matched,** and a prefix of over four characters gets 400. Any ot
 kept, but opens the address step with `bad_postcode`, and nothing is offered for delivery. As a
 billing postcode it gets the whole country's rate. In other countries a prefix matches any postcode
 that begins with it.
+
+### After an order
+An order's `shipments` are in its quote's order. Each is `{id, status, items, tracking, sent_at}`,
+with an id such as `north.parcel` and items such as `{"mug":3}`, which leave out cancelled units. It's
+`waiting`, `sent`, or `cancelled` once it's empty. The last two fields are null until it's sent, and
+stay null in orders from before shipments were tracked, which count as sent.
+
+- A warehouse's list has its waiting shipments, oldest order first and then by id, as
+  `{order, shipment, method, address, items}`.
+- A **dispatch** marks a waiting shipment as sent. `items` is what was packed, and `tracking` is 1 to
+  120 characters.
+- A **cancellation** is of everything that's waiting (`{}`), one waiting shipment, or some `items` of
+  one. Downloads can't be cancelled.
+- A **return** takes back units of a sent shipment, which looks as before. Without `shipment`, it
+  refunds downloads.
+
+Each cancellation or return adds `{reason, items, cents, tax_cents, at}` to the order's `refunds`.
+The reason is `cancellation` or `return`, and `cents` includes the tax. Take a line of n units, with
+P its price for all of them less its discount, and T its tax. Once k have been cancelled or returned,
+its refunds total P×k/n rounded down, plus T×k/n rounded down. A shipment's delivery and the tax on
+that are refunded when its last unit is cancelled, and never for a return. The units go back to their
+shipment's warehouse, unless the manager sends `"restock": false`.
+
+These writes reply 200 with the order. An unknown order, or another shopper's, gets 404. Empty
+`items`, or a cancellation's `items` without `shipment`, gets 400. These are the 409s, in the order
+that they're checked:
+
+| Code | When |
+|-|-|
+| `no_such_shipment` | The order has none with that id |
+| `not_waiting` | It has been sent or cancelled, or `{}` finds nothing waiting |
+| `not_sent` | A return is from a shipment that hasn't been sent |
+| `too_many_units` | Fewer are left than a cancellation or a return names |
+| `shipment_changed` | What was packed isn't just what's in the shipment |
+| `too_many_refunds` | A shopper sends `items`, and the order has 100 refunds |
+| `too_much_stock` | A warehouse would hold over a billion units of a product |
 
 ## How sure it is
 The proofs take the server library's store and sign-in on trust. They don't rule out a panic, which
@@ -139,6 +181,27 @@ a request and writing its reply are only tested.
 - Its total is the sum of its lines and shipments. The amount of tax is only tested.
 - It takes just the units that it ships, each from the warehouse that sends it, which had them. It
   counts one use of its coupon, within the coupon's limit.
+
+**Proved of what follows an order, whichever route does it** (`State.rules`, src/progress.stet and
+src/proofs/promises.stet):
+- A new order has all of its units waiting, and no refunds.
+- A shipment is sent at most once, with just the units that hadn't been cancelled. A unit that has
+  been cancelled or returned never comes back into the order.
+- A refund lists just the units that leave the order as it's made, so none is refunded twice. Earlier
+  refunds never change.
+- An order's refunds, and their tax, add up to what the rule above gives for its lines and its
+  cancelled deliveries. So they're never more than its charge, and are all of it once the whole order
+  is cancelled.
+- A change to an order's shipments moves stock only by the units that leave them, at the warehouse
+  that they came from.
+- A coupon gets a use back only as the last of an order that used it is cancelled, and not if it has
+  been deleted since.
+
+**Proved of a cancellation or a return** (src/refunding.stet):
+- All of the units that leave a shipment go back into stock, or none do if they're written off. A
+  cancellation touches nothing that was sent, and always gives back a use that's due.
+- Only tested: that the units are the ones that were asked for, which requests are refused and with
+  what code, a refund's reason, the times and the tracking, and the warehouses' lists.
 
 **Proved of the steps** (`review_of`, `plan_for`, `add_picks` and `place_order`):
 - She's asked for just the steps that the table above says her cart calls for.
@@ -169,17 +232,21 @@ a request and writing its reply are only tested.
   and card. That a route edits the answer that she sent, and that a whole checkout is deleted only
   with its account, are only tested.
 - A shopper can change only her own checkout. Checkouts and orders can be opened only as their
-  signed-in owner, apart from the manager's list of orders and the store's rules.
+  signed-in owner, apart from the manager's access to orders and the store's rules.
 - What `GET /checkout` and `GET /orders/:id` give her, a refusal included, doesn't depend on another
-  shopper's checkout, orders or charges. The other routes are only tested for that. The stock and a
-  coupon's uses aren't hidden, so she may notice that someone has bought something.
+  shopper's checkout, orders, charges, shipments or refunds. The other routes are only tested for
+  that. The stock and a coupon's uses aren't hidden, so she may notice that someone has bought or
+  cancelled something.
 
 **Checked on every change,** which is refused if it breaks one: only the manager changes products,
-zones, tax rates and coupons; only the manager or an order moves stock; an account has at most 10,000
-orders.
+zones, tax rates and coupons, sends a shipment or takes a return; a shopper cancels only her own
+order, and moves stock only by ordering or cancelling; an account has at most 10,000 orders.
 
 **Also tested:** generated shopping trips through the routes, against a model of every answer, step,
-price and stock level (src/trips.tests); that an edit to a product or a coupon changes only what was
-sent (src/edits.tests); that the store's run-time rules refuse a bad change; orders that race for
-the last unit or a coupon's last use; crashes and disk faults during an order; that every route
-keeps shoppers apart; and the largest order, on the built server.
+price and stock level (src/trips.tests); generated dispatches, cancellations and returns, against a
+model of every unit (src/follow_ups.tests); that an edit to a product or a coupon changes only what
+was sent (src/edits.tests); that the store's run-time rules refuse a bad change; orders that race for
+the last unit or a coupon's last use, and dispatches, cancellations and returns that race for a unit;
+crashes and disk faults during an order or a cancellation; that every route keeps shoppers apart;
+data that an older build wrote (src/upgrade.tests); and the largest order and its refunds, on the
+built server.
