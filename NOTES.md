@@ -1,7 +1,12 @@
 # Notes
 
 ## Open questions
-None.
+- **May goodwill take an order's refunds past its charge?** The ticket lets the manager choose any
+  amount, and has later cancellations and returns go as usual. Either could break rule 11, which the
+  ticket doesn't mention, so that rule wins (Goodwill, below). A shopper who was given 500 and then
+  cancels everything gets the charge less 500, and a free order can't be given anything.
+- **How much of a refund that's cut short is tax?** For now it keeps its usual tax, as far as its
+  cents go, since none was refunded with the goodwill.
 
 ## What must always hold
 1. I'm never charged a total other than the one I last confirmed, and never twice for one order.
@@ -21,10 +26,12 @@ None.
 9. A British address never gets a zone or a tax rate that was set for another district.
 10. Editing a product or a coupon changes only what I sent.
 11. An order's refunds never add up to more than its charge. Cancelling all of it refunds exactly
-    the charge, in however many pieces. Its quote and its charge never change.
+    the charge, in however many pieces. Both count goodwill. Its quote and its charge never change.
 12. No unit is both sent and cancelled, or refunded twice, even when requests arrive together.
 13. Stock comes back only for units that were cancelled or returned, once, to the warehouse that
     they were taken from.
+14. Only the manager can give a goodwill refund.
+15. Giving one changes no shipment, no stock, no coupon's uses and no earlier refund.
 
 ## Other rules
 **Answers**
@@ -94,8 +101,8 @@ None.
 
 **Sending, cancelling and returns**
 - Shipments of orders from before these were tracked count as sent, and can be returned.
-- Sending, cancelling and returning edit nobody's checkout, and still work for the manager once the
-  shopper has deleted her account.
+- Sending, cancelling, returning and goodwill edit nobody's checkout, and still work for the manager
+  once the shopper has deleted her account.
 - Each cancellation or return makes one refund, even of 0, by the order as it was placed. What she
   keeps retains its discount, even below the coupon's minimum.
 - A line's units are counted together, whichever shipments they're in and whether they're cancelled
@@ -107,11 +114,17 @@ None.
   meant.
 - The manager is a shopper like any other on the routes outside /manage.
 
+**Goodwill**
+- The manager may give it any number of times, on any order, whether or not anything has been sent.
+  It's refused if it's more than what's left of the charge after the earlier refunds.
+- A later cancellation or return refunds its usual amount, or what's left of the charge if that's
+  less, even 0. Its units, its stock and its coupon's use go back as usual.
+
 **Limits**
 - A cart has up to 100 products and 999 units of each, and an account up to 10,000 orders,
   cancelled ones included.
-- Once an order has 100 refunds, its shopper can cancel only whole shipments. The manager has no
-  limit.
+- Once an order has 100 refunds, goodwill included, its shopper can cancel only whole shipments. The
+  manager has no limit.
 - A price is at most 100,000,000 cents, and a warehouse holds up to a billion units of a product.
 - A zone has up to 1,000 areas and 100 services, a country 1,000 tax rates, and a coupon 1,000 skus.
 - A product can be taken off sale, but not deleted. It stays in the catalog, marked as such.
