@@ -3,7 +3,7 @@ import server/scenarios { TestClient, wait }
 import ./scenes {
   add, answer, cancel, move_to, steps_in, conflict_in, dispatch_mugs, enter, in_taxed_pottery,
   last_refund, pay, pick, place_large_order, place_small_order, sign_up, stock_of, take_back,
-  waiting_at,
+  uses_of_coupon, waiting_at,
 }
 
 with scenarios
@@ -11,10 +11,6 @@ with scenarios
 const north = `{"shipment":"north.parcel"}`
 
 fn mugs(units: Int) -> Text { `{"shipment":"north.parcel","items":{"mug":` + "{units}}}" }
-
-fn uses_of_coupon(manager: TestClient) -> Int {
-  manager.get("/manage/coupons").int_at("items.0.uses")
-}
 
 test "she cancels a mug, and then the rest of its shipment with its delivery" {
   in_taxed_pottery((manager, ann) => {

@@ -30,7 +30,7 @@ pub fn Consignment.status(self) -> ShipmentStatus {
   if @dispatch is not none { :sent } else if @kept.is_empty() { :cancelled } else { :waiting }
 }
 
-pub type RefundReason = cancellation | returned
+pub type RefundReason = cancellation | returned | goodwill
 pub RefundReason is Json { returned as "return" }
 
 // `cents` includes the tax.

@@ -10,7 +10,7 @@ import ./order_view { view_of }
 import ./packing
 import ./paging { Wanted }
 import ./refunding
-import ./sale { Cancellation, Sale }
+import ./sale { Cancellation, GoodwillCents, Sale }
 import ./state { State, database }
 
 pub fn add_routes(edit router: http.Router<Text>) {
@@ -19,6 +19,7 @@ pub fn add_routes(edit router: http.Router<Text>) {
   router.write("POST /orders/:id/cancellations", cancel_own)
   router.write("POST /manage/orders/:id/cancellations", cancel_any)
   router.write("POST /manage/orders/:id/returns", take_back)
+  router.write("POST /manage/orders/:id/goodwill", give_goodwill)
 }
 
 fn list_waiting(
@@ -90,6 +91,16 @@ fn take_back(manager: Staff<Text>, request: Request, id: Str, new: NewReturn) ->
   database.write(request, manager, (state, tx) => {
     var sale = access.sale_for_manager(state, manager, id)
     refunding.take_back(edit state.shop, edit sale, new.shipment, new.items, new.restock, tx.now)
+    save(edit state, sale)
+  })
+}
+
+data NewGoodwill is Json { cents: GoodwillCents }
+
+fn give_goodwill(manager: Staff<Text>, request: Request, id: Str, new: NewGoodwill) -> Response {
+  database.write(request, manager, (state, tx) => {
+    var sale = access.sale_for_manager(state, manager, id)
+    sale.give_goodwill(new.cents, tx.now)
     save(edit state, sale)
   })
 }

@@ -4,8 +4,8 @@ import server/request_search
 import server/scenarios { anonymous, day, wait }
 import server/two_worlds
 import ./scenes {
-  add, answer, cancel, confirm, get_ready, give_card, log_in, move_to, open_shop, sign_up,
-  waiting_at, with_server,
+  add, answer, cancel, confirm, get_ready, give_card, give_goodwill, log_in, move_to, open_shop,
+  sign_up, waiting_at, with_server,
 }
 
 with scenarios
@@ -27,6 +27,7 @@ fn set_up_customer(name: Str) -> Customer {
   one_of_each = `{"shipment":"north.parcel","items":{"mug":1,"wine":1}`
   expect cancel(manager, "/manage{waiting}", one_of_each + `,"restock":false}`).status() == 200
   expect cancel(shopper, waiting, one_of_each + "}").status() == 200
+  expect give_goodwill(manager, waiting, 500).status() == 200
   expect waiting_at(manager, "north").status() == 200
   _ = get_ready(shopper)
 

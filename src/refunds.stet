@@ -1,5 +1,5 @@
 // How much is refunded. Each refund is the rise in what's due for the whole order, so no cent is
-// lost to rounding, however many pieces it comes back in.
+// lost to rounding, however many pieces it comes back in. Goodwill isn't counted here.
 import ./fulfillment { Fulfillment }
 import ./promises
 import ./quote { Quote }

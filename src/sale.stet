@@ -110,6 +110,28 @@ pub fn Sale.take_back(edit self, shipment: Text?, items: Items, now: Moment) -> 
   goods
 }
 
+pub type GoodwillCents = Int where 1 <= it
+
+// Gives money back as an apology, and leaves her the goods.
+pub fn Sale.give_goodwill(edit self, cents: GoodwillCents, now: Moment) {
+  if cents > @cents_left() {
+    fail error.conflict("That's more than is left of the charge.", code: "too_much_refunded")
+  }
+
+  @fulfillment.refunds.push(Refund {
+    reason: :goodwill,
+    items: Map(),
+    cents,
+    tax_cents: 0,
+    at: now,
+  })
+}
+
+// How much of the charge hasn't been refunded. The charge is the quote's total.
+fn Sale.cents_left(self) -> Int {
+  @order.quote.total_cents - @fulfillment.refunds.sum(refund => refund.cents)
+}
+
 fn Sale.take_out_waiting(edit self) -> List<Goods> {
   claim identical(self, Sale { ..old self, fulfillment: @fulfillment })
   claim if succeeds {
@@ -218,13 +240,12 @@ fn Sale.add_refund(edit self, reason: RefundReason, items: Items, was_due: Due, 
         + promises.tax_due(@order.quote, @fulfillment)
 
   due = due_for(@order.quote, @fulfillment)
-  @fulfillment.refunds.push(Refund {
-    reason,
-    items,
-    cents: due.cents - was_due.cents,
-    tax_cents: due.tax_cents - was_due.tax_cents,
-    at: now,
-  })
+  var cents = due.cents - was_due.cents, tax_cents = due.tax_cents - was_due.tax_cents
+
+  // Only goodwill can leave less of the charge than is due.
+  left = @cents_left()
+  if cents > left { (cents, tax_cents) = (left, min(tax_cents, left)) }
+  @fulfillment.refunds.push(Refund { reason, items, cents, tax_cents, at: now })
 }
 
 fn Sale.find(self, shipment: Str) -> Int {

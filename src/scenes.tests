@@ -150,6 +150,10 @@ pub fn take_back(manager: TestClient, path: Str, body: Str) -> Reply {
   manager.post("/manage{path}/returns", body)
 }
 
+pub fn give_goodwill(manager: TestClient, path: Str, cents: Int) -> Reply {
+  manager.post("/manage{path}/goodwill", json.object().put("cents", cents).finish())
+}
+
 // The cents and the tax of an order's latest refund.
 pub fn last_refund(order: Reply) -> (Int, Int) {
   expect order.status() == 200
@@ -162,6 +166,10 @@ data Stocked is Json { sku: Text, warehouse: Text, units: Int }
 pub fn stock_of(manager: TestClient, sku: Str, warehouse: Str) -> Int {
   rows = json.decode<List<Stocked>>(manager.get("/manage/stock").json_at("items"))
   rows.first_where(row => row.sku == sku and row.warehouse == warehouse)?.units else 0
+}
+
+pub fn uses_of_coupon(manager: TestClient) -> Int {
+  manager.get("/manage/coupons").int_at("items.0.uses")
 }
 
 // The code of a 409.

@@ -2,7 +2,8 @@
 // taxed pottery, and a zone and a tax rate for the prefix PA209.
 import server/scenarios { TestClient }
 import ./scenes {
-  cancel, conflict_in, last_refund, log_in, stock_of, take_back, waiting_at, with_files,
+  cancel, conflict_in, give_goodwill, last_refund, log_in, stock_of, take_back, waiting_at,
+  with_files,
 }
 
 with scenarios
@@ -48,5 +49,15 @@ test "an older order's goods can't be cancelled, but can be returned once" {
     expect last_refund(returned) == (1920, 320) and stock_of(manager, "pot", "south") == 10
     expect returned.json_at("shipments") == before.json_at("shipments")
     expect conflict_in(take_back(manager, path, pot)) == "too_many_units"
+  })
+}
+
+test "an older order can be given goodwill, and its shipments still count as sent" {
+  with_older_data((manager, path) => {
+    before = manager.get("/manage{path}")
+    order = give_goodwill(manager, path, 500)
+    expect order.int_at("refunds.size") == 1 and last_refund(order) == (500, 0)
+    expect order.json_at("shipments") == before.json_at("shipments")
+    expect manager.get("/manage{path}").body == order.body
   })
 }
