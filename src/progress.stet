@@ -60,6 +60,15 @@ pub fn Progress.only_cancels(self) -> Bool {
   }
 }
 
+// A change makes at most one refund, by `refunds_what_left`, so only the last can be new.
+pub fn Progress.gives_goodwill(self) -> Bool {
+  @after.refunds.size > @before.refunds.size and @after.refunds.last()?.reason is some(:goodwill)
+}
+
+pub fn Progress.leaves_goods(self) -> Bool {
+  @after.shipments == @before.shipments and @after.downloads == @before.downloads
+}
+
 // Earlier refunds stay as they were, and a new one is for just the units that have left the order.
 pub fn Progress.refunds_what_left(self) -> Bool {
   earlier = @before.refunds.size

@@ -179,6 +179,21 @@ pub State is saved_state.Stored {
       or all_progress(before, after, step => step.shopper == tx.user_id and step.only_cancels())
     tx.guard_rule("a shopper only cancels, and only her own order", may_follow_up)
 
+    may_give_goodwill =
+      tx.role >= manager_role or all_progress(before, after, step => not step.gives_goodwill())
+    tx.guard_rule("only the manager gives goodwill", may_give_goodwill)
+
+    is_only_money = all_progress(before, after, step => {
+      not step.gives_goodwill()
+        or (step.leaves_goods()
+          and stock.all_changes(before.shop.stock, (_, _, _) => false)
+          and coupon_uses.all_changes(before.shop.coupon_uses, (_, _, _) => false))
+    })
+
+    kept_is_only_money =
+      tx.keeps_rule("goodwill changes no shipment, stock or coupon's uses", is_only_money)
+    proved require kept_is_only_money
+
     goes_forward = all_progress(before, after, step => step.goes_forward())
     kept_goes_forward =
       tx.keeps_rule("no unit is both sent and cancelled, or sent twice", goes_forward)

@@ -462,6 +462,44 @@ test "a cancellation lets a shopper move no other stock" {
   })
 }
 
+fn add_goodwill(edit state: State, cents: Cents, items: Items = Map()) {
+  refund = Refund { reason: :goodwill, items, cents, tax_cents: 0, at: Moment.epoch() }
+  follow_up(edit state, it => it.refunds.push(refund))
+}
+
+test "only the manager gives goodwill, for no more than the charge" {
+  (user_id, cents) = (each("ann", "bo", "manager"), each(1000, 1001))
+  expect is_allowed_from(ordered_state(), user_id, state => add_goodwill(edit state, cents))
+    == (user_id == "manager" and cents == 1000)
+}
+
+test "a shopper may cancel after goodwill, and the two add up to just the charge" {
+  var before = ordered_state()
+  add_goodwill(edit before, 300)
+  cents = each(699, 700, 701, 1000)
+  expect is_allowed_from(before, "ann", state => refund_mug(edit state, cents)) == (cents == 700)
+}
+
+test "goodwill changes no shipment, no stock, no coupon's uses and no earlier refund" {
+  var before = ordered_state()
+  add_goodwill(edit before, 300)
+  expect is_allowed_from(before, "manager", state => add_goodwill(edit state, 1))
+  expect not is_allowed_from(before, "manager", state => {
+    add_goodwill(edit state, 1)
+    match each(0..4) {
+      0 => send_mugs(edit state, 1)
+      1 => state.shop.stock.put(("mug", "north"), 5)
+      2 => state.shop.coupon_uses.put("once", 1)
+      else => follow_up(edit state, it => it.refunds[0].cents = 1)
+    }
+  })
+
+  expect not is_allowed_from(before, "manager", state => {
+    follow_up(edit state, it => it.shipments[0].kept = Map())
+    add_goodwill(edit state, 700, mugs(1))
+  })
+}
+
 test "no unit is both sent and cancelled" {
   expect not is_allowed_from(ordered_state(), "manager", state => {
     refund_mug(edit state)
