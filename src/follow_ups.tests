@@ -1,11 +1,11 @@
-// Sends, cancels and returns generated orders through the real routes. After each move it compares
-// the order, the stock, the warehouses' lists and the coupon with a model that follows every unit,
-// and uses none of the code. The model takes the order's quote as given.
+// Sends, cancels, returns and apologizes for generated orders through the real routes. After each
+// move it compares the order, the stock, the warehouses' lists and the coupon with a model that
+// follows every unit, and uses none of the code. The model takes the order's quote as given.
 import json { Json }
 import server/scenarios { Reply, TestClient }
 import ./scenes {
-  add, answer, conflict_in, enter, move_to, open_shop, pay, sign_up, stock_of, waiting_at,
-  with_server,
+  add, answer, conflict_in, enter, give_goodwill, move_to, open_shop, pay, sign_up, stock_of,
+  waiting_at, with_server,
 }
 
 with scenarios
@@ -41,6 +41,8 @@ type Move =
   | cancel_shipment(Canceller, Sender)
   | cancel_units(Canceller, Sender, Good, Some)
   | take_back(Sender?, Good, Some, restocks: Bool)
+  | give(Amount)
+  | give_all_but(Amount)
 
 // What the replies have.
 data Line { sku: Text, quantity: Int, price_cents: Int, discount_cents: Int, tax_cents: Int }
@@ -165,9 +167,25 @@ fn Model.play(edit self, move: Move) {
       reply = @manager.post("/manage{@path}/returns", body.finish())
       @refund(reply, refusal, chosen, :returned, restocks)
     }
+    :give(cents) => @give(cents)
+    :give_all_but(cents) => @give(@unrefunded() - cents)
   }
 
   @compare()
+}
+
+fn Model.unrefunded(self) -> Int { @quote.total_cents - @refunds.sum(refund => refund.cents) }
+
+fn Model.give(edit self, cents: Int) {
+  reply = give_goodwill(@manager, @path, cents)
+  if cents < 1 {
+    expect reply.status() == 400
+  } else if cents > @unrefunded() {
+    expect conflict_in(reply) == "too_much_refunded"
+  } else {
+    expect reply.status() == 200 and reply.body == @ann.get(@path).body
+    @refunds.push(Refund { reason: "goodwill", items: Map(), cents, tax_cents: 0 })
+  }
 }
 
 fn body_for(sender: Sender?, good: Good, count: Int) -> json.Writer {
@@ -204,7 +222,20 @@ fn Model.refund(
   }
 
   expect reply.status() == 200 and reply.body == @ann.get(@path).body
+  (old_cents, old_tax) = @worth_of_refunded()
   for i in chosen { (@units[i].fate, @units[i].is_restocked) = (fate, restocks) }
+  (new_cents, new_tax) = @worth_of_refunded()
+  cents = min(new_cents - old_cents, @unrefunded())
+  @refunds.push(Refund {
+    reason: if fate is :cancelled { "cancellation" } else { "return" },
+    items: @tally(chosen),
+    cents,
+    tax_cents: min(new_tax - old_tax, cents),
+  })
+}
+
+// What she paid for all that's been cancelled or returned, and how much of that was tax.
+fn Model.worth_of_refunded(self) -> (Int, Int) {
   var net = 0, tax = 0
   for line in @quote.lines {
     k = @units.count(unit => unit.sku == line.sku and unit.fate is :cancelled | :returned)
@@ -217,12 +248,7 @@ fn Model.refund(
     tax += shipment.tax_cents
   }
 
-  @refunds.push(Refund {
-    reason: if fate is :cancelled { "cancellation" } else { "return" },
-    items: @tally(chosen),
-    cents: net + tax - @refunds.sum(earlier => earlier.cents),
-    tax_cents: tax - @refunds.sum(earlier => earlier.tax_cents),
-  })
+  (net + tax, tax)
 }
 
 fn Model.compare(self) {

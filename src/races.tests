@@ -4,8 +4,8 @@ import tasks
 import server/scenarios { TestClient }
 import ./scenes {
   add, answer, cancel, confirm, conflict_in, dispatch_mugs, enter, get_ready, give_card,
-  in_taxed_pottery, last_refund, open_shop, place_small_order, sign_up, stock_of, take_back,
-  with_server,
+  give_goodwill, in_taxed_pottery, last_refund, open_shop, place_small_order, sign_up, stock_of,
+  take_back, with_server,
 }
 
 with scenarios
@@ -169,5 +169,45 @@ test "whatever fails, a cancellation that's tried again is refunded once and res
 
     expect last_refund(cancel(keyed, path, one_mug)).0 == 960
     expect ann.get(path).int_at("refunds.size") == 1 and stock_of(manager, "mug", "north") == 1
+  })
+}
+
+test "two goodwill refunds that arrive together can't pass the charge between them" {
+  in_taxed_pottery((manager, ann) => {
+    path = place_small_order(ann)
+    statuses =
+      simulate(only: [], () => tasks.map_index(2, _ => give_goodwill(manager, path, 4000).status()))
+    expect statuses.sorted() == [200, 409]
+    expect ann.get(path).int_at("refunds.size") == 1 and last_refund(ann.get(path)) == (4000, 0)
+  })
+}
+
+test "goodwill that's given as she cancels everything leaves her with just the charge" {
+  in_taxed_pottery((manager, ann) => {
+    path = place_small_order(ann)
+    (given, cancelled) = simulate(
+      only: [],
+      () => tasks.all(() => give_goodwill(manager, path, 500), () => cancel(ann, path)),
+    )
+
+    expect ann.get(path).body == cancelled.body
+    if given.status() == 200 {
+      expect cancelled.int_at("refunds.0.cents") == 500 and last_refund(cancelled).0 == 5860
+    } else {
+      expect conflict_in(given) == "too_much_refunded"
+      expect cancelled.int_at("refunds.size") == 1 and last_refund(cancelled).0 == 6360
+    }
+  })
+}
+
+test "whatever fails, goodwill that's tried again is given once" {
+  in_taxed_pottery((manager, ann) => {
+    path = place_small_order(ann)
+    keyed = manager.with_header("idempotency-key", "sorry")
+    first = simulate(() => give_goodwill(keyed, path, 500))
+    if first.end is :status(200) { expect ann.get(path).body == first.body }
+
+    expect last_refund(give_goodwill(keyed, path, 500)) == (500, 0)
+    expect ann.get(path).int_at("refunds.size") == 1
   })
 }

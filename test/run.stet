@@ -1,6 +1,7 @@
 // Runs the largest order that the limits allow through the built server: 100 lines of 999 units at
 // the highest price, with each line divided among 100 warehouses. Then it kills the server, to see
-// that the order is really on the disk. Lastly it sends, takes back or cancels all of that order.
+// that the order is really on the disk. Lastly it sends, takes back or cancels all of that order,
+// and gives back the rest of its charge as goodwill.
 //
 // It starts in an empty folder, with the program's path in PROGRAM and its address in URL.
 import exec
@@ -154,6 +155,12 @@ fn refund_all(manager: web.Client, shopper: web.Client, order: Order) {
   delivery = 2 * (1 + items.values().sum()) * highest_price
   if refunds.sum(refund => refund.cents) != expected_total - delivery {
     panic("the refunds aren't the charge less the delivery that was made")
+  }
+
+  rest = json.object().put("cents", delivery).finish()
+  settled = post_timed(manager, "/manage/orders/{order.id}/goodwill", rest, "goodwill refund")
+  if settled.refunds.sum(refund => refund.cents) != expected_total {
+    panic("the refunds aren't the charge")
   }
 }
 
