@@ -204,16 +204,22 @@ pub spec fn covered_part(coupon: Coupon, sku: Code, cents: Int) -> Int {
   if coupon.only_skus is some(skus) and not skus.has(sku) { 0 } else { cents }
 }
 
-// The refunds add up to just what's due for the units that have been cancelled or returned, and for
-// the deliveries that have been cancelled.
+// The refunds add up to her goodwill, and just what's due for the units that have been cancelled or
+// returned and the deliveries that have been cancelled. If that's over the total, they stop there.
 pub spec fn is_settled(quote: Quote, fulfillment: Fulfillment) -> Bool {
   opaque
+  owed = price_due(quote, fulfillment) + tax_due(quote, fulfillment) + goodwill_in(fulfillment)
+  tax = fulfillment.refunds.sum(refund => refund.tax_cents)
   adds_up(quote)
     and fulfillment.shipments.size == quote.shipments.size
     and (if quote.downloads.is_empty() { fulfillment.downloads.is_empty() })
-    and fulfillment.refunds.sum(refund => refund.tax_cents) == tax_due(quote, fulfillment)
-    and fulfillment.refunds.sum(refund => refund.cents)
-      == price_due(quote, fulfillment) + tax_due(quote, fulfillment)
+    and fulfillment.refunds.sum(refund => refund.cents) == min(owed, quote.total_cents)
+    and tax <= tax_due(quote, fulfillment)
+    and if owed <= quote.total_cents { tax == tax_due(quote, fulfillment) }
+}
+
+pub spec fn goodwill_in(fulfillment: Fulfillment) -> Int {
+  fulfillment.refunds.sum(refund => if refund.reason is :goodwill { refund.cents } else { 0 })
 }
 
 pub spec fn stays_settled(quote: Quote, before: Fulfillment, after: Fulfillment) -> Bool {

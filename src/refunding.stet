@@ -15,6 +15,7 @@ pub fn cancel(edit shop: Shop, edit sale: Sale, wanted: Cancellation, by: Cancel
     sale.since(old sale).is_sound() and sale.since(old sale).only_cancels()
   }
 
+  claim if succeeds { not sale.since(old sale).gives_goodwill() }
   claim if succeeds {
     sale.fulfillment.refunds.size == old sale.fulfillment.refunds.size + 1
   }
@@ -63,6 +64,7 @@ pub fn take_back(
   claim identical(sale, Sale { ..old sale, fulfillment: sale.fulfillment })
   claim identical(shop, Shop { ..old shop, stock: shop.stock })
   claim if succeeds { sale.since(old sale).is_sound() }
+  claim if succeeds { not sale.since(old sale).gives_goodwill() }
 
   // Just the units that were returned go back, unless the manager writes them off.
   claim if succeeds {

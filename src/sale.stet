@@ -46,7 +46,10 @@ spec fn Sale.owes_for(self, before: Sale, goods: [Goods]) -> Bool {
 // Marks a waiting shipment as sent, unless its items aren't the ones that were packed.
 pub fn Sale.dispatch(edit self, shipment: Str, packed: Items, tracking: Tracking, now: Moment) {
   claim identical(self, Sale { ..old self, fulfillment: @fulfillment })
-  claim if succeeds { @since(old self).is_sound() }
+  claim if succeeds {
+    @since(old self).is_sound() and not @since(old self).gives_goodwill()
+  }
+
   claim if succeeds {
     any each in @fulfillment.shipments { each.id() == shipment and each.dispatch?.items == packed }
   }
@@ -65,7 +68,10 @@ pub type Cancellation = all_waiting | shipment(Text) | units(Text, Items)
 
 pub fn Sale.cancel(edit self, wanted: Cancellation, now: Moment) -> List<Goods> {
   claim identical(self, Sale { ..old self, fulfillment: @fulfillment })
-  claim if succeeds { @since(old self).is_sound() }
+  claim if succeeds {
+    @since(old self).is_sound() and not @since(old self).gives_goodwill()
+  }
+
   claim if succeeds { @has_lost(old self, result) }
   claim if succeeds { @since(old self).only_cancels() }
   claim if succeeds {
@@ -90,7 +96,10 @@ pub fn Sale.cancel(edit self, wanted: Cancellation, now: Moment) -> List<Goods> 
 // Refunds units of a shipment that was sent, or downloads if none is named.
 pub fn Sale.take_back(edit self, shipment: Text?, items: Items, now: Moment) -> List<Goods> {
   claim identical(self, Sale { ..old self, fulfillment: @fulfillment })
-  claim if succeeds { @since(old self).is_sound() }
+  claim if succeeds {
+    @since(old self).is_sound() and not @since(old self).gives_goodwill()
+  }
+
   claim if succeeds { @has_lost(old self, result) }
 
   was_due = due_for(@order.quote, @fulfillment)
@@ -106,7 +115,9 @@ pub fn Sale.take_back(edit self, shipment: Text?, items: Items, now: Moment) -> 
     @fulfillment.downloads = without(@fulfillment.downloads, items)
   }
 
+  prove if (old @fulfillment).downloads.is_empty() { @fulfillment.downloads.is_empty() }
   @add_refund(:returned, items, was_due, now)
+  prove promises.stays_settled(@order.quote, old @fulfillment, @fulfillment)
   goods
 }
 
@@ -114,6 +125,23 @@ pub type GoodwillCents = Int where 1 <= it
 
 // Gives money back as an apology, and leaves her the goods.
 pub fn Sale.give_goodwill(edit self, cents: GoodwillCents, now: Moment) {
+  claim identical(self, Sale {
+    ..old self,
+    fulfillment: Fulfillment { ..old @fulfillment, refunds: @fulfillment.refunds },
+  })
+
+  claim succeeds
+    == (old @fulfillment.refunds.sum(refund => refund.cents) + cents <= @order.quote.total_cents)
+  claim if succeeds { @since(old self).is_sound() }
+  claim if succeeds {
+    @fulfillment.refunds.last() is some(refund)
+      and identical(@fulfillment.refunds, old @fulfillment.refunds + [refund])
+      and refund.reason is :goodwill
+      and refund.items.is_empty()
+      and refund.cents == cents
+      and refund.tax_cents == 0
+  }
+
   if cents > @cents_left() {
     fail error.conflict("That's more than is left of the charge.", code: "too_much_refunded")
   }
@@ -234,10 +262,19 @@ fn Sale.add_refund(edit self, reason: RefundReason, items: Items, was_due: Due, 
   claim @fulfillment.refunds.last() is some(refund)
     and identical(@fulfillment.refunds, old @fulfillment.refunds + [refund])
     and identical(refund.items, items)
-    and was_due.tax_cents + refund.tax_cents == promises.tax_due(@order.quote, @fulfillment)
-    and was_due.cents + refund.cents
-      == promises.price_due(@order.quote, @fulfillment)
-        + promises.tax_due(@order.quote, @fulfillment)
+    and refund.reason == reason
+
+  // It's the rise in what's due, unless less than that is left of the charge.
+  claim if @fulfillment.refunds.last() is some(refund) {
+    tax_due = promises.tax_due(@order.quote, @fulfillment)
+    rise = promises.price_due(@order.quote, @fulfillment) + tax_due - was_due.cents
+    rest = @order.quote.total_cents - old @fulfillment.refunds.sum(each => each.cents)
+    if rise <= rest {
+      refund.cents == rise and refund.tax_cents == tax_due - was_due.tax_cents
+    } else {
+      refund.cents == rest and refund.tax_cents == min(tax_due - was_due.tax_cents, rest)
+    }
+  }
 
   due = due_for(@order.quote, @fulfillment)
   var cents = due.cents - was_due.cents, tax_cents = due.tax_cents - was_due.tax_cents

@@ -9,6 +9,13 @@ pub proof fn is_within_total(quote: Quote, fulfillment: Fulfillment) {
     fulfillment.refunds.sum(refund => refund.cents) == quote.total_cents
   }
 
+  // Only goodwill can cut a refund short.
+  claim if goodwill_in(fulfillment) == 0 {
+    fulfillment.refunds.sum(refund => refund.tax_cents) == tax_due(quote, fulfillment)
+      and fulfillment.refunds.sum(refund => refund.cents)
+        == price_due(quote, fulfillment) + tax_due(quote, fulfillment)
+  }
+
   Quote { lines, shipments, .. } = quote
   prove adds_up(quote)
   prove every line in lines {
