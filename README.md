@@ -2,7 +2,8 @@
 
 An HTTP checkout service, written in Stet. It works out which steps a cart needs, splits the cart
 into shipments and downloads, prices it, and records payment with a pretend processor. Then it
-tracks each shipment, and works out the refund for whatever is cancelled or returned.
+tracks each shipment, works out the refund for whatever is cancelled or returned, and lets the
+manager say sorry with a goodwill refund.
 
 It stores a shopper's answers, and never that a step is done. Every request judges those answers
 against the shop as it is now. So a change by her, by the manager or by another shopper reopens only
@@ -103,6 +104,7 @@ with a `reason`.
 | `POST /manage/orders/:id/dispatches` | `shipment`, `items`, `tracking` |
 | `POST /manage/orders/:id/cancellations` | `shipment?`, `items?`, `restock?` |
 | `POST /manage/orders/:id/returns` | `shipment?`, `items`, `restock?` |
+| `POST /manage/orders/:id/goodwill` | `cents`, which is at least 1 |
 
 When a product or a coupon is edited, an optional field that's left out keeps its value. `null`
 removes a coupon's `only_skus`, `expires_at` or `max_uses`. A new product is for sale, at the
@@ -134,6 +136,7 @@ stay null in orders from before shipments were tracked, which count as sent.
   one. Downloads can't be cancelled.
 - A **return** takes back units of a sent shipment, which looks as before. Without `shipment`, it
   refunds downloads.
+- **Goodwill** gives back the `cents` that the manager chooses, and leaves the shopper her goods.
 
 Each cancellation or return adds `{reason, items, cents, tax_cents, at}` to the order's `refunds`.
 The reason is `cancellation` or `return`, and `cents` includes the tax. Take a line of n units, with
@@ -141,6 +144,11 @@ P its price for all of them less its discount, and T its tax. Once k have been c
 its refunds total P×k/n rounded down, plus T×k/n rounded down. A shipment's delivery and the tax on
 that are refunded when its last unit is cancelled, and never for a return. The units go back to their
 shipment's warehouse, unless the manager sends `"restock": false`.
+
+Goodwill adds a refund with the reason `goodwill`, empty `items` and no tax. **An order's refunds
+never pass its charge,** so goodwill of more than is left is refused, and a later cancellation or
+return gets only what's left if that's less than usual, even 0. It keeps its usual `tax_cents`, up to
+its `cents`. So after 500 of goodwill on a charge of 6360, cancelling everything refunds 5860.
 
 These writes reply 200 with the order. An unknown order, or another shopper's, gets 404. Empty
 `items`, or a cancellation's `items` without `shipment`, gets 400. These are the 409s, in the order
@@ -155,6 +163,7 @@ that they're checked:
 | `shipment_changed` | What was packed isn't just what's in the shipment |
 | `too_many_refunds` | A shopper sends `items`, and the order has 100 refunds |
 | `too_much_stock` | A warehouse would hold over a billion units of a product |
+| `too_much_refunded` | Goodwill is more than what's left of the charge. A free order has nothing left |
 
 ## How sure it is
 The proofs take the server library's store and sign-in on trust. They don't rule out a panic, which
@@ -189,9 +198,12 @@ src/proofs/promises.stet):
   been cancelled or returned never comes back into the order.
 - A refund lists just the units that leave the order as it's made, so none is refunded twice. Earlier
   refunds never change.
-- An order's refunds, and their tax, add up to what the rule above gives for its lines and its
-  cancelled deliveries. So they're never more than its charge, and are all of it once the whole order
-  is cancelled.
+- An order's refunds add up to its goodwill plus what the rule above gives for its lines and its
+  cancelled deliveries, or to its charge if that's less. So they're never more than its charge, and
+  are all of it once the whole order is cancelled.
+- Their tax is just what that rule gives, unless goodwill has cut a refund short, and is never more.
+  The exact tax of a refund that's cut short is only tested.
+- Giving goodwill changes no shipment, no download, no stock and no coupon's uses.
 - A change to an order's shipments moves stock only by the units that leave them, at the warehouse
   that they came from.
 - A coupon gets a use back only as the last of an order that used it is cancelled, and not if it has
@@ -202,6 +214,11 @@ src/proofs/promises.stet):
   cancellation touches nothing that was sent, and always gives back a use that's due.
 - Only tested: that the units are the ones that were asked for, which requests are refused and with
   what code, a refund's reason, the times and the tracking, and the warehouses' lists.
+
+**Proved of goodwill** (`Sale.give_goodwill`):
+- It's refused just when it's more than what's left of the charge. Otherwise it adds one refund at the
+  end, for that amount, with no items and no tax. Its time, and that the route passes on the amount
+  that was sent, are only tested.
 
 **Proved of the steps** (`review_of`, `plan_for`, `add_picks` and `place_order`):
 - She's asked for just the steps that the table above says her cart calls for.
@@ -239,14 +256,15 @@ src/proofs/promises.stet):
   cancelled something.
 
 **Checked on every change,** which is refused if it breaks one: only the manager changes products,
-zones, tax rates and coupons, sends a shipment or takes a return; a shopper cancels only her own
-order, and moves stock only by ordering or cancelling; an account has at most 10,000 orders.
+zones, tax rates and coupons, sends a shipment, takes a return or gives goodwill; a shopper cancels
+only her own order, and moves stock only by ordering or cancelling; an account has at most 10,000
+orders.
 
 **Also tested:** generated shopping trips through the routes, against a model of every answer, step,
-price and stock level (src/trips.tests); generated dispatches, cancellations and returns, against a
-model of every unit (src/follow_ups.tests); that an edit to a product or a coupon changes only what
-was sent (src/edits.tests); that the store's run-time rules refuse a bad change; orders that race for
-the last unit or a coupon's last use, and dispatches, cancellations and returns that race for a unit;
-crashes and disk faults during an order or a cancellation; that every route keeps shoppers apart;
-data that an older build wrote (src/upgrade.tests); and the largest order and its refunds, on the
-built server.
+price and stock level (src/trips.tests); generated dispatches, cancellations, returns and goodwill,
+against a model of every unit (src/follow_ups.tests); that an edit to a product or a coupon changes
+only what was sent (src/edits.tests); that the store's run-time rules refuse a bad change; orders
+that race for the last unit or a coupon's last use, and dispatches, cancellations and returns that
+race for a unit; goodwill that races for the rest of a charge; crashes and disk faults during an
+order, a cancellation or goodwill; that every route keeps shoppers apart; data that an older build
+wrote (src/upgrade.tests); and the largest order and its refunds, on the built server.
