@@ -166,99 +166,101 @@ that they're checked:
 | `too_much_refunded` | Goodwill is more than what's left of the charge. A free order has nothing left |
 
 ## How sure it is
-The proofs take the server library's store and sign-in on trust. They don't rule out a panic, which
-fails one request and saves nothing. They stop at the stored rows and the judged checkout, so reading
-a request and writing its reply are only tested.
+These gaps apply to all of the proofs below:
+- They trust the server library's store and sign-in. Who counts as the manager is only tested.
+- A route's own work is only tested: reading the request, acting on the order, answer, units or amount
+  that it names, saving the result and writing the reply.
+- Most of them say what can't happen. Unless a rule below says so, it's only tested that a good
+  request is accepted, and that a bad one gets the right error.
+- They don't rule out a panic, which fails one request and saves nothing.
 
 **Proved of every order, whichever route saves it** (`State.rules`, and src/promises.stet):
 - It's the quote that she last confirmed, and it uses up that confirmation. Any charge is for that
-  total, and an order that isn't free has one. Neither ever changes. Only `PUT /checkout/confirmation`
-  confirms a quote. That it passes on the total that she sent is only tested. She sends nothing else,
-  so the rest of the quote may have changed since she read it.
+  total, and an order that isn't free has one. Neither the order nor its charge ever changes.
+- Only `PUT /checkout/confirmation` confirms a quote. She sends just the total, so the rest of the
+  quote may have changed since she read it.
 - It has one line for each product in the cart and no other, at her quantity and the shop's price.
-  Each product is on sale, and she's old enough for it by the date that she gave.
+  Each product is on sale, and she's old enough for it by the date of birth that she gave.
 - Each unit is in exactly one shipment or download, and nothing else is. A download is never shipped,
   nothing else is downloaded, and bulky goods are never put in a parcel.
 - Each shipment goes to her address, by the method that she picked and at its price. That method is
-  offered by the zone with the narrowest area that has the address, by the rule above for British
-  districts, and nothing goes to a bad British postcode. Which postcodes are bad, and that case,
-  spaces and hyphens are ignored, are only tested.
+  offered by the zone whose prefix best matches the address, and nothing goes to a bad British
+  postcode. Which postcodes are bad, and that case, spaces and hyphens are ignored, are only tested.
 - Its discount is what her coupon is worth at that moment, or nothing if that doesn't apply. The
   lines' discounts add up to it exactly. A line that the coupon doesn't cover gets none, and any other
   gets its proportion to within a cent, and no more than its price. Which lines get the odd cents is
   only tested.
 - Its total is the sum of its lines and shipments. The amount of tax is only tested.
-- It takes just the units that it ships, each from the warehouse that sends it, which had them. It
-  counts one use of its coupon, within the coupon's limit.
+- It takes from stock just the units that it ships, each from the warehouse that sends it, which had
+  them. It counts one use of its coupon, within the coupon's limit.
 
 **Proved of what follows an order, whichever route does it** (`State.rules`, src/progress.stet and
 src/proofs/promises.stet):
-- A new order has all of its units waiting, and no refunds.
+- A new order has all of its shipments waiting, and no refunds.
 - A shipment is sent at most once, with just the units that hadn't been cancelled. A unit that has
   been cancelled or returned never comes back into the order.
-- A refund lists just the units that leave the order as it's made, so none is refunded twice. Earlier
-  refunds never change.
-- An order's refunds add up to its goodwill plus what the rule above gives for its lines and its
-  cancelled deliveries, or to its charge if that's less. So they're never more than its charge, and
-  are all of it once the whole order is cancelled.
-- Their tax is just what that rule gives, unless goodwill has cut a refund short, and is never more.
-  The exact tax of a refund that's cut short is only tested.
+- A refund lists just the units that are being cancelled or returned, so none is refunded twice.
+  Earlier refunds never change.
+- An order's refunds are never more than its charge, and are all of it once the whole order is
+  cancelled. Up to that limit, they add up to its goodwill plus what "After an order" says is due.
+- The tax in its refunds is what's due too. It may be less, but never more, once goodwill has cut a
+  refund short. How much less is only tested.
 - Giving goodwill changes no shipment, no download, no stock and no coupon's uses.
-- A change to an order's shipments moves stock only by the units that leave them, at the warehouse
-  that they came from.
-- A coupon gets a use back only as the last of an order that used it is cancelled, and not if it has
-  been deleted since.
+- Stock comes back from an order only for units that are being cancelled or returned, and only to
+  the warehouse that they came from.
+- A coupon gets a use back only when the last unit of an order that used it is cancelled, and not if
+  the coupon has been deleted since.
 
-**Proved of a cancellation or a return** (src/refunding.stet):
-- All of the units that leave a shipment go back into stock, or none do if they're written off. A
-  cancellation touches nothing that was sent, and always gives back a use that's due.
-- Only tested: that the units are the ones that were asked for, which requests are refused and with
-  what code, a refund's reason, the times and the tracking, and the warehouses' lists.
-
-**Proved of goodwill** (`Sale.give_goodwill`):
-- It's refused just when it's more than what's left of the charge. Otherwise it adds one refund at the
-  end, for that amount, with no items and no tax. Its time, and that the route passes on the amount
-  that was sent, are only tested.
+**Proved of cancellations, returns and goodwill** (src/refunding.stet and src/sale.stet):
+- All of the units that are cancelled or returned from a shipment go back into stock, or none do if
+  the manager writes them off.
+- A cancellation touches nothing that was sent, and always gives back a coupon's use if one is due.
+- An amount of goodwill is refused just when it's more than what's left of the charge. Otherwise it
+  adds one refund at the end, for that amount, with no items and no tax.
+- Only tested: whether a refund is called a `cancellation` or a `return`, the times, the tracking,
+  and the warehouses' lists.
 
 **Proved of the steps** (`review_of`, `plan_for`, `add_picks` and `place_order`):
 - She's asked for just the steps that the table above says her cart calls for.
-- The address, delivery, age, payment and confirmation steps are each done exactly when their answer
-  is valid now. The delivery step stays done while the warehouses that she has picked for can fill
-  the cart.
-- Goods stay in the shipments that she confirmed, while her cart is the same, they're on sale and in
-  those warehouses, and her picks are on offer. That such a change of stock leaves her confirmation
-  standing is only tested.
-- A pick holds just the goods that were in each shipment that has a method or is getting one. Unless
-  her confirmed shipments are used, held units stay there as far as they're in her cart, on sale and
-  in that warehouse, and the method is on offer. A lower quantity leaves them in the order of the
-  shipments' ids. That only a pick, clearing her picks or an order changes her holds is only tested.
+- The address, delivery, age and confirmation steps are each done exactly when their answer is valid
+  now. The delivery step stays done while the warehouses that she has picked for can fill the cart.
+- The payment step is done exactly when she has given a card that isn't marked as declined. That a
+  decline marks it, and so reopens the step, is only tested.
+- Goods stay in the shipments that she confirmed, as long as her cart is the same, they're on sale and
+  in those warehouses, and her methods are on offer. That her confirmation also stands when other
+  stock changes is only tested.
+- When she picks a method, the goods in each shipment that has one become held there. They stay as
+  far as they're in her cart, on sale and in that warehouse, and the method is on offer, unless she
+  has confirmed other shipments that still stand. If she lowers a quantity, shipments keep their units
+  in the order of their ids. That her other edits leave her holds alone is only tested.
+- Splitting a cart leaves out only the units that its warehouses lack between them.
 - There's a quote exactly when the cart, address and delivery steps are done or aren't called for.
-- An order is refused unless every step is done. If they are, it's accepted unless the card is
-  declined or the account has 10,000 orders, and the quote is saved as it stands.
-- A place's tax rate is the one with the longest prefix that matches it, by the same rule as its zone
-  (`tax_rate_at`).
-- An order's `taxed_at` is her address if anything ships, and otherwise her card's billing address.
-  That its tax is at that place's rate is only tested.
-- The split reports as missing just what its warehouses lack between them.
+- An order is refused unless every step is done. If they are, the quote becomes her order as it
+  stands, unless the card is declined or one of the checks below refuses it.
+- A place's tax rate is the one with the longest prefix that matches it (`tax_rate_at`). An order's
+  `taxed_at` is her address if anything ships, and otherwise her card's billing address. That its tax
+  is worked out at that place's rate is only tested.
 - Only tested: that the cart step is done whenever its products are available, the reason that an
-  open step gives, `next_step`, and which warehouse goes first for the units that aren't held.
+  open step gives, `next_step`, and which warehouse sends the units that aren't held.
 
 **Proved of her answers and her privacy** (`State.rules`, and src/privacy.stet):
-- A change that isn't an order edits at most one answer. It changes or removes at most one of the
-  cart's lines, and drops no pick unless it clears them all. An order keeps her address, date of birth
-  and card. That a route edits the answer that she sent, and that a whole checkout is deleted only
-  with its account, are only tested.
-- A shopper can change only her own checkout. Checkouts and orders can be opened only as their
-  signed-in owner, apart from the manager's access to orders and the store's rules.
+- An edit changes at most one of her answers. It changes or removes at most one line of her cart, and
+  drops no pick unless it clears them all. That it adds no line that she didn't ask for is only
+  tested.
+- An order keeps her address, date of birth and card for the next one. That her whole checkout is
+  deleted only with her account is only tested.
+- Only she can change or open her checkout, and only she and the manager can open her orders. The
+  store's own checks read them too.
 - What `GET /checkout` and `GET /orders/:id` give her, a refusal included, doesn't depend on another
   shopper's checkout, orders, charges, shipments or refunds. The other routes are only tested for
   that. The stock and a coupon's uses aren't hidden, so she may notice that someone has bought or
   cancelled something.
 
-**Checked on every change,** which is refused if it breaks one: only the manager changes products,
-zones, tax rates and coupons, sends a shipment, takes a return or gives goodwill; a shopper cancels
-only her own order, and moves stock only by ordering or cancelling; an account has at most 10,000
-orders.
+**Checked on every change,** which is refused if it breaks one of these:
+- Only the manager changes products, zones, tax rates and coupons, sends a shipment, takes a return
+  or gives goodwill.
+- A shopper cancels only her own order, and moves stock only by ordering or cancelling.
+- An account has at most 10,000 orders.
 
 **Also tested:** generated shopping trips through the routes, against a model of every answer, step,
 price and stock level (src/trips.tests); generated dispatches, cancellations, returns and goodwill,
