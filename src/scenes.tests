@@ -1,6 +1,6 @@
 // Helpers for the tests that run the real server on a simulated network, disk and clock.
 import json { Json }
-import server/scenarios { Reply, TestClient, anonymous, as_user }
+import server/scenarios { Reply, TestClient, anonymous, as_user, start }
 import ./main
 
 pub fn with_server(scene: fn()) { with_files([], scene) }
@@ -9,6 +9,9 @@ pub fn with_files(files: [(Str, [u8])], scene: fn()) {
   settings = ["MANAGER_NAME=manager", "MANAGER_PASSWORD=manager password"]
   scenarios.run(main.main, settings: settings, files: files, scene)
 }
+
+// Starts the shop again, with this as the manager's name.
+pub fn start_as(name: Str) { start(["MANAGER_NAME={name}", "MANAGER_PASSWORD={name} password"]) }
 
 pub fn sign_up(name: Str) -> TestClient {
   as_user(name).with_login(anonymous().post("/join", "name={name}&password={name}+password", :form))
