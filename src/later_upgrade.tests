@@ -15,7 +15,7 @@ const journal: [u8] = embed "later_data/state.0"
 const spare: [u8] = embed "later_data/state.1"
 
 // The shop is started with no manager's name.
-fn with_later_data(scene: fn()) {
+pub fn with_later_data(scene: fn()) {
   scenarios.run(main.main, files: [("data/state.0", journal), ("data/state.1", spare)], scene)
 }
 

@@ -1,6 +1,7 @@
 // Who is the manager, after the shop has been started under one name and another.
-import server/scenarios
-import ./scenes { give_goodwill, in_taxed_pottery, log_in, place_small_order, start_as }
+import server/scenarios { TestClient, fill_in_path, kill, served_routes, start }
+import ./later_upgrade { with_later_data }
+import ./scenes { give_goodwill, in_taxed_pottery, log_in, place_small_order, sign_up, start_as }
 
 with scenarios
 
@@ -15,5 +16,84 @@ test "a replaced manager is refused, by her old token and her old password, for 
       expect ann.get("/manage/orders").status() == 403
       expect ann.get(path).int_at("refunds.size") == 0
     }
+  })
+}
+
+table Person | login: Str {
+  manager    | "manager"
+  boss       | "boss"
+  ann        | "ann"
+  eve        | "eve"
+  flo        | "flo@example.com"
+}
+
+type Start = plainly | in_capitals | with_no_password
+type Move = start_as(Person, Start) | start_unnamed | join(Person) | leave(Person)
+
+type Staff {
+  tokens: Map<Person, TestClient>,  // Each member's first.
+  managers: List<Person>,
+  ever_managers: List<Person>,
+}
+
+fn Staff.play(edit self, move: Move) {
+  match move {
+    :start_as(person, how) => {
+      name = if how is :in_capitals { person.login.upper_ascii() } else { copy person.login }
+      password: Text = if how is :with_no_password { "" } else { "{person.login} password" }
+      start(["MANAGER_NAME={name}", "MANAGER_PASSWORD={password}"])
+
+      is_new = not (@tokens.has(person) or @ever_managers.has(person) or password.is_empty())
+      if is_new {
+        @tokens[person] = log_in(person.login)
+        @ever_managers.push(person)
+      }
+
+      if is_new or @managers.has(person) { @managers = [person] }
+    }
+    :start_unnamed => {
+      kill()
+      start_as("")
+    }
+    :join(person) => if not @tokens.has(person) { @tokens[person] = sign_up(person.login) }
+    :leave(person) => if @tokens.swap_remove(person) is some(member) {
+      expect member.delete("/me").status() == 204
+      @managers.retain(each => each != person)
+    }
+  }
+
+  for person, first in @tokens {
+    for member in [first, log_in(person.login)] {
+      if @managers.has(person) {
+        expect member.get("/manage/orders").status() == 200
+      } else {
+        expect_only_shopper(member)
+      }
+    }
+  }
+}
+
+// This finds every route under /manage by itself.
+fn expect_only_shopper(member: TestClient) {
+  expect member.get("/orders").status() == 200
+  for (method, pattern) in served_routes().filter(route => route.1.starts_with("/manage")) {
+    for path in fill_in_path(pattern, ["x"]) {
+      expect member.call(method, path, "").status() == 403
+    }
+  }
+}
+
+type Moves = List<Move> where it.size <= 4
+
+// Drawn moves often have no start, so it begins with each kind, and ends by trying every name.
+test "only the last manager that the shop was started as may use any /manage route" (moves: Moves) {
+  set_time_limit(5m)
+  with_later_data(() => {
+    managers: List<Person> = [:manager, :boss]
+    tokens = Map.of(managers + [:ann], person => (person, log_in(person.login)))
+    var staff = Staff { tokens, managers, ever_managers: managers }
+    staff.play(:start_as(each(Person.all), each(Start.all)))
+    for move in moves { staff.play(move) }
+    for person in Person.all { staff.play(:start_as(person, :plainly)) }
   })
 }
