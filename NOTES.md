@@ -32,6 +32,7 @@
     they were taken from.
 14. Only the manager can give a goodwill refund.
 15. Giving one changes no shipment, no stock, no coupon's uses and no earlier refund.
+16. A manager whom I've replaced can't see or change anything as a manager.
 
 ## Other rules
 **Answers**
@@ -47,7 +48,13 @@
 - Any difference in the priced order reopens the confirmation, even one that leaves the total the
   same, such as another street. A different card alone doesn't.
 - Deleting an account deletes its checkout. Its orders and charges stay, addresses included.
-- The manager may delete her own account, even if she's the only one.
+
+**The manager**
+- She may delete her own account, which leaves the shop without one until it's started with a new
+  name.
+- One who is replaced stays signed in as a shopper, with her own checkout and orders. She gets 403
+  under /manage.
+- Starting with a manager's name doesn't test or change her password.
 
 **Shipments**
 - An item is a unit, so five mugs may go as three from one warehouse and two from another.

@@ -14,8 +14,12 @@ the steps that it spoils, and undoing the change closes them again. NOTES.md has
     stet build
     MANAGER_NAME=manager MANAGER_PASSWORD='a long password' tmp/main
 
-It listens on 127.0.0.1:8080 and saves in data/. `HOST`, `PORT` and `DATA` change those. A manager's
-name is used only once, so to replace a lost account or password, start it with a new name.
+It listens on 127.0.0.1:8080 and saves in data/. `HOST`, `PORT` and `DATA` change those.
+
+To replace a lost account or password, start it with a new name. **After a start with a manager's
+name, new or not, she's the only manager,** and any other is just a shopper, for good. A manager's
+name is used only once. A start with no name, a shopper's or a former manager's changes nobody's
+access.
 
 In another shell, open a shop and buy something:
 
@@ -268,5 +272,6 @@ against a model of every unit (src/follow_ups.tests); that an edit to a product 
 only what was sent (src/edits.tests); that the store's run-time rules refuse a bad change; orders
 that race for the last unit or a coupon's last use, and dispatches, cancellations and returns that
 race for a unit; goodwill that races for the rest of a charge; crashes and disk faults during an
-order, a cancellation or goodwill; that every route keeps shoppers apart; data that an older build
-wrote (src/upgrade.tests); and the largest order and its refunds, on the built server.
+order, a cancellation or goodwill; that every route keeps shoppers apart; that every /manage route
+refuses a replaced manager (src/managers.tests); data that older builds wrote (src/upgrade.tests and
+src/later_upgrade.tests); and the largest order and its refunds, on the built server.

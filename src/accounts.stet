@@ -1,9 +1,12 @@
-// Signing up, logging in and leaving.
+// Signing up, logging in and leaving, and who the manager is.
+import settings
 import server/account
 import server/http { Anyone, NoLimit, Request, Response, SignedIn }
-import server/members
+import server/members { Member }
+import server/rules
+import server/saved_state { Tx }
 import server/verbs { Verbs }
-import ./state { database, State }
+import ./state { database, manager_role, State }
 
 pub fn add_routes(edit router: http.Router<Text>) {
   router.write("POST /logout", log_out)
@@ -35,4 +38,34 @@ fn log_out(caller: SignedIn<Text>, request: Request) -> Response {
 fn leave(caller: SignedIn<Text>, request: Request) -> Response {
   password = account.password_if_sent(request)
   members.delete_account(request, caller, password, database, password_grace: 600s)
+}
+
+// If MANAGER_NAME adds a manager, or is already a manager's, she becomes the only one.
+pub fn appoint_manager() {
+  earlier = database.members().list().items.filter(member => member.role >= manager_role)
+
+  // A new manager replaces them in the change that adds her, so a crash can't leave both.
+  members.add_admin_from_env_with(
+    "MANAGER_NAME",
+    "MANAGER_PASSWORD",
+    database,
+    manager_role,
+    (draft, _) => demote(edit draft.tx, earlier),
+  )
+
+  // Older builds left several managers.
+  name = settings.text("MANAGER_NAME") else return
+  named = database.members().by_name(name) else return
+  others = earlier.filter(member => member.id != named.id)
+  if earlier.has(named) and not others.is_empty() {
+    database.change(rules.no_caller(), (_, tx) => demote(edit tx, others))
+  }
+}
+
+// Each stays a shopper. A role is read at every request, so this covers her old tokens too.
+fn demote(edit tx: Tx, managers: [Member]) {
+  tx.allow_when_full()
+  for manager in managers {
+    members.set_role(edit tx, manager.id, 0, members.allowed_by_app(), database)
+  }
 }

@@ -31,6 +31,9 @@ claim never uses private_rows.read_as except [
 // No other route can confirm a quote for her.
 claim never uses checkout.Checkout.confirm except [checkout_routes.put_confirmation]
 
+// No route can give a replaced manager her role back.
+claim never uses members.set_role except [accounts.appoint_manager]
+
 fn add_routes(edit router: http.Router<Text>) {
   accounts.add_routes(edit router)
 
@@ -61,7 +64,7 @@ fn main() {
   // Check the settings first, since opening the data may upgrade it, and that can't be undone.
   http_config.validate(host)
   with saved_state.Store = database.open() {
-    members.add_admin_from_env("MANAGER_NAME", "MANAGER_PASSWORD", database, manager_role)
+    accounts.appoint_manager()
     cores.each(config.core_count(port), _ => {
       http.serve(
         host,

@@ -19,6 +19,15 @@ test "a replaced manager is refused, by her old token and her old password, for 
   })
 }
 
+test "a replaced manager can't see an order by repeating a request" {
+  in_taxed_pottery((manager, ann) => {
+    (path, keyed) = (place_small_order(ann), manager.with_header("idempotency-key", "sorry"))
+    expect give_goodwill(keyed, path, 500).status() == 200
+    start_as("boss")
+    expect give_goodwill(keyed, path, 500).status() == 403
+  })
+}
+
 table Person | login: Str {
   manager    | "manager"
   boss       | "boss"
