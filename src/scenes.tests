@@ -171,6 +171,10 @@ pub fn stock_of(manager: TestClient, sku: Str, warehouse: Str) -> Int {
   rows.first_where(row => row.sku == sku and row.warehouse == warehouse)?.units else 0
 }
 
+pub fn count_shelf(manager: TestClient, sku: Str, warehouse: Str, on_shelf: Int) -> Reply {
+  manager.put("/manage/stock/{sku}/{warehouse}", json.object().put("on_shelf", on_shelf).finish())
+}
+
 pub fn uses_of_coupon(manager: TestClient) -> Int {
   manager.get("/manage/coupons").int_at("items.0.uses")
 }
