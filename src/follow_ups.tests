@@ -1,11 +1,12 @@
-// Sends, cancels, returns and apologizes for generated orders through the real routes. After each
-// move it compares the order, the stock, the warehouses' lists and the coupon with a model that
-// follows every unit, and uses none of the code. The model takes the order's quote as given.
+// Sends, cancels, returns and apologizes for generated orders through the real routes, and counts
+// the shelves meanwhile. After each move it compares the order, the stock, the warehouses' lists
+// and the coupon with a model that follows every unit, and uses none of the code. The model takes
+// the order's quote as given.
 import json { Json }
 import server/scenarios { Reply, TestClient }
 import ./scenes {
-  add, answer, conflict_in, enter, give_goodwill, move_to, open_shop, pay, sign_up, stock_of,
-  waiting_at, with_server,
+  add, answer, conflict_in, count_shelf, enter, give_goodwill, move_to, open_shop, pay, sign_up,
+  stock_of, waiting_at, with_server,
 }
 
 with scenarios
@@ -43,6 +44,7 @@ type Move =
   | take_back(Sender?, Good, Some, restocks: Bool)
   | give(Amount)
   | give_all_but(Amount)
+  | count(shelf: Few, on_shelf: Few)  // The shelf is a position in `stocked`.
 
 // What the replies have.
 data Line { sku: Text, quantity: Int, price_cents: Int, discount_cents: Int, tax_cents: Int }
@@ -64,6 +66,8 @@ type Model {
   quote: Quote,
   units: List<Unit>,
   refunds: List<Refund> = [],
+  // To each shelf, as far as counts have shown.
+  supplied: List<Int> = List.filled(stocked.size, 3),
 }
 
 fn Quoted.sender(self) -> Sender {
@@ -169,9 +173,30 @@ fn Model.play(edit self, move: Move) {
     }
     :give(cents) => @give(cents)
     :give_all_but(cents) => @give(@unrefunded() - cents)
+    :count(shelf, on_shelf) => @count(shelf, on_shelf)
   }
 
   @compare()
+}
+
+fn Model.units_from(self, shelf: Int) -> List<Unit> {
+  (good, warehouse) = stocked[shelf]
+  @units.filter(unit => unit.sku == good.name and unit.sender?.warehouse == warehouse)
+}
+
+// A unit is off its shelf once it's sent or written off, until it's restocked.
+fn Model.count(edit self, shelf: Int, on_shelf: Int) {
+  ((good, warehouse), units) = (stocked[shelf], @units_from(shelf))
+  reply = count_shelf(@manager, good.name, warehouse, on_shelf)
+  waiting = units.count(unit => unit.fate is :waiting)
+  if on_shelf < waiting {
+    expect conflict_in(reply) == "too_few_on_shelf"
+    return
+  }
+
+  expect reply.status() == 204 and stock_of(@manager, good.name, warehouse) + waiting == on_shelf
+  @supplied[shelf] =
+    on_shelf + units.count(unit => unit.fate is not :waiting and not unit.is_restocked)
 }
 
 fn Model.unrefunded(self) -> Int { @quote.total_cents - @refunds.sum(refund => refund.cents) }
@@ -268,12 +293,9 @@ fn Model.compare(self) {
       == waiting.map(each => Slip { shipment: each.id, items: each.items })
   }
 
-  for (good, warehouse) in stocked {
-    gone = @units.count(unit => {
-      unit.sku == good.name and unit.sender?.warehouse == warehouse and not unit.is_restocked
-    })
-
-    expect stock_of(@manager, good.name, warehouse) == 3 - gone
+  for shelf, (good, warehouse) in stocked {
+    gone = @units_from(shelf).count(unit => not unit.is_restocked)
+    expect stock_of(@manager, good.name, warehouse) == @supplied[shelf] - gone
   }
 
   is_all_cancelled = @units.all(unit => unit.fate is :cancelled)
@@ -286,12 +308,14 @@ fn Model.compare(self) {
 
 type Moves = List<Move> where it.size <= 10
 
-// Drawn moves are often refused, so it ends by refunding whatever is left, a unit at a time.
+// Drawn moves are often refused, so it ends by counting each shelf, and refunding whatever is left,
+// a unit at a time.
 test "an order agrees with the model after every move" (cart: Cart, moves: Moves) {
   set_time_limit(5m)
   with_server(() => {
     var model = place(cart)
     for move in moves { model.play(move) }
+    for shelf in 0..stocked.size { model.play(:count(shelf, 3)) }
     for unit in copy model.units {
       good = Good.from_name(unit.sku) else panic("a good")
       if unit.fate is :sent { model.play(:take_back(unit.sender, good, 1, true)) }

@@ -3,9 +3,9 @@
 import tasks
 import server/scenarios { TestClient }
 import ./scenes {
-  add, answer, cancel, confirm, conflict_in, dispatch_mugs, enter, get_ready, give_card,
-  give_goodwill, in_taxed_pottery, last_refund, open_shop, place_small_order, sign_up, stock_of,
-  take_back, with_server,
+  add, answer, cancel, confirm, conflict_in, count_shelf, dispatch_mugs, enter, get_ready,
+  give_card, give_goodwill, in_taxed_pottery, last_refund, open_shop, place_small_order, sign_up,
+  stock_of, take_back, with_server,
 }
 
 with scenarios
@@ -107,6 +107,34 @@ test "two edits of a coupon that arrive together each keep the other's limit" {
     }))
 
     expect manager.get("/manage/coupons").contains(`"minimum_cents":7,"max_uses":3}`)
+  })
+}
+
+test "after a count that races orders and a cancellation, stock and waiting units are that count" {
+  with_server(() => {
+    (manager, ann, bo, cy) = (open_shop(), sign_up("ann"), sign_up("bo"), sign_up("cy"))
+    for shopper in [ann, bo, cy] { _ = get_ready(shopper) }
+    path = "/orders/{cy.post("/orders", "").text_at("id")}"
+    on_shelf = each(1, 2, 4)
+    (counted, anns, bos, cancelled) = simulate(
+      only: [],
+      () => tasks.all(
+        () => count_shelf(manager, "wine", "north", on_shelf),
+        () => ann.post("/orders", ""),
+        () => bo.post("/orders", ""),
+        () => cancel(cy, path),
+      ),
+    )
+
+    // Each order is for one bottle, and the shelf had 6.
+    waiting = Int(anns.status() == 201) + Int(bos.status() == 201)
+    expect cancelled.status() == 200
+    if counted.status() == 204 {
+      expect stock_of(manager, "wine", "north") + waiting == on_shelf
+    } else {
+      expect conflict_in(counted) == "too_few_on_shelf" and on_shelf < 3
+      expect waiting == 2 and stock_of(manager, "wine", "north") == 4
+    }
   })
 }
 
