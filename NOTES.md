@@ -33,6 +33,8 @@
 14. Only the manager can give a goodwill refund.
 15. Giving one changes no shipment, no stock, no coupon's uses and no earlier refund.
 16. A manager whom I've replaced can't see or change anything as a manager.
+17. After a count by `on_shelf`, the stock plus the waiting units is just what I counted, even when
+    orders arrive at the same time.
 
 ## Other rules
 **Answers**

@@ -98,7 +98,7 @@ with a `reason`.
 | The manager | Body |
 |-|-|
 | `PUT /manage/products/:sku` | `name`, `kind` (`parcel`, `bulky` or `download`), `price_cents`, `tax_class?` (`standard`, `reduced` or `exempt`), `minimum_age?`, `is_for_sale?` |
-| `PUT /manage/stock/:sku/:warehouse` | `units`, which replaces the count |
+| `PUT /manage/stock/:sku/:warehouse` | `units` or `on_shelf`, which replaces the stock (below) |
 | `POST /manage/stock/:sku/:warehouse/receipts` | `units`, which adds to it |
 | `PUT`, `DELETE /manage/zones/:id` | `areas: [{country, postcode_prefix?}]`, `services: [{warehouse, kind, method, days, base_cents, per_unit_cents?}]` |
 | `PUT /manage/tax-rates/:country` | `rates: [{postcode_prefix?, standard_percent, reduced_percent?}]` |
@@ -109,6 +109,12 @@ with a `reason`.
 | `POST /manage/orders/:id/cancellations` | `shipment?`, `items?`, `restock?` |
 | `POST /manage/orders/:id/returns` | `shipment?`, `items`, `restock?` |
 | `POST /manage/orders/:id/goodwill` | `cents`, which is at least 1 |
+
+The stock is what's free to sell, and an order's units leave it before they leave the shelf. **After
+counting a shelf, send `on_shelf`,** including any units that are packed but not yet dispatched. The
+stock becomes that count, less the product's units in that warehouse's waiting shipments. A count
+below those gets 409 `too_few_on_shelf`. Send `units` only to say outright how many are free to sell,
+such as 0 to stop selling from there. Both, or neither, gets 400.
 
 When a product or a coupon is edited, an optional field that's left out keeps its value. `null`
 removes a coupon's `only_skus`, `expires_at` or `max_uses`. A new product is for sale, at the
@@ -267,11 +273,11 @@ src/proofs/promises.stet):
 - An account has at most 10,000 orders.
 
 **Also tested:** generated shopping trips through the routes, against a model of every answer, step,
-price and stock level (src/trips.tests); generated dispatches, cancellations, returns and goodwill,
-against a model of every unit (src/follow_ups.tests); that an edit to a product or a coupon changes
+price and stock level (src/trips.tests); generated dispatches, cancellations, returns, goodwill and
+shelf counts, against a model of every unit (src/follow_ups.tests); that an edit to a product or a coupon changes
 only what was sent (src/edits.tests); that the store's run-time rules refuse a bad change; orders
 that race for the last unit or a coupon's last use, and dispatches, cancellations and returns that
-race for a unit; goodwill that races for the rest of a charge; crashes and disk faults during an
+race for a unit; goodwill that races for the rest of a charge; a shelf count that races orders; crashes and disk faults during an
 order, a cancellation or goodwill; that every route keeps shoppers apart; that every /manage route
 refuses a replaced manager (src/managers.tests); data that older builds wrote (src/upgrade.tests and
 src/later_upgrade.tests); and the largest order and its refunds, on the built server.

@@ -7,7 +7,7 @@
 // - Di confirmed 1 mug from north and 4 from south. North then had 4, and she cleared her picks.
 import server/scenarios
 import ./main
-import ./scenes { log_in, start_as }
+import ./scenes { count_shelf, log_in, start_as, stock_of }
 
 with scenarios
 
@@ -34,5 +34,13 @@ test "of two managers, only the one that the shop is started as remains" {
       start_as(name)
       expect managers() == [kept]
     }
+  })
+}
+
+test "a count leaves out the units that were waiting before the upgrade" {
+  with_later_data(() => {
+    boss = log_in("boss")
+    expect count_shelf(boss, "pot", "south", 10).status() == 204
+    expect stock_of(boss, "pot", "south") == 8
   })
 }

@@ -11,7 +11,9 @@ pub fn with_files(files: [(Str, [u8])], scene: fn()) {
 }
 
 // Starts the shop again, with this as the manager's name.
-pub fn start_as(name: Str) { start(["MANAGER_NAME={name}", "MANAGER_PASSWORD={name} password"]) }
+pub fn start_as(name: Str) {
+  start(["MANAGER_NAME={name}", "MANAGER_PASSWORD={name} password"])
+}
 
 pub fn sign_up(name: Str) -> TestClient {
   as_user(name).with_login(anonymous().post("/join", "name={name}&password={name}+password", :form))

@@ -9,7 +9,7 @@ import ./coupons { Coupon, CouponEdit }
 import ./paging { Wanted }
 import ./places { Country, PostcodePrefix }
 import ./shop { Shop }
-import ./state { database }
+import ./state { State, database }
 import ./tax { TaxRates }
 import ./zones { Zone }
 
@@ -64,20 +64,37 @@ fn list_stock(_: Staff<Text>, request: Request, wanted: Wanted) -> Response {
   }))
 }
 
-data Count is Json { units: StockLevel }
+// `units` is what's free to sell, and `on_shelf` also includes what's waiting to be sent.
+data NewCount { units: StockLevel?, on_shelf: StockLevel? }
+NewCount is Json { null_is_none = false }
 
 fn count_stock(
   manager: Staff<Text>,
   request: Request,
   sku: Code,
   warehouse: Code,
-  count: Count,
+  count: NewCount,
 ) -> Response {
   database.write(request, manager, (state, _) => {
-    set_stock(edit state.shop, sku, warehouse, count.units)
+    units = match (count.units, count.on_shelf) {
+      (some(free), none) => free
+      (none, some(on_shelf)) => free_of(on_shelf, state, sku, warehouse)
+      else => fail error.bad_request("Send either units or on_shelf.")
+    }
+
+    set_stock(edit state.shop, sku, warehouse, units)
     http.empty(204)
   })
 }
+
+// How many of the units on a shelf aren't in a waiting shipment.
+fn free_of(on_shelf: StockLevel, state: State, sku: Code, warehouse: Code) -> StockLevel {
+  waiting = state.fulfillments.sum_by(it => it.waiting_units, (sku, warehouse))
+  StockLevel.of(on_shelf - waiting)
+    else fail error.conflict("More than that are waiting to be sent.", code: "too_few_on_shelf")
+}
+
+data Count is Json { units: StockLevel }
 
 // This adds to the stock, so unlike a count it can't undo a sale that was made a moment before.
 fn receive_stock(

@@ -19,13 +19,22 @@ pub OrderIndexes is store.Indexes<(Text, Text), Private<Order>> {
   fn add_keys(edit self, key: (Text, Text), _order: Private<Order>) { @id.add(key.1) }
 }
 
-// The orders that each warehouse has something to send for, by warehouse and order id.
-pub data FulfillmentIndexes { waiting: store.Index<(Text, Text)> }
+pub data FulfillmentIndexes {
+  // The orders that each warehouse has something to send for, by warehouse and order id.
+  waiting: store.Index<(Text, Text)>,
+
+  // How many units those shipments have, by product and warehouse.
+  waiting_units: store.Index<(Text, Text)>,
+}
 
 pub FulfillmentIndexes is store.Indexes<(Text, Text), Private<Fulfillment>> {
   fn add_keys(edit self, key: (Text, Text), stored: Private<Fulfillment>) {
     for shipment in stored.read_for_index(@waiting).shipments {
-      if shipment.status() is :waiting { @waiting.add((shipment.warehouse, key.1)) }
+      if shipment.status() is not :waiting { continue }
+      @waiting.add((shipment.warehouse, key.1))
+      for sku, units in shipment.kept {
+        @waiting_units.add_amount((sku, shipment.warehouse), units)
+      }
     }
   }
 }

@@ -2,8 +2,8 @@
 // taxed pottery, and a zone and a tax rate for the prefix PA209.
 import server/scenarios { TestClient }
 import ./scenes {
-  cancel, conflict_in, give_goodwill, last_refund, log_in, stock_of, take_back, waiting_at,
-  with_files,
+  cancel, conflict_in, count_shelf, give_goodwill, last_refund, log_in, stock_of, take_back,
+  waiting_at, with_files,
 }
 
 with scenarios
@@ -38,6 +38,9 @@ test "an older order's shipments count as sent" {
     for warehouse in ["north", "south"] {
       expect waiting_at(manager, warehouse).int_at("items.size") == 0
     }
+
+    expect count_shelf(manager, "mug", "north", 1).status() == 204
+    expect stock_of(manager, "mug", "north") == 1
   })
 }
 

@@ -129,6 +129,8 @@ data Refund is Json { cents: Int }
 data Order is Json { id: Text, charge: Charge, shipments: List<Shipment>, refunds: List<Refund> }
 
 data Orders is Json { items: List<Order> }
+data Stocked is Json { units: Int }
+data Stock is Json { items: List<Stocked> }
 
 fn post_timed(client: web.Client, path: Url, body: Str, name: Str) -> Order {
   started = Clock.monotonic()
@@ -137,7 +139,7 @@ fn post_timed(client: web.Client, path: Url, body: Str, name: Str) -> Order {
   order
 }
 
-// The first shipment is sent and returned, and she cancels the other 99.
+// The first shipment's shelf is counted. It's then sent and returned, and she cancels the other 99.
 fn refund_all(manager: web.Client, shopper: web.Client, order: Order) {
   Shipment { id, items } = order.shipments[0]
   if not manager.get_json<json.RawJson>("/manage/warehouses/{code(0)}/shipments")
@@ -145,6 +147,12 @@ fn refund_all(manager: web.Client, shopper: web.Client, order: Order) {
       .contains(id) {
     panic("the shipment isn't in its warehouse's list")
   }
+
+  shelf: Url = "/manage/stock/{code(0)}/{code(0)}"
+  put(manager, shelf, `{"on_shelf":1000000000}`)
+  free = manager.get_json<Stock>("/manage/stock").items[0].units
+  if free != 1_000_000_000 - items[code(0)] { panic("the count didn't leave out what's waiting") }
+  put(manager, shelf, `{"units":0}`)
 
   packed = json.object().put("shipment", id).put("items", items).put("tracking", "é".repeat(120))
   _ = post_timed(manager, "/manage/orders/{order.id}/dispatches", packed.finish(), "dispatch")
