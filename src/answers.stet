@@ -2,6 +2,7 @@
 // don't call the code that edits a checkout, so that a slip there can't excuse itself.
 import ./catalog { Items }
 import ./checkout { Checkout, Deliveries }
+import ./countries { is_country }
 
 // An edit is to one answer, and leaves the others as they were. Within that answer, it changes no
 // other line of the cart, and drops no pick unless it clears them all. Her picks and her holds are
@@ -49,6 +50,14 @@ fn keeps_other_picks(before: Deliveries, after: Deliveries) -> Bool {
   claim if after.is_empty() or every id, _ in before { after.has(id) } { result }
 
   after.is_empty() or before.all((id, _) => after.has(id))
+}
+
+// Her address and her billing address are each as they were, or in a country that exists.
+pub fn gives_real_countries(before: Checkout, after: Checkout) -> Bool {
+  (after.address is not some(address) or before.address == address or is_country(address.country))
+    and (after.payment?.billing is not some(billing)
+      or before.payment?.billing == billing
+      or is_country(billing.country))
 }
 
 // An order leaves her address, date of birth and card for the next one.

@@ -5,6 +5,7 @@ import server/store
 import ./answers
 import ./catalog { Code }
 import ./checkout { Checkout }
+import ./countries { is_country }
 import ./fulfillment { Fulfillment }
 import ./processor { Charge }
 import ./progress { Progress }
@@ -106,6 +107,22 @@ pub State is saved_state.Stored {
 
     kept_answers = tx.keeps_rule("an edit to one answer leaves her other answers", answers_survive)
     proved require kept_answers
+
+    // A row that was saved before this rule may keep the country that it has.
+    countries_exist = tax_rates.all_changes(before.shop.tax_rates, (country, _, rates) => {
+      rates is none or is_country(country)
+    })
+      and zones.all_changes(before.shop.zones, (_, _, new_zone) => {
+        zone = new_zone else return true
+        zone.areas.all(area => is_country(area.country))
+      })
+      and checkouts.all_changes(before.checkouts, (_, old_checkout, new_checkout) => {
+        was = if old_checkout is some(stored) { opened(stored) } else { Checkout() }
+        answers.gives_real_countries(was, opened(new_checkout else return true))
+      })
+
+    kept_countries_exist = tx.keeps_rule("a country that's entered exists", countries_exist)
+    proved require kept_countries_exist
 
     // The confirmation is spent by the charge, so it can't be charged again.
     as_confirmed = charges.size() <= before.charges.size() + 1

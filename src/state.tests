@@ -183,6 +183,25 @@ test "an edit to another answer leaves her holds" {
   expect not may_edit(lacking([]), edited)
 }
 
+test "a country that's entered exists, and one that was saved may stay" {
+  (country, exists) = each(("JE", true), ("UK", false))
+  expect is_allowed("manager", state => state.shop.tax_rates.put(country, [])) == exists
+  zone = Zone { areas: [Area { country: "GB" }, Area { country }], services: [] }
+  expect is_allowed("manager", state => state.shop.zones.put("far", zone)) == exists
+
+  var moved = lacking([])
+  if each(true, false) {
+    moved.address = Address { name: "Ann", street: "1", city: "Town", postcode: "", country }
+  } else {
+    moved.payment = Payment { card: :test_approved, billing: Place { country, postcode: "" } }
+  }
+
+  expect may_edit(lacking([]), moved) == exists
+  var edited = copy moved
+  edited.remove_line("mug")
+  expect may_edit(moved, edited)
+}
+
 test "an order leaves her address, date of birth and card" {
   erased = each(Answer.all)
   is_kept = is_allowed_from(state_with(lacking([])), "ann", state => {
