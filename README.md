@@ -123,6 +123,11 @@ zone, or a country's tax rates, is replaced whole.
 
 A sku, a warehouse, a zone, a method or a coupon is named by up to 40 of `a-z`, `0-9`, `-` and `_`.
 
+A country is one of the 249 two-letter codes of ISO 3166-1, or `XK`, in capitals. Anything else gets
+400, so write `GB` and not `UK`. **What was saved before countries were checked stays, and works as
+before.** So a card that was billed to `UK` still gets no British tax until she gives it again. Such
+a zone can be deleted, or put again without that area, but such tax rates can't be changed.
+
 A British (`GB`) postcode is 5 to 7 letters and digits that end in a digit and two letters, and its
 district is all but those last three. A zone's or a tax rate's prefix matches if the district begins
 with it, and it doesn't stop between two letters or two digits of the district. So `E1` matches
@@ -265,6 +270,10 @@ src/proofs/promises.stet):
   shopper's checkout, orders, charges, shipments or refunds. The other routes are only tested for
   that. The stock and a coupon's uses aren't hidden, so she may notice that someone has bought or
   cancelled something.
+
+**Proved of countries** (`State.rules`): no route enters an address, a billing address, a zone or tax
+rates for a country that isn't in src/countries.stet. That the list is right is only tested, by its
+size and some samples.
 
 **Checked on every change,** which is refused if it breaks one of these:
 - Only the manager changes products, zones, tax rates and coupons, sends a shipment, takes a return

@@ -9,6 +9,7 @@ import ./answers
 import ./catalog { Code, Label, Quantity }
 import ./checkout { Checkout, Deliveries, Payment, max_cart_lines }
 import ./checkout_view { CheckoutView, view_of }
+import ./countries { check_country }
 import ./money { Cents }
 import ./places { Address, Place }
 import ./plan { are_holds_for, holds_for, plan_for }
@@ -75,7 +76,10 @@ fn delete_line(caller: SignedIn<Text>, request: Request, sku: Code) -> Response 
 }
 
 fn put_address(caller: SignedIn<Text>, request: Request, address: Address) -> Response {
-  edit_checkout(caller, request, (checkout, _, _) => checkout.address = address)
+  edit_checkout(caller, request, (checkout, _, _) => {
+    check_country(address.country)
+    checkout.address = address
+  })
 }
 
 data NewDeliveries is Json { methods: Deliveries }
@@ -130,6 +134,7 @@ data NewPayment is Json { card: Card, billing: Place }
 
 fn put_payment(caller: SignedIn<Text>, request: Request, new: NewPayment) -> Response {
   edit_checkout(caller, request, (checkout, _, _) => {
+    check_country(new.billing.country)
     checkout.payment = Payment { card: new.card, billing: new.billing }
   })
 }

@@ -1,5 +1,6 @@
 // Which countries exist. This isn't a rule of `places.Country`, since any two capitals were once
 // saved as a country, and still have to be read.
+import error
 
 // The 249 two-letter codes of ISO 3166-1, and XK for Kosovo.
 const listed = """
@@ -20,3 +21,12 @@ const codes: Set<Text> = Set.of(listed.words().map(code => copy code))
 pub fn is_country(code: Str) -> Bool { codes.has(code) }
 
 expect codes.size == 250 and codes.all(code => code.size == 2)
+
+// Fails with 400 unless it's a country's code.
+pub fn check_country(code: Str) {
+  claim succeeds == is_country(code)
+
+  if is_country(code) { return }
+  if code == "UK" { fail error.bad_request("UK isn't a country's code. Use GB.") }
+  fail error.bad_request("A country is a two-letter code of ISO 3166-1, or XK.")
+}

@@ -19,3 +19,39 @@ test "a mistyped billing country doesn't make a download tax-free" {
     expect ann.get("/checkout").int_at("quote.total_cents") == 1200
   })
 }
+
+// Gives it as an address, a billing address, a zone's second area and a place to tax.
+fn give_everywhere(manager: TestClient, shopper: TestClient, country: Str) -> List<Reply> {
+  address = json.object().put("name", "Ann").put("street", "1 High St").put("city", "Town")
+  area = json.object().put("country", country).finish()
+  [
+    shopper.put("/checkout/address", address.put("postcode", "").put("country", country).finish()),
+    bill_to(shopper, country),
+    manager.put("/manage/zones/far", `{"services":[],"areas":[{"country":"FR"},` + area + "]}"),
+    manager.put("/manage/tax-rates/{country}", `{"rates":[{"standard_percent":5}]}`),
+  ]
+}
+
+test "a real country is accepted wherever one is given" {
+  in_taxed_pottery((manager, ann) => {
+    for country in ["JE", "GR", "XK", "AD", "ZW"] {
+      expect give_everywhere(manager, ann, country).map(reply => reply.status())
+        == [200, 200, 204, 204]
+    }
+  })
+}
+
+test "anything else is refused and saves nothing, and UK is told to use GB" {
+  in_taxed_pottery((manager, ann) => {
+    reads = [(ann, "/checkout"), (manager, "/manage/zones"), (manager, "/manage/tax-rates")]
+    before = reads.map(((client, path)) => client.get(path).body)
+    for country in ["UK", "ZZ", "EU", "EL", "AN", "XI", "gb", "GBR", "G", "G1"] {
+      for reply in give_everywhere(manager, ann, country) {
+        expect reply.status() == 400
+        expect reply.text_at("message").contains("Use GB") == (country == "UK")
+      }
+    }
+
+    expect reads.map(((client, path)) => client.get(path).body) == before
+  })
+}

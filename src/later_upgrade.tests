@@ -7,7 +7,7 @@
 // - Di confirmed 1 mug from north and 4 from south. North then had 4, and she cleared her picks.
 import server/scenarios
 import ./main
-import ./scenes { count_shelf, log_in, start_as, stock_of }
+import ./scenes { add, count_shelf, log_in, pay, pick, start_as, stock_of }
 
 with scenarios
 
@@ -42,5 +42,28 @@ test "a count leaves out the units that were waiting before the upgrade" {
     boss = log_in("boss")
     expect count_shelf(boss, "pot", "south", 10).status() == 204
     expect stock_of(boss, "pot", "south") == 8
+  })
+}
+
+test "a zone and tax rates that were saved for UK are still listed, and the zone can be deleted" {
+  with_later_data(() => {
+    boss = log_in("boss")
+    expect boss.get("/manage/zones").text_at("items.1.areas.0.country") == "UK"
+    expect boss.get("/manage/tax-rates").text_at("items.1.country") == "UK"
+    expect boss.delete("/manage/zones/uk").status() == 204
+    expect boss.get("/manage/zones").int_at("items.size") == 1
+  })
+}
+
+test "an address and a card that were saved for UK work as before" {
+  with_later_data(() => {
+    cy = log_in("cy")
+    book = cy.post("/orders", "")
+    expect book.int_at("charge.cents") == 1050 and book.text_at("taxed_at.country") == "UK"
+
+    _ = add(cy, "pot", 1)
+    _ = pick(cy, "south.parcel", "post")
+    pot = cy.get(pay(cy))
+    expect pot.int_at("charge.cents") == 2520 and pot.text_at("quote.address.country") == "UK"
   })
 }

@@ -5,6 +5,7 @@ import json { Json }
 import server/http { Anyone, Request, Response, Staff }
 import server/verbs { Verbs }
 import ./catalog { Code, Product, ProductEdit, StockLevel }
+import ./countries { check_country }
 import ./coupons { Coupon, CouponEdit }
 import ./paging { Wanted }
 import ./places { Country, PostcodePrefix }
@@ -132,6 +133,7 @@ fn list_zones(_: Staff<Text>, request: Request, wanted: Wanted) -> Response {
 fn put_zone(manager: Staff<Text>, request: Request, id: Code, zone: Zone) -> Response {
   for area in zone.areas { check_prefix(area.country, area.postcode_prefix) }
   database.write(request, manager, (state, _) => {
+    for area in zone.areas { check_country(area.country) }
     if state.shop.zones.has_conflict(id, zone) {
       fail error.conflict("Another zone has one of those areas.", code: "area_taken")
     }
@@ -166,14 +168,16 @@ fn list_tax_rates(_: Staff<Text>, request: Request, wanted: Wanted) -> Response 
 
 data NewTaxRates is Json { rates: TaxRates }
 
+// A path that didn't fit `Country` would get 404, so this takes any text.
 fn put_tax_rates(
   manager: Staff<Text>,
   request: Request,
-  country: Country,
+  country: Str,
   new: NewTaxRates,
 ) -> Response {
-  for rate in new.rates { check_prefix(country, rate.postcode_prefix) }
   database.write(request, manager, (state, _) => {
+    check_country(country)
+    for rate in new.rates { check_prefix(country, rate.postcode_prefix) }
     state.shop.tax_rates.put(country, new.rates)
     http.empty(204)
   })
