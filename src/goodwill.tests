@@ -148,6 +148,15 @@ test "cancelling everything after goodwill refunds the rest of the charge" {
   })
 }
 
+test "a cancellation that goodwill cuts short keeps all of its tax" {
+  in_taxed_pottery((manager, ann) => {
+    path = place_small_order(ann)
+    _ = give_goodwill(manager, path, 3000)
+    expect last_refund(cancel(ann, path, `{"shipment":"north.parcel"}`)) == (3360, 660)
+    expect last_refund(cancel(ann, path, `{"shipment":"south.parcel"}`)) == (0, 400)
+  })
+}
+
 test "a return gets no more than is left of the charge, and its goods still come back" {
   in_taxed_pottery((manager, ann) => {
     path = place_large_order(ann)
