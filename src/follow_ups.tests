@@ -255,7 +255,7 @@ fn Model.refund(
     reason: if fate is :cancelled { "cancellation" } else { "return" },
     items: @tally(chosen),
     cents,
-    tax_cents: min(new_tax - old_tax, cents),
+    tax_cents: new_tax - old_tax,
   })
 }
 
@@ -325,6 +325,29 @@ test "an order agrees with the model after every move" (cart: Cart, moves: Moves
     }
 
     expect model.units.all(unit => unit.fate is :cancelled | :returned)
+  })
+}
+
+type Pieces = List<(Amount, Sender, Good, Some)> where it.size <= 4
+
+test "cancelling all of an order refunds just its tax, after any goodwill and in any pieces" (
+  cart: Cart,
+  pieces: Pieces,
+  left: Amount,
+) {
+  set_time_limit(5m)
+  with_server(() => {
+    var model = place(Cart { ..cart, ebooks: 0 })
+    for (cents, sender, good, count) in pieces {
+      model.play(:give(cents))
+      model.play(:cancel_units(:shopper, sender, good, count))
+    }
+
+    model.play(:give_all_but(left))
+    for sender in Sender.all { model.play(:cancel_shipment(:shopper, sender)) }
+    order = model.ann.get(model.path)
+    expect json.decode<List<Refund>>(order.json_at("refunds")).sum(refund => refund.tax_cents)
+      == order.int_at("quote.tax_cents")
   })
 }
 

@@ -222,8 +222,16 @@ pub spec fn goodwill_in(fulfillment: Fulfillment) -> Int {
   fulfillment.refunds.sum(refund => if refund.reason is :goodwill { refund.cents } else { 0 })
 }
 
+// Each change also refunds just the tax that it makes due, whatever goodwill was given.
 pub spec fn stays_settled(quote: Quote, before: Fulfillment, after: Fulfillment) -> Bool {
-  if is_settled(quote, before) { is_settled(quote, after) }
+  if is_settled(quote, before) {
+    is_settled(quote, after) and tax_left_over(quote, after) == tax_left_over(quote, before)
+  }
+}
+
+// Tax that's due and wasn't refunded. Only an older build's refunds can have left any.
+pub spec fn tax_left_over(quote: Quote, fulfillment: Fulfillment) -> Int {
+  tax_due(quote, fulfillment) - fulfillment.refunds.sum(refund => refund.tax_cents)
 }
 
 pub spec fn price_due(quote: Quote, fulfillment: Fulfillment) -> Int {

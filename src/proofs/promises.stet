@@ -9,6 +9,11 @@ pub proof fn is_within_total(quote: Quote, fulfillment: Fulfillment) {
     fulfillment.refunds.sum(refund => refund.cents) == quote.total_cents
   }
 
+  // An order starts with no tax left over and never gains any, so cancelling it refunds its tax.
+  claim if fulfillment.is_all_cancelled(quote) and tax_left_over(quote, fulfillment) == 0 {
+    fulfillment.refunds.sum(refund => refund.tax_cents) == quote.tax_cents
+  }
+
   // Only goodwill can cut a refund short.
   claim if goodwill_in(fulfillment) == 0 {
     fulfillment.refunds.sum(refund => refund.tax_cents) == tax_due(quote, fulfillment)
@@ -69,7 +74,7 @@ pub proof fn starts_settled(
   now: Moment,
 ) {
   require are_kept(quote, shop, checkout, now), progress.is_whole(quote, fulfillment)
-  claim is_settled(quote, fulfillment)
+  claim is_settled(quote, fulfillment) and tax_left_over(quote, fulfillment) == 0
 
   prove every sku: Code { units_kept(fulfillment, sku) == quote.units_sent(sku) }
   prove every line in quote.lines { units_kept(fulfillment, line.sku) == line.quantity }
