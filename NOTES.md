@@ -1,12 +1,7 @@
 # Notes
 
 ## Open questions
-- **May goodwill take an order's refunds past its charge?** The ticket lets the manager choose any
-  amount, and has later cancellations and returns go as usual. Either could break rule 11, which the
-  ticket doesn't mention, so that rule wins (Goodwill, below). A shopper who was given 500 and then
-  cancels everything gets the charge less 500, and a free order can't be given anything.
-- **How much of a refund that's cut short is tax?** For now it keeps its usual tax, as far as its
-  cents go, since none was refunded with the goodwill.
+None. REVIEWS.md has the reviewers' questions for the owner.
 
 ## What must always hold
 1. I'm never charged a total other than the one I last confirmed, and never twice for one order.
@@ -35,6 +30,8 @@
 16. A manager whom I've replaced can't see or change anything as a manager.
 17. After a count by `on_shelf`, the stock plus the waiting units is just what I counted, even when
     orders arrive at the same time.
+18. Cancelling all of a new order refunds exactly its tax, whatever goodwill was given, and in
+    however many pieces.
 
 ## Other rules
 **Answers**
@@ -127,7 +124,7 @@
 - The manager may give it any number of times, on any order, whether or not anything has been sent.
   It's refused if it's more than what's left of the charge after the earlier refunds.
 - A later cancellation or return refunds its usual amount, or what's left of the charge if that's
-  less, even 0. Its units, its stock and its coupon's use go back as usual.
+  less, even 0. Its tax, its units, its stock and its coupon's use go back as usual.
 
 **Limits**
 - A cart has up to 100 products and 999 units of each, and an account up to 10,000 orders,

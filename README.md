@@ -153,17 +153,22 @@ stay null in orders from before shipments were tracked, which count as sent.
   refunds downloads.
 - **Goodwill** gives back the `cents` that the manager chooses, and leaves the shopper her goods.
 
-Each cancellation or return adds `{reason, items, cents, tax_cents, at}` to the order's `refunds`.
-The reason is `cancellation` or `return`, and `cents` includes the tax. Take a line of n units, with
-P its price for all of them less its discount, and T its tax. Once k have been cancelled or returned,
-its refunds total P×k/n rounded down, plus T×k/n rounded down. A shipment's delivery and the tax on
-that are refunded when its last unit is cancelled, and never for a return. The units go back to their
-shipment's warehouse, unless the manager sends `"restock": false`.
+Each cancellation or return adds `{reason, items, cents, tax_cents, withheld_cents, at}` to the
+order's `refunds`. The reason is `cancellation` or `return`, and its usual amount includes the tax.
+Take a line of n units, with P its price for all of them less its discount, and T its tax. Once k have
+been cancelled or returned, its refunds total P×k/n rounded down, plus T×k/n rounded down. A
+shipment's delivery and the tax on that are refunded when its last unit is cancelled, and never for a
+return. The units go back to their shipment's warehouse, unless the manager sends `"restock": false`.
 
 Goodwill adds a refund with the reason `goodwill`, empty `items` and no tax. **An order's refunds
 never pass its charge,** so goodwill of more than is left is refused, and a later cancellation or
-return gets only what's left if that's less than usual, even 0. It keeps its usual `tax_cents`, up to
-its `cents`. So after 500 of goodwill on a charge of 6360, cancelling everything refunds 5860.
+return gets only what's left if that's less than usual, even 0. It keeps all of its usual `tax_cents`,
+even above its `cents`, since the goodwill already paid her the rest. `withheld_cents` is its usual
+amount less its `cents`, and is 0 for goodwill. So after 6000 of goodwill on a charge of 6360 with 1060
+of tax, cancelling everything has `cents` of 360, `tax_cents` of 1060 and `withheld_cents` of 6000.
+
+Refunds from before `withheld_cents` was recorded have null there. One of those that was cut short may
+have less than its usual tax, and later refunds don't make that up.
 
 These writes reply 200 with the order. An unknown order, or another shopper's, gets 404. Empty
 `items`, or a cancellation's `items` without `shipment`, gets 400. These are the 409s, in the order
@@ -218,8 +223,8 @@ src/proofs/promises.stet):
   Earlier refunds never change.
 - An order's refunds are never more than its charge, and are all of it once the whole order is
   cancelled. Up to that limit, they add up to its goodwill plus what "After an order" says is due.
-- The tax in its refunds is what's due too. It may be less, but never more, once goodwill has cut a
-  refund short. How much less is only tested.
+- Each refund has just the tax that's due for it, whatever goodwill was given. So cancelling all of an
+  order refunds exactly its tax, unless an older build had already cut some of that short.
 - Giving goodwill changes no shipment, no download, no stock and no coupon's uses.
 - Stock comes back from an order only for units that are being cancelled or returned, and only to
   the warehouse that they came from.
@@ -231,9 +236,9 @@ src/proofs/promises.stet):
   the manager writes them off.
 - A cancellation touches nothing that was sent, and always gives back a coupon's use if one is due.
 - An amount of goodwill is refused just when it's more than what's left of the charge. Otherwise it
-  adds one refund at the end, for that amount, with no items and no tax.
-- Only tested: whether a refund is called a `cancellation` or a `return`, the times, the tracking,
-  and the warehouses' lists.
+  adds one refund at the end, for that amount, with no items, no tax and nothing withheld.
+- Only tested: whether a refund is called a `cancellation` or a `return`, its `withheld_cents`, the
+  times, the tracking, and the warehouses' lists.
 
 **Proved of the steps** (`review_of`, `plan_for`, `add_picks` and `place_order`):
 - She's asked for just the steps that the table above says her cart calls for.

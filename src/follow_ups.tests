@@ -52,7 +52,14 @@ data Quoted { warehouse: Text, kind: Text, items: Map<Text, Int>, price_cents: I
 data Quote is Json { lines: List<Line>, shipments: List<Quoted>, coupon: Text?, total_cents: Int }
 data Shipment is Json { id: Text, status: Text, items: Map<Text, Int> }
 data Slip is Json { shipment: Text, items: Map<Text, Int> }
-data Refund is Json { reason: Text, items: Map<Text, Int>, cents: Int, tax_cents: Int }
+
+data Refund is Json {
+  reason: Text,
+  items: Map<Text, Int>,
+  cents: Int,
+  tax_cents: Int,
+  withheld_cents: Int,
+}
 
 type Fate = waiting | sent | cancelled | returned
 
@@ -209,7 +216,13 @@ fn Model.give(edit self, cents: Int) {
     expect conflict_in(reply) == "too_much_refunded"
   } else {
     expect reply.status() == 200 and reply.body == @ann.get(@path).body
-    @refunds.push(Refund { reason: "goodwill", items: Map(), cents, tax_cents: 0 })
+    @refunds.push(Refund {
+      reason: "goodwill",
+      items: Map(),
+      cents,
+      tax_cents: 0,
+      withheld_cents: 0,
+    })
   }
 }
 
@@ -256,6 +269,7 @@ fn Model.refund(
     items: @tally(chosen),
     cents,
     tax_cents: new_tax - old_tax,
+    withheld_cents: new_cents - old_cents - cents,
   })
 }
 

@@ -33,14 +33,17 @@ pub fn Consignment.status(self) -> ShipmentStatus {
 pub type RefundReason = cancellation | returned | goodwill
 pub RefundReason is Json { returned as "return" }
 
-// `cents` includes the tax.
-pub data Refund is Json {
+// Its usual amount is `cents` plus `withheld_cents`, and `tax_cents` is the tax in that.
+pub data Refund {
   reason: RefundReason,
   items: Items,
   cents: Cents,
   tax_cents: Cents,
+  withheld_cents: Cents? = none,  // Older refunds didn't record it.
   at: Moment,
 }
+
+pub Refund is Json { writes_null = true }
 
 pub data Fulfillment {
   shipments: List<Consignment>,  // In the quote's order.

@@ -1,8 +1,9 @@
 // The manager gives money back as an apology, and the shopper keeps her goods.
 import server/scenarios { anonymous, kill, start, wait }
 import ./scenes {
-  add, cancel, conflict_in, dispatch_mugs, enter, give_goodwill, in_taxed_pottery, last_refund, pay,
-  place_large_order, place_small_order, stock_of, take_back, uses_of_coupon, waiting_at,
+  add, cancel, conflict_in, dispatch_mugs, enter, give_goodwill, in_taxed_pottery, last_refund,
+  last_refund_in_full, pay, place_large_order, place_small_order, stock_of, take_back,
+  uses_of_coupon, waiting_at,
 }
 
 with scenarios
@@ -148,12 +149,21 @@ test "cancelling everything after goodwill refunds the rest of the charge" {
   })
 }
 
-test "a cancellation that goodwill cuts short keeps all of its tax" {
+test "a cancellation that goodwill cuts short keeps all of its tax, and says what was withheld" {
   in_taxed_pottery((manager, ann) => {
     path = place_small_order(ann)
-    _ = give_goodwill(manager, path, 3000)
-    expect last_refund(cancel(ann, path, `{"shipment":"north.parcel"}`)) == (3360, 660)
-    expect last_refund(cancel(ann, path, `{"shipment":"south.parcel"}`)) == (0, 400)
+    expect last_refund_in_full(give_goodwill(manager, path, 3000)) == (3000, 0, 0)
+    expect last_refund_in_full(cancel(ann, path, `{"shipment":"north.parcel"}`)) == (3360, 660, 600)
+    expect last_refund_in_full(cancel(ann, path, `{"shipment":"south.parcel"}`)) == (0, 400, 2400)
+  })
+}
+
+test "cancelling everything at once refunds all of the tax, whatever goodwill was given" {
+  in_taxed_pottery((manager, ann) => {
+    path = place_small_order(ann)
+    (goodwill, cents) = each((0, 6360), (3000, 3360), (6000, 360), (6360, 0))
+    if goodwill > 0 { _ = give_goodwill(manager, path, goodwill) }
+    expect last_refund_in_full(cancel(ann, path)) == (cents, 1060, goodwill)
   })
 }
 
@@ -161,10 +171,10 @@ test "a return gets no more than is left of the charge, and its goods still come
   in_taxed_pottery((manager, ann) => {
     path = place_large_order(ann)
     _ = dispatch_mugs(manager, path, 3)
-    (left, tax_cents) = each((999, 166), (998, 166), (100, 100), (0, 0))
+    left = each(999, 998, 100, 0)
     _ = give_goodwill(manager, path, 7560 - left)
-    expect last_refund(take_back(manager, path, one_mug)) == (left, tax_cents)
-    expect last_refund(take_back(manager, path, one_mug)) == (0, 0)
+    expect last_refund_in_full(take_back(manager, path, one_mug)) == (left, 166, 999 - left)
+    expect last_refund_in_full(take_back(manager, path, one_mug)) == (0, 167, 1000)
     expect stock_of(manager, "mug", "north") == 2
   })
 }

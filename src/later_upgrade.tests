@@ -7,7 +7,9 @@
 // - Di confirmed 1 mug from north and 4 from south. North then had 4, and she cleared her picks.
 import server/scenarios
 import ./main
-import ./scenes { add, count_shelf, log_in, pay, pick, start_as, stock_of }
+import ./scenes {
+  add, cancel, count_shelf, last_refund, last_refund_in_full, log_in, pay, pick, start_as, stock_of,
+}
 
 with scenarios
 
@@ -65,5 +67,24 @@ test "an address and a card that were saved for UK work as before" {
     _ = pick(cy, "south.parcel", "post")
     pot = cy.get(pay(cy))
     expect pot.int_at("charge.cents") == 2520 and pot.text_at("quote.address.country") == "UK"
+  })
+}
+
+test "earlier refunds stay as they were, and a later one doesn't make up their tax" {
+  with_later_data(() => {
+    (name, goodwill, cut_short) = each(("ann", 3000, (3360, 660)), ("bea", 6000, (360, 360)))
+    shopper = log_in(name)
+    path = "/orders/{shopper.get("/orders").text_at("items.0.id")}"
+    before = shopper.get(path)
+    expect before.int_at("refunds.0.cents") == goodwill
+      and before.int_at("refunds.0.tax_cents") == 0
+    expect last_refund(before) == cut_short
+
+    after = cancel(shopper, path, `{"shipment":"south.parcel"}`)
+    expect last_refund_in_full(after) == (0, 400, 2400)
+    for at in 0..2 {
+      expect after.json_at("refunds.{at}") == before.json_at("refunds.{at}")
+      expect after.json_at("refunds.{at}.withheld_cents") == "null"
+    }
   })
 }

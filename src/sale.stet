@@ -140,6 +140,7 @@ pub fn Sale.give_goodwill(edit self, cents: GoodwillCents, now: Moment) {
       and refund.items.is_empty()
       and refund.cents == cents
       and refund.tax_cents == 0
+      and refund.withheld_cents == 0
   }
 
   if cents > @cents_left() {
@@ -151,6 +152,7 @@ pub fn Sale.give_goodwill(edit self, cents: GoodwillCents, now: Moment) {
     items: Map(),
     cents,
     tax_cents: 0,
+    withheld_cents: 0,
     at: now,
   })
 }
@@ -264,25 +266,25 @@ fn Sale.add_refund(edit self, reason: RefundReason, items: Items, was_due: Due, 
     and identical(refund.items, items)
     and refund.reason == reason
 
-  // It's the rise in what's due, unless less than that is left of the charge.
+  // It's the rise in what's due, unless less than that is left of the charge. It says how much it
+  // was cut short by, and keeps all of its tax.
   claim if @fulfillment.refunds.last() is some(refund) {
     tax_due = promises.tax_due(@order.quote, @fulfillment)
     rise = promises.price_due(@order.quote, @fulfillment) + tax_due - was_due.cents
     rest = @order.quote.total_cents - old @fulfillment.refunds.sum(each => each.cents)
-    if rise <= rest {
-      refund.cents == rise and refund.tax_cents == tax_due - was_due.tax_cents
-    } else {
-      refund.cents == rest and refund.tax_cents == min(tax_due - was_due.tax_cents, rest)
-    }
+    refund.cents == min(rise, rest)
+      and refund.tax_cents == tax_due - was_due.tax_cents
+      and refund.withheld_cents is some(withheld)
+      and refund.cents + withheld == rise
   }
 
   due = due_for(@order.quote, @fulfillment)
-  var cents = due.cents - was_due.cents, tax_cents = due.tax_cents - was_due.tax_cents
+  (usual, tax_cents) = (due.cents - was_due.cents, due.tax_cents - was_due.tax_cents)
 
-  // Only goodwill can leave less of the charge than is due.
-  left = @cents_left()
-  if cents > left { (cents, tax_cents) = (left, min(tax_cents, left)) }
-  @fulfillment.refunds.push(Refund { reason, items, cents, tax_cents, at: now })
+  // Only goodwill can leave less of the charge than is due, so she has already had the rest.
+  cents = min(usual, @cents_left())
+  withheld_cents = usual - cents
+  @fulfillment.refunds.push(Refund { reason, items, cents, tax_cents, withheld_cents, at: now })
 }
 
 fn Sale.find(self, shipment: Str) -> Int {

@@ -166,6 +166,12 @@ pub fn last_refund(order: Reply) -> (Int, Int) {
   (order.int_at("refunds.{at}.cents"), order.int_at("refunds.{at}.tax_cents"))
 }
 
+// The same, and how much it was cut short by.
+pub fn last_refund_in_full(order: Reply) -> (Int, Int, Int) {
+  (cents, tax_cents) = last_refund(order)
+  (cents, tax_cents, order.int_at("refunds.{order.int_at("refunds.size") - 1}.withheld_cents"))
+}
+
 data Stocked is Json { sku: Text, warehouse: Text, units: Int }
 
 pub fn stock_of(manager: TestClient, sku: Str, warehouse: Str) -> Int {
