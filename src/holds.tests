@@ -1,7 +1,7 @@
 // Goods stay in the shipment that she picked a method for.
 import json { Json }
 import server/scenarios { Reply, TestClient, kill, start }
-import ./scenes { add, answer, confirm, enter, give_card, in_pottery, move_to, pick }
+import ./scenes { add, answer, confirm, enter, give_card, in_pottery, move_to, pick, steps_in }
 
 with scenarios
 
@@ -121,5 +121,49 @@ test "confirmed shipments come before her holds, and an order clears both" {
     expect ann.post("/orders", "").status() == 201
     _ = add(ann, "mug", 2)
     expect sent(add(ann, "pot", 1)) == ["south 2 mug 1 pot unpicked"]
+  })
+}
+
+const by_the_unit = """
+  \{"areas":[\{"country":"GB"}],"services":[
+    \{"warehouse":"north","kind":"parcel","method":"express","days":1,"base_cents":0,"per_unit_cents":100},
+    \{"warehouse":"south","kind":"parcel","method":"post","days":5,"base_cents":0,"per_unit_cents":500}]}
+  """
+
+fn pick_both(shopper: TestClient) -> Reply {
+  answer(shopper, "delivery", `{"methods":{"north.parcel":"express","south.parcel":"post"}}`)
+}
+
+test "once she clears her picks, what she confirmed before doesn't decide the split" {
+  in_pottery((manager, ann) => {
+    all_done = "cart address delivery payment confirmation"
+    enter(manager, "zones/britain", by_the_unit)
+    count_mugs(manager, "north", 1)
+    count_mugs(manager, "south", 4)
+    _ = add(ann, "mug", 5)
+    _ = give_card(ann)
+    _ = pick_both(ann)
+    expect confirm(ann).int_at("confirmed_total_cents") == 7100
+    _ = ann.delete("/checkout/delivery")
+    expect steps_in(pick_both(ann)) == all_done
+
+    _ = confirm(ann)
+    count_mugs(manager, "north", 4)
+    standing = ann.get("/checkout")
+    expect sent(standing) == ["north 1 mug express", "south 4 mug post"]
+    expect steps_in(standing) == all_done
+
+    expect sent(ann.delete("/checkout/delivery"))
+      == ["north 4 mug unpicked", "south 1 mug unpicked"]
+    kill()
+    start([])
+    picked = pick_both(ann)
+    expect sent(picked) == ["north 4 mug express", "south 1 mug post"]
+    expect picked.int_at("quote.total_cents") == 5900
+    expect steps_in(picked) == "{all_done}:order_changed"
+    expect ann.post("/orders", "").status() == 409
+
+    _ = confirm(ann)
+    expect ann.post("/orders", "").int_at("charge.cents") == 5900
   })
 }
