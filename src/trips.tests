@@ -102,7 +102,8 @@ type Trip {
   was_declined: Bool = false,
   has_coupon: Bool = false,
   confirmed: Bill? = none,
-  shipments: List<Shipment> = [],  // As she was last shown them.
+  has_cleared_picks: Bool = false,  // Since she last confirmed.
+  shipments: List<Shipment> = [],   // As she was last shown them.
 }
 
 fn Trip.play(edit self, move: Move) {
@@ -130,7 +131,7 @@ fn Trip.play(edit self, move: Move) {
     }
     :forget_picks => {
       expect @ann.delete("/checkout/delivery").status() == 200
-      (@picks, @holds) = (Map(), Map())
+      (@picks, @holds, @has_cleared_picks) = (Map(), Map(), true)
     }
     :give_age(is_adult) => {
       _ = answer(@ann, "age", json.object().put("birth_date", birth_date(is_adult)).finish())
@@ -157,7 +158,7 @@ fn Trip.play(edit self, move: Move) {
       reply =
         @ann.put("/checkout/confirmation", json.object().put("total_cents", total_cents).finish())
       expect reply.status() == if is_valid { 200 } else { 409 }
-      if is_valid { @confirmed = bill }
+      if is_valid { (@confirmed, @has_cleared_picks) = (bill, false) }
     }
     :order => @order()
     :restock(good, sender, units) => if good.kind == sender.kind {
@@ -330,9 +331,10 @@ fn Trip.hold_picked_goods(edit self) {
   }
 }
 
-// Her confirmed shipments come first. Failing those, each sender in turn keeps what it holds.
+// Shipments that she has confirmed since she last cleared her picks come first. Failing those, each
+// sender in turn keeps what it holds.
 fn Trip.expect_kept_goods(self) {
-  if @confirmed is some(bill) and @can_send(bill.shipments) {
+  if @confirmed is some(bill) and not @has_cleared_picks and @can_send(bill.shipments) {
     expect @shipments.map(each => (each.id, each.items))
       == bill.shipments.map(each => (each.id, each.items))
     return
@@ -595,6 +597,26 @@ test "a checkout with picks agrees with the model as its cart and the stock chan
       trip.play(:restock(good, sender, units))
       trip.play(:want(good, quantity))
     }
+  })
+}
+
+type Interludes = List<Move> where it.size <= 3
+
+// She confirms mugs from two warehouses, and a fresh split of them may then be the same or not.
+test "after she clears her picks, picking leaves the goods where she was shown them" (
+  moves: Interludes,
+) {
+  set_time_limit(5m)
+  with_server(() => {
+    var trip = start_trip()
+    trip.play(:restock(:mug, :north_parcel, each(1, 2)))
+    trip.play(:want(:mug, 3))
+    trip.finish()
+    trip.play(:restock(:mug, :north_parcel, each(1, 2)))
+    trip.play(:forget_picks)
+    for move in moves { trip.play(move) }
+    trip.finish()
+    trip.play(:order)
   })
 }
 
