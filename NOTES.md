@@ -17,7 +17,8 @@ None. REVIEWS.md has the reviewers' questions for the owner.
 7. No other shopper can see or change my checkout or my orders. Only the manager can change the
    shop, though my orders and cancellations move its stock and its coupons' uses.
 8. Goods that I picked a delivery for stay in that shipment while it can still carry them, unless
-   I've confirmed other shipments that still stand.
+   I've confirmed other shipments that still stand. Once I clear my picks, none that I confirmed
+   before then do.
 9. A British address never gets a zone or a tax rate that was set for another district.
 10. Editing a product or a coupon changes only what I sent.
 11. An order's refunds never add up to more than its charge. Cancelling all of it refunds exactly
@@ -60,8 +61,10 @@ None. REVIEWS.md has the reviewers' questions for the owner.
 - Stock isn't reserved. It's taken when the order is placed, so the first to pay gets the last unit,
   and the other shopper's cart step reopens.
 - Each warehouse sends at most one shipment of parcels and one of bulky goods.
-- Once she has confirmed, those shipments are used whenever they carry just the cart's goods, each
-  warehouse has its units, and she has a valid pick for each. Otherwise the cart is split as below.
+- Once she has confirmed, and until she clears her picks, those shipments are used whenever they carry
+  just the cart's goods, each warehouse has its units, and she has a valid pick for each. Otherwise
+  the cart is split as below. If she cleared them and picked again under an older build, that wasn't
+  recorded, and she has to clear them once more.
 - Each time she picks, the goods then in every shipment that has a method, or is getting one, become
   held there. That replaces earlier holds, and reserves no stock. A request that names no shipment
   isn't a pick. Picks that were saved before there were holds have none until she picks again.
@@ -72,7 +75,8 @@ None. REVIEWS.md has the reviewers' questions for the owner.
   goes first, which makes few shipments but not always the fewest or the cheapest. A tie goes to one
   that she has picked a method for, and then to the one that the zone lists first.
 - No other warehouse is brought in while those that she has picked for can fill the cart.
-  `DELETE /checkout/delivery` forgets her picks and holds, and so splits the cart afresh.
+  `DELETE /checkout/delivery` forgets her picks and holds, and so splits the cart afresh. Her
+  confirmation still stands if the order comes out the same.
 - A shipment costs its service's `base_cents`, and `per_unit_cents` for each unit.
 
 **Zones and tax**

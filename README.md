@@ -67,7 +67,7 @@ keep. One that was refused is tried again, so a declined order's key works with 
 | `GET /checkout` | |
 | `PUT`, `DELETE /checkout/cart/:sku` | `quantity` |
 | `PUT /checkout/address` | `name`, `street`, `city`, `postcode`, `country` |
-| `PUT`, `DELETE /checkout/delivery` | `methods`, from shipment ids to methods. The shipments that have a method then hold their goods |
+| `PUT`, `DELETE /checkout/delivery` | `methods`, from shipment ids to methods. The shipments that have a method then hold their goods. `DELETE` splits the cart afresh, whatever she has confirmed |
 | `PUT /checkout/age` | `birth_date`, such as `"1990-05-17"` |
 | `PUT /checkout/payment` | `card` (`test_approved` or `test_declined`), `billing: {country, postcode}` |
 | `PUT`, `DELETE /checkout/coupon` | `code` |
@@ -247,12 +247,13 @@ src/proofs/promises.stet):
 - The payment step is done exactly when she has given a card that isn't marked as declined. That a
   decline marks it, and so reopens the step, is only tested.
 - Goods stay in the shipments that she confirmed, as long as her cart is the same, they're on sale and
-  in those warehouses, and her methods are on offer. That her confirmation also stands when other
-  stock changes is only tested.
+  in those warehouses, her methods are on offer, and she hasn't cleared her picks since. That her
+  confirmation also stands when other stock changes is only tested.
 - When she picks a method, the goods in each shipment that has one become held there. They stay as
   far as they're in her cart, on sale and in that warehouse, and the method is on offer, unless she
-  has confirmed other shipments that still stand. If she lowers a quantity, shipments keep their units
-  in the order of their ids. That her other edits leave her holds alone is only tested.
+  has confirmed other shipments that still stand. None do if she has cleared her picks since. If she
+  lowers a quantity, shipments keep their units in the order of their ids. That her other edits leave
+  her holds alone is only tested.
 - Splitting a cart leaves out only the units that its warehouses lack between them.
 - There's a quote exactly when the cart, address and delivery steps are done or aren't called for.
 - An order is refused unless every step is done. If they are, the quote becomes her order as it

@@ -6,7 +6,8 @@ import ./countries { is_country }
 
 // An edit is to one answer, and leaves the others as they were. Within that answer, it changes no
 // other line of the cart, and drops no pick unless it clears them all. Her picks and her holds are
-// one answer.
+// one answer. Her first pick after a clearing, and nothing else, sets her confirmed shipments
+// aside.
 pub fn is_one_edit(before: Checkout, after: Checkout) -> Bool {
   // This spares each route's proof from comparing the answers that it didn't touch.
   claim if identical(after.cart, before.cart)
@@ -17,24 +18,51 @@ pub fn is_one_edit(before: Checkout, after: Checkout) -> Bool {
           + Int(not identical(after.birth_date, before.birth_date))
           + Int(not identical(after.payment, before.payment))
           + Int(not identical(after.coupon, before.coupon))
-          + Int(not identical(after.confirmed, before.confirmed))
-        <= 1 {
+          + Int(not identical(after.confirmed, before.confirmed) or is_reconfirming(before, after))
+        <= 1
+      and notes_fresh_pick(before, after) {
     result
   }
 
   // A new answer won't compile until it's listed here.
-  Checkout { cart, address, deliveries, holds, birth_date, payment, coupon, confirmed } = after
+  Checkout {
+    cart,
+    address,
+    deliveries,
+    holds,
+    birth_date,
+    payment,
+    coupon,
+    confirmed,
+    has_picked_afresh: _,
+  } = after
+
   edited = Int(cart != before.cart)
     + Int(address != before.address)
     + Int(deliveries != before.deliveries or holds != before.holds)
     + Int(birth_date != before.birth_date)
     + Int(payment != before.payment)
     + Int(coupon != before.coupon)
-    + Int(confirmed != before.confirmed)
+    + Int(confirmed != before.confirmed or is_reconfirming(before, after))
 
   edited <= 1
     and keeps_other_lines(before.cart, cart)
     and keeps_other_picks(before.deliveries, deliveries)
+    and notes_fresh_pick(before, after)
+}
+
+// Confirming the same quote again changes only this.
+fn is_reconfirming(before: Checkout, after: Checkout) -> Bool {
+  before.has_picked_afresh and not after.has_picked_afresh
+}
+
+fn notes_fresh_pick(before: Checkout, after: Checkout) -> Bool {
+  is_fresh_pick = before.deliveries.is_empty() and not after.deliveries.is_empty()
+  if is_fresh_pick {
+    after.has_picked_afresh
+  } else {
+    before.has_picked_afresh or not after.has_picked_afresh
+  }
 }
 
 fn keeps_other_lines(before: Items, after: Items) -> Bool {

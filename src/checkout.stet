@@ -32,6 +32,10 @@ pub type Checkout {
   pub payment: Payment? = none,
   pub coupon: Code? = none,
   pub readonly confirmed: Quote? = none,  // The last one that she agreed to.
+
+  // Since she last confirmed, she has picked when she had no picks. The shipments that she
+  // confirmed then no longer decide the split. They can't while she has no picks, either.
+  pub readonly has_picked_afresh: Bool = false,
 }
 
 pub Checkout is store.Row, Equal
@@ -64,17 +68,21 @@ pub fn Checkout.pick(edit self, methods: Deliveries, take holds: Holds) {
 
   claim identical(@holds, old holds)
 
+  had_no_picks = @deliveries.is_empty()
   for id, method in methods { @deliveries[id] = method }
   @holds = holds
+  if had_no_picks and not @deliveries.is_empty() { @has_picked_afresh = true }
 }
 
 // Agrees to the quote, unless its total isn't the one that she was shown.
 pub fn Checkout.confirm(edit self, quote: Quote, shown_cents: Cents) -> Bool {
   claim result == (quote.total_cents == shown_cents)
   claim if result { @confirmed?.total_cents == shown_cents } else { identical(self, old self) }
+  claim if result { not @has_picked_afresh }
 
   if quote.total_cents != shown_cents { return false }
   @confirmed = quote
+  @has_picked_afresh = false
   true
 }
 

@@ -88,3 +88,13 @@ test "earlier refunds stay as they were, and a later one doesn't make up their t
     }
   })
 }
+
+test "picks that she cleared before the upgrade free the split too" {
+  with_later_data(() => {
+    di = log_in("di")
+    _ = pick(di, "north.parcel", "express")
+    picked = pick(di, "south.parcel", "post")
+    expect [0, 1].map(at => picked.int_at("shipments.{at}.items.mug")) == [4, 1]
+    expect picked.text_at("steps.4.reason") == "order_changed"
+  })
+}

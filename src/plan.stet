@@ -7,7 +7,7 @@ import ./checkout { Checkout, Deliveries, Holds }
 import ./coupons { Coupon }
 import ./money { Cents }
 import ./promises
-import ./quote { Quote }
+import ./quote { Quote, Shipment }
 import ./shop { Shop }
 import ./splitting {
   Load, Source, Split, are_apart, are_from_apart, can_repeat, chosen_stock, chosen_suffice, split,
@@ -74,8 +74,9 @@ pub fn plan_for(shop: Shop, checkout: Checkout) -> Plan {
     result.missing.is_empty() and every load in result.loads { load.source.chosen is not none }
   }
 
-  // So do the shipments that she has confirmed, down to the unit.
+  // So do the shipments that she has confirmed since she last cleared her picks, down to the unit.
   claim if checkout.confirmed is some(agreed)
+      and not checkout.has_picked_afresh
       and promises.can_still_send(agreed, shop, checkout, result.services) {
     has_loads_for(result.loads, agreed)
   }
@@ -83,6 +84,7 @@ pub fn plan_for(shop: Shop, checkout: Checkout) -> Plan {
   // Unless those shipments are used, her held goods stay where they are.
   claim promises.keeps_holds(result.loads, result.missing, shop, checkout, result.services)
     or (checkout.confirmed is some(agreed)
+      and not checkout.has_picked_afresh
       and has_loads_for(result.loads, agreed)
       and result.missing.is_empty()
       and every load in result.loads { load.source.chosen is not none })
@@ -119,8 +121,13 @@ pub fn plan_for(shop: Shop, checkout: Checkout) -> Plan {
     }
   }
 
-  Split { loads, missing } =
-    split(goods, sources, checkout.confirmed?.shipments else [], checkout.holds)
+  standing: [Shipment] = if checkout.has_picked_afresh {
+    []
+  } else {
+    checkout.confirmed?.shipments else []
+  }
+
+  Split { loads, missing } = split(goods, sources, standing, checkout.holds)
 
   // These are much quicker to prove before the loads are sorted.
   prove every load in loads {

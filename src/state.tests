@@ -103,11 +103,11 @@ test "a shopper changes only her own checkout" {
 table Answer | is_kept_by_order: Bool {
   cart       | false
   address    | true
-  deliveries | false
   birth_date | true
   payment    | true
   coupon     | false
   confirmed  | false
+  deliveries | false
 }
 
 fn give(edit checkout: Checkout, answer: Answer) {
@@ -120,10 +120,10 @@ fn give(edit checkout: Checkout, answer: Answer) {
       postcode: "",
       country: "GB",
     }
-    :deliveries => {
-      checkout.deliveries = Map.of_pairs([("north.parcel", "post"), ("south.bulky", "van")])
-      checkout.holds["north.parcel"] = Map.of_pairs([("mug", 1)])
-    }
+    :deliveries => checkout.pick(
+      Map.of_pairs([("north.parcel", "post"), ("south.bulky", "van")]),
+      Map.of_pairs([("north.parcel", mugs(1))]),
+    )
     :birth_date => checkout.birth_date = Date.of(1990, 5, 17)
     :payment => checkout.payment = Payment {
       card: :test_approved,
@@ -173,7 +173,20 @@ test "an edit to one line or one pick leaves the others" {
   edited = lacking([])
   _ = edited.deliveries.swap_remove("south.bulky")
   expect not may_edit(lacking([]), edited)
-  expect may_edit(lacking([]), lacking([:deliveries]))
+  edited.deliveries = Map()
+  edited.holds = Map()
+  expect may_edit(lacking([]), edited)
+}
+
+test "her first pick, and no other edit, sets her confirmed shipments aside until she confirms" {
+  (unpicked, picked) = (lacking([:deliveries]), lacking([]))
+  var reconfirmed = copy picked
+  give(edit reconfirmed, :confirmed)
+  expect may_edit(unpicked, picked) and not may_edit(unpicked, reconfirmed)
+  expect may_edit(picked, reconfirmed) and not may_edit(reconfirmed, picked)
+
+  reconfirmed.remove_line("mug")
+  expect not may_edit(picked, reconfirmed)
 }
 
 test "an edit to another answer leaves her holds" {
