@@ -55,6 +55,7 @@ None. REVIEWS.md has the reviewers' questions for the owner.
 - One who is replaced stays signed in as a shopper, with her own checkout and orders. She gets 403
   under /manage.
 - Starting with a manager's name doesn't test or change her password.
+- Starting with a shopper's name uses that name up, so it adds no manager even after she has left.
 
 **Shipments**
 - An item is a unit, so five mugs may go as three from one warehouse and two from another.

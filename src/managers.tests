@@ -1,5 +1,5 @@
 // Who is the manager, after the shop has been started under one name and another.
-import server/scenarios { TestClient, fill_in_path, kill, served_routes, start }
+import server/scenarios { TestClient, anonymous, fill_in_path, kill, served_routes, start }
 import ./later_upgrade { with_later_data }
 import ./scenes { give_goodwill, in_taxed_pottery, log_in, place_small_order, sign_up, start_as }
 
@@ -28,6 +28,16 @@ test "a replaced manager can't see an order by repeating a request" {
   })
 }
 
+test "a shopper's name that the shop was started with adds no manager, even once she has left" {
+  in_taxed_pottery((manager, ann) => {
+    start_as("ann")
+    expect ann.delete("/me").status() == 204
+    start_as("ann")
+    expect anonymous().post("/login", "name=ann&password=ann+password", :form).status() == 401
+    expect manager.get("/manage/orders").status() == 200
+  })
+}
+
 table Person | login: Str {
   manager    | "manager"
   boss       | "boss"
@@ -42,7 +52,7 @@ type Move = start_as(Person, Start) | start_unnamed | join(Person) | leave(Perso
 type Staff {
   tokens: Map<Person, TestClient>,  // Each member's first.
   managers: List<Person>,
-  ever_managers: List<Person>,
+  used_up: Set<Person>,  // Those who have been members after a start with their name.
 }
 
 fn Staff.play(edit self, move: Move) {
@@ -52,12 +62,9 @@ fn Staff.play(edit self, move: Move) {
       password: Text = if how is :with_no_password { "" } else { "{person.login} password" }
       start(["MANAGER_NAME={name}", "MANAGER_PASSWORD={password}"])
 
-      is_new = not (@tokens.has(person) or @ever_managers.has(person) or password.is_empty())
-      if is_new {
-        @tokens[person] = log_in(person.login)
-        @ever_managers.push(person)
-      }
-
+      is_new = not (@tokens.has(person) or @used_up.has(person) or password.is_empty())
+      if is_new { @tokens[person] = log_in(person.login) }
+      if @tokens.has(person) { @used_up.add(person) }
       if is_new or @managers.has(person) { @managers = [person] }
     }
     :start_unnamed => {
@@ -92,17 +99,25 @@ fn expect_only_shopper(member: TestClient) {
   }
 }
 
-type Moves = List<Move> where it.size <= 4
-
-// Drawn moves often have no start, so it begins with each kind, and ends by trying every name.
-test "only the last manager that the shop was started as may use any /manage route" (moves: Moves) {
-  set_time_limit(5m)
+// Plays the moves in a shop that has two managers, and then tries every name again.
+fn play_all(moves: [Move]) {
   with_later_data(() => {
     managers: List<Person> = [:manager, :boss]
     tokens = Map.of(managers + [:ann], person => (person, log_in(person.login)))
-    var staff = Staff { tokens, managers, ever_managers: managers }
-    staff.play(:start_as(each(Person.all), each(Start.all)))
+    var staff = Staff { tokens, managers, used_up: Set.of(managers) }
     for move in moves { staff.play(move) }
     for person in Person.all { staff.play(:start_as(person, :plainly)) }
   })
+}
+
+test "after any kind of start, only the manager that it leaves may use a /manage route" {
+  set_time_limit(5m)
+  play_all([:start_as(each(Person.all), each(Start.all))])
+}
+
+type Moves = List<Move> where it.size <= 5
+
+test "only the last manager that the shop was started as may use any /manage route" (moves: Moves) {
+  set_time_limit(5m)
+  play_all(moves)
 }
