@@ -125,8 +125,8 @@ A sku, a warehouse, a zone, a method or a coupon is named by up to 40 of `a-z`, 
 
 A country is one of the 249 two-letter codes of ISO 3166-1, or `XK`, in capitals. Anything else gets
 400, so write `GB` and not `UK`. **What was saved before countries were checked stays, and works as
-before.** So a card that was billed to `UK` still gets no British tax until she gives it again. Such
-a zone can be deleted, or put again without that area, but such tax rates can't be changed.
+before.** So a card that was billed to `UK` still gets no British tax until she gives it again. A zone
+for `UK` can be deleted, or put again without that area, but tax rates for `UK` can't be changed.
 
 A British (`GB`) postcode is 5 to 7 letters and digits that end in a digit and two letters, and its
 district is all but those last three. A zone's or a tax rate's prefix matches if the district begins
@@ -190,6 +190,7 @@ These gaps apply to all of the proofs below:
 - They trust the server library's store and sign-in. Who counts as the manager is only tested.
 - A route's own work is only tested: reading the request, acting on the order, answer, units or amount
   that it names, saving the result and writing the reply.
+- A shelf count is only tested, both finding the waiting units and taking them off.
 - Most of them say what can't happen. Unless a rule below says so, it's only tested that a good
   request is accepted, and that a bad one gets the right error.
 - They don't rule out a panic, which fails one request and saves nothing.
@@ -251,9 +252,9 @@ src/proofs/promises.stet):
   confirmation also stands when other stock changes is only tested.
 - When she picks a method, the goods in each shipment that has one become held there. They stay as
   far as they're in her cart, on sale and in that warehouse, and the method is on offer, unless she
-  has confirmed other shipments that still stand. None do if she has cleared her picks since. If she
-  lowers a quantity, shipments keep their units in the order of their ids. That her other edits leave
-  her holds alone is only tested.
+  has confirmed other shipments that still stand. None do if she has cleared her picks since, unless
+  she also picked again under an older build. If she lowers a quantity, shipments keep their units in
+  the order of their ids. That her other edits leave her holds alone is only tested.
 - Splitting a cart leaves out only the units that its warehouses lack between them.
 - There's a quote exactly when the cart, address and delivery steps are done or aren't called for.
 - An order is refused unless every step is done. If they are, the quote becomes her order as it
@@ -289,10 +290,11 @@ size and some samples.
 
 **Also tested:** generated shopping trips through the routes, against a model of every answer, step,
 price and stock level (src/trips.tests); generated dispatches, cancellations, returns, goodwill and
-shelf counts, against a model of every unit (src/follow_ups.tests); that an edit to a product or a coupon changes
-only what was sent (src/edits.tests); that the store's run-time rules refuse a bad change; orders
-that race for the last unit or a coupon's last use, and dispatches, cancellations and returns that
-race for a unit; goodwill that races for the rest of a charge; a shelf count that races orders; crashes and disk faults during an
-order, a cancellation or goodwill; that every route keeps shoppers apart; that every /manage route
-refuses a replaced manager (src/managers.tests); data that older builds wrote (src/upgrade.tests and
-src/later_upgrade.tests); and the largest order and its refunds, on the built server.
+shelf counts, against a model of every unit (src/follow_ups.tests); that an edit to a product or a
+coupon changes only what was sent (src/edits.tests); that the store's run-time rules refuse a bad
+change; orders that race for the last unit or a coupon's last use, and dispatches, cancellations and
+returns that race for a unit; goodwill that races for the rest of a charge; a shelf count that races
+orders; crashes and disk faults during an order, a cancellation or goodwill; that every route keeps
+shoppers apart; that every /manage route refuses a replaced manager (src/managers.tests); data that
+older builds wrote (src/upgrade.tests and src/later_upgrade.tests); and the largest order and its
+refunds, on the built server.
