@@ -4,8 +4,8 @@ import server/request_search
 import server/scenarios { anonymous, day, wait }
 import server/two_worlds
 import ./scenes {
-  add, answer, cancel, confirm, get_ready, give_card, give_goodwill, log_in, move_to, open_shop,
-  sign_up, waiting_at, with_server,
+  add, answer, cancel, confirm, count_shelf, get_ready, give_card, give_goodwill, log_in, move_to,
+  open_shop, sign_up, waiting_at, with_server,
 }
 
 with scenarios
@@ -29,6 +29,7 @@ fn set_up_customer(name: Str) -> Customer {
   expect cancel(shopper, waiting, one_of_each + "}").status() == 200
   expect give_goodwill(manager, waiting, 500).status() == 200
   expect waiting_at(manager, "north").status() == 200
+  expect count_shelf(manager, "wine", "north", 6).status() == 204
   _ = get_ready(shopper)
 
   // The tests vary requests that have worked, so this gives them one with two picks.
