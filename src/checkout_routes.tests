@@ -1,6 +1,7 @@
 import server/scenarios { Reply, day, move_clock }
 import ./scenes {
-  add, answer, enter, give_card, move_to, open_shop, pick, sign_up, steps_in, with_server,
+  add, answer, conflict_in, enter, give_card, log_in, move_to, open_shop, pick, sign_up, steps_in,
+  with_server,
 }
 
 with scenarios
@@ -19,6 +20,21 @@ test "a cart is filled, changed and emptied" {
     expect steps_in(ann.delete("/checkout/cart/ebook")) == "cart:cart_is_empty"
     expect ann.put("/checkout/cart/nothing", `{"quantity":1}`).status() == 404
     expect ann.put("/checkout/cart/mug", `{"quantity":0}`).status() == 400
+  })
+}
+
+test "a cart of 100 products takes no other until she removes a line" {
+  with_server(() => {
+    (manager, ann) = (log_in("manager"), sign_up("ann"))
+    for i in 0..=100 {
+      enter(manager, "products/book{i}", `{"name":"Book","kind":"download","price_cents":1000}`)
+    }
+
+    for i in 0..100 { _ = add(ann, "book{i}", 1) }
+    expect conflict_in(ann.put("/checkout/cart/book100", `{"quantity":1}`)) == "cart_is_full"
+    expect add(ann, "book0", 2).int_at("cart.0.quantity") == 2
+    expect ann.delete("/checkout/cart/book0").int_at("cart.size") == 99
+    expect add(ann, "book100", 1).int_at("cart.size") == 100
   })
 }
 

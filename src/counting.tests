@@ -2,16 +2,10 @@
 import server/scenarios { TestClient, kill, start }
 import ./scenes {
   add, cancel, enter, move_to, place_small_order, conflict_in, count_shelf, dispatch_mugs,
-  in_taxed_pottery, pay, pick, sign_up, stock_of,
+  in_taxed_pottery, order_mugs, sign_up, stock_of,
 }
 
 with scenarios
-
-fn order_mugs(shopper: TestClient, mugs: Int) -> Text {
-  _ = add(shopper, "mug", mugs)
-  _ = pick(shopper, "north.parcel", "express")
-  pay(shopper)
-}
 
 // The stock after a count that's accepted.
 fn mugs_after_count(manager: TestClient, warehouse: Str, on_shelf: Int) -> Int {
@@ -78,5 +72,21 @@ test "a count has just one of its two fields, within the same limits" {
     expect conflict_in(count_shelf(manager, "book", "north", 1)) == "is_download"
     expect count_shelf(ann, "mug", "north", 1).status() == 403
     expect stock_of(manager, "mug", "north") == 3
+  })
+}
+
+test "a count or a receipt is refused for its units before it's refused for a download" {
+  in_taxed_pottery((manager, ann) => {
+    _ = order_mugs(ann, 3)
+    receipts = "/manage/stock/mug/north/receipts"
+    expect manager.post(receipts, `{"units":2}`).body == `{"units":2}`
+    expect conflict_in(manager.post(receipts, `{"units":999999999}`)) == "too_much_stock"
+
+    enter(manager, "products/mug", `{"name":"Mug","kind":"download","price_cents":1000}`)
+    expect conflict_in(count_shelf(manager, "mug", "north", 2)) == "too_few_on_shelf"
+    expect conflict_in(manager.post(receipts, `{"units":999999999}`)) == "too_much_stock"
+    expect conflict_in(count_shelf(manager, "mug", "north", 3)) == "is_download"
+    expect conflict_in(manager.post(receipts, `{"units":1}`)) == "is_download"
+    expect stock_of(manager, "mug", "north") == 2
   })
 }

@@ -55,3 +55,20 @@ test "anything else is refused and saves nothing, and UK is told to use GB" {
     expect reads.map(((client, path)) => client.get(path).body) == before
   })
 }
+
+test "a zone with both a bad country and a long prefix is told about the prefix" {
+  in_taxed_pottery((manager, _) => {
+    (uk, long) = (`{"country":"UK"}`, `{"country":"GB","postcode_prefix":"PA209"}`)
+    before = manager.get("/manage/zones")
+    for (areas, message) in [
+      ("{uk},{long}", "A GB postcode prefix has at most four characters."),
+      ("{long},{uk}", "A GB postcode prefix has at most four characters."),
+      ("{uk}", "UK isn't a country's code. Use GB."),
+    ] {
+      reply = manager.put("/manage/zones/far", `{"services":[],"areas":[` + areas + "]}")
+      expect reply.status() == 400 and reply.text_at("message") == message
+    }
+
+    expect manager.get("/manage/zones").body == before.body
+  })
+}

@@ -134,19 +134,36 @@ fn pick_both(shopper: TestClient) -> Reply {
   answer(shopper, "delivery", `{"methods":{"north.parcel":"express","south.parcel":"post"}}`)
 }
 
+const all_done = "cart address delivery payment confirmation"
+
+// She confirms 1 mug from north and 4 from south, and then clears her picks and picks the same.
+fn confirm_then_pick_afresh(manager: TestClient, shopper: TestClient) {
+  enter(manager, "zones/britain", by_the_unit)
+  count_mugs(manager, "north", 1)
+  count_mugs(manager, "south", 4)
+  _ = add(shopper, "mug", 5)
+  _ = give_card(shopper)
+  _ = pick_both(shopper)
+  expect confirm(shopper).int_at("confirmed_total_cents") == 7100
+  _ = shopper.delete("/checkout/delivery")
+  expect steps_in(pick_both(shopper)) == all_done
+}
+
+test "if she clears her picks and picks the same, her holds keep the order that she confirmed" {
+  in_pottery((manager, ann) => {
+    confirm_then_pick_afresh(manager, ann)
+    kill()
+    start([])
+    count_mugs(manager, "north", 4)
+    seen = ann.get("/checkout")
+    expect sent(seen) == ["north 1 mug express", "south 4 mug post"] and steps_in(seen) == all_done
+    expect ann.post("/orders", "").int_at("charge.cents") == 7100
+  })
+}
+
 test "once she clears her picks, what she confirmed before doesn't decide the split" {
   in_pottery((manager, ann) => {
-    all_done = "cart address delivery payment confirmation"
-    enter(manager, "zones/britain", by_the_unit)
-    count_mugs(manager, "north", 1)
-    count_mugs(manager, "south", 4)
-    _ = add(ann, "mug", 5)
-    _ = give_card(ann)
-    _ = pick_both(ann)
-    expect confirm(ann).int_at("confirmed_total_cents") == 7100
-    _ = ann.delete("/checkout/delivery")
-    expect steps_in(pick_both(ann)) == all_done
-
+    confirm_then_pick_afresh(manager, ann)
     _ = confirm(ann)
     count_mugs(manager, "north", 4)
     standing = ann.get("/checkout")

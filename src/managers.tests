@@ -1,7 +1,10 @@
 // Who is the manager, after the shop has been started under one name and another.
 import server/scenarios { TestClient, anonymous, fill_in_path, kill, served_routes, start }
 import ./later_upgrade { with_later_data }
-import ./scenes { give_goodwill, in_taxed_pottery, log_in, place_small_order, sign_up, start_as }
+import ./scenes {
+  add, cancel, give_goodwill, in_taxed_pottery, last_refund, log_in, move_to, order_mugs,
+  place_small_order, sign_up, start_as, stock_of,
+}
 
 with scenarios
 
@@ -25,6 +28,21 @@ test "a replaced manager can't see an order by repeating a request" {
     expect give_goodwill(keyed, path, 500).status() == 200
     start_as("boss")
     expect give_goodwill(keyed, path, 500).status() == 403
+  })
+}
+
+test "a replaced manager keeps her checkout, and cancels her own order as a shopper" {
+  in_taxed_pottery((manager, _) => {
+    _ = move_to(manager, "GB", "N1 9GU")
+    path = order_mugs(manager, 3)
+    expect manager.get(path).int_at("charge.cents") == 4680
+    checkout = add(manager, "book", 1)
+
+    start_as("boss")
+    expect manager.get("/checkout").body == checkout.body
+    expect manager.get("/manage{path}").status() == 403
+    expect last_refund(cancel(manager, path)) == (4680, 780)
+    expect stock_of(log_in("boss"), "mug", "north") == 3
   })
 }
 

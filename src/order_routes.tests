@@ -60,6 +60,22 @@ test "a declined card reopens only the payment step" {
   })
 }
 
+test "a declined order's key works with a new card, and then repeats its reply" {
+  in_taxed_pottery((_, ann) => {
+    _ = add(ann, "book", 1)
+    _ = give_card(ann, "test_declined", postcode: "N1 9GU")
+    _ = answer(ann, "confirmation", `{"total_cents":1200}`)
+    keyed = ann.with_header("idempotency-key", "book")
+    expect place_for(keyed).status() == 402
+
+    _ = give_card(ann, postcode: "N1 9GU")
+    (order, repeat) = (place_for(keyed), place_for(keyed))
+    expect order.status() == 201 and order.int_at("charge.cents") == 1200
+    expect repeat.status() == 201 and repeat.body == order.body
+    expect ann.get("/orders").int_at("items.size") == 1
+  })
+}
+
 test "a free order needs no card, and has no charge" {
   with_server(() => {
     (_, ann) = (open_shop(), sign_up("ann"))

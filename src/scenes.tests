@@ -127,6 +127,13 @@ fn order_pottery(shopper: TestClient, total_cents: Int) -> Text {
   path
 }
 
+// Orders just mugs in that shop, from north.
+pub fn order_mugs(shopper: TestClient, mugs: Int) -> Text {
+  _ = add(shopper, "mug", mugs)
+  _ = pick(shopper, "north.parcel", "express")
+  pay(shopper)
+}
+
 // Takes her through the last steps, and returns the order's path.
 pub fn pay(shopper: TestClient) -> Text {
   _ = give_card(shopper)
