@@ -6,8 +6,7 @@ import ./countries { is_country }
 
 // An edit is to one answer, and leaves the others as they were. Within that answer, it changes no
 // other line of the cart, and drops no pick unless it clears them all. Her picks and her holds are
-// one answer. Her first pick after a clearing, and nothing else, sets her confirmed shipments
-// aside.
+// one answer, and so are her confirmation and its pin (see `Checkout.pinned_shipments`).
 pub fn is_one_edit(before: Checkout, after: Checkout) -> Bool {
   // This spares each route's proof from comparing the answers that it didn't touch.
   claim if identical(after.cart, before.cart)
@@ -18,9 +17,9 @@ pub fn is_one_edit(before: Checkout, after: Checkout) -> Bool {
           + Int(not identical(after.birth_date, before.birth_date))
           + Int(not identical(after.payment, before.payment))
           + Int(not identical(after.coupon, before.coupon))
-          + Int(not identical(after.confirmed, before.confirmed) or is_reconfirming(before, after))
+          + Int(not identical(after.confirmed, before.confirmed) or pins_again(before, after))
         <= 1
-      and notes_fresh_pick(before, after) {
+      and unpins_just_at_first_pick(before, after) {
     result
   }
 
@@ -43,26 +42,25 @@ pub fn is_one_edit(before: Checkout, after: Checkout) -> Bool {
     + Int(birth_date != before.birth_date)
     + Int(payment != before.payment)
     + Int(coupon != before.coupon)
-    + Int(confirmed != before.confirmed or is_reconfirming(before, after))
+    + Int(confirmed != before.confirmed or pins_again(before, after))
 
   edited <= 1
     and keeps_other_lines(before.cart, cart)
     and keeps_other_picks(before.deliveries, deliveries)
-    and notes_fresh_pick(before, after)
+    and unpins_just_at_first_pick(before, after)
 }
 
-// Confirming the same quote again changes only this.
-fn is_reconfirming(before: Checkout, after: Checkout) -> Bool {
-  before.has_picked_afresh and not after.has_picked_afresh
+fn is_unpinned(checkout: Checkout) -> Bool { checkout.has_picked_afresh }
+
+// This counts as confirming, even if the quote is the one that she had already confirmed.
+fn pins_again(before: Checkout, after: Checkout) -> Bool {
+  is_unpinned(before) and not is_unpinned(after)
 }
 
-fn notes_fresh_pick(before: Checkout, after: Checkout) -> Bool {
-  is_fresh_pick = before.deliveries.is_empty() and not after.deliveries.is_empty()
-  if is_fresh_pick {
-    after.has_picked_afresh
-  } else {
-    before.has_picked_afresh or not after.has_picked_afresh
-  }
+// Her first pick after a clearing unpins her shipments, and no other edit does.
+fn unpins_just_at_first_pick(before: Checkout, after: Checkout) -> Bool {
+  is_first_pick = before.deliveries.is_empty() and not after.deliveries.is_empty()
+  if is_first_pick { is_unpinned(after) } else { is_unpinned(before) or not is_unpinned(after) }
 }
 
 fn keeps_other_lines(before: Items, after: Items) -> Bool {

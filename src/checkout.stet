@@ -8,7 +8,7 @@ import ./catalog { Code, Items, Quantity }
 import ./money { Cents }
 import ./places { Address, Place }
 import ./processor { Card }
-import ./quote { Quote }
+import ./quote { Quote, Shipment }
 
 pub const max_cart_lines = 100
 pub type Cart = Items where it.size <= max_cart_lines
@@ -31,11 +31,8 @@ pub type Checkout {
   pub birth_date: Date? = none,
   pub payment: Payment? = none,
   pub coupon: Code? = none,
-  pub readonly confirmed: Quote? = none,  // The last one that she agreed to.
-
-  // Since she last confirmed, she has picked when she had no picks. The shipments that she
-  // confirmed then no longer decide the split. They can't while she has no picks, either.
-  pub readonly has_picked_afresh: Bool = false,
+  pub readonly confirmed: Quote? = none,         // The last one that she agreed to.
+  pub readonly has_picked_afresh: Bool = false,  // Since she confirmed. See `pinned_shipments`.
 }
 
 pub Checkout is store.Row, Equal
@@ -59,7 +56,25 @@ pub fn Checkout.remove_line(edit self, sku: Code) {
   _ = @cart.swap_remove(sku)
 }
 
-// Adds to her picks, and replaces her holds.
+// Confirming a quote *pins* its shipments. The cart is split that way for as long as it can be, so
+// that a change of stock elsewhere doesn't spoil her confirmation. Clearing her picks asks for a
+// fresh split, and so unpins them until she next confirms. The quote itself stays confirmed, in
+// case the order comes out the same.
+//
+// It's her first pick after the clearing that records this, and not `clear_picks`. That also covers
+// picks that were cleared under an older build, which recorded nothing. The delay can't be seen,
+// since a pinned shipment is used only while she has a pick for it.
+pub fn Checkout.pinned_shipments(self) -> [Shipment] {
+  if @has_picked_afresh { [] } else { @confirmed?.shipments else [] }
+}
+
+// Forgets her picks and holds, and so splits the cart afresh.
+pub fn Checkout.clear_picks(edit self) {
+  @deliveries = Map()
+  @holds = Map()
+}
+
+// Adds to her picks, and replaces her holds. If she had no picks, it unpins what she confirmed.
 pub fn Checkout.pick(edit self, methods: Deliveries, take holds: Holds) {
   claim answers.is_one_edit(old self, self)
   claim every id: Text {
@@ -74,7 +89,7 @@ pub fn Checkout.pick(edit self, methods: Deliveries, take holds: Holds) {
   if had_no_picks and not @deliveries.is_empty() { @has_picked_afresh = true }
 }
 
-// Agrees to the quote, unless its total isn't the one that she was shown.
+// Agrees to the quote and pins its shipments, unless its total isn't the one that she was shown.
 pub fn Checkout.confirm(edit self, quote: Quote, shown_cents: Cents) -> Bool {
   claim result == (quote.total_cents == shown_cents)
   claim if result { @confirmed?.total_cents == shown_cents } else { identical(self, old self) }

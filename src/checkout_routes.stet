@@ -116,13 +116,8 @@ pub fn add_picks(edit checkout: Checkout, shop: Shop, methods: Deliveries) {
   checkout.pick(methods, holds_for(loads, methods))
 }
 
-// Her picks, holds and confirmation keep the split in place, so this is how she asks for a fresh
-// one.
 fn delete_delivery(caller: SignedIn<Text>, request: Request) -> Response {
-  edit_checkout(caller, request, (checkout, _, _) => {
-    checkout.deliveries = Map()
-    checkout.holds = Map()
-  })
+  edit_checkout(caller, request, (checkout, _, _) => checkout.clear_picks())
 }
 
 data NewAge is Json { birth_date: Date }

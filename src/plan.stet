@@ -7,7 +7,7 @@ import ./checkout { Checkout, Deliveries, Holds }
 import ./coupons { Coupon }
 import ./money { Cents }
 import ./promises
-import ./quote { Quote, Shipment }
+import ./quote { Quote }
 import ./shop { Shop }
 import ./splitting {
   Load, Source, Split, are_apart, are_from_apart, can_repeat, chosen_stock, chosen_suffice, split,
@@ -74,17 +74,15 @@ pub fn plan_for(shop: Shop, checkout: Checkout) -> Plan {
     result.missing.is_empty() and every load in result.loads { load.source.chosen is not none }
   }
 
-  // So do the shipments that she has confirmed since she last cleared her picks, down to the unit.
-  claim if checkout.confirmed is some(agreed)
-      and not checkout.has_picked_afresh
+  // So do her pinned shipments, down to the unit.
+  claim if promises.pinned_quote(checkout) is some(agreed)
       and promises.can_still_send(agreed, shop, checkout, result.services) {
     has_loads_for(result.loads, agreed)
   }
 
   // Unless those shipments are used, her held goods stay where they are.
   claim promises.keeps_holds(result.loads, result.missing, shop, checkout, result.services)
-    or (checkout.confirmed is some(agreed)
-      and not checkout.has_picked_afresh
+    or (promises.pinned_quote(checkout) is some(agreed)
       and has_loads_for(result.loads, agreed)
       and result.missing.is_empty()
       and every load in result.loads { load.source.chosen is not none })
@@ -121,13 +119,7 @@ pub fn plan_for(shop: Shop, checkout: Checkout) -> Plan {
     }
   }
 
-  standing: [Shipment] = if checkout.has_picked_afresh {
-    []
-  } else {
-    checkout.confirmed?.shipments else []
-  }
-
-  Split { loads, missing } = split(goods, sources, standing, checkout.holds)
+  Split { loads, missing } = split(goods, sources, checkout.pinned_shipments(), checkout.holds)
 
   // These are much quicker to prove before the loads are sorted.
   prove every load in loads {

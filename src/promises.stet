@@ -288,6 +288,12 @@ pub spec fn picks_suffice(shop: Shop, checkout: Checkout, services: [Service]) -
   }
 }
 
+// The quote that she confirmed, if its shipments are still pinned (see
+// `Checkout.pinned_shipments`).
+pub spec fn pinned_quote(checkout: Checkout) -> Quote? {
+  if checkout.has_picked_afresh { none } else { checkout.confirmed }
+}
+
 // The shop could still send her cart as this quote does. Its goods are on sale, its warehouses have
 // them, and for each of those she has picked a method that's among these services.
 pub spec fn can_still_send(

@@ -80,10 +80,8 @@ pub fn review_of(shop: Shop, checkout: Checkout, now: Moment) -> Review {
   claim (result.confirmation is :done)
     == (result.quote is some(quote) and checkout.confirmed == quote)
 
-  // Nothing is moved out of a shipment that she has confirmed, while they can all still be sent and
-  // she hasn't cleared her picks.
-  claim if checkout.confirmed is some(agreed)
-      and not checkout.has_picked_afresh
+  // Nothing is moved out of her pinned shipments, while they can all still be sent.
+  claim if promises.pinned_quote(checkout) is some(agreed)
       and promises.can_still_send(agreed, shop, checkout, result.plan.services)
       and result.quote is some(quote) {
     promises.has_same_split(quote, agreed)

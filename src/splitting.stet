@@ -25,8 +25,8 @@ pub fn Load.cost_by(self, service: Service) -> Int {
   service.base_cents + service.per_unit_cents * @items.values().sum()
 }
 
-// Keeps the shipments that she has agreed to, if they can all still be sent. Otherwise her held
-// goods stay where they are, and the rest are split around them.
+// Keeps the `agreed` shipments, which are her pinned ones, if they can all still be sent. Otherwise
+// her held goods stay where they are, and the rest are split around them.
 pub fn split(wanted: Items, sources: [Source], agreed: [Shipment], holds: Holds) -> Split {
   // Each unit is in exactly one load, or else reported as missing.
   claim every sku: Code {

@@ -178,7 +178,7 @@ test "an edit to one line or one pick leaves the others" {
   expect may_edit(lacking([]), edited)
 }
 
-test "her first pick, and no other edit, sets her confirmed shipments aside until she confirms" {
+test "her first pick, and no other edit, unpins her shipments until she confirms" {
   (unpicked, picked) = (lacking([:deliveries]), lacking([]))
   var reconfirmed = copy picked
   give(edit reconfirmed, :confirmed)
