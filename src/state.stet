@@ -5,7 +5,7 @@ part rules/refunds, rules/shop, rules/stock
 
 import server/private_rows { Private }
 import server/saved_state { Tx }
-import server/store { Indexes, SavedKey }
+import server/store
 import ./answers
 import ./catalog { Code }
 import ./checkout { Checkout }
@@ -20,7 +20,7 @@ import ./shop { Shop }
 // Ids are in the order that they were made, so this lists all shoppers' orders by time.
 pub data OrderIndexes { id: store.Index<Text> }
 
-pub OrderIndexes is Indexes<(Text, Text), Private<Order>> {
+pub OrderIndexes is store.Indexes<(Text, Text), Private<Order>> {
   fn add_keys(edit self, key: (Text, Text), _order: Private<Order>) { @id.add(key.1) }
 }
 
@@ -32,7 +32,7 @@ pub data FulfillmentIndexes {
   waiting_units: store.Index<(Text, Text)>,
 }
 
-pub FulfillmentIndexes is Indexes<(Text, Text), Private<Fulfillment>> {
+pub FulfillmentIndexes is store.Indexes<(Text, Text), Private<Fulfillment>> {
   fn add_keys(edit self, key: (Text, Text), stored: Private<Fulfillment>) {
     for shipment in stored.read_for_index(@waiting).shipments {
       if shipment.status() is not :waiting { continue }
@@ -106,7 +106,7 @@ fn opened<T: Copy>(stored: Private<T>) -> read T {
 }
 
 // No row was added, edited or removed.
-inline fn is_unchanged<K: SavedKey, V: Copy + Owned + Equal, In: store.Place<V>, By: Indexes<K, V>>(
+inline fn is_unchanged<K: store.SavedKey, V: Copy + Owned + Equal, In: store.Place<V>, By: store.Indexes<K, V>>(
   before: store.Table<K, V, In, By>,
   after: store.Table<K, V, In, By>,
 ) -> Bool {
