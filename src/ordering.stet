@@ -9,7 +9,7 @@ import ./checkout { Payment }
 import ./processor { Charge }
 import ./progress
 import ./promises
-import ./quote { Order, Quote, Shipment }
+import ./quote { Order, Quote, units_shipped_from }
 import ./review { agreed_quote, review_of }
 import ./shop { Shop }
 import ./state { State }
@@ -124,7 +124,8 @@ fn take_stock(edit shop: Shop, quote: Quote) {
     invariant every sku: Code {
       every warehouse: Code {
         shop.stock_at(sku, warehouse)
-          == (old shop).stock_at(sku, warehouse) - taken_by(quote.shipments[..at], sku, warehouse)
+          == (old shop).stock_at(sku, warehouse)
+            - units_shipped_from(quote.shipments[..at], warehouse, sku)
       }
     }
 
@@ -144,12 +145,4 @@ fn take_stock(edit shop: Shop, quote: Quote) {
       shop.stock.put((sku, shipment.warehouse), left)
     }
   }
-}
-
-spec fn taken_by(shipments: [Shipment], sku: Code, warehouse: Code) -> Int {
-  shipments.sum(shipment => if shipment.warehouse == warehouse {
-    units_of(shipment.items, sku)
-  } else {
-    0
-  })
 }

@@ -11,7 +11,7 @@ import ./quote { Quote }
 import ./shop { Shop }
 import ./splitting {
   Load, Source, Split, are_apart, are_from_apart, can_repeat, chosen_stock, chosen_suffice, split,
-  units_in,
+  units_loaded,
 }
 import ./zones { Service, shipment_id }
 
@@ -33,17 +33,13 @@ pub data Plan {
 pub fn plan_for(shop: Shop, checkout: Checkout) -> Plan {
   // Each unit in the cart is in exactly one load or download, or else reported as missing.
   claim every sku: Code {
-    result.loads.sum(load => units_of(load.items, sku))
+    units_loaded(result.loads, sku)
         + units_of(result.downloads, sku)
         + units_of(result.missing, sku)
       == units_of(checkout.cart, sku)
   }
 
   // Each product in the cart has a line, so the steps' rules can't overlook one.
-  claim every sku, _ in checkout.cart {
-    any line in result.lines { shop.products.row(sku) == line.product }
-  }
-
   claim lists_the_cart(result.lines, shop, checkout.cart)
 
   // Only downloads are downloaded, and each load is from the stock of one warehouse and one kind.

@@ -6,7 +6,7 @@ import ./places { Address }
 import ./plan { Line, Plan }
 import ./promises
 import ./quote { PricedLine, Quote, Shipment }
-import ./splitting { Load }
+import ./splitting { Load, units_loaded }
 import ./tax { TaxRate }
 
 pub data ValidCoupon { code: Code, terms: Coupon }
@@ -18,8 +18,7 @@ pub fn quote_for(plan: Plan, address: Address?, rate: TaxRate, coupon: ValidCoup
   // The quote sends just what the plan does, and leaves nothing out.
   claim if result is some(quote) {
     plan.missing.is_empty() and every sku: Code {
-      quote.units_sent(sku)
-        == plan.loads.sum(load => units_of(load.items, sku)) + units_of(plan.downloads, sku)
+      quote.units_sent(sku) == units_loaded(plan.loads, sku) + units_of(plan.downloads, sku)
     }
   }
 

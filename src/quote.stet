@@ -51,14 +51,18 @@ pub data Shipment is Json {
 
 // How many units of a product are in all of the shipments and downloads.
 pub spec fn Quote.units_sent(self, sku: Code) -> Int {
-  @shipments.sum(shipment => units_of(shipment.items, sku)) + units_of(@downloads, sku)
+  units_shipped(@shipments, sku) + units_of(@downloads, sku)
+}
+
+pub spec fn units_shipped(shipments: [Shipment], sku: Code) -> Int {
+  shipments.sum(shipment => units_of(shipment.items, sku))
 }
 
 // How many units of a product are sent from one warehouse.
 pub fn Quote.units_from(self, warehouse: Code, sku: Code) -> Int {
-  @shipments.sum(shipment => if shipment.warehouse == warehouse {
-    units_of(shipment.items, sku)
-  } else {
-    0
-  })
+  units_shipped_from(@shipments, warehouse, sku)
+}
+
+pub fn units_shipped_from(shipments: [Shipment], warehouse: Code, sku: Code) -> Int {
+  shipments.sum(each => if each.warehouse == warehouse { units_of(each.items, sku) } else { 0 })
 }

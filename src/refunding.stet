@@ -1,7 +1,7 @@
 // Cancels or takes back part of an order, and gives the shop back what that took from it.
 import error
 import ./catalog { Code, Items, StockLevel, units_of }
-import ./sale { Cancellation, Goods, Sale, units_in }
+import ./sale { Cancellation, Goods, Sale, units_taken_out }
 import ./shop { Shop }
 
 pub type Canceller = shopper | manager(restocks: Bool)
@@ -86,7 +86,7 @@ fn put_back(edit shop: Shop, goods: [Goods]) {
     every sku: Code {
       every warehouse: Code {
         shop.stock_at(sku, warehouse)
-          == (old shop).stock_at(sku, warehouse) + units_in(goods, warehouse, sku)
+          == (old shop).stock_at(sku, warehouse) + units_taken_out(goods, warehouse, sku)
       }
     }
   }

@@ -10,6 +10,7 @@ import ./pricing { ValidCoupon }
 import ./promises
 import ./quote { Quote }
 import ./shop { Shop }
+import ./splitting { units_loaded }
 import ./steps { Status, Step }
 import ./tax { TaxRate, untaxed }
 import ./zones { Service }

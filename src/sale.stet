@@ -2,6 +2,7 @@
 import error
 import ./catalog { Code, Items, Quantity, units_of }
 import ./fulfillment { Consignment, Dispatch, Fulfillment, Refund, RefundReason, Tracking }
+import ./items { is_within, minus_or_zero }
 import ./progress { Progress }
 import ./promises
 import ./quote { Order }
@@ -12,7 +13,8 @@ pub data Sale { shopper: Text, id: Text, order: Order, fulfillment: Fulfillment 
 // Units that have left a shipment, and the warehouse that they came from.
 pub data Goods { warehouse: Code, items: Items }
 
-pub spec fn units_in(goods: [Goods], warehouse: Code, sku: Code) -> Int {
+// How many units of a product have left one warehouse's shipments.
+pub spec fn units_taken_out(goods: [Goods], warehouse: Code, sku: Code) -> Int {
   goods.sum(batch => if batch.warehouse == warehouse { units_of(batch.items, sku) } else { 0 })
 }
 
@@ -24,7 +26,7 @@ pub spec fn Sale.since(self, before: Sale) -> Progress {
 pub spec fn Sale.has_lost(self, before: Sale, goods: [Goods]) -> Bool {
   every sku: Code {
     every warehouse: Code {
-      @since(before).units_gone_from(warehouse, sku) == units_in(goods, warehouse, sku)
+      @since(before).units_gone_from(warehouse, sku) == units_taken_out(goods, warehouse, sku)
     }
   }
 }
@@ -112,7 +114,7 @@ pub fn Sale.take_back(edit self, shipment: Text?, items: Items, now: Moment) -> 
 
     goods.push(@take_out(at, items))
   } else {
-    @fulfillment.downloads = without(@fulfillment.downloads, items)
+    @fulfillment.downloads = minus_or_refuse(@fulfillment.downloads, items)
   }
 
   prove if (old @fulfillment).downloads.is_empty() { @fulfillment.downloads.is_empty() }
@@ -216,11 +218,12 @@ fn Sale.take_out_whole(edit self, at: Int) -> Goods {
 
 fn Sale.take_out(edit self, at: Int, items: Items) -> Goods {
   edit shipment = @fulfillment.shipments[at]
-  shipment.kept = without(shipment.kept, items)
+  shipment.kept = minus_or_refuse(shipment.kept, items)
   Goods { warehouse: shipment.warehouse, items }
 }
 
-fn without(whole: Items, part: Items) -> Items {
+// Fails with 409 unless all of the part is there to be taken.
+fn minus_or_refuse(whole: Items, part: Items) -> Items {
   claim succeeds == every sku, units in part { units <= units_of(whole, sku) }
   claim if succeeds {
     every sku: Code {
@@ -228,16 +231,11 @@ fn without(whole: Items, part: Items) -> Items {
     }
   }
 
-  if part.any((sku, units) => units > units_of(whole, sku)) {
+  if not is_within(part, whole) {
     fail error.conflict("There aren't that many units left.", code: "too_many_units")
   }
 
-  var left: Items = Map()
-  for sku, units in whole {
-    if Quantity.of(units - units_of(part, sku)) is some(rest) { left[sku] = rest }
-  }
-
-  left
+  minus_or_zero(whole, part)
 }
 
 fn all_of(goods: [Goods]) -> Items {

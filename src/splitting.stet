@@ -1,8 +1,9 @@
 // Splits goods among the warehouses that can send them.
-import ./catalog { Code, Items, Quantity, units_of }
+import ./catalog { Code, Items, units_of }
 import ./checkout { Holds }
+import ./items { common_part, is_within, minus_or_zero, topped_up }
 import ./promises { is_all_held, units_held }
-import ./quote { Shipment }
+import ./quote { Shipment, units_shipped }
 import ./zones { Service, ShippedKind, shipment_id }
 
 // A warehouse, as the sender of one kind of goods to one zone. Each makes at most one shipment.
@@ -30,8 +31,7 @@ pub fn Load.cost_by(self, service: Service) -> Int {
 pub fn split(wanted: Items, sources: [Source], agreed: [Shipment], holds: Holds) -> Split {
   // Each unit is in exactly one load, or else reported as missing.
   claim every sku: Code {
-    result.loads.sum(load => units_of(load.items, sku)) + units_of(result.missing, sku)
-      == units_of(wanted, sku)
+    units_loaded(result.loads, sku) + units_of(result.missing, sku) == units_of(wanted, sku)
   }
 
   // Nothing is missing that the sources have between them.
@@ -121,7 +121,7 @@ fn held_part(wanted: Items, sources: [Source], holds: Holds) -> Split {
     source = sources[at]
     if source.chosen is not none and holds.get(source.id()) is some(held) {
       items = common_part(common_part(missing, source.stock), held)
-      missing = without(missing, items)
+      missing = minus_or_zero(missing, items)
       loads[at].items = items
     }
   }
@@ -199,7 +199,7 @@ fn filled(start: Split) -> Split {
     prove load.grows_from(first, start.missing)
     prove every sku, _ in held { units_of(load.items, sku) > 0 }
     prove held.is_empty() or not load.items.is_empty()
-    missing = without(missing, without(load.items, held))
+    missing = minus_or_zero(missing, minus_or_zero(load.items, held))
     if not load.items.is_empty() { loads.push(load) }
   }
 
@@ -242,7 +242,7 @@ spec fn Load.grows_from(self, first: Load, extra: Items) -> Bool {
   }
 }
 
-spec fn units_loaded(loads: [Load], sku: Code) -> Int {
+pub spec fn units_loaded(loads: [Load], sku: Code) -> Int {
   loads.sum(load => units_of(load.items, sku))
 }
 
@@ -264,9 +264,7 @@ fn agreed_loads(wanted: Items, sources: [Source], agreed: [Shipment]) -> List<Lo
 
   claim if result is some(loads) {
     every sku: Code {
-      loads.sum(load => units_of(load.items, sku))
-        == units_of(wanted, sku)
-        <= total_stock(sources, sku)
+      units_loaded(loads, sku) == units_of(wanted, sku) <= total_stock(sources, sku)
     }
   }
 
@@ -274,11 +272,11 @@ fn agreed_loads(wanted: Items, sources: [Source], agreed: [Shipment]) -> List<Lo
   for at, shipment in agreed {
     invariant loads.size == at and every i in 0..at { loads[i].is_for(agreed[i]) }
     invariant every sku: Code {
-      loads.sum(load => units_of(load.items, sku)) + units_of(missing, sku) == units_of(wanted, sku)
+      units_loaded(loads, sku) + units_of(missing, sku) == units_of(wanted, sku)
     }
 
     invariant every sku: Code {
-      units_of(wanted, sku) - units_of(missing, sku) == units_in(agreed[..at], sku)
+      units_of(wanted, sku) - units_of(missing, sku) == units_shipped(agreed[..at], sku)
     }
 
     invariant every sku: Code {
@@ -307,7 +305,7 @@ fn agreed_loads(wanted: Items, sources: [Source], agreed: [Shipment]) -> List<Lo
 
     source = unused.remove(try unused.find_where(each => each.is_for(shipment)))
     if not (source.can_send(shipment.items) and is_within(shipment.items, missing)) { return none }
-    missing = without(missing, shipment.items)
+    missing = minus_or_zero(missing, shipment.items)
     loads.push(Load { source, items: shipment.items })
   }
 
@@ -338,7 +336,7 @@ pub spec fn repeats(loads: [Load], agreed: [Shipment]) -> Bool {
 
 pub spec fn can_repeat(agreed: [Shipment], wanted: Items, sources: [Source]) -> Bool {
   opaque
-  (every sku: Code { units_in(agreed, sku) == units_of(wanted, sku) })
+  (every sku: Code { units_shipped(agreed, sku) == units_of(wanted, sku) })
     and (every j in 0..agreed.size {
       every i in 0..j {
         agreed[i].warehouse != agreed[j].warehouse or agreed[i].kind != agreed[j].kind
@@ -347,10 +345,6 @@ pub spec fn can_repeat(agreed: [Shipment], wanted: Items, sources: [Source]) -> 
     and every shipment in agreed {
       any source in sources { source.is_for(shipment) and source.can_send(shipment.items) }
     }
-}
-
-pub spec fn units_in(shipments: [Shipment], sku: Code) -> Int {
-  shipments.sum(shipment => units_of(shipment.items, sku))
 }
 
 pub spec fn is_among(source: Source, sources: [Source]) -> Bool {
@@ -415,7 +409,7 @@ fn worth_using(wanted: Items, sources: [Source]) -> List<Source> {
       units_of(short, sku) == max(0, units_of(wanted, sku) - chosen_stock(sources[..at], sku))
     }
 
-    if source.chosen is not none { short = without(short, source.stock) }
+    if source.chosen is not none { short = minus_or_zero(short, source.stock) }
   }
 
   prove if chosen_suffice(wanted, sources) {
@@ -459,54 +453,4 @@ pub spec fn chosen_suffice(wanted: Items, sources: [Source]) -> Bool {
 
 pub spec fn chosen_stock(sources: [Source], sku: Code) -> Int {
   sources.sum(source => if source.chosen is none { 0 } else { units_of(source.stock, sku) })
-}
-
-fn is_within(items: Items, others: Items) -> Bool {
-  claim result == every sku: Code { units_of(items, sku) <= units_of(others, sku) }
-
-  items.all((sku, quantity) => quantity <= units_of(others, sku))
-}
-
-fn common_part(items: Items, others: Items) -> Items {
-  claim every sku: Code {
-    units_of(result, sku) == min(units_of(items, sku), units_of(others, sku))
-  }
-
-  claim every sku, _ in result { units_of(items, sku) > 0 }
-
-  var common: Items = Map()
-  for sku, quantity in items {
-    if others.get(sku) is some(other) { common[sku] = min(quantity, other) }
-  }
-
-  common
-}
-
-// Both sets of items together, as far as the stock goes.
-fn topped_up(items: Items, extra: Items, stock: Items) -> Items {
-  claim every sku: Code {
-    units_of(result, sku) == min(units_of(items, sku) + units_of(extra, sku), units_of(stock, sku))
-  }
-
-  var both: Items = Map()
-  for sku, in_stock in stock {
-    if Quantity.of(min(units_of(items, sku) + units_of(extra, sku), in_stock)) is some(units) {
-      both[sku] = units
-    }
-  }
-
-  both
-}
-
-fn without(items: Items, taken: Items) -> Items {
-  claim every sku: Code {
-    units_of(result, sku) == max(0, units_of(items, sku) - units_of(taken, sku))
-  }
-
-  var left: Items = Map()
-  for sku, quantity in items {
-    if Quantity.of(quantity - units_of(taken, sku)) is some(rest) { left[sku] = rest }
-  }
-
-  left
 }

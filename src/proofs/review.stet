@@ -6,9 +6,7 @@ part of review
 // missing one is its line's problem.
 proof fn goods_are_placed(plan: Plan, shop: Shop, checkout: Checkout) {
   require every sku: Code {
-    plan.loads.sum(load => units_of(load.items, sku))
-        + units_of(plan.downloads, sku)
-        + units_of(plan.missing, sku)
+    units_loaded(plan.loads, sku) + units_of(plan.downloads, sku) + units_of(plan.missing, sku)
       == units_of(checkout.cart, sku)
   }
 
