@@ -232,7 +232,7 @@ src/proofs/promises.stet):
 - A coupon gets a use back only when the last unit of an order that used it is cancelled, and not if
   the coupon has been deleted since.
 
-**Proved of cancellations, returns and goodwill** (src/refunding.stet and src/sale.stet):
+**Proved of cancellations, returns and goodwill** (src/reversals.stet and src/sale.stet):
 - All of the units that are cancelled or returned from a shipment go back into stock, or none do if
   the manager writes them off.
 - A cancellation touches nothing that was sent, and always gives back a coupon's use if one is due.

@@ -2,10 +2,10 @@
 // changes.
 import json { Json }
 import ./catalog { Code, Items, units_of }
-import ./money { Cents }
 import ./progress
 import ./promises
 import ./quote { Quote }
+import ./refunds { Refund }
 import ./zones { ShippedKind, shipment_id }
 
 pub type Tracking = Text where 1 <= it.char_count() <= 120, "must be 1 to 120 characters"
@@ -29,21 +29,6 @@ pub fn Consignment.id(self) -> Text { shipment_id(@warehouse, @kind) }
 pub fn Consignment.status(self) -> ShipmentStatus {
   if @dispatch is not none { :sent } else if @kept.is_empty() { :cancelled } else { :waiting }
 }
-
-pub type RefundReason = cancellation | returned | goodwill
-pub RefundReason is Json { returned as "return" }
-
-// Its usual amount is `cents` plus `withheld_cents`, and `tax_cents` is the tax in that.
-pub data Refund {
-  reason: RefundReason,
-  items: Items,
-  cents: Cents,
-  tax_cents: Cents,
-  withheld_cents: Cents? = none,  // Older refunds didn't record it.
-  at: Moment,
-}
-
-pub Refund is Json { writes_null = true }
 
 pub data Fulfillment {
   shipments: List<Consignment>,  // In the quote's order.

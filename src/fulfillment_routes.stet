@@ -9,7 +9,7 @@ import ./fulfillment { Tracking }
 import ./order_view { view_of }
 import ./packing
 import ./paging { Wanted }
-import ./refunding
+import ./reversals
 import ./sale { Cancellation, GoodwillCents, Sale }
 import ./state { State, database }
 
@@ -70,7 +70,7 @@ fn cancel_own(caller: SignedIn<Text>, request: Request, id: Str, new: OwnCancell
   wanted = cancellation_of(new.shipment, new.items)
   database.write(request, caller, (state, tx) => {
     var sale = access.own_sale(state, access.writer_for(tx), id)
-    refunding.cancel(edit state.shop, edit sale, wanted, :shopper, tx.now)
+    reversals.cancel(edit state.shop, edit sale, wanted, :shopper, tx.now)
     save(edit state, sale)
   })
 }
@@ -79,7 +79,7 @@ fn cancel_any(manager: Staff<Text>, request: Request, id: Str, new: AnyCancellat
   wanted = cancellation_of(new.shipment, new.items)
   database.write(request, manager, (state, tx) => {
     var sale = access.sale_for_manager(state, manager, id)
-    refunding.cancel(edit state.shop, edit sale, wanted, :manager(new.restock), tx.now)
+    reversals.cancel(edit state.shop, edit sale, wanted, :manager(new.restock), tx.now)
     save(edit state, sale)
   })
 }
@@ -90,7 +90,7 @@ NewReturn is Json { null_is_none = false }
 fn take_back(manager: Staff<Text>, request: Request, id: Str, new: NewReturn) -> Response {
   database.write(request, manager, (state, tx) => {
     var sale = access.sale_for_manager(state, manager, id)
-    refunding.take_back(edit state.shop, edit sale, new.shipment, new.items, new.restock, tx.now)
+    reversals.take_back(edit state.shop, edit sale, new.shipment, new.items, new.restock, tx.now)
     save(edit state, sale)
   })
 }

@@ -1,10 +1,11 @@
 // What's sent for an order, to its shopper or to the manager.
 import json { Json }
 import ./catalog { Items }
-import ./fulfillment { Consignment, Refund, ShipmentStatus, Tracking }
+import ./fulfillment { Consignment, ShipmentStatus, Tracking }
 import ./places { Place }
 import ./processor { Charge }
 import ./quote { Quote }
+import ./refunds { Refund }
 import ./sale { Sale }
 import ./state { State }
 

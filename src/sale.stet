@@ -1,12 +1,12 @@
 // An order, together with what has happened to it.
 import error
 import ./catalog { Code, Items, Quantity, units_of }
-import ./fulfillment { Consignment, Dispatch, Fulfillment, Refund, RefundReason, Tracking }
+import ./fulfillment { Consignment, Dispatch, Fulfillment, Tracking }
 import ./items { is_within, minus_or_zero }
 import ./progress { Progress }
 import ./promises
 import ./quote { Order }
-import ./refunds { Due, due_for }
+import ./refunds { Due, Refund, RefundReason, due_for }
 
 pub data Sale { shopper: Text, id: Text, order: Order, fulfillment: Fulfillment }
 

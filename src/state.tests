@@ -4,10 +4,11 @@ import time { Date }
 import ./catalog { Items, Product }
 import ./checkout { Payment }
 import ./coupons { Coupon }
-import ./fulfillment { Dispatch, Refund }
+import ./fulfillment { Dispatch }
 import ./money { Cents }
 import ./places { Address, Area, Place }
 import ./quote { PricedLine, Shipment }
+import ./refunds { Refund }
 import ./zones { Zone }
 
 const mug = Product { name: "Mug", kind: :parcel, price_cents: 1000 }

@@ -1,4 +1,5 @@
-// Cancels or takes back part of an order, and gives the shop back what that took from it.
+// Cancellations and returns, as they affect the shop. sale.stet changes the order and adds its
+// refund, and these then give the shop back its stock and its coupon's use.
 import error
 import ./catalog { Code, Items, StockLevel, units_of }
 import ./sale { Cancellation, Goods, Sale, units_taken_out }
