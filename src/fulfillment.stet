@@ -13,7 +13,7 @@ pub type Tracking = Text where 1 <= it.char_count() <= 120, "must be 1 to 120 ch
 // What left the warehouse. Only an older order's has no tracking and no time.
 pub data Dispatch { items: Items, tracking: Tracking?, sent_at: Moment? }
 
-// One of the quote's shipments.
+// What has become of one `quote.Shipment`.
 pub data Consignment {
   warehouse: Code,
   kind: ShippedKind,

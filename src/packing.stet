@@ -9,6 +9,7 @@ import ./places { Address }
 import ./sale { Sale }
 import ./state { State }
 
+// A waiting `Consignment`, with its order's address and its `quote.Shipment`'s method.
 pub data Slip is Json { order: Text, shipment: Text, method: Code, address: Address, items: Items }
 
 // Oldest order first, and then by id. An order may have two shipments here, and a page may end

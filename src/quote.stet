@@ -39,6 +39,15 @@ pub data PricedLine is Json {
   tax_cents: Cents,
 }
 
+// Goods of one kind that go from one warehouse. They have a type for each stage of their life, and
+// the same `shipment_id` throughout:
+// - A `Load` (splitting.stet) is what the split proposes. It's worked out at each request, and may
+//   have no method yet.
+// - A `Shipment` is a load with its method and price. She confirms it in a quote, and it never
+//   changes.
+// - A `Consignment` (fulfillment.stet) is what has become of an order's shipment: which units are
+//   left in it, and whether it has been sent.
+// - A `Slip` (packing.stet) is a waiting consignment as its warehouse is shown it. It isn't saved.
 pub data Shipment is Json {
   warehouse: Code,
   kind: ShippedKind,

@@ -15,7 +15,9 @@ pub data Source {
   chosen: Service?,  // The one that the shopper picked, if it's still offered.
 }
 
+// What one source would send. `quote.Shipment` says what becomes of it.
 pub data Load { source: Source, items: Items }
+
 pub data Split { loads: List<Load>, missing: Items }
 
 fn Source.id(self) -> Text { shipment_id(@warehouse, @kind) }
