@@ -1,16 +1,14 @@
 // A shopper or the manager cancels what hasn't been sent.
 import server/scenarios { TestClient, wait }
 import ./scenes {
-  add, answer, cancel, move_to, steps_in, conflict_in, dispatch_mugs, enter, in_taxed_pottery,
-  last_refund, pay, pick, place_large_order, place_small_order, sign_up, stock_of, take_back,
+  add, answer, cancel, conflict_in, dispatch_mugs, enter, in_taxed_pottery, last_refund, move_to,
+  mugs, pay, pick, place_large_order, place_small_order, sign_up, steps_in, stock_of, take_back,
   uses_of_coupon, waiting_at,
 }
 
 with scenarios
 
 const north = `{"shipment":"north.parcel"}`
-
-fn mugs(units: Int) -> Text { `{"shipment":"north.parcel","items":{"mug":` + "{units}}}" }
 
 test "she cancels a mug, and then the rest of its shipment with its delivery" {
   in_taxed_pottery((manager, ann) => {

@@ -1,8 +1,8 @@
 // The manager counts what's on a shelf, which includes the units that are waiting to be sent.
 import server/scenarios { TestClient, kill, start }
 import ./scenes {
-  add, cancel, enter, move_to, place_small_order, conflict_in, count_shelf, dispatch_mugs,
-  in_taxed_pottery, order_mugs, sign_up, stock_of,
+  add, cancel, conflict_in, count_shelf, dispatch_mugs, enter, in_taxed_pottery, move_to, mugs,
+  order_mugs, place_small_order, sign_up, stock_of,
 }
 
 with scenarios
@@ -23,7 +23,7 @@ test "mugs that are waiting on the shelf aren't sold again" {
     expect stock_of(manager, "mug", "north") == 2
     expect mugs_after_count(manager, "south", 4) == 4
 
-    expect cancel(ann, path, `{"shipment":"north.parcel","items":{"mug":1}}`).status() == 200
+    expect cancel(ann, path, mugs(1)).status() == 200
     expect mugs_after_count(manager, "north", 5) == 3
     expect dispatch_mugs(manager, path, 2).status() == 200
     expect mugs_after_count(manager, "north", 3) == 3

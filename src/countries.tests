@@ -1,21 +1,15 @@
 // A country is one that exists, wherever it's given.
 import json
 import server/scenarios { Reply, TestClient }
-import ./scenes { add, give_card, in_taxed_pottery }
+import ./scenes { add, give_card, in_taxed_pottery, offer_card }
 
 with scenarios
-
-fn bill_to(shopper: TestClient, country: Str) -> Reply {
-  billing = json.object().put("country", country).put("postcode", "N1 9GU")
-  body = json.object().put("card", "test_approved").object("billing", billing)
-  shopper.put("/checkout/payment", body.finish())
-}
 
 test "a mistyped billing country doesn't make a download tax-free" {
   in_taxed_pottery((_, ann) => {
     _ = add(ann, "book", 1)
     expect give_card(ann).int_at("quote.total_cents") == 1200
-    expect bill_to(ann, each("UK", "ZZ")).status() == 400
+    expect offer_card(ann, "test_approved", each("UK", "ZZ"), "N1 9GU").status() == 400
     expect ann.get("/checkout").int_at("quote.total_cents") == 1200
   })
 }
@@ -26,7 +20,7 @@ fn give_everywhere(manager: TestClient, shopper: TestClient, country: Str) -> Li
   area = json.object().put("country", country).finish()
   [
     shopper.put("/checkout/address", address.put("postcode", "").put("country", country).finish()),
-    bill_to(shopper, country),
+    offer_card(shopper, "test_approved", country, "N1 9GU"),
     manager.put("/manage/zones/far", `{"services":[],"areas":[{"country":"FR"},` + area + "]}"),
     manager.put("/manage/tax-rates/{country}", `{"rates":[{"standard_percent":5}]}`),
   ]

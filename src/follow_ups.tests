@@ -6,7 +6,7 @@ import json { Json }
 import server/scenarios { Reply, TestClient }
 import ./scenes {
   add, answer, conflict_in, count_shelf, enter, give_goodwill, move_to, open_shop, pay, sign_up,
-  stock_of, waiting_at, with_server,
+  stock_of, uses_of_coupon, waiting_at, with_server,
 }
 
 with scenarios
@@ -313,8 +313,7 @@ fn Model.compare(self) {
   }
 
   is_all_cancelled = @units.all(unit => unit.fate is :cancelled)
-  expect @manager.get("/manage/coupons").int_at("items.0.uses")
-    == Int(@quote.coupon is not none and not is_all_cancelled)
+  expect uses_of_coupon(@manager) == Int(@quote.coupon is not none and not is_all_cancelled)
 
   (refunded, charged) = (@refunds.sum(refund => refund.cents), order.int_at("charge.cents"))
   expect if is_all_cancelled { refunded == charged } else { refunded <= charged }

@@ -1,14 +1,12 @@
 // The manager gives money back as an apology, and the shopper keeps her goods.
 import server/scenarios { anonymous, kill, start, wait }
 import ./scenes {
-  add, cancel, conflict_in, dispatch_mugs, enter, give_goodwill, in_taxed_pottery, last_refund,
-  last_refund_in_full, pay, place_large_order, place_small_order, stock_of, take_back,
-  uses_of_coupon, waiting_at,
+  add, cancel, conflict_in, dispatch, dispatch_mugs, enter, give_goodwill, in_taxed_pottery,
+  last_refund, last_refund_in_full, mugs, pay, place_large_order, place_small_order, stock_of,
+  take_back, uses_of_coupon, waiting_at,
 }
 
 with scenarios
-
-const one_mug = `{"shipment":"north.parcel","items":{"mug":1}}`
 
 test "goodwill adds a refund with no items or tax, and changes nothing else" {
   in_taxed_pottery((manager, ann) => {
@@ -43,8 +41,8 @@ test "an order may get several before anything is sent, and is still sent" {
     expect order.int_at("refunds.0.cents") == 300 and last_refund(order) == (200, 0)
     expect waiting_at(manager, "south").json_at("items.0.items") == `{"pot":1}`
 
-    pot = `{"shipment":"south.parcel","items":{"pot":1},"tracking":"RM2"}`
-    expect manager.post("/manage{path}/dispatches", pot).text_at("shipments.1.status") == "sent"
+    sent = dispatch(manager, path, "south.parcel", `{"pot":1}`)
+    expect sent.text_at("shipments.1.status") == "sent"
   })
 }
 
@@ -53,7 +51,7 @@ test "a return after goodwill is refunded as usual" {
     path = place_large_order(ann)
     _ = dispatch_mugs(manager, path, 3)
     _ = give_goodwill(manager, path, 500)
-    order = take_back(manager, path, one_mug)
+    order = take_back(manager, path, mugs(1))
     expect order.int_at("refunds.size") == 2 and last_refund(order) == (999, 166)
     expect order.text_at("refunds.0.reason") == "goodwill"
     expect order.text_at("refunds.1.reason") == "return"
@@ -64,7 +62,7 @@ test "a return after goodwill is refunded as usual" {
 test "goodwill leaves an earlier refund, and the mugs that are still to send" {
   in_taxed_pottery((manager, ann) => {
     path = place_large_order(ann)
-    cancelled = cancel(ann, path, one_mug)
+    cancelled = cancel(ann, path, mugs(1))
     expect last_refund(cancelled).0 == 999
     order = give_goodwill(manager, path, 250)
     expect order.json_at("refunds.0") == cancelled.json_at("refunds.0")
@@ -112,7 +110,7 @@ test "goodwill that's repeated is given once, even after she has left" {
 test "goodwill is at most what's left of the charge" {
   in_taxed_pottery((manager, ann) => {
     path = place_large_order(ann)
-    _ = cancel(ann, path, one_mug)
+    _ = cancel(ann, path, mugs(1))
     before = give_goodwill(manager, path, 500)
     left = 7560 - 999 - 500
     for cents in [left + 1, Int.max_value()] {
@@ -173,8 +171,8 @@ test "a return gets no more than is left of the charge, and its goods still come
     _ = dispatch_mugs(manager, path, 3)
     left = each(999, 998, 100, 0)
     _ = give_goodwill(manager, path, 7560 - left)
-    expect last_refund_in_full(take_back(manager, path, one_mug)) == (left, 166, 999 - left)
-    expect last_refund_in_full(take_back(manager, path, one_mug)) == (0, 167, 1000)
+    expect last_refund_in_full(take_back(manager, path, mugs(1))) == (left, 166, 999 - left)
+    expect last_refund_in_full(take_back(manager, path, mugs(1))) == (0, 167, 1000)
     expect stock_of(manager, "mug", "north") == 2
   })
 }
@@ -183,8 +181,8 @@ test "goodwill counts toward the 100 refunds after which she cancels only whole 
   in_taxed_pottery((manager, ann) => {
     path = place_large_order(ann)
     for _ in 0..99 { expect give_goodwill(manager, path, 1).status() == 200 }
-    expect last_refund(cancel(ann, path, one_mug)) == (999, 166)
-    expect conflict_in(cancel(ann, path, one_mug)) == "too_many_refunds"
+    expect last_refund(cancel(ann, path, mugs(1))) == (999, 166)
+    expect conflict_in(cancel(ann, path, mugs(1))) == "too_many_refunds"
     expect give_goodwill(manager, path, 1).int_at("refunds.size") == 101
     expect last_refund(cancel(ann, path, `{"shipment":"north.parcel"}`)) == (3081, 514)
   })

@@ -4,8 +4,8 @@ import server/request_search
 import server/scenarios { anonymous, day, wait }
 import server/two_worlds
 import ./scenes {
-  add, answer, cancel, confirm, count_shelf, get_ready, give_card, give_goodwill, log_in, move_to,
-  open_shop, sign_up, waiting_at, with_server,
+  add, answer, cancel, confirm, count_shelf, dispatch, get_ready, give_card, give_goodwill, log_in,
+  move_to, open_shop, sign_up, take_back, waiting_at, with_server,
 }
 
 with scenarios
@@ -14,11 +14,10 @@ fn set_up_customer(name: Str) -> Customer {
   (manager, shopper, spare) = (open_shop(), sign_up(name), log_in(name))
   _ = answer(shopper, "coupon", `{"code":"tenner"}`)
   _ = get_ready(shopper)
-  sent = "/manage/orders/{shopper.post("/orders", "").text_at("id")}"
-  dispatch = `{"shipment":"north.parcel","items":{"wine":1},"tracking":"RM1"}`
-  expect manager.post("{sent}/dispatches", dispatch).status() == 200
+  sent = "/orders/{shopper.post("/orders", "").text_at("id")}"
+  expect dispatch(manager, sent, "north.parcel", `{"wine":1}`).status() == 200
   one_bottle = `{"shipment":"north.parcel","items":{"wine":1},"restock":true}`
-  expect manager.post("{sent}/returns", one_bottle).status() == 200
+  expect take_back(manager, sent, one_bottle).status() == 200
 
   _ = get_ready(shopper)
   for sku in ["mug", "wine"] { _ = add(shopper, sku, 3) }

@@ -1,7 +1,7 @@
 import server/scenarios { Reply, TestClient, wait }
 import ./scenes {
   add, answer, confirm, enter, get_ready, give_card, in_pottery, in_taxed_pottery, move_to,
-  open_shop, pick, place_large_order, sign_up, steps_in, with_server,
+  open_shop, pick, place_large_order, sign_up, steps_in, stock_of, with_server,
 }
 
 with scenarios
@@ -15,7 +15,7 @@ test "an order is charged as confirmed, takes its stock, and leaves her answers 
     order = place_for(ann)
     expect order.status() == 201 and order.json_at("quote") == confirmed.json_at("quote")
     expect order.int_at("charge.cents") == 2879
-    expect manager.get("/manage/stock").contains(`"sku":"wine","warehouse":"north","units":5`)
+    expect stock_of(manager, "wine", "north") == 5
 
     expect place_for(ann).text_at("message") == "The cart step isn't done."
     expect steps_in(add(ann, "wine", 1))
@@ -53,7 +53,7 @@ test "a declined card reopens only the payment step" {
     expect place_for(ann).status() == 402
     expect steps_in(ann.get("/checkout"))
       == "cart address delivery age payment:card_declined confirmation"
-    expect manager.get("/manage/stock").contains(`"sku":"wine","warehouse":"north","units":6`)
+    expect stock_of(manager, "wine", "north") == 6
 
     _ = give_card(ann)
     expect place_for(ann).int_at("charge.cents") == 2879

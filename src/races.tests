@@ -4,8 +4,8 @@ import tasks
 import server/scenarios { TestClient }
 import ./scenes {
   add, answer, cancel, confirm, conflict_in, count_shelf, dispatch_mugs, enter, get_ready,
-  give_card, give_goodwill, in_taxed_pottery, last_refund, open_shop, place_small_order, sign_up,
-  stock_of, take_back, with_server,
+  give_card, give_goodwill, in_taxed_pottery, last_refund, mugs, open_shop, place_small_order,
+  sign_up, stock_of, take_back, uses_of_coupon, with_server,
 }
 
 with scenarios
@@ -94,7 +94,7 @@ test "whatever fails, an order that's tried again is charged once and takes its 
     expect keyed.post("/orders", "").status() == 201
     orders = ann.get("/orders")
     expect orders.int_at("items.size") == 1 and orders.int_at("items.0.charge.cents") == 2879
-    expect manager.get("/manage/stock").contains(`"sku":"wine","warehouse":"north","units":5`)
+    expect stock_of(manager, "wine", "north") == 5
   })
 }
 
@@ -143,10 +143,7 @@ test "a mug that's cancelled as it's being sent is either cancelled or sent" {
     path = place_small_order(ann)
     (sent, cancelled) = simulate(
       only: [],
-      () => tasks.all(
-        () => dispatch_mugs(manager, path, 3),
-        () => cancel(ann, path, `{"shipment":"north.parcel","items":{"mug":1}}`),
-      ),
+      () => tasks.all(() => dispatch_mugs(manager, path, 3), () => cancel(ann, path, mugs(1))),
     )
 
     if sent.status() == 200 {
@@ -170,7 +167,7 @@ test "an order that she and the manager both cancel comes back once" {
     expect [hers.status(), managers.status()].sorted() == [200, 409]
     expect ann.get(path).int_at("refunds.size") == 1 and last_refund(ann.get(path)).0 == 6360
     expect stock_of(manager, "mug", "north") == 3 and stock_of(manager, "pot", "south") == 10
-    expect manager.get("/manage/coupons").int_at("items.0.uses") == 0
+    expect uses_of_coupon(manager) == 0
   })
 }
 
@@ -179,7 +176,7 @@ test "two returns that arrive together can't take back the same mug" {
     path = place_small_order(ann)
     _ = dispatch_mugs(manager, path, 3)
     statuses = simulate(only: [], () => tasks.map_index(2, _ => {
-      take_back(manager, path, `{"shipment":"north.parcel","items":{"mug":2}}`).status()
+      take_back(manager, path, mugs(2)).status()
     }))
 
     expect statuses.sorted() == [200, 409] and stock_of(manager, "mug", "north") == 2
@@ -191,11 +188,10 @@ test "whatever fails, a cancellation that's tried again is refunded once and res
   in_taxed_pottery((manager, ann) => {
     path = place_small_order(ann)
     keyed = ann.with_header("idempotency-key", "one-mug")
-    one_mug = `{"shipment":"north.parcel","items":{"mug":1}}`
-    first = simulate(() => cancel(keyed, path, one_mug))
+    first = simulate(() => cancel(keyed, path, mugs(1)))
     if first.end is :status(200) { expect ann.get(path).body == first.body }
 
-    expect last_refund(cancel(keyed, path, one_mug)).0 == 960
+    expect last_refund(cancel(keyed, path, mugs(1))).0 == 960
     expect ann.get(path).int_at("refunds.size") == 1 and stock_of(manager, "mug", "north") == 1
   })
 }

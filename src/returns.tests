@@ -1,13 +1,12 @@
 // The manager takes back goods that were sent, and refunds downloads.
 import server/scenarios
 import ./scenes {
-  add, conflict_in, dispatch_mugs, enter, in_taxed_pottery, last_refund, pay, place_large_order,
-  stock_of, take_back,
+  add, conflict_in, dispatch_mugs, enter, in_taxed_pottery, last_refund, mugs, pay,
+  place_large_order, stock_of, take_back,
 }
 
 with scenarios
 
-const one_mug = `{"shipment":"north.parcel","items":{"mug":1}}`
 const one_book = `{"items":{"book":1}}`
 
 test "each return is refunded and restocked, and the shipment looks as before" {
@@ -16,7 +15,7 @@ test "each return is refunded and restocked, and the shipment looks as before" {
     sent = dispatch_mugs(manager, path, 3)
     expect sent.json_at("refunds") == "[]"
     for units, refund in [(999, 166), (1000, 167), (1001, 167)] {
-      expect last_refund(take_back(manager, path, one_mug)) == refund
+      expect last_refund(take_back(manager, path, mugs(1))) == refund
       expect stock_of(manager, "mug", "north") == units + 1
     }
 
@@ -27,7 +26,7 @@ test "each return is refunded and restocked, and the shipment looks as before" {
       expect order.json_at(part) == sent.json_at(part)
     }
 
-    expect conflict_in(take_back(manager, path, one_mug)) == "too_many_units"
+    expect conflict_in(take_back(manager, path, mugs(1))) == "too_many_units"
   })
 }
 
@@ -59,7 +58,7 @@ test "goods go back to their warehouse even if the product has become a download
     path = place_large_order(ann)
     _ = dispatch_mugs(manager, path, 3)
     enter(manager, "products/mug", `{"name":"Mug","kind":"download","price_cents":1}`)
-    expect last_refund(take_back(manager, path, one_mug)) == (999, 166)
+    expect last_refund(take_back(manager, path, mugs(1))) == (999, 166)
     expect stock_of(manager, "mug", "north") == 1
   })
 }
@@ -72,10 +71,10 @@ test "a return that's refused changes nothing" {
     for (body, code) in [
       (`{"shipment":"west.parcel","items":{"mug":9}}`, "no_such_shipment"),
       (`{"shipment":"south.parcel","items":{"pot":9}}`, "not_sent"),
-      (`{"shipment":"north.parcel","items":{"mug":4}}`, "too_many_units"),
+      (mugs(4), "too_many_units"),
       (`{"shipment":"north.parcel","items":{"mug":1,"book":1}}`, "too_many_units"),
       (`{"items":{"mug":1}}`, "too_many_units"),
-      (one_mug, "too_much_stock"),
+      (mugs(1), "too_much_stock"),
     ] {
       expect conflict_in(take_back(manager, path, body)) == code
     }
@@ -83,7 +82,7 @@ test "a return that's refused changes nothing" {
     for body in [
       `{"shipment":"north.parcel"}`,
       `{"shipment":"north.parcel","items":{}}`,
-      `{"shipment":"north.parcel","items":{"mug":0}}`,
+      mugs(0),
       `{"shipment":null,"items":{"book":1}}`,
       `{"items":{"book":1},"restock":null}`,
     ] {

@@ -128,8 +128,8 @@ fn order_pottery(shopper: TestClient, total_cents: Int) -> Text {
 }
 
 // Orders just mugs in that shop, from north.
-pub fn order_mugs(shopper: TestClient, mugs: Int) -> Text {
-  _ = add(shopper, "mug", mugs)
+pub fn order_mugs(shopper: TestClient, units: Int) -> Text {
+  _ = add(shopper, "mug", units)
   _ = pick(shopper, "north.parcel", "express")
   pay(shopper)
 }
@@ -141,14 +141,25 @@ pub fn pay(shopper: TestClient) -> Text {
   "/orders/{shopper.post("/orders", "").text_at("id")}"
 }
 
-// Sends north's parcel of an order, as if it had this many mugs.
-pub fn dispatch_mugs(manager: TestClient, path: Str, mugs: Int) -> Reply {
-  body = json.object().put("shipment", "north.parcel").put("tracking", "RM1")
-  manager.post(
-    "/manage{path}/dispatches",
-    body.object("items", json.object().put("mug", mugs)).finish(),
-  )
+// Sends one of an order's shipments. `items` is JSON, so that a test can get it wrong.
+pub fn dispatch(
+  manager: TestClient,
+  path: Str,
+  shipment: Str,
+  items: Str,
+  tracking: Str = "RM1",
+) -> Reply {
+  body = "\{\"shipment\":\"{shipment}\",\"items\":{items},\"tracking\":\"{tracking}\"}"
+  manager.post("/manage{path}/dispatches", body)
 }
+
+// Sends north's parcel, as if it had this many mugs.
+pub fn dispatch_mugs(manager: TestClient, path: Str, units: Int) -> Reply {
+  dispatch(manager, path, "north.parcel", json.object().put("mug", units).finish())
+}
+
+// The body that cancels or returns this many mugs of north's parcel.
+pub fn mugs(units: Int) -> Text { `{"shipment":"north.parcel","items":{"mug":` + "{units}}}" }
 
 pub fn waiting_at(manager: TestClient, warehouse: Str, query: Str = "") -> Reply {
   manager.get("/manage/warehouses/{warehouse}/shipments{query}")
@@ -183,7 +194,8 @@ data Stocked is Json { sku: Text, warehouse: Text, units: Int }
 
 pub fn stock_of(manager: TestClient, sku: Str, warehouse: Str) -> Int {
   rows = json.decode<List<Stocked>>(manager.get("/manage/stock").json_at("items"))
-  rows.first_where(row => row.sku == sku and row.warehouse == warehouse)?.units else 0
+  rows.first_where(row => row.sku == sku and row.warehouse == warehouse)?.units
+    else panic("that stock isn't listed")
 }
 
 pub fn count_shelf(manager: TestClient, sku: Str, warehouse: Str, on_shelf: Int) -> Reply {
@@ -224,14 +236,24 @@ pub fn pick(shopper: TestClient, shipment: Str, method: Str) -> Reply {
   )
 }
 
+// Sends a card, which may be refused.
+pub fn offer_card(shopper: TestClient, card: Str, country: Str, postcode: Str) -> Reply {
+  billing = json.object().put("country", country).put("postcode", postcode)
+  shopper.put(
+    "/checkout/payment",
+    json.object().put("card", card).object("billing", billing).finish(),
+  )
+}
+
 pub fn give_card(
   shopper: TestClient,
   card: Str = "test_approved",
   country: Str = "GB",
   postcode: Str = "",
 ) -> Reply {
-  billing = json.object().put("country", country).put("postcode", postcode)
-  answer(shopper, "payment", json.object().put("card", card).object("billing", billing).finish())
+  reply = offer_card(shopper, card, country, postcode)
+  expect reply.status() == 200
+  reply
 }
 
 // Confirms the total that she's shown now.

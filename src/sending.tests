@@ -1,7 +1,7 @@
 // The manager sends an order's shipments.
 import server/scenarios { Reply, kill, start }
 import ./scenes {
-  add, conflict_in, dispatch_mugs, enter, in_taxed_pottery, move_to, open_shop, pay, pick,
+  add, conflict_in, dispatch, dispatch_mugs, enter, in_taxed_pottery, move_to, open_shop, pay, pick,
   place_large_order, sign_up, waiting_at, with_server,
 }
 
@@ -38,34 +38,27 @@ test "a shipment is sent once, and stays so after a restart" {
   })
 }
 
-fn dispatch_of(shipment: Str, items: Str, tracking: Str = "RM1") -> Text {
-  "\{\"shipment\":\"{shipment}\",\"items\":{items},\"tracking\":\"{tracking}\"}"
-}
-
 test "a dispatch has to be the manager's, for just what's in the shipment" {
   in_taxed_pottery((manager, ann) => {
     path = place_large_order(ann)
-    (placed, route) = (ann.get(path), "/manage{path}/dispatches")
+    placed = ann.get(path)
     for items in [`{"mug":2}`, `{"mug":4}`, `{"pot":1}`, `{"mug":3,"book":1}`] {
-      expect conflict_in(manager.post(route, dispatch_of("north.parcel", items)))
-        == "shipment_changed"
+      expect conflict_in(dispatch(manager, path, "north.parcel", items)) == "shipment_changed"
     }
 
     for shipment in ["north.bulky", "north", ""] {
-      expect conflict_in(manager.post(route, dispatch_of(shipment, `{"mug":3}`)))
-        == "no_such_shipment"
+      expect conflict_in(dispatch(manager, path, shipment, `{"mug":3}`)) == "no_such_shipment"
     }
 
     for (items, tracking) in [("\{}", "RM1"), (`{"mug":3}`, ""), (`{"mug":3}`, "x".repeat(121))] {
-      expect manager.post(route, dispatch_of("north.parcel", items, tracking)).status() == 400
+      expect dispatch(manager, path, "north.parcel", items, tracking).status() == 400
     }
 
     expect dispatch_mugs(ann, path, 3).status() == 403
     expect dispatch_mugs(manager, "/orders/unknown", 3).status() == 404
     expect ann.get(path).body == placed.body
 
-    longest = dispatch_of("north.parcel", `{"mug":3}`, "é".repeat(120))
-    expect manager.post(route, longest).status() == 200
+    expect dispatch(manager, path, "north.parcel", `{"mug":3}`, "é".repeat(120)).status() == 200
   })
 }
 

@@ -4,7 +4,7 @@
 import json { Json }
 import server/scenarios { Reply, TestClient, kill, start }
 import ./scenes {
-  add, answer, enter, give_card, move_to, open_shop, sign_up, steps_in, with_server,
+  add, answer, enter, give_card, move_to, open_shop, sign_up, steps_in, stock_of, with_server,
 }
 
 with scenarios
@@ -249,13 +249,10 @@ fn Trip.order(edit self) {
     expect saved.json_at("charge") == "null"
   }
 
-  stock = @manager.get("/manage/stock")
   for (good, sender), held in copy @stock {
     units = held - @units_sent(good, sender)
     @stock[(good, sender)] = units
-    expect stock.contains(
-      "\"sku\":\"{good.name}\",\"warehouse\":\"{sender.warehouse}\",\"units\":{units}}"
-    )
+    expect stock_of(@manager, good.name, sender.warehouse) == units
   }
 
   if bill.lines.any(line => line.discount_cents > 0) { @uses += 1 }
