@@ -296,5 +296,5 @@ change; orders that race for the last unit or a coupon's last use, and dispatche
 returns that race for a unit; goodwill that races for the rest of a charge; a shelf count that races
 orders; crashes and disk faults during an order, a cancellation or goodwill; that every route keeps
 shoppers apart; that every /manage route refuses a replaced manager (src/managers.tests); data that
-older builds wrote (src/upgrade.tests and src/later_upgrade.tests); and the largest order and its
+older builds wrote (src/fixtures); and the largest order and its
 refunds, on the built server.

@@ -1,6 +1,6 @@
 // Who is the manager, after the shop has been started under one name and another.
 import server/scenarios { TestClient, anonymous, fill_in_path, kill, served_routes, start }
-import ./later_upgrade { with_later_data }
+import ./upgrade_two_managers { with_two_managers }
 import ./scenes {
   add, cancel, give_goodwill, in_taxed_pottery, last_refund, log_in, move_to, order_mugs,
   place_small_order, sign_up, start_as, stock_of,
@@ -119,7 +119,7 @@ fn expect_only_shopper(member: TestClient) {
 
 // Plays the moves in a shop that has two managers, and then tries every name again.
 fn play_all(moves: [Move]) {
-  with_later_data(() => {
+  with_two_managers(() => {
     managers: List<Person> = [:manager, :boss]
     tokens = Map.of(managers + [:ann], person => (person, log_in(person.login)))
     var staff = Staff { tokens, managers, used_up: Set.of(managers) }

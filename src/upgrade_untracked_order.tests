@@ -8,12 +8,12 @@ import ./scenes {
 
 with scenarios
 
-const header: [u8] = embed "older_data/state.0"
-const journal: [u8] = embed "older_data/state.1"
+const header: [u8] = embed "fixtures/untracked_order/state.0"
+const journal: [u8] = embed "fixtures/untracked_order/state.1"
 
 // Plays a scene for a new manager, with the order's path. Ann can't log in, since a scene hashes
 // passwords in its own way.
-fn with_older_data(scene: fn(TestClient, Str)) {
+fn with_untracked_order(scene: fn(TestClient, Str)) {
   with_files([("data/state.0", header), ("data/state.1", journal)], () => {
     manager = log_in("manager")
     scene(manager, "/orders/{manager.get("/manage/orders").text_at("items.0.id")}")
@@ -21,14 +21,14 @@ fn with_older_data(scene: fn(TestClient, Str)) {
 }
 
 test "a GB prefix that was saved stays, though it's too long" {
-  with_older_data((manager, _) => {
+  with_untracked_order((manager, _) => {
     expect manager.get("/manage/zones").text_at("items.1.areas.0.postcode_prefix") == "PA209"
     expect manager.get("/manage/tax-rates").text_at("items.0.rates.1.postcode_prefix") == "PA209"
   })
 }
 
 test "an older order's shipments count as sent" {
-  with_older_data((manager, path) => {
+  with_untracked_order((manager, path) => {
     order = manager.get("/manage{path}")
     expect order.int_at("charge.cents") == 6360
     expect order.json_at("shipments.0")
@@ -45,7 +45,7 @@ test "an older order's shipments count as sent" {
 }
 
 test "an older order's goods can't be cancelled, but can be returned once" {
-  with_older_data((manager, path) => {
+  with_untracked_order((manager, path) => {
     (before, pot) = (manager.get("/manage{path}"), `{"shipment":"south.parcel","items":{"pot":1}}`)
     expect conflict_in(cancel(manager, "/manage{path}")) == "not_waiting"
     returned = take_back(manager, path, pot)
@@ -56,7 +56,7 @@ test "an older order's goods can't be cancelled, but can be returned once" {
 }
 
 test "an older order can be given goodwill, and its shipments still count as sent" {
-  with_older_data((manager, path) => {
+  with_untracked_order((manager, path) => {
     before = manager.get("/manage{path}")
     order = give_goodwill(manager, path, 500)
     expect order.int_at("refunds.size") == 1 and last_refund(order) == (500, 0)

@@ -13,11 +13,11 @@ import ./scenes {
 
 with scenarios
 
-const journal: [u8] = embed "later_data/state.0"
-const spare: [u8] = embed "later_data/state.1"
+const journal: [u8] = embed "fixtures/two_managers/state.0"
+const spare: [u8] = embed "fixtures/two_managers/state.1"
 
 // The shop is started with no manager's name.
-pub fn with_later_data(scene: fn()) {
+pub fn with_two_managers(scene: fn()) {
   scenarios.run(main.main, files: [("data/state.0", journal), ("data/state.1", spare)], scene)
 }
 
@@ -27,7 +27,7 @@ fn managers() -> List<Text> {
 }
 
 test "of two managers, only the one that the shop is started as remains" {
-  with_later_data(() => {
+  with_two_managers(() => {
     start_as("ann")
     expect managers() == ["manager", "boss"]
 
@@ -40,7 +40,7 @@ test "of two managers, only the one that the shop is started as remains" {
 }
 
 test "a count leaves out the units that were waiting before the upgrade" {
-  with_later_data(() => {
+  with_two_managers(() => {
     boss = log_in("boss")
     expect count_shelf(boss, "pot", "south", 10).status() == 204
     expect stock_of(boss, "pot", "south") == 8
@@ -48,7 +48,7 @@ test "a count leaves out the units that were waiting before the upgrade" {
 }
 
 test "a zone and tax rates that were saved for UK are still listed, and the zone can be deleted" {
-  with_later_data(() => {
+  with_two_managers(() => {
     boss = log_in("boss")
     expect boss.get("/manage/zones").text_at("items.1.areas.0.country") == "UK"
     expect boss.get("/manage/tax-rates").text_at("items.1.country") == "UK"
@@ -58,7 +58,7 @@ test "a zone and tax rates that were saved for UK are still listed, and the zone
 }
 
 test "an address and a card that were saved for UK work as before" {
-  with_later_data(() => {
+  with_two_managers(() => {
     cy = log_in("cy")
     book = cy.post("/orders", "")
     expect book.int_at("charge.cents") == 1050 and book.text_at("taxed_at.country") == "UK"
@@ -71,7 +71,7 @@ test "an address and a card that were saved for UK work as before" {
 }
 
 test "earlier refunds stay as they were, and a later one doesn't make up their tax" {
-  with_later_data(() => {
+  with_two_managers(() => {
     (name, goodwill, cut_short) = each(("ann", 3000, (3360, 660)), ("bea", 6000, (360, 360)))
     shopper = log_in(name)
     path = "/orders/{shopper.get("/orders").text_at("items.0.id")}"
@@ -90,7 +90,7 @@ test "earlier refunds stay as they were, and a later one doesn't make up their t
 }
 
 test "picks that she cleared before the upgrade free the split too" {
-  with_later_data(() => {
+  with_two_managers(() => {
     di = log_in("di")
     _ = pick(di, "north.parcel", "express")
     picked = pick(di, "south.parcel", "post")
