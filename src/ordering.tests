@@ -1,5 +1,11 @@
-// Plays generated shopping trips against a small shop, and checks each move against the spec's
-// words. `Trip` keeps its own record of what she chose, and works out by hand what's still valid.
+// Plays generated shopping trips by calling the code directly, and checks each move against the
+// spec's words. `DirectTrip` keeps its own record of what she chose, and works out by hand what's
+// still valid.
+//
+// With no server to run, these trips are longer and far more numerous than those of trips.tests. So
+// they catch a slip in the steps, the holds or a confirmation that takes a rare run of edits to
+// show. Only they have two age limits, or pick for several shipments at once. They work out no
+// price, and never see a route.
 import time { Date }
 import server/saved_state
 import ./catalog { Kind, Product }
@@ -73,7 +79,7 @@ fn product_for(good: Good, price_cents: Amount) -> Product {
   Product { name: good.name, kind: good.kind, price_cents, minimum_age: good.minimum_age }
 }
 
-type Trip {
+type DirectTrip {
   tx: Tx,  // One for the whole trip, since each new fake would give the same ids again.
   state: State = State {},
   cart: Map<Good, Int> = Map(),
@@ -84,8 +90,8 @@ type Trip {
   confirmed_cents: Int? = none,
 }
 
-fn start_trip() -> Trip {
-  var trip = Trip { tx: saved_state.fake_tx("ann", now) }
+fn start_trip() -> DirectTrip {
+  var trip = DirectTrip { tx: saved_state.fake_tx("ann", now) }
   trip.state.shop.zones.put("city", zone_for(:city, Area { country: "GB" }))
   trip.state.shop.zones.put("island", zone_for(:island, Area {
     country: "GB",
@@ -103,11 +109,11 @@ fn start_trip() -> Trip {
 
 const now = Moment.from_ms(1_800_000_000_000)  // January 15, 2027
 
-fn Trip.checkout(self) -> Checkout { access.own_checkout(@state, access.writer_for(@tx)) }
+fn DirectTrip.checkout(self) -> Checkout { access.own_checkout(@state, access.writer_for(@tx)) }
 
-fn Trip.review(self) -> Review { review_of(@state.shop, @checkout(), now) }
+fn DirectTrip.review(self) -> Review { review_of(@state.shop, @checkout(), now) }
 
-fn Trip.play(edit self, move: Move) {
+fn DirectTrip.play(edit self, move: Move) {
   var checkout = @checkout()
   match move {
     :want(good, 0) => {
@@ -173,21 +179,23 @@ fn Trip.play(edit self, move: Move) {
   access.save_checkout(edit @state, access.writer_for(@tx), checkout)
 }
 
-fn Trip.can_send(self, depot: Depot, kind: Kind, method: Method?) -> Bool {
+fn DirectTrip.can_send(self, depot: Depot, kind: Kind, method: Method?) -> Bool {
   @home is some(home) and method is some(way) and is_offered(home, depot, kind, way)
 }
 
 // Whether the deliveries that she has already picked can carry the whole cart to her.
-fn Trip.picks_suffice(self) -> Bool {
+fn DirectTrip.picks_suffice(self) -> Bool {
   @cart.all((good, quantity) => {
     depots = Depot.all.filter(depot => @can_send(depot, good.kind, @picks.get((depot, good.kind))))
     good.kind is :download or quantity <= depots.sum(depot => @stock[(good, depot)])
   })
 }
 
-fn Trip.is_old_enough(self) -> Bool { @cart.all((good, _) => good.minimum_age <= (@age else 0)) }
+fn DirectTrip.is_old_enough(self) -> Bool {
+  @cart.all((good, _) => good.minimum_age <= (@age else 0))
+}
 
-fn Trip.check_steps(self) {
+fn DirectTrip.check_steps(self) {
   review = @review()
   ships = @cart.any((good, _) => good.kind is not :download)
   has_limit = @cart.any((good, _) => good.minimum_age > 0)
@@ -201,7 +209,7 @@ fn Trip.check_steps(self) {
   if ships and @picks_suffice() { expect review.delivery is :done and review.cart is :done }
 }
 
-fn Trip.order(edit self) {
+fn DirectTrip.order(edit self) {
   is_ready = @review().next_step() is none
   (id, order) = place_order(edit @state, edit @tx) catch _ {
     expect not is_ready

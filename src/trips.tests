@@ -1,6 +1,10 @@
 // Plays generated shopping trips through the real routes, in the shop of scenes.tests. After each
 // move it compares her answers, every step and the prices with a model that uses none of the code.
 // The model doesn't choose the split. It checks the one that it's shown, and prices that.
+//
+// These trips are short, since each runs a server. But unlike the `DirectTrip` of ordering.tests,
+// they catch a wrong price, tax or discount, a wrong reason or refusal, a slip in a route or in the
+// store's rules, and an answer that's lost in a crash.
 import json { Json }
 import server/scenarios { Reply, TestClient, kill, start }
 import ./scenes {
@@ -85,7 +89,7 @@ data Bill {
   total_cents: Int,
 }
 
-type Trip {
+type RoutedTrip {
   manager: TestClient,
   ann: TestClient,
   prices: Map<Good, Int> = Map(),
@@ -106,7 +110,7 @@ type Trip {
   shipments: List<Shipment> = [],   // As she was last shown them.
 }
 
-fn Trip.play(edit self, move: Move) {
+fn RoutedTrip.play(edit self, move: Move) {
   match move {
     :want(good, 0) => {
       expect @ann.delete("/checkout/cart/{good.name}").status() == 200
@@ -210,7 +214,7 @@ fn Card.country(self) -> Str {
   if @is_british { "GB" } else { "HK" }
 }
 
-fn Trip.enter_product(self, good: Good) {
+fn RoutedTrip.enter_product(self, good: Good) {
   product = json.object()
     .put("name", good.name)
     .put("kind", good.kind)
@@ -221,7 +225,7 @@ fn Trip.enter_product(self, good: Good) {
   enter(@manager, "products/{good.name}", product.finish())
 }
 
-fn Trip.order(edit self) {
+fn RoutedTrip.order(edit self) {
   reply = @ann.post("/orders", "")
   if @steps().contains(":") {
     expect reply.status() == 409
@@ -259,7 +263,7 @@ fn Trip.order(edit self) {
   (@cart, @picks, @holds, @has_coupon, @confirmed) = (Map(), Map(), Map(), false, none)
 }
 
-fn Trip.compare(edit self, seen: Reply) {
+fn RoutedTrip.compare(edit self, seen: Reply) {
   @shipments = json.decode<List<Shipment>>(seen.json_at("shipments"))
   @expect_answers(seen)
   @expect_fair_split()
@@ -285,7 +289,7 @@ data GivenLine { sku: Text, quantity: Int }
 data GivenPlace is Json { country: Text, postcode: Text }
 data GivenPayment { card: Text, billing: GivenPlace }
 
-fn Trip.expect_answers(self, seen: Reply) {
+fn RoutedTrip.expect_answers(self, seen: Reply) {
   expect json.decode<Given>(seen.body) == Given {
     cart: @goods().map(good => GivenLine { sku: good.name, quantity: @cart[good] }),
     address: @home.map(home => GivenPlace { country: home.country, postcode: home.postcode }),
@@ -299,7 +303,7 @@ fn Trip.expect_answers(self, seen: Reply) {
   }
 }
 
-fn Trip.expect_fair_split(self) {
+fn RoutedTrip.expect_fair_split(self) {
   for shipment in @shipments {
     sender = sender_of(shipment)
     expect @reaches(sender)
@@ -321,7 +325,7 @@ fn Trip.expect_fair_split(self) {
   }
 }
 
-fn Trip.hold_picked_goods(edit self) {
+fn RoutedTrip.hold_picked_goods(edit self) {
   @holds = Map()
   for sender in Sender.all.filter(sender => @valid_pick(sender) is not none) {
     for good in Good.all { @holds[(good, sender)] = @units_sent(good, sender) }
@@ -330,7 +334,7 @@ fn Trip.hold_picked_goods(edit self) {
 
 // Shipments that she has confirmed since she last cleared her picks come first. Failing those, each
 // sender in turn keeps what it holds.
-fn Trip.expect_kept_goods(self) {
+fn RoutedTrip.expect_kept_goods(self) {
   if @confirmed is some(bill) and not @has_cleared_picks and @can_send(bill.shipments) {
     expect @shipments.map(each => (each.id, each.items))
       == bill.shipments.map(each => (each.id, each.items))
@@ -347,7 +351,7 @@ fn Trip.expect_kept_goods(self) {
   }
 }
 
-fn Trip.can_send(self, shipments: [Shipment]) -> Bool {
+fn RoutedTrip.can_send(self, shipments: [Shipment]) -> Bool {
   shipments.all(shipment => @valid_pick(sender_of(shipment)) is not none)
     and Good.all.filter(good => good.kind != "download").all(good => {
       shipments.sum(shipment => shipment.units_of(good)) == (@cart.get(good) else 0)
@@ -379,33 +383,36 @@ fn sender_of(shipment: Shipment) -> Sender {
     else panic("the shop has no such sender")
 }
 
-fn Trip.goods(self) -> List<Good> { Good.all.filter(good => @cart.has(good)) }
-fn Trip.ships(self) -> Bool { @goods().any(good => good.kind != "download") }
-fn Trip.is_served(self) -> Bool { Sender.all.any(sender => @reaches(sender)) }
-fn Trip.reaches(self, sender: Sender) -> Bool { Method.all.any(method => @offers(sender, method)) }
+fn RoutedTrip.goods(self) -> List<Good> { Good.all.filter(good => @cart.has(good)) }
+fn RoutedTrip.ships(self) -> Bool { @goods().any(good => good.kind != "download") }
+fn RoutedTrip.is_served(self) -> Bool { Sender.all.any(sender => @reaches(sender)) }
 
-fn Trip.offers(self, sender: Sender, method: Method) -> Bool {
+fn RoutedTrip.reaches(self, sender: Sender) -> Bool {
+  Method.all.any(method => @offers(sender, method))
+}
+
+fn RoutedTrip.offers(self, sender: Sender, method: Method) -> Bool {
   @home is some(home) and delivery_cents(home, sender, method, 1) is not none
 }
 
-fn Trip.valid_pick(self, sender: Sender) -> Method? {
+fn RoutedTrip.valid_pick(self, sender: Sender) -> Method? {
   method = try @picks.get(sender)
   if @offers(sender, method) { method } else { none }
 }
 
-fn Trip.in_stock(self, good: Good, sender: Sender) -> Int {
+fn RoutedTrip.in_stock(self, good: Good, sender: Sender) -> Int {
   if @off_sale.has(good) { 0 } else { @stock.get((good, sender)) else 0 }
 }
 
-fn Trip.in_reach(self, good: Good) -> Int {
+fn RoutedTrip.in_reach(self, good: Good) -> Int {
   Sender.all.filter(sender => @reaches(sender)).sum(sender => @in_stock(good, sender))
 }
 
-fn Trip.units_sent(self, good: Good, sender: Sender) -> Int {
+fn RoutedTrip.units_sent(self, good: Good, sender: Sender) -> Int {
   @shipments.filter(shipment => shipment.id == sender.id).sum(shipment => shipment.units_of(good))
 }
 
-fn Trip.is_available(self, good: Good) -> Bool {
+fn RoutedTrip.is_available(self, good: Good) -> Bool {
   if good.kind == "download" { return not @off_sale.has(good) }
   @cart[good]
     <= if @is_served() {
@@ -416,7 +423,7 @@ fn Trip.is_available(self, good: Good) -> Bool {
 }
 
 // As `steps_in` writes them.
-fn Trip.steps(self) -> Text {
+fn RoutedTrip.steps(self) -> Text {
   if @cart.is_empty() { return "cart:cart_is_empty" }
   var steps: List<Text> = [
     if @goods().all(good => @is_available(good)) { "cart" } else { "cart:item_unavailable" },
@@ -465,7 +472,7 @@ fn Trip.steps(self) -> Text {
   steps.join(" ")
 }
 
-fn Trip.bill(self) -> Bill? {
+fn RoutedTrip.bill(self) -> Bill? {
   goods = @goods()
   if goods.is_empty() or not goods.all(good => @is_available(good)) { return none }
   if @ships() and not @is_served() { return none }
@@ -511,7 +518,7 @@ fn Trip.bill(self) -> Bill? {
 
 fn tax_on(cents: Int, percent: Int) -> Int { (cents * percent + 50) / 100 }
 
-fn Trip.discounts(self) -> List<Int> {
+fn RoutedTrip.discounts(self) -> List<Int> {
   applies = @has_coupon and (@offer.max_uses is not some(limit) or @uses < limit)
   covered = @goods().map(good => if applies and (@offer.only else good) == good {
     @prices[good] * @cart[good]
@@ -530,8 +537,8 @@ fn Trip.discounts(self) -> List<Int> {
   shares
 }
 
-fn start_trip() -> Trip {
-  var trip = Trip { manager: open_shop(), ann: sign_up("ann") }
+fn start_trip() -> RoutedTrip {
+  var trip = RoutedTrip { manager: open_shop(), ann: sign_up("ann") }
   for good in Good.all {
     trip.play(:reprice(good, if good is :sample { 0 } else { 333 }))
     for sender in Sender.all.filter(sender => sender.kind == good.kind) {
@@ -544,7 +551,7 @@ fn start_trip() -> Trip {
 }
 
 // Answers each step that's open, as a shopper would, and leaves her valid answers alone.
-fn Trip.finish(edit self) {
+fn RoutedTrip.finish(edit self) {
   if @steps().contains("address:") { @play(:move_to(:london)) }
   for sender in Sender.all {
     is_unpicked = @shipments.any(shipment => shipment.id == sender.id and shipment.method is none)
