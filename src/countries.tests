@@ -1,7 +1,7 @@
 // A country is one that exists, wherever it's given.
 import json
 import server/scenarios { Reply, TestClient }
-import ./scenes { add, give_card, in_taxed_pottery, offer_card }
+import ./scenes { add, conflict_in, enter, give_card, in_taxed_pottery, offer_card }
 
 with scenarios
 
@@ -47,6 +47,23 @@ test "anything else is refused and saves nothing, and UK is told to use GB" {
     }
 
     expect reads.map(((client, path)) => client.get(path).body) == before
+  })
+}
+
+test "under a key that's been used, only a zone's long prefix is refused before the key is" {
+  in_taxed_pottery((manager, _) => {
+    keyed = manager.with_header("idempotency-key", "used")
+    enter(keyed, "tax-rates/FR", `{"rates":[]}`)
+    long = `{"services":[],"areas":[{"country":"GB","postcode_prefix":"PA209"}]}`
+    expect keyed.put("/manage/zones/far", long).status() == 400
+
+    for (path, body) in [
+      ("zones/far", `{"services":[],"areas":[{"country":"UK"}]}`),
+      ("tax-rates/UK", `{"rates":[]}`),
+      ("tax-rates/GB", `{"rates":[{"postcode_prefix":"PA209","standard_percent":5}]}`),
+    ] {
+      expect conflict_in(keyed.put("/manage/{path}", body)) == "key_reused"
+    }
   })
 }
 

@@ -1,4 +1,5 @@
 // Where things go, and the areas that zones and tax rates are set for.
+import error
 import json { Json }
 import ./catalog { Label }
 
@@ -32,13 +33,20 @@ pub data Area is Json { country: Country, postcode_prefix: PostcodePrefix = "" }
 
 // No British district is longer than four. This isn't a rule of the type, since zones and tax rates
 // were once saved with such prefixes, and still have to be read.
-pub fn is_too_long(country: Country, prefix: PostcodePrefix) -> Bool {
+fn is_too_long(country: Country, prefix: PostcodePrefix) -> Bool {
   // No prefix that could match is turned away.
   claim every place: Place {
     if result and place.country == country { not place.matches(prefix.bytes) }
   }
 
   country == "GB" and prefix.size > 4
+}
+
+// Fails with 400 if it's too long.
+pub fn check_prefix(country: Country, prefix: PostcodePrefix) {
+  if is_too_long(country, prefix) {
+    fail error.bad_request("A GB postcode prefix has at most four characters.")
+  }
 }
 
 pub spec fn Area.has(self, place: Place) -> Bool {

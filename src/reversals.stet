@@ -1,7 +1,7 @@
 // Cancellations and returns, as they affect the shop. sale.stet changes the order and adds its
 // refund, and these then give the shop back its stock and its coupon's use.
 import error
-import ./catalog { Code, Items, StockLevel, units_of }
+import ./catalog { Code, Items, units_of }
 import ./sale { Cancellation, Goods, Sale, units_taken_out }
 import ./shop { Shop }
 
@@ -104,8 +104,7 @@ fn put_back(edit shop: Shop, goods: [Goods]) {
         }
       }
 
-      level = StockLevel.of(shop.stock_at(sku, batch.warehouse) + units)
-        else fail error.conflict("That's more than a warehouse can hold.", code: "too_much_stock")
+      level = shop.stock_plus(sku, batch.warehouse, units)
       shop.stock.put((sku, batch.warehouse), level)
     }
   }

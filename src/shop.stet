@@ -1,4 +1,5 @@
 // What the manager has entered. A checkout is judged against this each time that it's read.
+import error
 import server/store
 import ./catalog { Code, Product, StockLevel }
 import ./coupons { Coupon }
@@ -31,6 +32,12 @@ pub fn Shop.total_stock(self, sku: Code) -> Int { @stock.all().under(sku).values
 
 pub fn Shop.stock_at(self, sku: Code, warehouse: Code) -> StockLevel {
   @stock.get((sku, warehouse)) else 0
+}
+
+// What the stock would be with these units added. Fails with 409 if that's too much.
+pub fn Shop.stock_plus(self, sku: Code, warehouse: Code, units: StockLevel) -> StockLevel {
+  StockLevel.of(@stock_at(sku, warehouse) + units)
+    else fail error.conflict("That's more than a warehouse can hold.", code: "too_much_stock")
 }
 
 pub fn Shop.uses_of(self, coupon: Code) -> Size { @coupon_uses.get(coupon) else 0 }

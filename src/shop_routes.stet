@@ -1,4 +1,8 @@
 // The manager's routes, and the catalog that anyone may read.
+//
+// What an input's type can't say is checked inside the route's write, by a function that's kept
+// with that data. The proofs of the store's rules see only what's tested there. `put_zone` has the
+// one exception.
 import error
 import format { Flat }
 import json { Json }
@@ -8,7 +12,7 @@ import ./catalog { Code, Product, ProductEdit, StockLevel }
 import ./countries { check_country }
 import ./coupons { Coupon, CouponEdit }
 import ./paging { Wanted }
-import ./places { Country, PostcodePrefix }
+import ./places { Country, check_prefix }
 import ./shop { Shop }
 import ./state { State, database }
 import ./tax { TaxRates }
@@ -95,7 +99,8 @@ fn free_of(on_shelf: StockLevel, state: State, sku: Code, warehouse: Code) -> St
     else fail error.conflict("More than that are waiting to be sent.", code: "too_few_on_shelf")
 }
 
-data Count is Json { units: StockLevel }
+data NewReceipt is Json { units: StockLevel }
+data StockAfterReceipt is Json { units: StockLevel }
 
 // This adds to the stock, so unlike a count it can't undo a sale that was made a moment before.
 fn receive_stock(
@@ -103,13 +108,12 @@ fn receive_stock(
   request: Request,
   sku: Code,
   warehouse: Code,
-  received: Count,
+  receipt: NewReceipt,
 ) -> Response {
   database.write(request, manager, (state, _) => {
-    units = StockLevel.of(state.shop.stock_at(sku, warehouse) + received.units)
-      else fail error.conflict("That's more than a warehouse can hold.", code: "too_much_stock")
+    units = state.shop.stock_plus(sku, warehouse, receipt.units)
     set_stock(edit state.shop, sku, warehouse, units)
-    http.json_of(200, Count { units })
+    http.json_of(200, StockAfterReceipt { units })
   })
 }
 
@@ -131,6 +135,8 @@ fn list_zones(_: Staff<Text>, request: Request, wanted: Wanted) -> Response {
 }
 
 fn put_zone(manager: Staff<Text>, request: Request, id: Code, zone: Zone) -> Response {
+  // No proof needs this, and moving it inside would change an answer. A write first looks at its
+  // idempotency key, so under one that's been used, a long prefix would get 409 and not 400.
   for area in zone.areas { check_prefix(area.country, area.postcode_prefix) }
   database.write(request, manager, (state, _) => {
     for area in zone.areas { check_country(area.country) }
@@ -141,12 +147,6 @@ fn put_zone(manager: Staff<Text>, request: Request, id: Code, zone: Zone) -> Res
     state.shop.zones.put(id, zone)
     http.empty(204)
   })
-}
-
-fn check_prefix(country: Country, prefix: PostcodePrefix) {
-  if places.is_too_long(country, prefix) {
-    fail error.bad_request("A GB postcode prefix has at most four characters.")
-  }
 }
 
 fn delete_zone(manager: Staff<Text>, request: Request, id: Code) -> Response {
