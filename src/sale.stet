@@ -117,6 +117,10 @@ pub fn Sale.take_back(edit self, shipment: Text?, items: Items, now: Moment) -> 
     @fulfillment.downloads = minus_or_refuse(@fulfillment.downloads, items)
   }
 
+  prove every sku: Code {
+    (old @fulfillment).units_kept(sku) - @fulfillment.units_kept(sku) == units_of(items, sku)
+  }
+
   prove if (old @fulfillment).downloads.is_empty() { @fulfillment.downloads.is_empty() }
   @add_refund(:returned, items, was_due, now)
   prove promises.stays_settled(@order.quote, old @fulfillment, @fulfillment)
