@@ -60,16 +60,17 @@
 - Each pick replaces her earlier holds. A request that names no shipment isn't a pick. Picks that
   were saved before there were holds have none until she picks again.
 - Held units that had to leave their shipment return to it when that change is undone.
-- The units that aren't held are split over the remaining stock. The warehouse that can send the most
-  of them goes first, which makes few shipments but not always the fewest. A tie goes to one that she
-  has picked a method for, and then to the one that the zone lists first.
+- The units that aren't held are split over the remaining stock. The warehouse that can send the
+  most of them goes first, which makes few shipments but not always the fewest. A tie goes to one
+  that she has picked a method for, and then to the one that the zone lists first.
 - No other warehouse is brought in while those that she has picked for can fill the cart.
 
 **Zones and tax**
 - A GB prefix of over four characters that an older build saved matches nothing, and has to be left
   out when its zone or rates are next put.
 - No area is in two zones. A zone with no services is a place that the shop doesn't deliver to.
-- A place with no tax rate is untaxed. Reduced goods pay the standard rate if there's no reduced one.
+- A place with no tax rate is untaxed. Reduced goods pay the standard rate if there's no reduced
+  one.
 - Tax is worked out on each line after its discount, and on each delivery at the standard rate. Half
   a cent rounds up.
 - Downloads alone are quoted without tax until she gives a card.
@@ -82,8 +83,8 @@
 - Codes aren't secret. Anyone who joins can try them, and one shopper can take all of a coupon's
   uses.
 - A coupon never discounts delivery, and its minimum counts only the products that it covers.
-- The discount's odd cents go to the lines that lost the most by rounding down, and then in the order
-  of their skus.
+- The discount's odd cents go to the lines that lost the most by rounding down, and then in the
+  order of their skus.
 - `max_uses` counts all shoppers' orders. Editing a coupon keeps its count, and deleting it resets
   it.
 - An order with a download, or with a shipment that was sent, never gives its coupon's use back. Nor
@@ -105,8 +106,8 @@
 
 **Limits**
 - A cart has up to 100 products, and 999 units of each.
-- Cancelled orders count toward an account's 10,000, and goodwill counts toward the 100 refunds after
-  which a shopper can cancel only whole shipments.
+- Cancelled orders count toward an account's 10,000, and goodwill counts toward the 100 refunds
+  after which a shopper can cancel only whole shipments.
 - A price is at most 100,000,000 cents.
 - A zone has up to 1,000 areas and 100 services, a country 1,000 tax rates, and a coupon 1,000 skus.
 - A product can be taken off sale, but not deleted. It stays in the catalog, marked as such.

@@ -1,35 +1,39 @@
 # Checkout That Remembers
 
-An HTTP checkout service, written in Stet. It works out which steps a cart needs, splits the cart
-into shipments and downloads, prices it, and records payment with a pretend processor. Then it
-tracks each shipment, works out the refund for whatever is cancelled or returned, and lets the
-manager say sorry with a goodwill refund.
+This is the checkout for an online shop that sells parcels, downloads and bulky goods from several
+warehouses. It's an HTTP service, written in Stet. It leads a shopper through just the steps that
+her cart needs, splits the cart into shipments, prices it, and records her payment with a pretend
+processor. The shop's manager then sends each shipment, and the service works out the refund for
+whatever is cancelled or returned.
 
 It stores a shopper's answers, and never that a step is done. Every request judges those answers
 against the shop as it is now. So a change by her, by the manager or by another shopper reopens only
-the steps that it spoils, and undoing the change closes them again. NOTES.md has the finer rules.
+the steps that it spoils, and undoing the change closes them again.
+
+This page shows how to run it, and then gives its limits, its routes and what's proved of it.
+NOTES.md has the finer rules, and AGENTS.md is a guide to the code.
 
 ## Run it
+Build the server, and start it with a name and a password for the shop's manager:
 
     stet build
     MANAGER_NAME=manager MANAGER_PASSWORD='a long password' tmp/main
 
 It listens on 127.0.0.1:8080 and saves in data/. `HOST`, `PORT` and `DATA` change those.
 
-To replace a lost account or password, start it with a new name. **After a start with a manager's
-name, new or not, she's the only manager,** and any other is just a shopper, for good. A manager's
-name is used only once. A start with no name, a shopper's or a former manager's changes nobody's
-access.
-
-In another shell, open a shop and buy something:
+Then paste this into another shell. The manager sets up a new shop, and Ann buys two mugs from it.
 
 ```sh
 call() {
-  curl -s -X "$2" "127.0.0.1:8080$3" -H "Authorization: Bearer $1" ${4:+--json "$4"}
+  curl -s -X "$2" "127.0.0.1:8080$3" -H "Authorization: Bearer $1" \
+    -H 'Content-Type: application/json' -d "$4"
 }
 token() {
-  curl -s "127.0.0.1:8080/$1" -d "name=$2&password=a+long+password" | sed 's/.*"token":"\([^"]*\)".*/\1/'
+  curl -s "127.0.0.1:8080/$1" -d "name=$2&password=a+long+password" |
+    sed 's/.*"token":"\([^"]*\)".*/\1/'
 }
+# A reply is a long line of JSON, so this shows just one of its fields, or else its error.
+show() { grep -oE "\"($1|message)\":([{][^}]*[}]|[^,}]*)"; }
 
 M=$(token login manager)
 call $M PUT /manage/products/mug '{"name":"Mug","kind":"parcel","price_cents":1000}'
@@ -40,14 +44,49 @@ call $M PUT /manage/tax-rates/GB '{"rates":[{"standard_percent":20}]}'
 call $M PUT /manage/coupons/hello '{"discount":{"percent":10}}'
 
 A=$(token join ann)
-call $A PUT /checkout/cart/mug '{"quantity":2}'
-call $A PUT /checkout/address '{"name":"Ann","street":"1 High St","city":"London","postcode":"N1 9GU","country":"GB"}'
-call $A PUT /checkout/delivery '{"methods":{"north.parcel":"post"}}'
-call $A PUT /checkout/coupon '{"code":"hello"}'
-call $A PUT /checkout/payment '{"card":"test_approved","billing":{"country":"GB","postcode":"N1 9GU"}}'
-call $A PUT /checkout/confirmation '{"total_cents":2640}'
-call $A POST /orders
+call $A PUT /checkout/cart/mug '{"quantity":2}' | show next_step
+call $A PUT /checkout/address '{"name":"Ann","street":"1 High St","city":"London",
+  "postcode":"N1 9GU","country":"GB"}' | show next_step
+call $A PUT /checkout/delivery '{"methods":{"north.parcel":"post"}}' | show next_step
+call $A PUT /checkout/payment '{"card":"test_approved",
+  "billing":{"country":"GB","postcode":"N1 9GU"}}' | show next_step
+call $A PUT /checkout/coupon '{"code":"hello"}' | show total_cents
+call $A PUT /checkout/confirmation '{"total_cents":2640}' | show next_step
+call $A POST /orders | show charge
 ```
+
+It prints this:
+
+```text
+"next_step":"address"
+"next_step":"delivery"
+"next_step":"payment"
+"next_step":"confirmation"
+"total_cents":2640
+"next_step":null
+"charge":{"card":"test_approved","cents":2640}
+```
+
+Each reply names her next step, until there's none and she can order. She's never asked her age,
+since a mug has no age limit. The total is 2000 for the mugs, less 200 for the coupon, plus 400 for
+delivery and 440 of tax, and she's charged just what she confirmed. To see the whole order, run
+`call $A GET /orders`.
+
+## Before you rely on it
+- No money moves, since the payment processor is pretend.
+- The split isn't always the cheapest, and a shopper can't choose a warehouse.
+- Addresses and ages aren't verified. A shopper can give any date of birth, and a mistyped postcode
+  can get into a place that was cut out of a delivery zone, as `BTI 1AA` does when `BT` is cut out.
+- A download is taxed with the parcel that it's ordered with, at the delivery address, even if that
+  parcel is later cancelled.
+- Leaving doesn't stop a waiting order. If a shopper deletes her account, her order stays in the
+  warehouse's list, and only the manager can cancel it.
+- An older build refuses data that a newer one has written, so **take a backup before upgrading.**
+
+To replace a lost account or password, start it with a new name. **After a start with a manager's
+name, new or not, she's the only manager,** and any other is just a shopper, for good. A manager's
+name is used only once. A start with no name, a shopper's or a former manager's changes nobody's
+access.
 
 ## Routes
 Amounts are whole cents, and prices don't include tax. A field with `?` may be left out. A list is
@@ -67,7 +106,7 @@ keep. One that was refused is tried again, so a declined order's key works with 
 | `GET /checkout` | |
 | `PUT`, `DELETE /checkout/cart/:sku` | `quantity` |
 | `PUT /checkout/address` | `name`, `street`, `city`, `postcode`, `country` |
-| `PUT`, `DELETE /checkout/delivery` | `methods`, from shipment ids to methods. The shipments that have a method then hold their goods. `DELETE` splits the cart afresh, whatever she has confirmed |
+| `PUT`, `DELETE /checkout/delivery` | `methods`, from shipment ids to methods. `DELETE` clears her picks, and splits the cart afresh |
 | `PUT /checkout/age` | `birth_date`, such as `"1990-05-17"` |
 | `PUT /checkout/payment` | `card` (`test_approved` or `test_declined`), `billing: {country, postcode}` |
 | `PUT`, `DELETE /checkout/coupon` | `code` |
@@ -95,6 +134,13 @@ with a `reason`.
 | `payment` | The order isn't free | `unanswered`, `card_declined` |
 | `confirmation` | The cart isn't empty | `unanswered`, `order_changed` |
 
+Two things keep the split from moving under her. When she picks a method, the goods in each shipment
+that has one are **held** there. They stay as far as they're in her cart, on sale and in that
+warehouse, and the method is on offer. If she lowers a quantity, shipments keep their units in the
+order of their ids. When she confirms, her shipments are **pinned**, which comes before any holds.
+They're used as long as her cart is the same, their goods are on sale and in those warehouses, and
+her methods are on offer. `DELETE /checkout/delivery` ends both.
+
 | The manager | Body |
 |-|-|
 | `PUT /manage/products/:sku` | `name`, `kind` (`parcel`, `bulky` or `download`), `price_cents`, `tax_class?` (`standard`, `reduced` or `exempt`), `minimum_age?`, `is_for_sale?` |
@@ -113,8 +159,8 @@ with a `reason`.
 The stock is what's free to sell, and an order's units leave it before they leave the shelf. **After
 counting a shelf, send `on_shelf`,** including any units that are packed but not yet dispatched. The
 stock becomes that count, less the product's units in that warehouse's waiting shipments. A count
-below those gets 409 `too_few_on_shelf`. Send `units` only to say outright how many are free to sell,
-such as 0 to stop selling from there. Both, or neither, gets 400.
+below those gets 409 `too_few_on_shelf`. Send `units` only to say outright how many are free to
+sell, such as 0 to stop selling from there. Both, or neither, gets 400.
 
 When a product or a coupon is edited, an optional field that's left out keeps its value. `null`
 removes a coupon's `only_skus`, `expires_at` or `max_uses`. A new product is for sale, at the
@@ -125,8 +171,13 @@ A sku, a warehouse, a zone, a method or a coupon is named by up to 40 of `a-z`, 
 
 A country is one of the 249 two-letter codes of ISO 3166-1, or `XK`, in capitals. Anything else gets
 400, so write `GB` and not `UK`. **What was saved before countries were checked stays, and works as
-before.** So a card that was billed to `UK` still gets no British tax until she gives it again. A zone
-for `UK` can be deleted, or put again without that area, but tax rates for `UK` can't be changed.
+before.** So a card that was billed to `UK` still gets no British tax until she gives it again. A
+zone for `UK` can be deleted, or put again without that area, but tax rates for `UK` can't be
+changed.
+
+A place gets the zone, and the tax rate, with the longest prefix that matches its postcode. Case,
+spaces and hyphens in a postcode are ignored. An order that ships anything is taxed at the delivery
+address, and one of downloads alone is taxed at the card's billing address.
 
 A British (`GB`) postcode is 5 to 7 letters and digits that end in a digit and two letters, and its
 district is all but those last three. A zone's or a tax rate's prefix matches if the district begins
@@ -139,36 +190,38 @@ that begins with it.
 
 ### After an order
 An order's `shipments` are in its quote's order. Each is `{id, status, items, tracking, sent_at}`,
-with an id such as `north.parcel` and items such as `{"mug":3}`, which leave out cancelled units. It's
-`waiting`, `sent`, or `cancelled` once it's empty. The last two fields are null until it's sent, and
-stay null in orders from before shipments were tracked, which count as sent.
+with an id such as `north.parcel` and items such as `{"mug":3}`, which leave out cancelled units.
+It's `waiting`, `sent`, or `cancelled` once it's empty. The last two fields are null until it's
+sent, and stay null in orders from before shipments were tracked, which count as sent.
 
 - A warehouse's list has its waiting shipments, oldest order first and then by id, as
   `{order, shipment, method, address, items}`.
-- A **dispatch** marks a waiting shipment as sent. `items` is what was packed, and `tracking` is 1 to
-  120 characters.
-- A **cancellation** is of everything that's waiting (`{}`), one waiting shipment, or some `items` of
-  one. Downloads can't be cancelled.
+- A **dispatch** marks a waiting shipment as sent. `items` is what was packed, and `tracking` is 1
+  to 120 characters.
+- A **cancellation** is of everything that's waiting (`{}`), one waiting shipment, or some `items`
+  of one. Downloads can't be cancelled.
 - A **return** takes back units of a sent shipment, which looks as before. Without `shipment`, it
   refunds downloads.
 - **Goodwill** gives back the `cents` that the manager chooses, and leaves the shopper her goods.
 
 Each cancellation or return adds `{reason, items, cents, tax_cents, withheld_cents, at}` to the
 order's `refunds`. The reason is `cancellation` or `return`, and its usual amount includes the tax.
-Take a line of n units, with P its price for all of them less its discount, and T its tax. Once k have
-been cancelled or returned, its refunds total P×k/n rounded down, plus T×k/n rounded down. A
-shipment's delivery and the tax on that are refunded when its last unit is cancelled, and never for a
-return. The units go back to their shipment's warehouse, unless the manager sends `"restock": false`.
+Take a line of n units, with P its price for all of them less its discount, and T its tax. Once k
+have been cancelled or returned, its refunds total P×k/n rounded down, plus T×k/n rounded down. A
+shipment's delivery and the tax on that are refunded when its last unit is cancelled, and never for
+a return. The units go back to their shipment's warehouse, unless the manager sends
+`"restock": false`.
 
 Goodwill adds a refund with the reason `goodwill`, empty `items` and no tax. **An order's refunds
 never pass its charge,** so goodwill of more than is left is refused, and a later cancellation or
-return gets only what's left if that's less than usual, even 0. It keeps all of its usual `tax_cents`,
-even above its `cents`, since the goodwill already paid her the rest. `withheld_cents` is its usual
-amount less its `cents`, and is 0 for goodwill. So after 6000 of goodwill on a charge of 6360 with 1060
-of tax, cancelling everything has `cents` of 360, `tax_cents` of 1060 and `withheld_cents` of 6000.
+return gets only what's left if that's less than usual, even 0. It keeps all of its usual
+`tax_cents`, even above its `cents`, since the goodwill already paid her the rest. `withheld_cents`
+is its usual amount less its `cents`, and is 0 for goodwill. So after 6000 of goodwill on a charge
+of 6360 with 1060 of tax, cancelling everything has `cents` of 360, `tax_cents` of 1060 and
+`withheld_cents` of 6000.
 
-Refunds from before `withheld_cents` was recorded have null there. One of those that was cut short may
-have less than its usual tax, and later refunds don't make that up.
+Refunds from before `withheld_cents` was recorded have null there. One of those that was cut short
+may have less than its usual tax, and later refunds don't make that up.
 
 These writes reply 200 with the order. An unknown order, or another shopper's, gets 404. Empty
 `items`, or a cancellation's `items` without `shipment`, gets 400. These are the 409s, in the order
@@ -186,115 +239,88 @@ that they're checked:
 | `too_much_refunded` | Goodwill is more than what's left of the charge. A free order has nothing left |
 
 ## How sure it is
-These gaps apply to all of the proofs below:
-- They trust the server library's store and sign-in. Who counts as the manager is only tested.
-- A route's own work is only tested: reading the request, acting on the order, answer, units or amount
-  that it names, saving the result and writing the reply.
-- A shelf count is only tested, both finding the waiting units and taking them off.
-- Most of them say what can't happen. Unless a rule below says so, it's only tested that a good
-  request is accepted, and that a bad one gets the right error.
-- They don't rule out a panic, which fails one request and saves nothing.
+What's **proved** holds for every input, and `stet prove` checks it. What's **tested** held in the
+cases that `stet test --scripts` tries. These are SPEC.md's promises:
 
-**Proved of every order, whichever route saves it** (`State.rules`, and src/promises.stet):
-- It's the quote that she last confirmed, and it uses up that confirmation. Any charge is for that
-  total, and an order that isn't free has one. Neither the order nor its charge ever changes.
-- Only `PUT /checkout/confirmation` confirms a quote. She sends just the total, so the rest of the
-  quote may have changed since she read it.
-- It has one line for each product in the cart and no other, at her quantity and the shop's price.
-  Each product is on sale, and she's old enough for it by the date of birth that she gave.
-- Each unit is in exactly one shipment or download, and nothing else is. A download is never shipped,
-  nothing else is downloaded, and bulky goods are never put in a parcel.
-- Each shipment goes to her address, by the method that she picked and at its price. That method is
-  offered by the zone whose prefix best matches the address, and nothing goes to a bad British
-  postcode. Which postcodes are bad, and that case, spaces and hyphens are ignored, are only tested.
-- Its discount is what her coupon is worth at that moment, or nothing if that doesn't apply. The
-  lines' discounts add up to it exactly. A line that the coupon doesn't cover gets none, and any other
-  gets its proportion to within a cent, and no more than its price. Which lines get the odd cents is
-  only tested.
-- Its total is the sum of its lines and shipments. The amount of tax is only tested.
-- It takes from stock just the units that it ships, each from the warehouse that sends it, which had
-  them. It counts one use of its coupon, within the coupon's limit.
+| Promise | How sure |
+|-|-|
+| A shopper is never charged a total other than the one she last confirmed. | It's proved for every route. |
+| Every item is in exactly one shipment or download. | It's proved for every order. |
+| The discounts on the lines add up to the cent. | It's proved for every order. |
+| Choices that remain valid survive an edit. | It's proved that an edit changes at most one answer, and that a valid address, delivery, age or card keeps its step done. That a route edits the right answer is only tested. |
+| She's led through only the steps that her cart calls for. | It's proved which steps she's asked for. Which one comes next is only tested. |
 
-**Proved of what follows an order, whichever route does it** (`State.rules`, src/progress.stet and
-src/proofs/promises.stet):
-- A new order has all of its shipments waiting, and no refunds.
-- A shipment is sent at most once, with just the units that hadn't been cancelled. A unit that has
-  been cancelled or returned never comes back into the order.
-- A refund lists just the units that are being cancelled or returned, so none is refunded twice.
-  Earlier refunds never change.
-- An order's refunds are never more than its charge, and are all of it once the whole order is
-  cancelled. Up to that limit, they add up to its goodwill plus what "After an order" says is due.
-- Each refund has just the tax that's due for it, whatever goodwill was given. So cancelling all of an
-  order refunds exactly its tax, unless an older build had already cut some of that short.
-- Giving goodwill changes no shipment, no download, no stock and no coupon's uses.
-- Stock comes back from an order only for units that are being cancelled or returned, and only to
-  the warehouse that they came from.
-- A coupon gets a use back only when the last unit of an order that used it is cancelled, and not if
-  the coupon has been deleted since.
+The proofs trust the server library's store and sign-in. Most of them say what can't happen, and
+they don't rule out a panic, which fails one request and saves nothing.
 
-**Proved of cancellations, returns and goodwill** (src/reversals.stet and src/sale.stet):
-- All of the units that are cancelled or returned from a shipment go back into stock, or none do if
-  the manager writes them off.
-- A cancellation touches nothing that was sent, and always gives back a coupon's use if one is due.
-- An amount of goodwill is refused just when it's more than what's left of the charge. Otherwise it
-  adds one refund at the end, for that amount, with no items, no tax and nothing withheld.
-- Only tested: whether a refund is called a `cancellation` or a `return`, its `withheld_cents`, the
-  times, the tracking, and the warehouses' lists.
+### What's proved
+**Every order,** whichever route saves it (src/rules and src/promises.stet):
+- It's the quote that she last confirmed, and it uses up that confirmation. It's charged that total
+  unless it's free, and neither it nor its charge ever changes. Only one route confirms a quote. She
+  sends it just the total, so the rest of the quote may have changed since she read it.
+- It bills each product in her cart once, at the shop's price, and its total adds up. Each product
+  is on sale, and she's old enough for it by the date of birth that she gave.
+- Each unit is in one shipment or download of its own kind, and is taken from a warehouse that had
+  it. Each shipment goes to her address, by a method of its zone that she picked, at that method's
+  price.
+- Its discount is what her coupon is worth, within the coupon's limit of uses. Each line that the
+  coupon covers gets its proportion to within a cent, and no more than its price.
 
-**Proved of the steps** (`review_of`, `plan_for`, `add_picks` and `place_order`):
-- She's asked for just the steps that the table above says her cart calls for.
-- The address, delivery, age and confirmation steps are each done exactly when their answer is valid
-  now. The delivery step stays done while the warehouses that she has picked for can fill the cart.
-- The payment step is done exactly when she has given a card that isn't marked as declined. That a
-  decline marks it, and so reopens the step, is only tested.
-- Goods stay in the shipments that she confirmed, as long as her cart is the same, they're on sale and
-  in those warehouses, her methods are on offer, and she hasn't cleared her picks since. That her
-  confirmation also stands when other stock changes is only tested.
-- When she picks a method, the goods in each shipment that has one become held there. They stay as
-  far as they're in her cart, on sale and in that warehouse, and the method is on offer, unless she
-  has confirmed other shipments that still stand. None do if she has cleared her picks since, unless
-  she also picked again under an older build. If she lowers a quantity, shipments keep their units in
-  the order of their ids. That her other edits leave her holds alone is only tested.
-- Splitting a cart leaves out only the units that its warehouses lack between them.
-- There's a quote exactly when the cart, address and delivery steps are done or aren't called for.
-- An order is refused unless every step is done. If they are, the quote becomes her order as it
-  stands, unless the card is declined or one of the checks below refuses it.
-- A place's tax rate is the one with the longest prefix that matches it (`tax_rate_at`). An order's
-  `taxed_at` is her address if anything ships, and otherwise her card's billing address. That its tax
-  is worked out at that place's rate is only tested.
-- Only tested: that the cart step is done whenever its products are available, the reason that an
-  open step gives, `next_step`, and which warehouse sends the units that aren't held.
+**What follows an order** (src/rules, src/sale.stet and src/reversals.stet):
+- A shipment starts as waiting, and is sent at most once, without its cancelled units. A
+  cancellation touches nothing that was sent. No unit is refunded twice, and earlier refunds never
+  change.
+- An order's refunds are its goodwill plus what "After an order" says is due, up to its charge. Once
+  all of it is cancelled, they're exactly its charge. Their tax is then exactly its tax, unless an
+  older build had already cut some of that short.
+- Just the cancelled or returned units go back, to their own warehouse, unless the manager writes
+  them off. A coupon gets its use back just when all of an order is cancelled, unless it was deleted
+  since.
+- Goodwill moves only money, and an amount is refused just when it's more than is left of the
+  charge.
 
-**Proved of her answers and her privacy** (`State.rules`, and src/privacy.stet):
-- An edit changes at most one of her answers. It changes or removes at most one line of her cart, and
-  drops no pick unless it clears them all. That it adds no line that she didn't ask for is only
-  tested.
-- An order keeps her address, date of birth and card for the next one. That her whole checkout is
-  deleted only with her account is only tested.
-- Only she can change or open her checkout, and only she and the manager can open her orders. The
+**The checkout** (src/review.stet, src/plan.stet, src/ordering.stet and src/answers.stet):
+- The address, delivery, age, payment and confirmation steps are each done exactly when their answer
+  is valid now, which for a card means that it isn't marked as declined. An order is refused unless
+  every step is done, and it keeps her address, date of birth and card for the next one.
+- Held and pinned goods stay where they are, as "Routes" describes, apart from one case of older
+  data in NOTES.md. The delivery step stays done while the warehouses that she picked for can fill
+  the cart.
+- A split leaves out only the units that its warehouses lack between them.
+- A place's zone and tax rate are those with the longest prefix that matches, and an order's
+  `taxed_at` is the right one of her two addresses. No route enters a country that isn't on the
+  list.
+
+**Privacy** (src/main.stet and src/privacy.stet):
+- Only she can open or change her checkout, and only she and the manager can open her orders. The
   store's own checks read them too.
-- What `GET /checkout` and `GET /orders/:id` give her, a refusal included, doesn't depend on another
-  shopper's checkout, orders, charges, shipments or refunds. The other routes are only tested for
-  that. The stock and a coupon's uses aren't hidden, so she may notice that someone has bought or
-  cancelled something.
+- What `GET /checkout` and `GET /orders/:id` give her doesn't depend on another shopper's checkout
+  or orders. Stock and a coupon's uses aren't hidden, so she may notice that someone has bought
+  something.
 
-**Proved of countries** (`State.rules`): no route enters an address, a billing address, a zone or tax
-rates for a country that isn't in src/countries.stet. That the list is right is only tested, by its
-size and some samples.
-
-**Checked on every change,** which is refused if it breaks one of these:
-- Only the manager changes products, zones, tax rates and coupons, sends a shipment, takes a return
-  or gives goodwill.
+### What's checked on every change
+These aren't proved, but the store refuses a change that breaks one:
+- Only the manager changes the shop, sends a shipment, takes a return or gives goodwill.
 - A shopper cancels only her own order, and moves stock only by ordering or cancelling.
 - An account has at most 10,000 orders.
 
-**Also tested:** generated shopping trips through the routes, against a model of every answer, step,
-price and stock level (src/trips.tests); generated dispatches, cancellations, returns, goodwill and
-shelf counts, against a model of every unit (src/follow_ups.tests); that an edit to a product or a
-coupon changes only what was sent (src/edits.tests); that the store's run-time rules refuse a bad
-change; orders that race for the last unit or a coupon's last use, and dispatches, cancellations and
-returns that race for a unit; goodwill that races for the rest of a charge; a shelf count that races
-orders; crashes and disk faults during an order, a cancellation or goodwill; that every route keeps
-shoppers apart; that every /manage route refuses a replaced manager (src/managers.tests); data that
-older builds wrote (src/fixtures); and the largest order and its
-refunds, on the built server.
+### What's only tested
+- **Each route's own work** is only tested: reading the request, acting on the order, answer, units
+  or amount that it names and on nothing else, saving the result, and giving the right reply or
+  error.
+- **Money:** the amount of an order's tax, which lines get a discount's odd cents, and a refund's
+  reason and `withheld_cents` are only tested.
+- **Steps:** it's only tested that the cart step is done when its products are available, that a
+  decline reopens the payment step, and that a confirmation outlasts a change in other stock. So are
+  `next_step`, an open step's reason, and which warehouse sends the units that aren't held or
+  pinned.
+- **Places:** which postcodes are bad, how their spelling is ignored, and the list of countries are
+  only tested.
+- **The manager's work:** who counts as the manager, shelf counts, edits to products and coupons,
+  tracking, times and the warehouses' lists are only tested.
+- **Privacy** on the other routes is only tested, and so is when a checkout is deleted.
+- **Hard conditions** are only tested: requests that race, crashes, disk faults, data that older
+  builds wrote, and the largest order that the limits allow.
+
+Much of that is tested by playing generated trips and orders against separate models, in
+src/trips.tests, src/ordering.tests and src/follow_ups.tests.
