@@ -119,6 +119,14 @@ pub fn plan_for(shop: Shop, checkout: Checkout) -> Plan {
 
   // These are much quicker to prove before the loads are sorted.
   prove every load in loads {
+    is_in_stock(load.source.stock, shop, load.source.warehouse, load.source.kind)
+  }
+
+  prove every load in loads {
+    every sku, units in load.items { load.source.stock.get(sku) is some(held) and units <= held }
+  }
+
+  prove every load in loads {
     not load.items.is_empty()
       and is_in_stock(load.items, shop, load.source.warehouse, load.source.kind)
       and follows_her_pick(load.source, services, checkout.deliveries)
