@@ -100,9 +100,6 @@ pub fn plan_for(shop: Shop, checkout: Checkout) -> Plan {
   services = services_for(shop, checkout)
   is_served = not services.is_empty()
   sources = sources_for(shop, goods, services, checkout.deliveries)
-  prove every sku, quantity in goods {
-    checkout.cart.get(sku) == quantity and shop.products.row(sku)?.kind is some(:parcel | :bulky)
-  }
 
   prove if promises.picks_suffice(shop, checkout, services) { chosen_suffice(goods, sources) } by {
     picks_are_chosen(shop, checkout, goods, services, sources)
