@@ -83,10 +83,10 @@ delivery and 440 of tax, and she's charged just what she confirmed. To see the w
   warehouse's list, and only the manager can cancel it.
 - An older build refuses data that a newer one has written, so **take a backup before upgrading.**
 
-To replace a lost account or password, start it with a new name. **After a start with a manager's
-name, new or not, she's the only manager,** and any other is just a shopper, for good. A manager's
-name is used only once. A start with no name, a shopper's or a former manager's changes nobody's
-access.
+If the manager loses her account or her password, start the server with a new name. **After a start
+with a manager's name, new or not, she's the only manager,** and any other is just a shopper, for
+good. A manager's name is used only once. A start with no name, a shopper's or a former manager's
+changes nobody's access.
 
 ## Routes
 Amounts are whole cents, and prices don't include tax. A field with `?` may be left out. A list is
